@@ -1,0 +1,62 @@
+// The crane, and whether its chart lets it carry a load from one reach to another.
+import json { Json }
+import ./chart { Chart, Reading }
+import ./point { Distance }
+import ./units { Deduction, Feet, Length, Percent, Pounds }
+
+pub data Crane is Json {
+  name: Text,
+  chart: Chart,
+  rigging: Pounds,  // Slings, shackles and any spreader. It can't be zero.
+  hook_block: Deduction,
+  footprint: Length,         // The radius of a circle that holds the mats and the tail swing.
+  allowed_percent: Percent,  // How much of the chart's capacity the owner lets a lift use.
+}
+
+pub fn Crane.hook_load(self, weight: Pounds) -> Int { weight + @rigging + @hook_block }
+
+// A lift's load, and the reaches that it passes through. `weakest` is none if it leaves the chart.
+pub data Rating { load: Int, near: Feet, far: Feet, weakest: Reading?, passes: Bool }
+
+pub spec fn can_hold(crane: Crane, weight: Pounds, reach: Feet) -> Bool {
+  capacity = crane.chart.capacity_at(reach) else 0
+  (weight + crane.rigging + crane.hook_block) * 100 <= capacity * crane.allowed_percent
+}
+
+pub fn Crane.rate(self, weight: Pounds, pickup: Distance, landing: Distance) -> Rating {
+  claim result.load == weight + @rigging + @hook_block
+  claim result.near == min(pickup.low, landing.low) and result.far == max(pickup.high, landing.high)
+  claim result.passes == every reach: Feet {
+    if result.near <= reach <= result.far { can_hold(self, weight, reach) }
+  }
+
+  // These two say what must never happen, straight from the chart's rows. A lift that passes has a
+  // row at least as far out that's rated for its whole load, and crosses no row that isn't.
+  claim if result.passes {
+    any row in @chart.rows { row.reach >= result.far and row.capacity >= result.load }
+  }
+
+  claim if result.passes {
+    every row in @chart.rows {
+      if result.near <= row.reach <= result.far { row.capacity >= result.load > weight }
+    }
+  }
+
+  load = @hook_load(weight)
+  (near, far) = (min(pickup.low, landing.low), max(pickup.high, landing.high))
+  weakest = @chart.weakest(near, far)
+  passes = weakest is some(least) and load * 100 <= least.capacity * @allowed_percent
+  Rating { load, near, far, weakest, passes }
+}
+
+// The share of a capacity that a load uses, in percent.
+pub type Usage = Decimal(1)
+
+// It's rounded up, so that an overload never reads as 100.0%.
+pub fn usage(load: Int, capacity: Pounds) -> Usage {
+  claim (result.units - 1) * capacity < load * 1000 <= result.units * capacity
+
+  Usage.units((load * 1000).ceil_div(capacity))
+}
+
+pub fn Rating.usage(self) -> Usage? { usage(@load, (try @weakest).capacity) }
