@@ -1,0 +1,94 @@
+// Plane geometry in feet, for clearances and for drawing. Angles are radians, clockwise from north.
+import ./point { Point }
+import ./units { Coordinate, Feet }
+
+pub const half_turn = 180.0.to_radians()
+pub const full_turn = 2.0 * half_turn
+
+pub data Vector { east: F64, north: F64 }
+
+pub fn Vector.of(point: Point) -> Vector {
+  Vector { east: F64(point.east), north: F64(point.north) }
+}
+
+pub fn Vector.distance_to(self, other: Vector) -> F64 {
+  (across, up) = (other.east - @east, other.north - @north)
+  (across * across + up * up).sqrt()
+}
+
+pub fn Vector.angle_to(self, other: Vector) -> F64 {
+  (other.east - @east).atan2(other.north - @north)
+}
+
+pub fn Vector.moved(self, angle: F64, distance: F64) -> Vector {
+  Vector { east: @east + distance * angle.sin(), north: @north + distance * angle.cos() }
+}
+
+pub fn Vector.toward(self, other: Vector, share: F64) -> Vector {
+  Vector { east: mix(@east, other.east, share), north: mix(@north, other.north, share) }
+}
+
+// The nearest point on the plan's grid, which stops at the plan's edges.
+pub fn Vector.snapped(self) -> Point { Point { east: snap(@east), north: snap(@north) } }
+
+fn snap(feet: F64) -> Coordinate {
+  Feet.units((feet * 10.0).round().to_int_clamped(-100_000, 100_000))
+}
+
+pub fn mix(from: F64, to: F64, share: F64) -> F64 { from + (to - from) * share }
+
+pub data Segment { from: Vector, to: Vector }
+
+pub fn Segment.centered(center: Vector, angle: F64, length: F64) -> Segment {
+  to = center.moved(angle, length / 2.0)
+  Segment { from: center.toward(to, -1.0), to }
+}
+
+pub fn Segment.middle(self) -> Vector { @from.toward(@to, 0.5) }
+
+pub fn Segment.distance_to(self, spot: Vector) -> F64 {
+  (across, up) = (@to.east - @from.east, @to.north - @from.north)
+  squared = across * across + up * up
+  if squared == 0.0 { return @from.distance_to(spot) }
+  along = ((spot.east - @from.east) * across + (spot.north - @from.north) * up) / squared
+  @from.toward(@to, along.clamp(0.0, 1.0)).distance_to(spot)
+}
+
+pub fn Segment.gap(self, other: Segment) -> F64 {
+  if @separates(other) and other.separates(self) { return 0.0 }
+  to_its_ends = min(@distance_to(other.from), @distance_to(other.to))
+  min(to_its_ends, min(other.distance_to(@from), other.distance_to(@to)))
+}
+
+// Whether the other's ends are on opposite sides of the line through this segment.
+fn Segment.separates(self, other: Segment) -> Bool { @side(other.from) * @side(other.to) < 0.0 }
+
+fn Segment.side(self, spot: Vector) -> F64 {
+  (across, up) = (@to.east - @from.east, @to.north - @from.north)
+  across * (spot.north - @from.north) - up * (spot.east - @from.east)
+}
+
+// The segments that join each point to the next, and the last to the first if it's closed.
+pub fn edges(points: [Point], is_closed: Bool = false) -> List<Segment> {
+  count = if is_closed { points.size } else { max(points.size - 1, 0) }
+  List.filled_by(count, i => {
+    Segment { from: Vector.of(points[i]), to: Vector.of(points[(i + 1) % points.size]) }
+  })
+}
+
+pub fn distance_to_edges(sides: [Segment], spot: Vector) -> F64 {
+  var least = F64.infinity()
+  for side in sides { least = min(least, side.distance_to(spot)) }
+  least
+}
+
+// It's zero inside. This counts windings, so ground that an outline circles twice is still inside.
+pub fn distance_to_area(outline: [Segment], spot: Vector) -> F64 {
+  var windings = 0
+  for edge in outline {
+    if edge.from.north <= spot.north < edge.to.north and edge.side(spot) > 0.0 { windings += 1 }
+    if edge.to.north <= spot.north < edge.from.north and edge.side(spot) < 0.0 { windings -= 1 }
+  }
+
+  if windings != 0 { 0.0 } else { distance_to_edges(outline, spot) }
+}
