@@ -1,6 +1,7 @@
 // A small crane and other things that tests share, with numbers that are easy to work by hand.
 import ./chart { Chart, Row }
 import ./crane { Crane }
+import ./job { Girder, Truck }
 import ./point { Point }
 import ./units { Coordinate }
 
@@ -21,3 +22,16 @@ pub const small_crane = Crane {
 }
 
 pub fn at(east: Coordinate, north: Coordinate) -> Point { Point { east, north } }
+
+// For a crane at (0, 0), this is picked 30 ft to the south and landed 40 ft to the east.
+pub const south_truck = Truck { id: 1, name: "T1", center: at(0, -30), azimuth: 90 }
+
+pub const east_girder = Girder {
+  id: 1,
+  name: "G1",
+  weight: 35_000,
+  length: 60,
+  width: 2,
+  center: at(40, 0),
+  azimuth: 0,
+}

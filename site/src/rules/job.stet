@@ -1,0 +1,69 @@
+// A job is everything that the engineer enters. All results are worked out from it afresh.
+import json { Json }
+import ./crane { Crane }
+import ./geometry { Segment, Vector }
+import ./point { Point }
+import ./units { Azimuth, Length, Margin, Name, Pounds }
+
+// `center` and `azimuth` say where it sits on its bearings. It comes from any truck, and is set
+// from any crane position, unless it has the id of one.
+pub data Girder is Json {
+  key id: Int,
+  name: Name,
+  weight: Pounds,
+  length: Length,
+  width: Length,
+  center: Point,
+  azimuth: Azimuth,
+  truck: Int? = none,
+  position: Int? = none,
+}
+
+// A place where trucks unload. `center` is under the middle of the girder on the trailer.
+pub data Truck is Json { key id: Int, name: Name, center: Point, azimuth: Azimuth }
+
+// A place for the crane's center pin.
+pub data Position is Json { key id: Int, name: Name, center: Point }
+
+pub table HazardKind | label: Str      | is_area: Bool | fewest_points: Int {
+  soft_bank          | "Soft bank"     | true          | 3
+  water              | "Water"         | true          | 3
+  overhead_line      | "Overhead line" | false         | 2
+}
+
+pub HazardKind is Json
+
+// The crane has to stand `margin` clear of it. An overhead line needs that from the boom and the
+// girder too.
+pub data Hazard is Json {
+  key id: Int,
+  name: Name,
+  kind: HazardKind,
+  points: List<Point>,
+  margin: Margin,
+} where points.size >= kind.fewest_points
+
+pub data Job is Json {
+  title: Text,
+  crane: Crane,
+  girders: List<Girder> = [],
+  trucks: List<Truck> = [],
+  hazards: List<Hazard> = [],
+  positions: List<Position> = [],
+}
+
+pub const truck_width = 8.5
+pub const tractor_length = 20.0
+
+pub fn Girder.seated(self) -> Segment {
+  Segment.centered(Vector.of(@center), F64(@azimuth).to_radians(), F64(@length))
+}
+
+// The centerline of a truck that carries this length, from its tail to its front bumper.
+pub fn Truck.centerline(self, load_length: Length) -> Segment {
+  heading = F64(@azimuth).to_radians()
+  trailer = Segment.centered(Vector.of(@center), heading, F64(load_length))
+  Segment { from: trailer.from, to: trailer.to.moved(heading, tractor_length) }
+}
+
+pub fn Hazard.edges(self) -> List<Segment> { geometry.edges(@points, is_closed: @kind.is_area) }

@@ -1,0 +1,89 @@
+// The path of a girder from its truck to its bearings. The reach, the slew and the girder's angle
+// to the boom all change steadily, as `progress` goes from 0 to 1.
+import ./geometry { Segment, Vector, full_turn, half_turn, mix }
+import ./job { Girder, Truck }
+import ./point { Point }
+import ./units { Azimuth }
+
+// A sweep that comes this near to a limit, in feet, may be refused as if it broke it.
+const tolerance = 0.05
+
+// `twist` is the girder's angle to the boom. It's under half a turn, so on the way from one twist
+// to another, the girder's end never swings through the boom.
+pub data Pose { reach: F64, slew: F64, twist: F64 }
+
+fn Pose.new(pivot: Vector, hook: Point, azimuth: Azimuth) -> Pose {
+  slew = pivot.angle_to(Vector.of(hook))
+  twist = (F64(azimuth).to_radians() - slew).floor_mod(half_turn)
+  Pose { reach: pivot.distance_to(Vector.of(hook)), slew, twist }
+}
+
+pub data Sweep { pivot: Vector, from: Pose, to: Pose, length: F64 }
+
+// The sweep that slews the shorter way round.
+pub fn Sweep.new(stand: Point, truck: Truck, girder: Girder) -> Sweep {
+  pivot = Vector.of(stand)
+  from = Pose(pivot, truck.center, truck.azimuth)
+  to = Pose(pivot, girder.center, girder.azimuth)
+  turn = (to.slew - from.slew + half_turn).floor_mod(full_turn) - half_turn
+  Sweep { pivot, from, to: Pose { ..to, slew: from.slew + turn }, length: F64(girder.length) }
+}
+
+// How far the crane slews. It's positive if that's clockwise.
+pub fn Sweep.turn(self) -> F64 { @to.slew - @from.slew }
+
+pub fn Sweep.other_way(self) -> Sweep {
+  Sweep { ..self, to: Pose { ..@to, slew: @to.slew - full_turn.copysign(@turn()) } }
+}
+
+pub fn Sweep.reach(self, progress: F64) -> F64 { mix(@from.reach, @to.reach, progress) }
+
+pub fn Sweep.slew(self, progress: F64) -> F64 { mix(@from.slew, @to.slew, progress) }
+
+pub fn Sweep.hook(self, progress: F64) -> Vector { @pivot.moved(@slew(progress), @reach(progress)) }
+
+pub fn Sweep.beam(self, progress: F64) -> Segment {
+  angle = @slew(progress) + mix(@from.twist, @to.twist, progress)
+  Segment.centered(@hook(progress), angle, @length)
+}
+
+// Whether the girder stays outside a circle round the crane's center pin.
+pub fn Sweep.clears_crane(self, width: F64, radius: F64) -> Bool {
+  @always_has_room(progress => @beam(progress).distance_to(@pivot) - width / 2.0 - radius)
+}
+
+// Whether the girder and the boom both stay `clearance` away from every wire, as seen from above.
+pub fn Sweep.clears_wires(self, width: F64, wires: [Segment], clearance: F64) -> Bool {
+  @always_has_room(progress => @gap_to_wires(progress, width, wires) - clearance)
+}
+
+fn Sweep.gap_to_wires(self, progress: F64, width: F64, wires: [Segment]) -> F64 {
+  beam = @beam(progress)
+  boom = Segment { from: @pivot, to: beam.middle() }
+  var least = F64.infinity()
+  for wire in wires {
+    least = min(least, min(beam.gap(wire) - width / 2.0, boom.gap(wire)))
+  }
+
+  least
+}
+
+// Fixed steps could jump over a near miss. So each step here is too short for any point of the
+// girder or the boom to use up the room that's left.
+fn Sweep.always_has_room(self, room_at: fn(F64) -> F64) -> Bool {
+  travel = max(@longest_travel(), tolerance)
+  var progress = 0.0
+  while progress <= 1.0 {
+    room = room_at(progress)
+    if room < tolerance { return false }
+    progress += room / travel
+  }
+
+  true
+}
+
+// No point of the girder or the boom moves faster than this, in feet for the whole sweep.
+fn Sweep.longest_travel(self) -> F64 {
+  by_boom = (@to.reach - @from.reach).abs() + max(@from.reach, @to.reach) * @turn().abs()
+  by_boom + @length / 2.0 * (@turn() + @to.twist - @from.twist).abs()
+}
