@@ -1,7 +1,7 @@
 // A small crane and other things that tests share, with numbers that are easy to work by hand.
 import ./chart { Chart, Row }
 import ./crane { Crane }
-import ./job { Girder, Truck }
+import ./job { Girder, Job, Truck }
 import ./point { Point }
 import ./units { Coordinate }
 
@@ -34,4 +34,11 @@ pub const east_girder = Girder {
   width: 2,
   center: at(40, 0),
   azimuth: 0,
+}
+
+pub const open_field = Job {
+  title: "Open field",
+  crane: small_crane,
+  girders: [east_girder],
+  trucks: [south_truck],
 }

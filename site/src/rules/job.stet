@@ -67,3 +67,8 @@ pub fn Truck.centerline(self, load_length: Length) -> Segment {
 }
 
 pub fn Hazard.edges(self) -> List<Segment> { geometry.edges(@points, is_closed: @kind.is_area) }
+
+pub fn Hazard.distance_to(self, spot: Vector) -> F64 {
+  if @kind.is_area { return geometry.distance_to_area(@edges(), spot) }
+  geometry.distance_to_edges(@edges(), spot)
+}

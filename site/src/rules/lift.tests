@@ -1,0 +1,68 @@
+import ./chart { Row }
+import ./fixtures { at, east_girder, open_field, small_crane, south_truck }
+
+fn lift_among(hazards: List<Hazard>) -> Lift {
+  check(Job { ..open_field, hazards }, at(0, 0), south_truck, east_girder)
+}
+
+fn line(from: Point, to: Point) -> Hazard {
+  Hazard { id: 1, name: "Line", kind: :overhead_line, points: [from, to], margin: 10 }
+}
+
+test "a lift in the open passes, and is worst at its longer reach" {
+  lift = lift_among([])
+  expect lift.passes() and lift.rating.usage() == 50.0
+  expect lift.worst_moment(small_crane) == WorstMoment { phase: :landing, progress: 1.0, reach: 40 }
+
+  far_pick = check(open_field, at(0, 0), Truck { ..south_truck, center: at(0, -45) }, east_girder)
+  expect far_pick.rating.usage() == 80.0
+  expect far_pick.worst_moment(small_crane).phase == :pickup
+}
+
+test "a dip in the chart fails a lift in mid-swing, though both ends pass" {
+  var job = copy open_field
+  job.crane.chart.set(Row { reach: 30, capacity: 90_000 })
+  job.crane.chart.set(Row { reach: 32.5, capacity: 39_000 })
+  lift = check(job, at(0, 0), south_truck, east_girder)
+  expect lift.faults == [:fails_chart]
+  expect lift.worst_moment(job.crane) == WorstMoment { phase: :swing, progress: 0.25, reach: 32.5 }
+}
+
+test "a lift that leaves the chart is worst at the end that's off it" {
+  near = check(open_field, at(0, 0), Truck { ..south_truck, center: at(0, -18) }, east_girder)
+  expect near.worst_moment(small_crane) == WorstMoment { phase: :pickup, progress: 0.0, reach: 18 }
+  far = check(open_field, at(0, 0), south_truck, Girder { ..east_girder, center: at(81, 0) })
+  expect far.worst_moment(small_crane) == WorstMoment { phase: :landing, progress: 1.0, reach: 81 }
+}
+
+test "the whole footprint keeps the setback from a soft bank" {
+  points: List<Point> = [at(15, -90), at(15, 90), at(90, 0)]
+  bank = Hazard { id: 1, name: "Bank", kind: :soft_bank, points, margin: 5 }
+  expect lift_among([bank]).passes()
+  wider = Hazard { ..bank, margin: 5.1 }
+  expect lift_among([wider]).faults == [:stands_near(wider)]
+}
+
+test "the crane swings the long way to miss a line, and fails if both ways are barred" {
+  (southeast, northwest) = (line(at(30, -30), at(31, -31)), line(at(-30, 30), at(-90, 90)))
+  stub = Girder { ..east_girder, length: 10 }
+  detour = check(Job { ..open_field, hazards: [southeast] }, at(0, 0), south_truck, stub)
+  expect detour.passes() and detour.sweep.turn().to_degrees().is_near(270.0, 1e-9)
+
+  barred = check(Job { ..open_field, hazards: [southeast, northwest] }, at(0, 0), south_truck, stub)
+  expect barred.faults == [:fouls_line(southeast)]
+}
+
+test "the crane can't stand under a line, on the bridge or on the truck's tractor" {
+  behind = line(at(-19, 0), at(-90, 0))
+  expect lift_among([behind]).faults == [:stands_near(behind)]
+  expect footing_faults(open_field, at(29.1, 20)) == [:stands_on_bridge("G1")]
+  expect footing_faults(open_field, at(28.9, 20)) == []
+  expect check(open_field, at(60, -35), south_truck, east_girder).faults.has(:stands_on_truck)
+}
+
+test "a girder that clears the crane at both ends can still strike it on the way" {
+  end_on = Girder { ..east_girder, center: at(41.1, 0), azimuth: 90 }
+  lift = check(Job { ..open_field, girders: [end_on] }, at(0, 0), south_truck, end_on)
+  expect lift.faults == [:strikes_crane]
+}
