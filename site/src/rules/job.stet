@@ -72,3 +72,9 @@ pub fn Hazard.distance_to(self, spot: Vector) -> F64 {
   if @kind.is_area { return geometry.distance_to_area(@edges(), spot) }
   geometry.distance_to_edges(@edges(), spot)
 }
+
+pub fn Girder.may_come_from(self, truck: Truck) -> Bool { @truck is none or @truck == truck.id }
+
+pub fn Girder.may_be_set_from(self, position: Position) -> Bool {
+  @position is none or @position == position.id
+}

@@ -1,0 +1,110 @@
+// Gives each girder to one crane position, or lists it as unliftable.
+import ./crane { Usage }
+import ./job { Girder, Job, Position }
+import ./lift { Lift, check, is_within_chart }
+
+pub data Attempt { position: Position, lift: Lift }
+pub data Group { position: Position, lifts: List<Lift> }
+
+// The attempts that came nearest to passing are first.
+pub data Unliftable { girder: Girder, attempts: List<Attempt> }
+
+// Only this file can make one, so every Schedule on the page keeps the claims of `Schedule.new`.
+pub type Schedule { pub readonly groups: List<Group>, pub readonly unliftable: List<Unliftable> }
+
+spec fn times_listed(groups: [Group], unliftable: [Unliftable], girder: Girder) -> Int {
+  groups.sum(group => group.lifts.count(lift => lift.girder == girder))
+    + unliftable.count(entry => entry.girder == girder)
+}
+
+spec fn is_sound(job: Job, position: Position, lift: Lift) -> Bool {
+  lift.stand == position.center
+    and job.trucks.has(lift.truck)
+    and lift.girder.may_be_set_from(position)
+    and lift.girder.may_come_from(lift.truck)
+    and (not lift.passes() or is_within_chart(job.crane, lift))
+}
+
+spec fn can_be_lifted(job: Job, girder: Girder) -> Bool {
+  any position in job.positions {
+    any truck in job.trucks {
+      girder.may_be_set_from(position)
+        and girder.may_come_from(truck)
+        and check(job, position.center, truck, girder).passes()
+    }
+  }
+}
+
+pub fn Schedule.new(job: Job) -> Schedule {
+  claim every girder: Girder {
+    times_listed(result.groups, result.unliftable, girder)
+      == job.girders.count(other => other == girder)
+  }
+
+  claim result.groups.size == job.positions.size
+  claim every i, group in result.groups { group.position == job.positions[i] }
+  claim every group in result.groups {
+    every lift in group.lifts { lift.passes() and is_sound(job, group.position, lift) }
+  }
+
+  claim every entry in result.unliftable { not can_be_lifted(job, entry.girder) }
+
+  var groups = job.positions.map(position => Group { position, lifts: [] })
+  var unliftable = List<Unliftable>()
+  for girder in job.girders {
+    attempts = attempts_at(job, girder)
+    if attempts.filter(attempt => attempt.lift.passes()).min_by(rank) is some(best) {
+      place = job.positions.find(best.position) else panic("an attempt is at one of the positions")
+      groups[place].lifts.push(best.lift)
+    } else {
+      unliftable.push(Unliftable { girder, attempts: attempts.sorted_by(rank) })
+    }
+  }
+
+  Schedule { groups, unliftable }
+}
+
+fn attempts_at(job: Job, girder: Girder) -> List<Attempt> {
+  claim every attempt in result {
+    attempt.lift.girder == girder and is_sound(job, attempt.position, attempt.lift)
+  }
+
+  claim if can_be_lifted(job, girder) { result.any(attempt => attempt.lift.passes()) }
+
+  var attempts = List<Attempt>()
+  for position in job.positions {
+    for truck in job.trucks {
+      if girder.may_be_set_from(position) and girder.may_come_from(truck) {
+        attempts.push(Attempt { position, lift: check(job, position.center, truck, girder) })
+      }
+    }
+  }
+
+  attempts
+}
+
+// An attempt is better if it has fewer faults, and then if it uses less of the chart.
+fn rank(attempt: Attempt) -> (Int, Bool, Usage, Int) {
+  rating = attempt.lift.rating
+  (attempt.lift.faults.size, rating.weakest is none, rating.usage() else 0, rating.far.units)
+}
+
+pub fn Schedule.used_groups(self) -> List<Group> {
+  @groups.filter(group => not group.lifts.is_empty())
+}
+
+pub fn Schedule.lifted_count(self) -> Int { @groups.sum(group => group.lifts.size) }
+
+// How a girder is set, or for one that can't be, the attempt that came nearest.
+pub fn Schedule.attempt_for(self, girder_id: Int) -> Attempt? {
+  for group in @groups {
+    if group.lifts.first_where(lift => lift.girder.id == girder_id) is some(lift) {
+      return Attempt { position: group.position, lift }
+    }
+  }
+
+  (try @unliftable.first_where(entry => entry.girder.id == girder_id)).attempts.first()
+}
+
+// The lift that uses the most of the chart.
+pub fn Group.governing(self) -> Lift? { @lifts.max_by(lift => lift.rating.usage() else 0) }

@@ -1,0 +1,59 @@
+import ./fixtures { at, east_girder, open_field, south_truck }
+import ./job { Truck }
+
+// A is 40 ft from G1 and 45 ft from G2. B is 45 ft from G1 and 40 ft from G2.
+const two_positions = Job {
+  ..open_field,
+  girders: [
+    east_girder,
+    Girder { ..east_girder, id: 2, name: "G2", center: at(-45, 0) },
+    Girder { ..east_girder, id: 3, name: "G3", center: at(70, 0) },
+  ],
+  positions: [
+    Position { id: 1, name: "A", center: at(0, 0) },
+    Position { id: 2, name: "B", center: at(-5, 0) },
+  ],
+}
+
+fn summary(job: Job) -> Text {
+  schedule = Schedule(job)
+  groups = schedule.groups.map(group => {
+    "{group.position.name}[{group.lifts.map(lift => lift.girder.name).join(" ")}]"
+  })
+
+  "{groups.join(" ")} unliftable[{schedule.unliftable.map(entry => entry.girder.name).join(" ")}]"
+}
+
+test "each girder goes to the position that has the most to spare" {
+  expect summary(two_positions) == "A[G1] B[G2] unliftable[G3]"
+}
+
+test "a tie goes to the earlier position, and not to both" {
+  var job = copy two_positions
+  job.positions[1].center = at(0, 0)
+  expect summary(job) == "A[G1 G2] B[] unliftable[G3]"
+}
+
+test "a girder that's tied to a position is set from there or not at all" {
+  var job = copy two_positions
+  job.girders[0].position = 2
+  expect summary(job) == "A[] B[G1 G2] unliftable[G3]"
+  job.girders[0].weight = 60_000
+  expect summary(job) == "A[] B[G2] unliftable[G1 G3]"
+}
+
+test "a girder comes from the best truck, unless it's tied to one" {
+  var job = copy two_positions
+  job.trucks.insert(0, Truck { ..south_truck, id: 2, name: "T2", center: at(0, -48) })
+  expect Schedule(job).attempt_for(1)?.lift.truck.name == "T1"
+  job.girders[0].truck = 2
+  expect Schedule(job).attempt_for(1)?.lift.truck.name == "T2"
+}
+
+test "with no positions, no trucks or no chart, every girder is unliftable" {
+  expect summary(Job { ..two_positions, positions: [] }) == " unliftable[G1 G2 G3]"
+  expect summary(Job { ..two_positions, trucks: [] }) == "A[] B[] unliftable[G1 G2 G3]"
+  var job = copy two_positions
+  job.crane.chart.rows.clear()
+  expect summary(job) == "A[] B[] unliftable[G1 G2 G3]"
+}
