@@ -92,3 +92,38 @@ pub fn distance_to_area(outline: [Segment], spot: Vector) -> F64 {
 
   if windings != 0 { 0.0 } else { distance_to_edges(outline, spot) }
 }
+
+pub data Bounds { west: F64, east: F64, south: F64, north: F64 }
+
+pub fn bounds(spots: [Vector]) -> Bounds? {
+  first = try spots.first()
+  var box = Bounds { west: first.east, east: first.east, south: first.north, north: first.north }
+  for spot in spots {
+    (box.west, box.east) = (min(box.west, spot.east), max(box.east, spot.east))
+    (box.south, box.north) = (min(box.south, spot.north), max(box.north, spot.north))
+  }
+
+  box
+}
+
+pub fn Bounds.width(self) -> F64 { max(@east - @west, 0.0) }
+
+pub fn Bounds.height(self) -> F64 { max(@north - @south, 0.0) }
+
+pub fn Bounds.grown(self, margin: F64) -> Bounds {
+  Bounds {
+    west: @west - margin,
+    east: @east + margin,
+    south: @south - margin,
+    north: @north + margin,
+  }
+}
+
+pub fn Bounds.overlap(self, other: Bounds) -> Bounds {
+  Bounds {
+    west: max(@west, other.west),
+    east: min(@east, other.east),
+    south: max(@south, other.south),
+    north: min(@north, other.north),
+  }
+}

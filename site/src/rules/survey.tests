@@ -1,0 +1,56 @@
+import ./example
+import ./fixtures { at, east_girder, open_field, south_truck }
+import ./job { Position, Truck }
+import ./schedule { Schedule }
+
+fn search(job: Job) -> Proposal {
+  grid = Grid(job)
+  var spots = List<Spot>()
+  for row in 0..grid.rows { spots.append(grid.survey_row(job, row)) }
+  propose(job, spots)
+}
+
+// No spot is within 90 ft of both end spans and a truck. G5 is over 60 ft from any firm ground, so
+// its 74,600 lb is at best on the row for 70 ft, which is 97,000 lb.
+test "two positions set the whole example, and the schedule agrees" {
+  proposal = search(example.alder_creek)
+  expect (proposal.centers.size, proposal.lifted_count) == (2, 12)
+  expect proposal.worst_usage == 77.0
+
+  positions = List.filled_by(2, id => Position { id, name: "P", center: proposal.centers[id] })
+  expect Schedule(Job { ..example.alder_creek, positions }).lifted_count() == 12
+}
+
+test "a girder that nothing can lift doesn't stop the others" {
+  heavy = Girder { ..east_girder, id: 2, weight: 95_001, center: at(50, 0) }
+  proposal = search(Job { ..open_field, girders: [east_girder, heavy] })
+  expect (proposal.centers.size, proposal.lifted_count) == (1, 1)
+}
+
+test "nothing is proposed without a truck in reach, or without a girder" {
+  distant = Truck { ..south_truck, center: at(10_000, -10_000) }
+  expect search(Job { ..open_field, trucks: [distant] }).centers == []
+  expect search(Job { ..open_field, trucks: [] }).centers == []
+  expect search(Job { ..open_field, girders: [] }).centers == []
+}
+
+test "a position on the plan is used where the grid found nothing" {
+  job = Job { ..open_field, positions: [Position { id: 1, name: "A", center: at(0.3, 0.7) }] }
+  expect propose(job, []).centers == [at(0.3, 0.7)]
+}
+
+test "the survey's shortcuts give the same answers as the full check" (east: i8, north: i8) {
+  stand = Vector { east: F64(east), north: F64(north) }.snapped()
+  var job = copy example.alder_creek
+  job.girders[7].truck = 2
+  expected = job.girders.map(girder => {
+    trucks = job.trucks.filter(truck => girder.may_come_from(truck))
+    lifts = trucks.map(truck => lift.check(job, stand, truck, girder))
+    lifts.filter(one => one.passes()).filter_map(one => one.rating.usage()).min()
+  })
+
+  match try_spot(job, stand) {
+    some(spot) => expect spot.usages == expected
+    none => expect expected.all(usage => usage is none)
+  }
+}
