@@ -57,6 +57,6 @@ fn Search.extend(edit self, chosen: List<Size>, missing: [Int]) {
   })
 
   for (option, rest) in branches.sorted_by(branch => branch.1.size) {
-    @extend(chosen + [option], rest)
+    @extend((copy chosen) + [option], rest)
   }
 }

@@ -1,5 +1,5 @@
 // Checks one girder, from one truck, with the crane in one place.
-import ./crane { Crane, Rating, can_hold }
+import ./crane { Crane, Rating, Usage, can_hold }
 import ./geometry { Vector }
 import ./job { Girder, Hazard, Job, Truck, truck_width }
 import ./point { Point, distance }
@@ -122,4 +122,18 @@ pub fn Lift.worst_moment(self, crane: Crane) -> WorstMoment {
     progress = (F64(reach) - @sweep.from.reach) / (@sweep.to.reach - @sweep.from.reach)
     WorstMoment { phase: :swing, progress, reach }
   }
+}
+
+// Many owners call a lift critical, and ask for more care, above this share of the chart.
+pub const critical_usage: Usage = 75
+
+pub table Status | label: Str {
+  routine        | "OK"
+  critical       | "Critical"
+  failed         | "Fails"
+}
+
+pub fn Lift.status(self) -> Status {
+  if not @passes() { return :failed }
+  if @rating.usage() is some(usage) and usage > critical_usage { :critical } else { :routine }
 }

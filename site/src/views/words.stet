@@ -1,0 +1,75 @@
+// How numbers and findings are worded, on the screen and on the sheets alike.
+import ../rules/crane { Crane, Usage }
+import ../rules/job { Job, Position }
+import ../rules/lift { Fault, Lift }
+import ../rules/schedule { Unliftable }
+import ../rules/units { Feet }
+
+pub fn pounds(weight: Int) -> Text { "{weight.with_commas()} lb" }
+
+pub fn feet(length: Feet) -> Text { "{length} ft" }
+
+pub fn percent(usage: Usage?) -> Text {
+  if usage is some(share) { "{share}%" } else { "Off chart" }
+}
+
+pub fn faults(rig: Crane, one: Lift) -> Text {
+  one.faults.map(found => fault(rig, one, found)).join(" ")
+}
+
+fn fault(rig: Crane, one: Lift, found: Fault) -> Text {
+  match found {
+    :stands_near(hazard) => "The crane stands too near {hazard.name}."
+    :stands_on_bridge(girder) => "The crane stands where {girder} lands."
+    :stands_on_truck => "The crane stands on {one.truck.name}."
+    :fails_chart => chart_fault(rig, one)
+    :strikes_crane => "The girder passes over the crane's footprint."
+    :fouls_line(line) => "The girder or boom comes within {feet(line.margin)} of {line.name}."
+  }
+}
+
+fn chart_fault(rig: Crane, one: Lift) -> Text {
+  first_row = rig.chart.rows.first() else return "The load chart is empty."
+  reach = one.worst_moment(rig).reach
+  if one.rating.usage() is some(usage) {
+    return "At {feet(reach)} the load is {usage}% of the chart, over the {rig.allowed_percent}% limit."
+  }
+
+  side = if reach < first_row.reach { "short of" } else { "beyond" }
+  "A reach of {feet(reach)} is {side} the chart."
+}
+
+// One line for each position that was tried, about the truck that came nearest from there.
+pub fn reasons(whole: Job, entry: Unliftable) -> List<Text> {
+  if whole.trucks.is_empty() { return ["There's no truck on the plan."] }
+  if whole.positions.is_empty() { return ["There's no crane position on the plan."] }
+
+  var lines = Map<Int, Text>()
+  for attempt in entry.attempts {
+    if lines.has(attempt.position.id) { continue }
+    why = faults(whole.crane, attempt.lift)
+    lines[attempt.position.id] =
+      "From {attempt.position.name}, off {attempt.lift.truck.name}: {why}"
+  }
+
+  lines.values()
+}
+
+pub fn verdict(plan: schedule.Schedule) -> Text {
+  lifted = plan.lifted_count()
+  total = lifted + plan.unliftable.size
+  if total == 0 { return "No girders yet" }
+  if lifted == 0 { return "No girder can be set" }
+  "{lifted} of {total.with_noun("girder")} set from {plan.used_groups().size.with_noun("position")}"
+}
+
+pub fn why_idle(whole: Job, position: Position) -> Text {
+  match lift.footing_faults(whole, position.center).first() {
+    some(:stands_near(hazard)) => "The crane can't stand here: it's too near {hazard.name}."
+    some(:stands_on_bridge(girder)) => "The crane can't stand here: it's where {girder} lands."
+    else => "No girder is set from here."
+  }
+}
+
+// The class that gives a position, and all that it sets, one color.
+pub fn tone(position: Position) -> HtmlName { "tone-{position.id.floor_mod(6)}" }
