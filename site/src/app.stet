@@ -1,13 +1,8 @@
 import site
-import ./state/work
-import ./views/lift_list { LiftList }
-import ./views/words
+import ./views/plan_screen { PlanScreen }
 
 const config = site.Config { base: "./" }
 
 view Page() {
-  <main class="flow narrow">
-    <h2 class="verdict">{words.verdict(work.plan)}</h2>
-    <LiftList/>
-  </main>
+  <main style.height="100dvh"><PlanScreen/></main>
 }

@@ -21,8 +21,8 @@ pub const made_up_crane = Crane {
 }
 
 const creek_centerline: List<Point> = [
-  at(22, 95), at(19, 70), at(11, 45), at(4, 20), at(1, -5), at(2, -30), at(5, -55), at(3, -80),
-  at(-5, -105), at(-16, -128), at(-22, -150),
+  at(14, 260), at(27, 170), at(23, 100), at(19, 70), at(11, 45), at(4, 20), at(1, -5), at(2, -30),
+  at(5, -55), at(3, -80), at(-5, -105), at(-16, -128), at(-24, -170), at(-15, -290),
 ]
 
 pub const alder_creek = Job {
@@ -41,7 +41,7 @@ pub const alder_creek = Job {
       id: 4,
       name: "69 kV line",
       kind: :overhead_line,
-      points: [at(-175, 48), at(-45, 60), at(80, 66), at(178, 42)],
+      points: [at(-330, 34), at(-175, 48), at(-45, 60), at(80, 66), at(178, 42), at(330, 36)],
       margin: 20,
     },
   ],

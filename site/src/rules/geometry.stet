@@ -93,6 +93,17 @@ pub fn distance_to_area(outline: [Segment], spot: Vector) -> F64 {
   if windings != 0 { 0.0 } else { distance_to_edges(outline, spot) }
 }
 
+// The first stretch, from the west, in which a line that runs due east is inside an area.
+pub fn first_chord(outline: [Segment], north: F64) -> Segment? {
+  crossed = outline.filter(edge => (edge.from.north <= north) != (edge.to.north <= north))
+  crossings = crossed.map(edge => {
+    edge.from.toward(edge.to, (north - edge.from.north) / (edge.to.north - edge.from.north))
+  })
+
+  [from, to, ..] = crossings.sorted_by(spot => spot.east) else return none
+  Segment { from, to }
+}
+
 pub data Bounds { west: F64, east: F64, south: F64, north: F64 }
 
 pub fn bounds(spots: [Vector]) -> Bounds? {
@@ -126,4 +137,8 @@ pub fn Bounds.overlap(self, other: Bounds) -> Bounds {
     south: max(@south, other.south),
     north: min(@north, other.north),
   }
+}
+
+pub fn Bounds.middle(self) -> Vector {
+  Vector { east: mix(@west, @east, 0.5), north: mix(@south, @north, 0.5) }
 }

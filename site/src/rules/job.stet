@@ -78,3 +78,25 @@ pub fn Girder.may_come_from(self, truck: Truck) -> Bool { @truck is none or @tru
 pub fn Girder.may_be_set_from(self, position: Position) -> Bool {
   @position is none or @position == position.id
 }
+
+pub const usual_girder_length: Length = 80
+
+// A truck is drawn long enough for the longest girder that it may bring.
+pub fn Job.trailer_length(self, truck: Truck) -> Length {
+  loads = @girders.filter(girder => girder.may_come_from(truck))
+  loads.map(girder => girder.length).max() else usual_girder_length
+}
+
+// A box round the girders, the trucks, the positions and the nearest corner of each hazard, since a
+// creek or a line may run on for a long way. It's none if the plan is empty.
+pub fn Job.extent(self) -> geometry.Bounds? {
+  var lines = @girders.map(girder => girder.seated())
+  for truck in @trucks { lines.push(truck.centerline(@trailer_length(truck))) }
+  var spots = lines.flat_map(line => [line.from, line.to])
+  for position in @positions { spots.push(Vector.of(position.center)) }
+
+  outlines = @hazards.map(hazard => hazard.points.map(corner => Vector.of(corner)))
+  work = geometry.bounds(spots) else return geometry.bounds(outlines.flat_map(corners => corners))
+  nearest = outlines.filter_map(corners => corners.min_by(it => it.distance_to(work.middle())))
+  geometry.bounds(spots + nearest)
+}

@@ -1,0 +1,28 @@
+.plan-screen {
+  display: grid;
+  grid-template: "tools side" auto "plan side" minmax(16rem, 1fr) "lift side" auto / minmax(0, 1fr) 23rem;
+  height: 100%;
+}
+
+.frame { grid-area: plan; position: relative; }
+.zoom { position: absolute; right: 0.6rem; bottom: 0.6rem; display: grid; gap: 0.25rem; }
+
+aside {
+  grid-area: side;
+  display: flex;
+  flex-direction: column;
+  min-height: 0;
+  border-left: 1px solid var(--border);
+}
+
+.results { flex: 1; overflow-y: auto; }
+.verdict { margin: 0.8rem 1rem 0.6rem; font-size: 1.05rem; }
+
+@media (max-width: 60rem) {
+  .plan-screen {
+    grid-template: "tools" auto "plan" min(55vh, 90vw) "lift" auto "side" auto / minmax(0, 1fr);
+    height: auto;
+  }
+
+  aside { border-left: 0; border-top: 1px solid var(--border); }
+}

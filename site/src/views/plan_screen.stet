@@ -1,0 +1,36 @@
+// The main screen: the plan, with the results beside it.
+import icons { Icon }
+import ../state/camera
+import ../state/work
+import ./lift_list { LiftList }
+import ./site_plan { SitePlan }
+import ./words
+
+pub view PlanScreen() {
+  <div class="plan-screen">
+    <div class="frame">
+      <SitePlan/>
+      <ZoomButtons/>
+    </div>
+    <aside aria-label="Results">
+      <div class="results">
+        <h2 class="verdict" aria-live="polite">{words.verdict(work.plan)}</h2>
+        <LiftList/>
+      </div>
+    </aside>
+  </div>
+}
+
+view ZoomButtons() {
+  <div class="zoom">
+    <button class="icon small" aria-label="Zoom in" on.click={camera.zoom(1.4)}>
+      <Icon name={icons.plus}/>
+    </button>
+    <button class="icon small" aria-label="Zoom out" on.click={camera.zoom(1.0 / 1.4)}>
+      <Icon name={icons.minus}/>
+    </button>
+    <button class="icon small" aria-label="Fit to the work" on.click={camera.show_all()}>
+      <Icon name={icons.maximize}/>
+    </button>
+  </div>
+}

@@ -1,0 +1,9 @@
+#plan {
+  position: absolute;
+  inset: 0;
+  width: 100%;
+  height: 100%;
+  background: var(--paper);
+  touch-action: none;
+  user-select: none;
+}

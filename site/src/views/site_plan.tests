@@ -1,0 +1,28 @@
+import test_tabs { css, open_tab }
+
+with test_tabs
+
+test "things are drawn where they are, with north up, in the color of their position" {
+  tab = open_tab("/")
+  expect tab.texts(css(".girder.tone-3")) == ["G6", "G7"]
+  expect tab.texts(css(".girder.unliftable")) == ["G5"]
+  beam = css(".girder.unliftable rect")
+  expect tab.attribute(beam, "transform") == "translate(0.0,-13.5) rotate(0.0)"
+  expect tab.attribute(beam, "width") == "100"
+  footprint = css(".position.tone-3 .footprint")
+  expect ["cx", "cy", "r"].map(name => tab.attribute(footprint, name) else "") == ["54", "36", "16"]
+  expect tab.attribute(css(".wire"), "points")
+    == "-330.0,-34.0 -175.0,-48.0 -45.0,-60.0 80.0,-66.0 178.0,-42.0 330.0,-36.0"
+  expect tab.attribute(css(".overhead_line .margin"), "stroke-width") == "40"
+}
+
+test "the scale bar stays true as the plan is zoomed" {
+  tab = open_tab("/")
+  for button in ["Zoom in", "Zoom in", "Zoom out", "Fit to the work"] {
+    tab.click(button)
+    (number, _) = tab.texts(css(".compass text"))[1].cut(' ')
+    across_footprint = tab.bounding_box(css(".position.tone-3 .footprint")).width
+    measured = tab.bounding_box(css(".compass .bar")).width / across_footprint * 32.0
+    expect measured.is_near(number.to_float() else 0.0, 1.0)
+  }
+}
