@@ -11,6 +11,10 @@ pub fn Vector.of(point: Point) -> Vector {
   Vector { east: F64(point.east), north: F64(point.north) }
 }
 
+pub fn Vector.plus(self, offset: Vector) -> Vector {
+  Vector { east: @east + offset.east, north: @north + offset.north }
+}
+
 pub fn Vector.distance_to(self, other: Vector) -> F64 {
   (across, up) = (other.east - @east, other.north - @north)
   (across * across + up * up).sqrt()

@@ -1,0 +1,113 @@
+// Moving, reshaping and removing the things on the plan.
+import ./geometry { Vector }
+import ./job { Job }
+import ./point { Point }
+import ./units { Azimuth, Degrees }
+
+pub type Item = girder(id: Int) | truck(id: Int) | position(id: Int) | hazard(id: Int)
+
+// What a drag has hold of. Pulling on a hazard's side gives it a new corner there.
+pub type Grip = body | nose | corner(Size) | side(Size)
+
+pub fn name_of(plan: Job, item: Item) -> Text? {
+  match item {
+    :girder(id) => "Girder {(try plan.girders.first_where(it => it.id == id)).name}"
+    :truck(id) => "Truck {(try plan.trucks.first_where(it => it.id == id)).name}"
+    :position(id) => "Position {(try plan.positions.first_where(it => it.id == id)).name}"
+    :hazard(id) => (try plan.hazards.first_where(it => it.id == id)).name
+  }
+}
+
+// Where an item can be gripped, other than by its body.
+pub fn handles(plan: Job, item: Item) -> List<(Grip, Vector)> {
+  var found = List<(Grip, Vector)>()
+  for girder in plan.girders {
+    if item == :girder(girder.id) { found.push((:nose, girder.seated().to)) }
+  }
+
+  for truck in plan.trucks {
+    if item == :truck(truck.id) {
+      found.push((:nose, truck.centerline(plan.trailer_length(truck)).to))
+    }
+  }
+
+  for hazard in plan.hazards {
+    if item != :hazard(hazard.id) { continue }
+    for i, edge in hazard.edges() { found.push((:side(i), edge.middle())) }
+    for i, corner in hazard.points { found.push((:corner(i), Vector.of(corner))) }
+  }
+
+  found
+}
+
+// Pulls a grip by `offset` from where it is.
+pub fn pull(edit plan: Job, item: Item, grip: Grip, offset: Vector) {
+  if grip == :body { return slide(edit plan, item, offset) }
+  (_, handle) = handles(plan, item).first_where(found => found.0 == grip) else return
+  target = handle.plus(offset)
+  if grip == :nose { return aim(edit plan, item, target) }
+  for edit hazard in plan.hazards {
+    if item != :hazard(hazard.id) { continue }
+    if grip is :corner(i) { hazard.points[i] = target.snapped() }
+    if grip is :side(i) { hazard.points.insert(i + 1, target.snapped()) }
+  }
+}
+
+fn slide(edit plan: Job, item: Item, offset: Vector) {
+  for edit girder in plan.girders {
+    if item == :girder(girder.id) { girder.center = shifted(girder.center, offset) }
+  }
+
+  for edit truck in plan.trucks {
+    if item == :truck(truck.id) { truck.center = shifted(truck.center, offset) }
+  }
+
+  for edit position in plan.positions {
+    if item == :position(position.id) { position.center = shifted(position.center, offset) }
+  }
+
+  for edit hazard in plan.hazards {
+    if item == :hazard(hazard.id) { hazard.points = hazard.points.map(it => shifted(it, offset)) }
+  }
+}
+
+fn shifted(from: Point, offset: Vector) -> Point { Vector.of(from).plus(offset).snapped() }
+
+fn aim(edit plan: Job, item: Item, target: Vector) {
+  for edit girder in plan.girders {
+    if item == :girder(girder.id) { girder.azimuth = azimuth_to(girder.center, target) }
+  }
+
+  for edit truck in plan.trucks {
+    if item == :truck(truck.id) { truck.azimuth = azimuth_to(truck.center, target) }
+  }
+}
+
+// It's in whole degrees, so that a hand can find a right angle.
+fn azimuth_to(from: Point, target: Vector) -> Azimuth {
+  Degrees(Vector.of(from).angle_to(target).to_degrees().round().to_int_clamped().floor_mod(360))
+}
+
+// A girder that was tied to the removed truck or position may then use any.
+pub fn remove(edit plan: Job, item: Item) {
+  match item {
+    :girder(id) => plan.girders.retain(it => it.id != id)
+    :truck(id) => plan.trucks.retain(it => it.id != id)
+    :position(id) => plan.positions.retain(it => it.id != id)
+    :hazard(id) => plan.hazards.retain(it => it.id != id)
+  }
+
+  for edit girder in plan.girders {
+    if item is :truck(id) and girder.truck == id { girder.truck = none }
+    if item is :position(id) and girder.position == id { girder.position = none }
+  }
+}
+
+// Does nothing if the hazard has no corner to spare.
+pub fn remove_corner(edit plan: Job, hazard_id: Int, corner: Size) {
+  for edit hazard in plan.hazards {
+    if hazard.id == hazard_id and max(corner, hazard.kind.fewest_points) < hazard.points.size {
+      _ = hazard.points.remove(corner)
+    }
+  }
+}

@@ -1,0 +1,55 @@
+import ./fixtures { at, open_field }
+import ./job { Hazard, Position }
+
+// Everything has the id 1, so an edit that confuses two kinds will show.
+const one_of_each = Job {
+  ..open_field,
+  positions: [Position { id: 1, name: "A", center: at(0, 0) }],
+  hazards: [
+    Hazard {
+      id: 1,
+      name: "Line",
+      kind: :overhead_line,
+      points: [at(0, 90), at(50, 90)],
+      margin: 10,
+    },
+  ],
+}
+
+fn pulled(item: Item, grip: Grip, east: F64, north: F64) -> Job {
+  var plan = one_of_each
+  pull(edit plan, item, grip, Vector { east, north })
+  plan
+}
+
+test "pulling a body moves just that item, and stops at the plan's edge" {
+  var expected = copy one_of_each
+  expected.trucks[0].center = at(2.5, -33)
+  expect pulled(:truck(1), :body, 2.54, -3.0) == expected
+  expect pulled(:position(1), :body, 1e9, 0.0).positions[0].center == at(10_000, 0)
+  expect pulled(:hazard(1), :body, 1.0, 2.0).hazards[0].points == [at(1, 92), at(51, 92)]
+}
+
+test "pulling a nose turns the item about its center" {
+  girder = pulled(:girder(1), :nose, -30.0, 0.0).girders[0]
+  expect girder.azimuth == 315 and girder.center == at(40, 0)
+  expect pulled(:truck(1), :nose, 0.0, -50.0).trucks[0].azimuth == 135
+}
+
+test "corners move, come and go, but a line keeps two" {
+  expect pulled(:hazard(1), :corner(1), 0.0, 5.0).hazards[0].points == [at(0, 90), at(50, 95)]
+  var plan = pulled(:hazard(1), :side(0), 0.0, 5.0)
+  expect plan.hazards[0].points == [at(0, 90), at(25, 95), at(50, 90)]
+  remove_corner(edit plan, 1, 0)
+  remove_corner(edit plan, 1, 0)
+  expect plan.hazards[0].points == [at(25, 95), at(50, 90)]
+}
+
+test "removing a truck or a position unties its girders" {
+  var plan = copy one_of_each
+  (plan.girders[0].truck, plan.girders[0].position) = (1, 1)
+  remove(edit plan, :truck(1))
+  expect plan.girders[0].truck is none and plan.girders[0].position == 1
+  remove(edit plan, :position(1))
+  expect plan == Job { ..one_of_each, trucks: [], positions: [] }
+}
