@@ -1,8 +1,51 @@
+import icons { Icon }
 import site
+import widgets/tooltips
+import ./state/commands
+import ./state/work
+import ./views/icon_button { IconButton }
 import ./views/plan_screen { PlanScreen }
 
 const config = site.Config { base: "./" }
 
 view Page() {
-  <main style.height="100dvh"><PlanScreen/></main>
+  <div class="app" on.keydown={commands.press(event)}>
+    <TopBar/>
+    if work.is_unreadable {
+      <p class="alert warning">
+        "The job that was saved here couldn't be read, so this is the example."
+      </p>
+    }
+    <main><PlanScreen/></main>
+    <tooltips.Tooltips/>
+  </div>
+}
+
+view TopBar() {
+  <header class="top-bar">
+    <span class="logo"><Icon name={icons.construction}/></span>
+    <hgroup>
+      <h1>"Bridge Girder Crane Positions"</h1>
+      <input
+        aria-label="Job name"
+        placeholder="Name this job"
+        value={work.saved.title}
+        on.change={work.change(it => it.title = value)}
+      />
+    </hgroup>
+    <div class="actions">
+      <IconButton
+        icon={icons.undo_2}
+        label="Undo"
+        disabled={not work.can_undo}
+        on.click={work.step_back()}
+      />
+      <IconButton
+        icon={icons.redo_2}
+        label="Redo"
+        disabled={not work.can_redo}
+        on.click={work.step_forward()}
+      />
+    </div>
+  </header>
 }

@@ -1,7 +1,73 @@
-// The job that's open, and its schedule.
+// The job that's open, its history, and its schedule.
+import storage
+import extra/undo { History }
+import ../rules/edits { Grip, Item }
 import ../rules/example
+import ../rules/geometry { Vector }
 import ../rules/job { Job }
+import ../rules/job_file
 import ../rules/schedule { Schedule }
 
-pub var current: Job = example.alder_creek
+data Drag { item: Item, grip: Grip, offset: Vector }
+
+var history = History<Job>.new(max_steps: 200)
+var drag: Drag? = none
+
+live slot = storage.slot(
+  "girder-job",
+  example.alder_creek,
+  from_text: job_file.read,
+  on.outside_change: @history.clear(),
+)
+
+pub live saved = @slot.value
+
+// A drag shows here at once, but isn't saved until it's dropped.
+pub live current = if @drag is some(held) { dragged(@saved, held) } else { @saved }
 pub live plan = Schedule(@current)
+
+pub live is_unreadable = @slot.is_unreadable
+pub live is_dragging = @drag is not none
+pub live can_undo = @history.can_undo()
+pub live can_redo = @history.can_redo()
+
+fn dragged(take moved: Job, held: Drag) -> Job {
+  edits.pull(edit moved, held.item, held.grip, held.offset)
+  moved
+}
+
+// Makes one step of the history, unless nothing changes.
+pub fn change(make_change: fn(edit Job)) {
+  var next = copy @saved
+  @history.change(edit next, make_change)
+  store(next)
+}
+
+pub fn step_back() {
+  var next = copy @saved
+  @history.undo(edit next)
+  store(next)
+}
+
+pub fn step_forward() {
+  var next = copy @saved
+  @history.redo(edit next)
+  store(next)
+}
+
+fn store(next: Job) {
+  @drag = none
+  if next != @saved { @slot.set(next) }
+}
+
+pub fn drag_by(item: Item, grip: Grip, step: Vector) {
+  offset = if @drag is some(held) { held.offset.plus(step) } else { step }
+  @drag = Drag { item, grip, offset }
+}
+
+pub fn drop() {
+  held = @drag else return
+  change(it => it = dragged(it, held))
+}
+
+pub fn cancel_drag() { @drag = none }

@@ -5,7 +5,16 @@
 }
 
 .frame { grid-area: plan; position: relative; }
-.zoom { position: absolute; right: 0.6rem; bottom: 0.6rem; display: grid; gap: 0.25rem; }
+
+.zoom {
+  position: absolute;
+  right: 0.6rem;
+  bottom: 0.6rem;
+  display: grid;
+  border: 1px solid var(--border);
+  border-radius: var(--radius);
+  background: var(--background);
+}
 
 aside {
   grid-area: side;

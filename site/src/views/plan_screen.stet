@@ -1,7 +1,8 @@
 // The main screen: the plan, with the results beside it.
-import icons { Icon }
+import icons
 import ../state/camera
 import ../state/work
+import ./icon_button { IconButton }
 import ./lift_list { LiftList }
 import ./site_plan { SitePlan }
 import ./words
@@ -23,14 +24,8 @@ pub view PlanScreen() {
 
 view ZoomButtons() {
   <div class="zoom">
-    <button class="icon small" aria-label="Zoom in" on.click={camera.zoom(1.4)}>
-      <Icon name={icons.plus}/>
-    </button>
-    <button class="icon small" aria-label="Zoom out" on.click={camera.zoom(1.0 / 1.4)}>
-      <Icon name={icons.minus}/>
-    </button>
-    <button class="icon small" aria-label="Fit to the work" on.click={camera.show_all()}>
-      <Icon name={icons.maximize}/>
-    </button>
+    <IconButton icon={icons.plus} label="Zoom in" on.click={camera.zoom(1.4)}/>
+    <IconButton icon={icons.minus} label="Zoom out" on.click={camera.zoom(1.0 / 1.4)}/>
+    <IconButton icon={icons.maximize} label="Fit to the work" on.click={camera.show_all()}/>
   </div>
 }

@@ -4,14 +4,15 @@ import extra/gestures
 import ../rules/job { Girder }
 import ../rules/lift
 import ../state/camera
+import ../state/pointer
+import ../state/selection
 import ../state/work
+import ./pieces { Handles, Piece }
 import ./shapes { Compass, GirderShape, HazardLabel, HazardShape, PositionShape, TruckShape }
 import ./svg
 import ./words
 
 pub view SitePlan() {
-  var pointers = gestures.Pointers.new()
-
   task measure {
     await page.watch_rect("#plan", found => {
       if found is some(box) { camera.resize(box.width, box.height) }
@@ -23,37 +24,55 @@ pub view SitePlan() {
     role="group"
     aria-label="Site plan"
     viewBox={svg.view_box(camera.visible)}
-    on.pointerdown={@pointers.press(event)}
-    on.pointermove={if @pointers.move(event) is some(motion) { camera.follow(motion) }}
-    on.pointerup={@pointers.lift(event)}
-    on.pointercancel={@pointers.cancel(event)}
+    on.pointerdown={pointer.press(event)}
+    on.pointermove={pointer.move(event)}
+    on.pointerup={pointer.release(event)}
+    on.pointercancel={pointer.cancel(event)}
     on.wheel.prevent={camera.follow(gestures.wheel(event, always_zooms: true))}
   >
     <shapes.GraphPaper shown={camera.visible} pixel={camera.pixel}/>
-    for hazard in work.current.hazards { <HazardShape hazard={hazard}/> }
-    for hazard in work.current.hazards {
-      <HazardLabel hazard={hazard} shown={camera.visible} pixel={camera.pixel}/>
-    }
-    for truck in work.current.trucks {
-      <TruckShape
-        truck={truck}
-        trailer_length={work.current.trailer_length(truck)}
-        pixel={camera.pixel}
-      />
-    }
-    for girder in work.current.girders {
+    <Hazards/>
+    <TrucksAndGirders/>
+    <Positions/>
+    if selection.item is some(item) { <Handles item={item}/> }
+    <Compass shown={camera.visible} pixel={camera.pixel}/>
+  </svg>
+}
+
+view Hazards() {
+  for hazard in work.current.hazards.sorted_by(it => Int(it.kind)) {
+    <Piece item={:hazard(hazard.id)}><HazardShape hazard={hazard}/></Piece>
+  }
+  for hazard in work.current.hazards {
+    <HazardLabel hazard={hazard} shown={camera.visible} pixel={camera.pixel}/>
+  }
+}
+
+view TrucksAndGirders() {
+  for truck in work.current.trucks {
+    length = work.current.trailer_length(truck)
+    <Piece item={:truck(truck.id)}>
+      <TruckShape truck={truck} trailer_length={length} pixel={camera.pixel}/>
+    </Piece>
+  }
+  for girder in work.current.girders {
+    <Piece item={:girder(girder.id)}>
       <GirderShape girder={girder} tone={tone_of(girder)} pixel={camera.pixel}/>
-    }
-    for position in work.current.positions {
+    </Piece>
+  }
+}
+
+view Positions() {
+  for position in work.current.positions {
+    <Piece item={:position(position.id)}>
       <PositionShape
         position={position}
         footprint={work.current.crane.footprint}
         can_stand={lift.footing_faults(work.current, position.center).is_empty()}
         pixel={camera.pixel}
       />
-    }
-    <Compass shown={camera.visible} pixel={camera.pixel}/>
-  </svg>
+    </Piece>
+  }
 }
 
 fn tone_of(girder: Girder) -> HtmlName {

@@ -1,0 +1,19 @@
+// Reads a job that was saved in the browser or in a file, which someone may have edited by hand.
+import json
+import ./job { Job }
+
+pub fn read(text: Str) -> Job? {
+  found = try json.try_decode<Job>(text)
+  if has_sound_ids(found) { found } else { none }
+}
+
+fn has_sound_ids(found: Job) -> Bool {
+  (trucks, positions) = (found.trucks.map(it => it.id), found.positions.map(it => it.id))
+  for girder in found.girders {
+    if girder.truck is some(id) and not trucks.has(id) { return false }
+    if girder.position is some(id) and not positions.has(id) { return false }
+  }
+
+  lists = [trucks, positions, found.girders.map(it => it.id), found.hazards.map(it => it.id)]
+  lists.all(ids => Set.of(ids).size == ids.size)
+}

@@ -1,0 +1,28 @@
+// What the keyboard can do from anywhere on the page.
+import widgets/shortcuts { Command }
+import ./pointer
+import ./selection
+import ./work
+
+pub type Action = undo | redo | remove | cancel
+
+pub const all: List<Command<Action>> = [
+  Command { id: :undo, label: "Undo", keys: "mod+z" },
+  Command { id: :redo, label: "Redo", keys: "mod+shift+z" },
+  Command { id: :remove, label: "Remove what's selected", keys: "delete" },
+  Command { id: :cancel, label: "Cancel a drag, or select nothing", keys: "escape" },
+]
+
+var listener = shortcuts.Listener()
+
+pub fn press(event: KeyEvent) {
+  chosen = @listener.press(event, all) else return
+  was_dragging = work.is_dragging
+  pointer.let_go()
+  match chosen {
+    :undo => if not was_dragging { work.step_back() }
+    :redo => work.step_forward()
+    :remove => selection.remove()
+    :cancel => if not was_dragging { selection.pick(none) }
+  }
+}

@@ -1,0 +1,26 @@
+// What's selected on the plan.
+import ../rules/edits { Item }
+import ../rules/geometry { Vector }
+import ./work
+
+var picked: Item? = none
+
+// An undo, or another tab, may take away what was picked.
+pub live item: Item? = if @picked is some(it) and edits.name_of(work.saved, it) is not none {
+  it
+} else {
+  none
+}
+
+pub fn pick(next: Item?) { @picked = next }
+
+pub fn nudge(offset: Vector) {
+  chosen = @item else return
+  work.change(it => edits.pull(edit it, chosen, :body, offset))
+}
+
+pub fn remove() {
+  chosen = @item else return
+  work.change(it => edits.remove(edit it, chosen))
+  @picked = none
+}

@@ -1,0 +1,88 @@
+import test_tabs { css, open_blank_tab, open_tab }
+import ./steps { click_at, point_to, start_drag, verdict }
+
+with test_tabs
+
+const as_given = "11 of 12 girders set from 4 positions"
+
+test "a crane that's dragged onto the bank is refused at once, and one Undo brings it back" {
+  tab = open_tab("/")
+  start_drag(tab, (54.0, -36.0), (30.0, -50.0))
+  expect tab.is_visible("The crane can't stand here: it's too near East bank.")
+  point_to(tab, 35.0, -50.0)
+  tab.pointer_up()
+  expect verdict(tab) == "11 of 12 girders set from 3 positions"
+  tab.click("Undo")
+  expect verdict(tab) == as_given and tab.is_disabled("Undo")
+  tab.click("Redo")
+  tab.reload()
+  expect tab.texts(css(".position.blocked")) == ["C"]
+}
+
+test "Escape or Undo puts back what's being dragged, and the rest of the gesture leaves it there" {
+  tab = open_tab("/")
+  start_drag(tab, (54.0, -36.0), (30.0, -50.0))
+  tab.press(each("escape", "ctrl+z"))
+  point_to(tab, 10.0, -50.0)
+  tab.pointer_up()
+  expect verdict(tab) == as_given and tab.is_disabled("Undo")
+}
+
+test "a touch that's interrupted, or joined by another finger, moves nothing" {
+  tab = open_blank_tab()
+  tab.add_touch_screen()
+  tab.visit("/")
+  tab.finger_down(css("#plan"), 54.0, 36.0)
+  tab.finger_move(css("#plan"), 30.0, 50.0)
+  expect verdict(tab) != as_given
+  if each(true, false) {
+    tab.cancel_touch()
+  } else {
+    tab.finger_down(css("#plan"), -100.0, 38.0, finger: 2)
+    tab.finger_up()
+    tab.finger_up(finger: 2)
+  }
+
+  expect verdict(tab) == as_given and tab.is_disabled("Undo")
+}
+
+test "the ground only moves once it's selected" {
+  tab = open_tab("/")
+  start_drag(tab, (24.0, -60.0), (44.0, -60.0))
+  tab.pointer_up()
+  expect tab.is_disabled("Undo")
+  click_at(tab, 24.0, -60.0)
+  start_drag(tab, (24.0, -60.0), (44.0, -60.0))
+  tab.pointer_up()
+  expect tab.texts(css(".position.blocked")) == ["C"]
+}
+
+// From (-49, -36), G5 is 69.7 ft away, which is inside the row for 70 ft.
+test "the arrow keys nudge a position until the last girder is in reach, and Delete removes it" {
+  tab = open_tab("/")
+  for key in ["up", "up", "right", "right", "right", "right"] {
+    tab.press_in(css(`[aria-label="Position B"]`), key)
+  }
+
+  expect verdict(tab) == as_given
+  tab.press("right")
+  expect verdict(tab) == "12 of 12 girders set from 4 positions"
+  tab.press("delete")
+  expect tab.texts(css("#plan .position")) == ["A", "C", "D"]
+}
+
+test "a change in another tab shows here, and Undo can't erase it" {
+  (first, second) = (open_tab("/"), open_tab("/"))
+  first.type("Job name", "First")
+  first.press("enter")
+  second.type("Job name", "Second")
+  second.press("enter")
+  expect first.value("Job name") == "Second" and first.is_disabled("Undo")
+}
+
+test "a saved job that can't be read isn't silently replaced" {
+  tab = open_blank_tab()
+  tab.store(:local, "girder-job", "[]")
+  tab.visit("/")
+  expect tab.is_visible("The job that was saved here couldn't be read, so this is the example.")
+}

@@ -1,0 +1,28 @@
+// Steps and questions that the page tests share.
+import json
+import test_tabs { BrowserTab, css, open_blank_tab }
+import ../rules/job { Job }
+
+pub fn open_with(saved: Job) -> BrowserTab {
+  tab = open_blank_tab()
+  tab.store(:local, "girder-job", json.encode(saved))
+  tab.visit("/")
+  tab
+}
+
+pub fn verdict(tab: BrowserTab) -> Text { tab.texts(css(".verdict")).join("") }
+
+pub fn point_to(tab: BrowserTab, east: F64, north: F64) { tab.point_at(css("#plan"), east, -north) }
+
+// Leaves the pointer down.
+pub fn start_drag(tab: BrowserTab, from: (F64, F64), to: (F64, F64)) {
+  point_to(tab, from.0, from.1)
+  tab.pointer_down()
+  point_to(tab, to.0, to.1)
+}
+
+pub fn click_at(tab: BrowserTab, east: F64, north: F64) {
+  point_to(tab, east, north)
+  tab.pointer_down()
+  tab.pointer_up()
+}
