@@ -49,6 +49,12 @@ pub fn Crane.rate(self, weight: Pounds, pickup: Distance, landing: Distance) -> 
   Rating { load, near, far, weakest, passes }
 }
 
+// The reach at which the chart gives a rating the least, or an end of it that's off the chart.
+pub fn Crane.governing_reach(self, rating: Rating) -> Feet {
+  if rating.weakest is some(least) { return least.reach }
+  if @chart.rows.all(row => row.reach < rating.far) { rating.far } else { rating.near }
+}
+
 // The share of a capacity that a load uses, in percent.
 pub type Usage = Decimal(1)
 

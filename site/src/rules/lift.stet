@@ -110,17 +110,14 @@ pub table Phase | label: Str {
 pub data WorstMoment { phase: Phase, progress: F64, reach: Feet }
 
 pub fn Lift.worst_moment(self, crane: Crane) -> WorstMoment {
-  is_too_near =
-    crane.chart.covers(@rating.far) or crane.chart.rows.all(row => row.reach > @rating.far)
-  reach = @rating.weakest?.reach else if is_too_near { @rating.near } else { @rating.far }
+  reach = crane.governing_reach(@rating)
   (pickup, landing) = (distance(@stand, @truck.center), distance(@stand, @girder.center))
   if landing.low <= reach <= landing.high {
     WorstMoment { phase: :landing, progress: 1.0, reach }
   } else if pickup.low <= reach <= pickup.high {
     WorstMoment { phase: :pickup, progress: 0.0, reach }
   } else {
-    progress = (F64(reach) - @sweep.from.reach) / (@sweep.to.reach - @sweep.from.reach)
-    WorstMoment { phase: :swing, progress, reach }
+    WorstMoment { phase: :swing, progress: @sweep.progress_at(F64(reach)), reach }
   }
 }
 

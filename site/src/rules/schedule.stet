@@ -108,3 +108,11 @@ pub fn Schedule.attempt_for(self, girder_id: Int) -> Attempt? {
 
 // The lift that uses the most of the chart.
 pub fn Group.governing(self) -> Lift? { @lifts.max_by(lift => lift.rating.usage() else 0) }
+
+// The id of the first girder that's unliftable, or else of the one that uses the most of the chart.
+pub fn Schedule.most_pressing(self) -> Int? {
+  if @unliftable.first() is some(entry) { return entry.girder.id }
+  @groups
+    .filter_map(group => group.governing())
+    .max_by(lift => lift.rating.usage() else 0)?.girder.id
+}

@@ -38,6 +38,11 @@ pub fn Sweep.other_way(self) -> Sweep {
 
 pub fn Sweep.reach(self, progress: F64) -> F64 { mix(@from.reach, @to.reach, progress) }
 
+// It's only from 0 to 1 if the sweep passes through that reach.
+pub fn Sweep.progress_at(self, reach: F64) -> F64 {
+  (reach - @from.reach) / (@to.reach - @from.reach)
+}
+
 pub fn Sweep.slew(self, progress: F64) -> F64 { mix(@from.slew, @to.slew, progress) }
 
 pub fn Sweep.hook(self, progress: F64) -> Vector { @pivot.moved(@slew(progress), @reach(progress)) }

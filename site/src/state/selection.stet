@@ -4,6 +4,7 @@ import ../rules/geometry { Vector }
 import ./work
 
 var picked: Item? = none
+var last_girder: Int? = none
 
 // An undo, or another tab, may take away what was picked.
 pub live item: Item? = if @picked is some(it) and edits.name_of(work.saved, it) is not none {
@@ -12,7 +13,13 @@ pub live item: Item? = if @picked is some(it) and edits.name_of(work.saved, it) 
   none
 }
 
-pub fn pick(next: Item?) { @picked = next }
+// A girder's lift stays on show while a crane or a truck is moved to suit it.
+pub live girder_id = work.saved.girders.first_where(it => it.id == @last_girder)?.id
+
+pub fn pick(next: Item?) {
+  @picked = next
+  if next is some(:girder(id)) { @last_girder = id }
+}
 
 pub fn nudge(offset: Vector) {
   chosen = @item else return

@@ -1,7 +1,10 @@
 // Every girder, under its crane position or under "Unliftable".
 import icons { Icon }
-import ../rules/lift { Lift }
+import ../rules/job { Girder }
+import ../rules/lift { Lift, Status }
 import ../rules/schedule { Group, Unliftable }
+import ../state/playback
+import ../state/selection
 import ../state/work
 import ./words
 
@@ -17,13 +20,23 @@ pub view LiftList() {
   for group in work.plan.groups key group.position.id { <PositionGroup group={group}/> }
 }
 
-view UnliftableRow(entry: Unliftable) {
+view Row(girder: Girder, status: Status, children: view()) {
   <li>
-    <div class="lift-row">
-      <b>{entry.girder.name}</b>
-      <span class="reason">{words.reasons(work.current, entry).first() else ""}</span>
-    </div>
+    <button
+      class="plain lift-row {status.name}"
+      aria-current={playback.attempt?.lift.girder.id == girder.id}
+      on.click={selection.pick(:girder(girder.id))}
+    >
+      <b>{girder.name}</b>
+      children()
+    </button>
   </li>
+}
+
+view UnliftableRow(entry: Unliftable) {
+  <Row girder={entry.girder} status={:failed}>
+    <span class="reason">{words.reasons(work.current, entry).first() else ""}</span>
+  </Row>
 }
 
 view PositionGroup(group: Group) {
@@ -44,12 +57,9 @@ view PositionGroup(group: Group) {
 view LiftRow(one: Lift) {
   live worst = one.worst_moment(work.current.crane)
 
-  <li>
-    <div class="lift-row {one.status().name}">
-      <b>{one.girder.name}</b>
-      <span class="muted">"{words.feet(@worst.reach)} at {@worst.phase.name}"</span>
-      <span class="gauge"><span style.width="{F64(one.rating.usage() else 0)}%"></span></span>
-      <span class="usage">{words.percent(one.rating.usage())}</span>
-    </div>
-  </li>
+  <Row girder={one.girder} status={one.status()}>
+    <span class="muted">"{words.feet(@worst.reach)} at {@worst.phase.name}"</span>
+    <span class="gauge"><span style.width="{F64(one.rating.usage() else 0)}%"></span></span>
+    <span class="usage">{words.percent(one.rating.usage())}</span>
+  </Row>
 }

@@ -16,7 +16,7 @@ test "a crane that's dragged onto the bank is refused at once, and one Undo brin
   expect verdict(tab) == as_given and tab.is_disabled("Undo")
   tab.click("Redo")
   tab.reload()
-  expect tab.texts(css(".position.blocked")) == ["C"]
+  expect tab.name_of(css(".piece:has(.blocked)")) == "Position C"
 }
 
 test "Escape or Undo puts back what's being dragged, and the rest of the gesture leaves it there" {
@@ -54,7 +54,7 @@ test "the ground only moves once it's selected" {
   click_at(tab, 24.0, -60.0)
   start_drag(tab, (24.0, -60.0), (44.0, -60.0))
   tab.pointer_up()
-  expect tab.texts(css(".position.blocked")) == ["C"]
+  expect tab.name_of(css(".piece:has(.blocked)")) == "Position C"
 }
 
 // From (-49, -36), G5 is 69.7 ft away, which is inside the row for 70 ft.
@@ -68,7 +68,7 @@ test "the arrow keys nudge a position until the last girder is in reach, and Del
   tab.press("right")
   expect verdict(tab) == "12 of 12 girders set from 4 positions"
   tab.press("delete")
-  expect tab.texts(css("#plan .position")) == ["A", "C", "D"]
+  expect tab.texts(css("#plan .tag")) == ["A", "C", "D"]
 }
 
 test "a change in another tab shows here, and Undo can't erase it" {

@@ -4,6 +4,7 @@ import ../state/camera
 import ../state/work
 import ./icon_button { IconButton }
 import ./lift_list { LiftList }
+import ./lift_panel { LiftPanel }
 import ./site_plan { SitePlan }
 import ./words
 
@@ -13,6 +14,7 @@ pub view PlanScreen() {
       <SitePlan/>
       <ZoomButtons/>
     </div>
+    <LiftPanel/>
     <aside aria-label="Results">
       <div class="results">
         <h2 class="verdict" aria-live="polite">{words.verdict(work.plan)}</h2>

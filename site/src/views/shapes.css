@@ -46,8 +46,9 @@ text { font-size: 11px; font-weight: 600; text-anchor: middle; dominant-baseline
 .footprint { fill: var(--ink); fill-opacity: 0.12; stroke: var(--ink); }
 .blocked .footprint { stroke-width: 2; stroke-dasharray: 6 3; }
 .outriggers { fill: var(--ink); stroke: var(--ink); stroke-width: 0.8; opacity: 0.55; }
-.tag { fill: var(--ink); stroke: var(--paper); stroke-width: 2; }
-.position text { fill: var(--paper); font-size: 12px; }
+.tag { pointer-events: none; }
+.tag rect { fill: var(--ink); stroke: var(--paper); stroke-width: 2; }
+.tag text { fill: var(--paper); font-size: 12px; }
 
 .compass { pointer-events: none; }
 .arrow { fill: var(--pencil); }

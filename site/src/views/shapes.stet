@@ -98,11 +98,16 @@ pub view PositionShape(position: Position, footprint: Length, can_stand: Bool, p
       <path d="M-5.5-5.5 5.5 5.5M5.5-5.5-5.5 5.5"/>
       <path d="M-6.5-6.5h2v2h-2zM4.5-6.5h2v2h-2zM-6.5 4.5h2v2h-2zM4.5 4.5h2v2h-2z"/>
     </g>
-    <g transform={svg.pinned(center, pixel)}>
-      half = 7.0 + 4.0 * F64(position.name.char_count())
-      <rect class="tag" x={-half} y="-11" width={2.0 * half} height="22" rx="11"/>
-      <text>{position.name}</text>
-    </g>
+  </g>
+}
+
+// It's apart from the shape, so that it can go on top of the boom.
+pub view PositionTag(position: Position, pixel: F64) {
+  half = 7.0 + 4.0 * F64(position.name.char_count())
+
+  <g class="tag {words.tone(position)}" transform={svg.pinned(Vector.of(position.center), pixel)}>
+    <rect x={-half} y="-11" width={2.0 * half} height="22" rx="11"/>
+    <text>{position.name}</text>
   </g>
 }
 

@@ -7,3 +7,5 @@
   touch-action: none;
   user-select: none;
 }
+
+.shown-lift.unliftable { --ink: var(--fails); }

@@ -4,12 +4,14 @@ import extra/gestures
 import ../rules/job { Girder }
 import ../rules/lift
 import ../state/camera
+import ../state/playback
 import ../state/pointer
 import ../state/selection
 import ../state/work
 import ./pieces { Handles, Piece }
 import ./shapes { Compass, GirderShape, HazardLabel, HazardShape, PositionShape, TruckShape }
 import ./svg
+import ./sweep_shapes { Hoisted, HookPath, Trail }
 import ./words
 
 pub view SitePlan() {
@@ -34,6 +36,10 @@ pub view SitePlan() {
     <Hazards/>
     <TrucksAndGirders/>
     <Positions/>
+    <ShownLift/>
+    for position in work.current.positions {
+      <shapes.PositionTag position={position} pixel={camera.pixel}/>
+    }
     if selection.item is some(item) { <Handles item={item}/> }
     <Compass shown={camera.visible} pixel={camera.pixel}/>
   </svg>
@@ -73,6 +79,21 @@ view Positions() {
       />
     </Piece>
   }
+}
+
+view ShownLift() {
+  one = playback.attempt?.lift else return
+
+  <g class="shown-lift {tone_of(one.girder)}">
+    <Trail one={one}/>
+    <HookPath one={one} pixel={camera.pixel}/>
+    <Hoisted
+      one={one}
+      progress={playback.progress}
+      footprint={F64(work.current.crane.footprint)}
+      pixel={camera.pixel}
+    />
+  </g>
 }
 
 fn tone_of(girder: Girder) -> HtmlName {

@@ -1,5 +1,5 @@
 // How numbers and findings are worded, on the screen and on the sheets alike.
-import ../rules/crane { Crane, Usage }
+import ../rules/crane { Crane, Rating, Usage }
 import ../rules/job { Job, Position }
 import ../rules/lift { Fault, Lift }
 import ../rules/schedule { Unliftable }
@@ -13,7 +13,26 @@ pub fn percent(usage: Usage?) -> Text {
   if usage is some(share) { "{share}%" } else { "Off chart" }
 }
 
-pub fn faults(rig: Crane, one: Lift) -> Text {
+pub fn reading(rig: Crane, rating: Rating) -> Text {
+  capacity = rating.weakest.map(least => pounds(least.capacity)) else "no rating"
+  "{capacity} at {feet(rig.governing_reach(rating))}"
+}
+
+// An operator calls a clockwise swing a swing to the right.
+pub fn swing(one: Lift) -> Text {
+  turn = one.sweep.turn().to_degrees()
+  "{turn.abs().to_fixed(0)}° {if turn < 0.0 { "left" } else { "right" }}"
+}
+
+pub fn outcome(rig: Crane, one: Lift) -> Text {
+  match one.status() {
+    :routine => "Within the {rig.allowed_percent}% limit, and clear all the way."
+    :critical => "Within the {rig.allowed_percent}% limit and clear, but over {lift.critical_usage}% of the chart."
+    :failed => faults(rig, one)
+  }
+}
+
+fn faults(rig: Crane, one: Lift) -> Text {
   one.faults.map(found => fault(rig, one, found)).join(" ")
 }
 
