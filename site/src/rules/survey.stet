@@ -49,6 +49,8 @@ fn longest_useful_reach(job: Job) -> F64 {
 // `usages` has an entry for each girder, which is none if it can't be set from here.
 pub data Spot { center: Point, usages: List<Usage?> }
 
+pub fn Spot.lifted_count(self) -> Int { @usages.count(usage => usage is not none) }
+
 // Returns the spots in one row from which some girder can be set.
 pub fn Grid.survey_row(self, job: Job, row: Int) -> List<Spot> {
   north = @corner.north + F64(row) * @step

@@ -2,9 +2,11 @@
 import icons
 import ../state/camera
 import ../state/work
+import ./fewest { Fewest }
 import ./icon_button { IconButton }
 import ./lift_list { LiftList }
 import ./lift_panel { LiftPanel }
+import ./shading { ShadingKey }
 import ./site_plan { SitePlan }
 import ./words
 
@@ -12,12 +14,14 @@ pub view PlanScreen() {
   <div class="plan-screen">
     <div class="frame">
       <SitePlan/>
+      <ShadingKey/>
       <ZoomButtons/>
     </div>
     <LiftPanel/>
     <aside aria-label="Results">
       <div class="results">
         <h2 class="verdict" aria-live="polite">{words.verdict(work.plan)}</h2>
+        if not work.saved.girders.is_empty() { <Fewest/> }
         <LiftList/>
       </div>
     </aside>

@@ -1,6 +1,6 @@
 // The things on the plan, as both the screen and the sheets draw them. `pixel` is how many feet one
 // pixel spans.
-import ../rules/geometry { Bounds, Vector }
+import ../rules/geometry { Bounds, Segment, Vector }
 import ../rules/job { Girder, Hazard, Position, Truck, tractor_length, truck_width }
 import ../rules/units { Length }
 import ./svg
@@ -73,7 +73,6 @@ pub view TruckShape(truck: Truck, trailer_length: Length, pixel: F64) {
 // `tone` is its position's color, "unliftable", or "faint" if it belongs to another sheet.
 pub view GirderShape(girder: Girder, tone: HtmlName, pixel: F64) {
   (length, width) = (F64(girder.length), F64(girder.width))
-  seated = girder.seated()
 
   <g class="girder {tone}">
     <rect
@@ -83,10 +82,18 @@ pub view GirderShape(girder: Girder, tone: HtmlName, pixel: F64) {
       width={length}
       height={width}
     />
-    if length > 70.0 * pixel {
-      <Label at={seated.from.toward(seated.to, 0.14)} pixel={pixel} text={girder.name}/>
-    }
+    <GirderLabel girder={girder} beam={girder.seated()} pixel={pixel}/>
   </g>
+}
+
+// The name goes near the end that's farther southwest, if there's room for it.
+pub view GirderLabel(girder: Girder, beam: Segment, pixel: F64) {
+  if F64(girder.length) < 70.0 * pixel { return }
+
+  is_reversed = beam.from.east + beam.from.north > beam.to.east + beam.to.north
+  share = if is_reversed { 0.86 } else { 0.14 }
+
+  <Label at={beam.from.toward(beam.to, share)} pixel={pixel} text={girder.name}/>
 }
 
 pub view PositionShape(position: Position, footprint: Length, can_stand: Bool, pixel: F64) {

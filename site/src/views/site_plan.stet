@@ -9,6 +9,7 @@ import ../state/pointer
 import ../state/selection
 import ../state/work
 import ./pieces { Handles, Piece }
+import ./shading { ProposedMarks, Shading }
 import ./shapes { Compass, GirderShape, HazardLabel, HazardShape, PositionShape, TruckShape }
 import ./svg
 import ./sweep_shapes { Hoisted, HookPath, Trail }
@@ -33,10 +34,12 @@ pub view SitePlan() {
     on.wheel.prevent={camera.follow(gestures.wheel(event, always_zooms: true))}
   >
     <shapes.GraphPaper shown={camera.visible} pixel={camera.pixel}/>
+    <Shading/>
     <Hazards/>
     <TrucksAndGirders/>
     <Positions/>
     <ShownLift/>
+    <ProposedMarks/>
     for position in work.current.positions {
       <shapes.PositionTag position={position} pixel={camera.pixel}/>
     }

@@ -1,6 +1,7 @@
 // A lift as it's drawn on the plan.
 import ../rules/geometry { Vector }
 import ../rules/lift { Lift }
+import ./shapes { GirderLabel }
 import ./svg
 
 // The hook's path from the truck to the bearings.
@@ -29,6 +30,7 @@ pub view Hoisted(one: Lift, progress: F64, footprint: F64, pixel: F64) {
   turn = one.sweep.slew(progress).to_degrees() - 90.0
 
   <Beam one={one} progress={progress} class="hanging"/>
+  <GirderLabel girder={one.girder} beam={one.sweep.beam(progress)} pixel={pixel}/>
   <g class="upper-works" transform="translate({svg.pair(Vector.of(one.stand))}) rotate({turn})">
     <g transform="scale({footprint / 10.0})">
       <rect x="-7" y="-2.6" width="11" height="5.2" rx="0.8"/>

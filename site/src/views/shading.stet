@@ -1,0 +1,72 @@
+// Shows on the plan where the search found that the crane can work from.
+import ../rules/geometry { Vector }
+import ../rules/survey { Spot }
+import ../state/camera
+import ../state/playback
+import ../state/search
+import ../state/work
+import ./svg
+
+type Mode = any_girder | shown_girder | off
+
+var mode = Mode.any_girder
+
+live girder = playback.attempt?.lift.girder
+live girder_index = work.saved.girders.find_where(it => it.id == @girder?.id)
+
+live most_lifted = search.surveyed?.spots.map(spot => spot.lifted_count()).max() else 1
+
+// One path of squares for each depth of shade, in percent.
+live layers = draw_layers()
+
+fn draw_layers() -> Map<Int, Text> {
+  var paths = Map<Int, Text>()
+  ground = search.surveyed else return paths
+  side = ground.step
+  for spot in ground.spots {
+    if depth(spot) == 0 { continue }
+    corner = Vector.of(spot.center).plus(Vector { east: -side / 2.0, north: side / 2.0 })
+    paths.get_or_insert(depth(spot), "").add("M{svg.pair(corner)}h{side}v{side}h-{side}z")
+  }
+
+  paths
+}
+
+fn depth(spot: Spot) -> Int {
+  match @mode {
+    :any_girder => (100 * spot.lifted_count()).ceil_div(@most_lifted)
+    :shown_girder => if @girder_index is some(i) and spot.usages[i] is not none { 100 } else { 0 }
+    :off => 0
+  }
+}
+
+pub view Shading() {
+  for percent, path in @layers {
+    <path class="shade" d={path} opacity={F64(percent) * 0.0055}/>
+  }
+}
+
+pub view ProposedMarks() {
+  found = search.proposal else return
+
+  for i, center in found.centers key i {
+    <g class="proposed" transform={svg.pinned(Vector.of(center), camera.pixel)}><Target/></g>
+  }
+}
+
+view Target() { <path class="target" d="M0-7 7 0 0 7-7 0z"/> }
+
+pub view ShadingKey() {
+  <div class="key">
+    <span class="swatch"></span>
+    <select aria-label="Shading" value={edit @mode}>
+      <option value="any_girder">"Where the crane can work (darker sets more)"</option>
+      <option value="shown_girder">
+        "Where it can set {@girder?.name else "the girder on show"}"
+      </option>
+      <option value="off">"No shading"</option>
+    </select>
+    <svg class="wide-only" viewBox="-8 -8 16 16" aria-hidden="true"><Target/></svg>
+    <span class="wide-only">"Suggested"</span>
+  </div>
+}
