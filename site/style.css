@@ -18,3 +18,14 @@
 .tone-4 { --ink: light-dark(#ad3590, #f58fdc); }
 .tone-5 { --ink: light-dark(#587214, #b2d160); }
 .tone-0 { --ink: light-dark(#4a5877, #aab8d8); }
+
+.fields { display: grid; grid-template-columns: repeat(3, minmax(0, 1fr)); gap: 0.5rem; align-items: start; }
+.fields .double { grid-column: span 2; }
+.fields .whole-row { grid-column: 1 / -1; }
+.fields label { gap: 0.15rem; margin: 0; font-size: 0.78rem; }
+.fields label :is(input, select) { width: 100%; min-width: 0; }
+input:user-invalid { border-color: var(--fails); outline-color: var(--fails); }
+
+.compact :is(th, td) { height: auto; padding: 0.2rem 0.4rem; font-size: 0.85rem; }
+.compact td :is(input, button) { height: 1.8rem; min-height: 0; }
+.compact td input { width: 5.4rem; padding: 0 0.4rem; text-align: end; }

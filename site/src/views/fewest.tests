@@ -2,7 +2,7 @@ import test_tabs { css, open_tab, wait }
 import ../rules/example { alder_creek }
 import ../rules/fixtures { open_field }
 import ../rules/job { Job }
-import ./steps { open_with, verdict }
+import ./steps { choose, open_with, verdict }
 
 with test_tabs
 
@@ -26,7 +26,7 @@ test "a suggestion is withdrawn as soon as the site changes, and then made afres
   tab = open_tab("/")
   wait(2s)
   expect tab.is_visible("Try it")
-  tab.press_in(css(`[aria-label="Truck T2"]`), "enter")
+  choose(tab, "Truck T2")
   tab.press("delete")
   expect not tab.is_visible("Try it") and tab.count(css(".shade")) == 0
   wait(2s)

@@ -1,9 +1,11 @@
 // The main screen: the plan, with the results beside it.
 import icons
 import ../state/camera
+import ../state/selection
 import ../state/work
 import ./fewest { Fewest }
 import ./icon_button { IconButton }
+import ./inspector { Inspector }
 import ./lift_list { LiftList }
 import ./lift_panel { LiftPanel }
 import ./shading { ShadingKey }
@@ -24,6 +26,13 @@ pub view PlanScreen() {
         if not work.saved.girders.is_empty() { <Fewest/> }
         <LiftList/>
       </div>
+      if selection.item is some(item) {
+        <Inspector item={item}/>
+      } else {
+        <p class="hint muted">
+          "Drag a crane or a truck, and every lift is checked again. Click anything to edit it."
+        </p>
+      }
     </aside>
   </div>
 }

@@ -26,3 +26,12 @@ pub fn click_at(tab: BrowserTab, east: F64, north: F64) {
   tab.pointer_down()
   tab.pointer_up()
 }
+
+pub fn choose(tab: BrowserTab, name: Str) {
+  tab.press_in(css("#plan [aria-label='{name}']"), "enter")
+}
+
+pub fn enter(tab: BrowserTab, label: Str, text: Str) {
+  tab.type(label, text)
+  tab.press("enter")
+}

@@ -1,0 +1,63 @@
+// The coordinates of a hazard's corners, or of a line's poles.
+import fields
+import icons
+import extra/data_table { column }
+import ../rules/edits
+import ../rules/job { Hazard }
+import ../rules/point { Point }
+import ../rules/units { Coordinate }
+import ../state/work
+import ./icon_button { IconButton }
+
+data Corner { number: Int, east: Coordinate, north: Coordinate }
+Corner is fields.Fields
+
+pub view Corners(hazard: Hazard, on.save: Hazard) {
+  live rows = List.filled_by(hazard.points.size, i => {
+    Corner { number: i + 1, east: hazard.points[i].east, north: hazard.points[i].north }
+  })
+
+  live columns = [
+    column("number", "Point", sortable: false, width: 56),
+    column("east", "East (ft)", sortable: false, width: 102),
+    column("north", "North (ft)", sortable: false, width: 102),
+    data_table.actions_column("Removal"),
+  ]
+  live listing = data_table.table(@rows, row => "{row.number}", @columns, is_paged: false)
+
+  fn move(row: Corner) {
+    var next = copy hazard
+    next.points[row.number - 1] = Point { east: row.east, north: row.north }
+    on.save(next)
+  }
+
+  <data_table.Table
+    table={@listing}
+    label="Points"
+    cards={false}
+    class="compact"
+    style.max-height="12rem"
+  >
+    view cell(row, name) {
+      match name {
+        "number" => "{row.number}"
+        "east" => <input
+          aria-label="Point {row.number} east"
+          value={row.east}
+          on.change={move(Corner { ..row, east: value })}
+        />
+        "north" => <input
+          aria-label="Point {row.number} north"
+          value={row.north}
+          on.change={move(Corner { ..row, north: value })}
+        />
+        else => <IconButton
+          icon={icons.x}
+          label="Remove this point"
+          disabled={hazard.points.size <= hazard.kind.fewest_points}
+          on.click={work.change(it => edits.remove_corner(edit it, hazard.id, row.number - 1))}
+        />
+      }
+    }
+  </data_table.Table>
+}
