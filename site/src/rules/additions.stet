@@ -1,6 +1,6 @@
 // Putting new things on the plan, each with an id and a name that aren't in use.
 import ./edits { Item }
-import ./job { Job, Position }
+import ./job { Hazard, HazardKind, Job, Position, Truck }
 import ./point { Point }
 
 pub fn add_position(edit plan: Job, center: Point) -> Item {
@@ -13,6 +13,28 @@ pub fn replace_positions(edit plan: Job, centers: [Point]) {
   plan.positions.clear()
   for edit girder in plan.girders { girder.position = none }
   for center in centers { _ = add_position(edit plan, center) }
+}
+
+pub fn add_truck(edit plan: Job, center: Point) -> Item {
+  id = first_free(n => plan.trucks.any(it => it.id == n or it.name == "T{n}"))
+  plan.trucks.push(Truck { id, name: "T{id}", center, azimuth: 90 })
+  :truck(id)
+}
+
+pub fn add_hazard(edit plan: Job, kind: HazardKind, points: [Point]) -> Item {
+  require points.size >= kind.fewest_points
+
+  id = first_free(n => plan.hazards.any(it => it.id == n))
+  number = first_free(n => plan.hazards.any(it => it.name == "{kind.label} {n}"))
+  plan.hazards.push(Hazard {
+    id,
+    name: "{kind.label} {number}",
+    kind,
+    points,
+    margin: kind.usual_margin,
+  })
+
+  :hazard(id)
 }
 
 fn first_free(is_taken: fn(Int) -> Bool) -> Int {

@@ -25,10 +25,10 @@ pub data Truck is Json { key id: Int, name: Name, center: Point, azimuth: Azimut
 // A place for the crane's center pin.
 pub data Position is Json { key id: Int, name: Name, center: Point }
 
-pub table HazardKind | label: Str      | is_area: Bool | fewest_points: Int {
-  soft_bank          | "Soft bank"     | true          | 3
-  water              | "Water"         | true          | 3
-  overhead_line      | "Overhead line" | false         | 2
+pub table HazardKind | label: Str      | is_area: Bool | fewest_points: Int | usual_margin: Margin {
+  soft_bank          | "Soft bank"     | true          | 3                  | 5
+  water              | "Water"         | true          | 3                  | 0
+  overhead_line      | "Overhead line" | false         | 2                  | 20
 }
 
 pub HazardKind is Json

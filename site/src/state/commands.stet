@@ -1,5 +1,6 @@
 // What the keyboard can do from anywhere on the page.
 import widgets/shortcuts { Command }
+import ./placing
 import ./pointer
 import ./selection
 import ./work
@@ -10,7 +11,7 @@ pub const all: List<Command<Action>> = [
   Command { id: :undo, label: "Undo", keys: "mod+z" },
   Command { id: :redo, label: "Redo", keys: "mod+shift+z" },
   Command { id: :remove, label: "Remove what's selected", keys: "delete" },
-  Command { id: :cancel, label: "Cancel a drag, or select nothing", keys: "escape" },
+  Command { id: :cancel, label: "Cancel a drag or a tool, or select nothing", keys: "escape" },
 ]
 
 var listener = shortcuts.Listener()
@@ -23,6 +24,6 @@ pub fn press(event: KeyEvent) {
     :undo => if not was_dragging { work.step_back() }
     :redo => work.step_forward()
     :remove => selection.remove()
-    :cancel => if not was_dragging { selection.pick(none) }
+    :cancel => if not was_dragging { placing.choose(none) }
   }
 }

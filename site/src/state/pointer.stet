@@ -3,6 +3,7 @@ import extra/gestures
 import ../rules/edits { Grip, Item }
 import ../rules/geometry { Vector }
 import ./camera
+import ./placing
 import ./selection
 import ./work
 
@@ -11,7 +12,7 @@ var pressed: (Item, Grip)? = none
 
 // An item calls this as a press bubbles from it to the plan.
 pub fn touch(item: Item, grip: Grip, event: PointerEvent) {
-  if event.button == 0 { @pressed = (item, grip) }
+  if event.button == 0 and placing.tool is none { @pressed = (item, grip) }
 }
 
 pub fn press(event: PointerEvent) {
@@ -37,7 +38,11 @@ pub fn move(event: PointerEvent) {
 pub fn can_drag(item: Item) -> Bool { item is :truck(_) | :position(_) or selection.item == item }
 
 pub fn release(event: PointerEvent) {
-  if @pointers.lift(event) { selection.pick(@pressed.map(it => it.0)) }
+  if @pointers.lift(event) {
+    selection.pick(@pressed.map(it => it.0))
+    placing.click(camera.spot_under(event.x, event.y).snapped())
+  }
+
   work.drop()
   @pressed = none
 }

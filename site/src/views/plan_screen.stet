@@ -1,6 +1,7 @@
 // The main screen: the plan, with the results beside it.
 import icons
 import ../state/camera
+import ../state/placing
 import ../state/selection
 import ../state/work
 import ./fewest { Fewest }
@@ -10,13 +11,15 @@ import ./lift_list { LiftList }
 import ./lift_panel { LiftPanel }
 import ./shading { ShadingKey }
 import ./site_plan { SitePlan }
+import ./toolbar { Prompt, Toolbar }
 import ./words
 
 pub view PlanScreen() {
   <div class="plan-screen">
+    <Toolbar/>
     <div class="frame">
       <SitePlan/>
-      <ShadingKey/>
+      if placing.tool is some(tool) { <Prompt tool={tool}/> } else { <ShadingKey/> }
       <ZoomButtons/>
     </div>
     <LiftPanel/>

@@ -9,3 +9,4 @@
 }
 
 .shown-lift.unliftable { --ink: var(--fails); }
+.placing, .placing :global(.piece) { cursor: crosshair; }

@@ -4,6 +4,7 @@ import extra/gestures
 import ../rules/job { Girder }
 import ../rules/lift
 import ../state/camera
+import ../state/placing
 import ../state/playback
 import ../state/pointer
 import ../state/selection
@@ -13,6 +14,7 @@ import ./shading { ProposedMarks, Shading }
 import ./shapes { Compass, GirderShape, HazardLabel, HazardShape, PositionShape, TruckShape }
 import ./svg
 import ./sweep_shapes { Hoisted, HookPath, Trail }
+import ./toolbar { Tracing }
 import ./words
 
 pub view SitePlan() {
@@ -24,6 +26,7 @@ pub view SitePlan() {
 
   <svg
     id="plan"
+    class.placing={placing.tool is not none}
     role="group"
     aria-label="Site plan"
     viewBox={svg.view_box(camera.visible)}
@@ -44,6 +47,7 @@ pub view SitePlan() {
       <shapes.PositionTag position={position} pixel={camera.pixel}/>
     }
     if selection.item is some(item) { <Handles item={item}/> }
+    <Tracing/>
     <Compass shown={camera.visible} pixel={camera.pixel}/>
   </svg>
 }
