@@ -1,7 +1,9 @@
 // Putting new things on the plan, each with an id and a name that aren't in use.
 import ./edits { Item }
-import ./job { Hazard, HazardKind, Job, Position, Truck }
+import ./geometry { Vector, half_turn }
+import ./job { Girder, Hazard, HazardKind, Job, Position, Truck }
 import ./point { Point }
+import ./units { Azimuth, Degrees, Length, Pounds }
 
 pub fn add_position(edit plan: Job, center: Point) -> Item {
   id = first_free(n => plan.positions.any(it => it.id == n or it.name == letters(n)))
@@ -35,6 +37,34 @@ pub fn add_hazard(edit plan: Job, kind: HazardKind, points: [Point]) -> Item {
   })
 
   :hazard(id)
+}
+
+pub type GirderCount = Int where 1 <= it <= 50, "Enter 1 to 50 girders."
+pub type Skew = Degrees where -80 <= it <= 80, "Enter -80 to 80 degrees."
+
+// Like girders, side by side. A positive skew turns the lines of bearings clockwise.
+pub data Span {
+  count: GirderCount,
+  spacing: Length,
+  skew: Skew,
+  weight: Pounds,
+  length: Length,
+  width: Length,
+  center: Point,
+  azimuth: Azimuth,
+}
+
+// The girders are numbered from left to right, looking along the azimuth.
+pub fn add_span(edit plan: Job, span: Span) {
+  Span { weight, length, width, azimuth, .. } = span
+  ahead = F64(azimuth).to_radians()
+  for i in 0..span.count {
+    to_right = (F64(i) - F64(span.count - 1) / 2.0) * F64(span.spacing)
+    abreast = Vector.of(span.center).moved(ahead + half_turn / 2.0, to_right)
+    center = abreast.moved(ahead, -to_right * F64(span.skew).to_radians().tan()).snapped()
+    id = first_free(n => plan.girders.any(it => it.id == n or it.name == "G{n}"))
+    plan.girders.push(Girder { id, name: "G{id}", weight, length, width, center, azimuth })
+  }
 }
 
 fn first_free(is_taken: fn(Int) -> Bool) -> Int {

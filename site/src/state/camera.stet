@@ -28,7 +28,11 @@ pub live visible = Bounds {
   south: spot_under(@width, @height).north,
 }
 
-fn whole_plan() -> Bounds { (work.current.extent() else empty_plan).grown(20.0) }
+// A small job gets a wider margin, which leaves room to place the crane and the trucks.
+fn whole_plan() -> Bounds {
+  box = work.current.extent() else return empty_plan
+  box.grown(max((empty_plan.height() - min(box.width(), box.height())) / 2.0, 20.0))
+}
 
 fn fitting(box: Bounds, across: F64, down: F64) -> Placement {
   scale = min(across / box.width(), down / box.height()).clamp(least_scale, most_scale)

@@ -3,13 +3,26 @@ import icons { Drawing, Icon }
 import ../rules/geometry { Vector }
 import ../state/camera
 import ../state/placing { Tool }
+import ./span_dialog { SpanDialog }
 import ./svg
 
 pub view Toolbar() {
+  var is_adding_span = false
+
+  if @is_adding_span { <SpanDialog on.close={@is_adding_span = false}/> }
   <div class="tools" role="group" aria-label="Add to the plan">
     <span class="muted">"Add"</span>
     <ToolButton tool={:position} icon={icons.crosshair} label="Crane position"/>
     <ToolButton tool={:truck} icon={icons.truck} label="Truck"/>
+    <button
+      class="ghost small"
+      on.click={
+        placing.choose(none)
+        @is_adding_span = true
+      }
+    >
+      <Icon name={icons.rows_3}/>"Span of girders"
+    </button>
     <ToolButton tool={:hazard(:soft_bank)} icon={icons.mountain} label="Soft bank"/>
     <ToolButton tool={:hazard(:water)} icon={icons.droplets} label="Water"/>
     <ToolButton tool={:hazard(:overhead_line)} icon={icons.utility_pole} label="Overhead line"/>

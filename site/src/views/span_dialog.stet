@@ -1,0 +1,68 @@
+// Asks for a span of like girders.
+import widgets/dialog
+import ../rules/additions { GirderCount, Skew, Span }
+import ../rules/job { usual_girder_length }
+import ../rules/point { Point }
+import ../rules/units { Azimuth, Coordinate, Length, Pounds }
+import ../state/camera
+import ../state/work
+
+data Draft {
+  count: GirderCount? = 4,
+  spacing: Length? = 9,
+  skew: Skew? = 0,
+  weight: Pounds? = none,  // A default here could be taken for a real weight.
+  length: Length? = usual_girder_length,
+  width: Length? = 3.5,
+  east: Coordinate? = 0,
+  north: Coordinate? = 0,
+  azimuth: Azimuth? = 90,
+}
+
+fn Draft.finished(self) -> Span? {
+  Span {
+    count: try @count,
+    spacing: try @spacing,
+    skew: try @skew,
+    weight: try @weight,
+    length: try @length,
+    width: try @width,
+    center: Point { east: try @east, north: try @north },
+    azimuth: try @azimuth,
+  }
+}
+
+pub view SpanDialog(on.close) {
+  var draft = Draft {}
+
+  fn add() {
+    span = @draft.finished() else return
+    work.change(it => additions.add_span(edit it, span))
+    camera.show_all()
+    on.close()
+  }
+
+  <dialog.Dialog aria-label="Add a span" on.close={on.close()}>
+    <form on.submit={add()}>
+      <h2>"Add a span of girders"</h2>
+      <p class="muted">
+        "Coordinates are of the span's middle. Azimuth and skew both run clockwise, and an azimuth of 90° is due east."
+      </p>
+      <div class="fields">
+        <label>"Weight of each (lb)" <input required autofocus value={edit @draft.weight}/></label>
+        <label>"Length (ft)" <input required value={edit @draft.length}/></label>
+        <label>"Width (ft)" <input required value={edit @draft.width}/></label>
+        <label>"How many" <input required value={edit @draft.count}/></label>
+        <label>"Spacing (ft)" <input required value={edit @draft.spacing}/></label>
+        <label>"Skew (°)" <input required value={edit @draft.skew}/></label>
+        <label>"East (ft)" <input required value={edit @draft.east}/></label>
+        <label>"North (ft)" <input required value={edit @draft.north}/></label>
+        <label>"Azimuth (°)" <input required value={edit @draft.azimuth}/></label>
+      </div>
+      <footer>
+        <button type="button" on.click={on.close()}>"Cancel"</button>
+        <button class="primary">"Add the girders"</button>
+      </footer>
+    </form>
+  </dialog.Dialog>
+}
