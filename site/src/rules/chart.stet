@@ -64,6 +64,8 @@ pub fn Chart.weakest(self, near: Feet, far: Feet) -> Reading? {
   if at_near.capacity < least.capacity { at_near } else { least }
 }
 
+pub fn Chart.has_row_at(self, reach: Feet) -> Bool { @rows.any(row => row.reach == reach) }
+
 // Adds a row in its place, or replaces the one that has its reach.
 pub fn Chart.set(edit self, row: Row) {
   claim @rows.has(row)

@@ -1,0 +1,28 @@
+test "tabs, spaces, commas, a heading and any order are all read" {
+  rows = read("Radius\tCapacity\r\n40\t80,000\r\n\n  20.5   100000 \n50, 50,000\n60,900").rows
+  expect rows.map(row => "{row.reach}={row.capacity}")
+    == ["20.5=100000", "40.0=80000", "50.0=50000", "60.0=900"]
+}
+
+test "a line that's in any doubt refuses the chart" {
+  line = each(
+    "30",
+    "30 0",
+    "-30 500",
+    "30.25 500",
+    "30 85.5",
+    "30 500 400",
+    "30,500,400",
+    "30 5000,400",
+    "n/a",
+    "30 é",
+  )
+  expect read("20 100000\n{line}") fails Problem.bad_line(2)
+}
+
+expect read("20 100\n20.0 90") fails Problem.repeated_reach(2)
+expect read("Radius Capacity\n") fails Problem.empty
+
+test "any row reads back" (row: Row) {
+  expect read("{row.reach}\t{row.capacity.with_commas()}").rows == [row]
+}
