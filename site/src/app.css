@@ -24,6 +24,13 @@ hgroup input {
 hgroup input:not(:hover, :focus) { border-color: transparent; background: none; box-shadow: none; }
 .actions { display: flex; flex: 1 1 0; justify-content: end; align-items: center; gap: 0.15rem; }
 
+.screen { height: 100%; margin: 0; padding: 0; }
+
+@media (max-width: 44rem) {
+  .screen-tabs { order: 1; width: 100%; }
+  .actions { flex: none; }
+}
+
 @media screen and (min-width: 60.01rem) {
   .app { display: flex; flex-direction: column; height: 100dvh; }
   main { flex: 1; min-height: 0; overflow-y: auto; }

@@ -1,8 +1,11 @@
 import icons { Icon }
 import site
+import widgets/tabs
 import widgets/tooltips
 import ./state/commands
+import ./state/screens { Screen }
 import ./state/work
+import ./views/crane_screen { CraneScreen }
 import ./views/icon_button { IconButton }
 import ./views/plan_screen { PlanScreen }
 
@@ -16,7 +19,14 @@ view Page() {
         "The job that was saved here couldn't be read, so this is the example."
       </p>
     }
-    <main><PlanScreen/></main>
+    <main>
+      <tabs.Panel id="screens" class="screen">
+        match screens.shown {
+          :plan => <PlanScreen/>
+          :crane => <CraneScreen/>
+        }
+      </tabs.Panel>
+    </main>
     <tooltips.Tooltips/>
   </div>
 }
@@ -33,6 +43,16 @@ view TopBar() {
         on.change={work.change(it => it.title = value)}
       />
     </hgroup>
+    <tabs.Tabs
+      id="screens"
+      class="screen-tabs"
+      aria-label="Screens"
+      items={Screen.all}
+      selected={screens.shown}
+      on.select={screens.show(value)}
+    >
+      view label(screen) { {screen.label} }
+    </tabs.Tabs>
     <div class="actions">
       <IconButton
         icon={icons.undo_2}

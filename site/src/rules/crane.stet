@@ -15,6 +15,17 @@ pub data Crane is Json {
 
 pub fn Crane.hook_load(self, weight: Pounds) -> Int { weight + @rigging + @hook_block }
 
+pub fn Crane.allowed_load(self, capacity: Pounds) -> Int { capacity * @allowed_percent / 100 }
+
+// It's zero or less if the rigging alone takes all that's allowed.
+pub fn Crane.heaviest_girder(self, capacity: Pounds) -> Int {
+  claim every weight: Pounds {
+    (weight <= result) == ((weight + @rigging + @hook_block) * 100 <= capacity * @allowed_percent)
+  }
+
+  @allowed_load(capacity) - @rigging - @hook_block
+}
+
 // A lift's load, and the reaches that it passes through. `weakest` is none if it leaves the chart.
 pub data Rating { load: Int, near: Feet, far: Feet, weakest: Reading?, passes: Bool }
 

@@ -19,7 +19,7 @@ pub view LiftGraph(rig: Crane, one: Lift, progress: F64) {
     for i, stretch in @stretches key i {
       (x, width) = (stretch.from * 100.0, (stretch.to - stretch.from) * 100.0)
       if stretch.capacity is some(capacity) {
-        allowed = capacity * rig.allowed_percent / 100
+        allowed = rig.allowed_load(capacity)
         <g class.over={allowed < one.rating.load}>
           <rect
             class="charted"

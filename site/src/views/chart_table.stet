@@ -1,0 +1,129 @@
+// The load chart's rows, and the ways to enter them.
+import fields
+import icons
+import extra/data_table { column }
+import widgets/dialog
+import ../rules/chart { Row }
+import ../rules/chart_text { Problem }
+import ../rules/units { Length, Pounds }
+import ../state/work
+import ./icon_button { IconButton }
+import ./words
+
+data Line { reach: Length, capacity: Pounds, heaviest: Int }
+Line is fields.Fields
+
+pub view ChartTable() {
+  live lines = work.saved.crane.chart.rows.map(row => {
+    Line {
+      reach: row.reach,
+      capacity: row.capacity,
+      heaviest: work.saved.crane.heaviest_girder(row.capacity),
+    }
+  })
+
+  live columns = [
+    column("reach", "Reach", sortable: false, width: 76),
+    column("capacity", "Capacity (lb)", sortable: false, width: 104),
+    column("heaviest", "Heaviest girder", sortable: false, width: 116),
+    data_table.actions_column("Removal", width: 48),
+  ]
+  live listing = data_table.table(@lines, line => "{line.reach}", @columns, is_paged: false)
+
+  <data_table.Table
+    table={@listing}
+    label="Load chart"
+    empty="The chart has no rows, so nothing can be lifted."
+    cards={false}
+    class="compact chart-rows"
+    style.max-height="34rem"
+  >
+    view cell(line, name) { <Cell line={line} name={name}/> }
+  </data_table.Table>
+}
+
+view Cell(line: Line, name: Str) {
+  match name {
+    "reach" => "{words.feet(line.reach)}"
+    "capacity" => <input
+      aria-label="Capacity at {line.reach} ft"
+      value={line.capacity}
+      on.change={work.change(it => it.crane.chart.set(Row { reach: line.reach, capacity: value }))}
+    />
+    "heaviest" => <span class="heaviest">
+      if line.heaviest > 0 { {words.pounds(line.heaviest)} } else { "None" }
+    </span>
+    else => <IconButton
+      icon={icons.x}
+      label="Remove this row"
+      on.click={work.change(it => it.crane.chart.remove(line.reach))}
+    />
+  }
+}
+
+pub view NewRow() {
+  var reach: Length? = none
+  var capacity: Pounds? = none
+
+  live is_listed = @reach is some(typed) and work.saved.crane.chart.has_row_at(typed)
+
+  fn add() {
+    row = Row { reach: @reach else return, capacity: @capacity else return }
+    work.change(it => it.crane.chart.set(row))
+    (@reach, @capacity) = (none, none)
+    Window.focus("new-reach")
+  }
+
+  <form class="fields" style.align-items="end" on.submit={add()}>
+    <label>"New reach (ft)" <input id="new-reach" required value={edit @reach}/></label>
+    <label>"Its capacity (lb)" <input required value={edit @capacity}/></label>
+    <button>
+      if @is_listed { "Replace row" } else { "Add row" }
+    </button>
+  </form>
+}
+
+pub view PasteDialog(on.close) {
+  var text = ""
+  var problem: Problem? = none
+
+  fn accept() {
+    pasted = chart_text.read(@text) catch found {
+      @problem = found
+      return
+    }
+
+    work.change(it => it.crane.chart = copy pasted)
+    on.close()
+  }
+
+  <dialog.Dialog aria-label="Paste a load chart" on.close={on.close()}>
+    <form on.submit={accept()}>
+      <h2>"Paste a load chart"</h2>
+      <p class="muted">
+        "Give each row a line, with its reach in feet and then its capacity in pounds. Two columns from a spreadsheet will do."
+      </p>
+      <textarea
+        aria-label="Rows"
+        autofocus
+        style.min-height="12rem"
+        placeholder="20   330,000\n25   285,000"
+        value={edit @text}
+        on.input={@problem = none}
+      ></textarea>
+      if @problem is some(found) { <p class="alert danger" role="alert">{explain(found)}</p> }
+      <footer>
+        <button type="button" on.click={on.close()}>"Cancel"</button>
+        <button class="primary">"Replace the chart"</button>
+      </footer>
+    </form>
+  </dialog.Dialog>
+}
+
+fn explain(problem: Problem) -> Text {
+  match problem {
+    :empty => "There are no rows here yet."
+    :bad_line(number) => "Line {number} isn't a reach in feet and a capacity in whole pounds."
+    :repeated_reach(number) => "Line {number} repeats an earlier reach."
+  }
+}

@@ -1,0 +1,92 @@
+// The crane, its rigging and its load chart.
+import icons { Icon }
+import ../state/work
+import ./chart_table { ChartTable, NewRow, PasteDialog }
+import ./words
+
+pub view CraneScreen() {
+  var is_pasting = false
+
+  <div class="crane-screen">
+    <section>
+      <header>
+        <h2>"Load chart"</h2>
+        <button class="small" on.click={@is_pasting = true}>
+          <Icon name={icons.clipboard_paste}/>"Paste a chart"
+        </button>
+      </header>
+      <p class="muted">
+        "A reach between two rows uses the lower capacity. A reach past either end fails."
+      </p>
+      <ChartTable/>
+      <NewRow/>
+    </section>
+    <section>
+      <header><h2>"Crane and rigging"</h2></header>
+      <CraneFields/>
+      <h2 class="verdict">{words.verdict(work.plan)}</h2>
+    </section>
+  </div>
+  if @is_pasting { <PasteDialog on.close={@is_pasting = false}/> }
+}
+
+view CraneFields() {
+  rig = work.saved.crane
+
+  <div class="fields">
+    <label class="whole-row">
+      "Crane, boom and counterweight"
+      <input value={rig.name} on.change={work.change(it => it.crane.name = value)}/>
+    </label>
+    <div>
+      <label>
+        "Rigging (lb)"
+        <input
+          aria-describedby="rigging-hint"
+          value={rig.rigging}
+          on.change={work.change(it => it.crane.rigging = value)}
+        />
+      </label>
+      <small id="rigging-hint" class="muted">
+        "Slings, shackles and spreader, added to every lift."
+      </small>
+    </div>
+    <div>
+      <label>
+        "Hook block (lb)"
+        <input
+          aria-describedby="hook-block-hint"
+          value={rig.hook_block}
+          on.change={work.change(it => it.crane.hook_block = value)}
+        />
+      </label>
+      <small id="hook-block-hint" class="muted">
+        "With the hoist rope and the chart's other deductions."
+      </small>
+    </div>
+    <div>
+      <label>
+        "Limit (% of chart)"
+        <input
+          aria-describedby="limit-hint"
+          value={rig.allowed_percent}
+          on.change={work.change(it => it.crane.allowed_percent = value)}
+        />
+      </label>
+      <small id="limit-hint" class="muted">"A lift that uses more than this fails."</small>
+    </div>
+    <div>
+      <label>
+        "Footprint radius (ft)"
+        <input
+          aria-describedby="footprint-hint"
+          value={rig.footprint}
+          on.change={work.change(it => it.crane.footprint = value)}
+        />
+      </label>
+      <small id="footprint-hint" class="muted">
+        "A circle that holds the mats and the tail swing."
+      </small>
+    </div>
+  </div>
+}

@@ -1,0 +1,68 @@
+import test_tabs { BrowserTab, css, in_row, open_tab, role }
+import ./steps { choose, enter, verdict }
+
+with test_tabs
+
+fn open_crane() -> BrowserTab {
+  tab = open_tab("/")
+  tab.click("Crane and chart")
+  tab
+}
+
+// At 70 ft, 90% of the chart is 87,300 lb, which leaves 15,900 lb for rigging under G6 and G7.
+test "the rigging, the hook block and the limit count against every lift" {
+  tab = open_crane()
+  enter(tab, "Rigging (lb)", "15900")
+  expect tab.texts(in_row("70.0 ft", css(".heaviest"))) == ["68,600 lb"]
+  expect verdict(tab) == "11 of 12 girders set from 4 positions"
+  enter(tab, "Hook block (lb)", "2801")
+  expect verdict(tab) == "9 of 12 girders set from 3 positions"
+  enter(tab, "Limit (% of chart)", "91")
+  expect verdict(tab) == "11 of 12 girders set from 4 positions"
+  enter(tab, "Footprint radius (ft)", "30")
+  expect verdict(tab) == "No girder can be set"
+}
+
+test "the rigging can't be left out, nor the limit put over the chart" {
+  tab = open_crane()
+  enter(tab, "Rigging (lb)", "0")
+  enter(tab, "Rigging (lb)", "")
+  enter(tab, "Limit (% of chart)", "101")
+  expect tab.is_disabled("Undo")
+}
+
+test "rows can be added, replaced, changed and removed" {
+  tab = open_crane()
+  enter(tab, "New reach (ft)", "75")
+  expect tab.is_disabled("Undo")
+  enter(tab, "Its capacity (lb)", "88,000")
+  expect verdict(tab) == "12 of 12 girders set from 4 positions"
+  tab.type("New reach (ft)", "75")
+  tab.type("Its capacity (lb)", "82000")
+  tab.click("Replace row")
+  expect verdict(tab) == "11 of 12 girders set from 4 positions"
+  enter(tab, "Capacity at 75.0 ft", "83000")
+  expect verdict(tab) == "12 of 12 girders set from 4 positions"
+  tab.click(in_row("75.0 ft", "Remove this row"))
+  expect verdict(tab) == "11 of 12 girders set from 4 positions"
+}
+
+test "a pasted chart replaces the old one, unless a line is wrong" {
+  tab = open_crane()
+  tab.click("Paste a chart")
+  tab.type("Rows", "20\t200,000\n50\tlots")
+  tab.click("Replace the chart")
+  expect tab.has_text(role(:alert), "Line 2 isn't a reach")
+  tab.type("Rows", "20\t200,000\n50\t100,000")
+  tab.click("Replace the chart")
+  expect tab.texts(css(".heaviest")) == ["174,000 lb", "84,000 lb"]
+  expect verdict(tab) == "6 of 12 girders set from 2 positions"
+}
+
+test "Delete doesn't remove something that was selected on another screen" {
+  tab = open_tab("/")
+  choose(tab, "Girder G1")
+  tab.click("Crane and chart")
+  tab.press("delete")
+  expect tab.is_disabled("Undo")
+}
