@@ -74,7 +74,7 @@ pub view NewRow() {
     Window.focus("new-reach")
   }
 
-  <form class="fields" style.align-items="end" on.submit={add()}>
+  <form class="fields" on.submit={add()}>
     <label>"New reach (ft)" <input id="new-reach" required value={edit @reach}/></label>
     <label>"Its capacity (lb)" <input required value={edit @capacity}/></label>
     <button>

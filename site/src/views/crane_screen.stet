@@ -1,11 +1,14 @@
 // The crane, its rigging and its load chart.
 import icons { Icon }
 import ../state/work
+import ./chart_diagram { ChartDiagram }
 import ./chart_table { ChartTable, NewRow, PasteDialog }
 import ./words
 
 pub view CraneScreen() {
   var is_pasting = false
+
+  live lifts = work.saved.girders.filter_map(girder => work.plan.attempt_for(girder.id)?.lift)
 
   <div class="crane-screen">
     <section>
@@ -25,6 +28,7 @@ pub view CraneScreen() {
       <header><h2>"Crane and rigging"</h2></header>
       <CraneFields/>
       <h2 class="verdict">{words.verdict(work.plan)}</h2>
+      <ChartDiagram rig={work.saved.crane} lifts={@lifts}/>
     </section>
   </div>
   if @is_pasting { <PasteDialog on.close={@is_pasting = false}/> }

@@ -66,3 +66,12 @@ test "Delete doesn't remove something that was selected on another screen" {
   tab.press("delete")
   expect tab.is_disabled("Undo")
 }
+
+// The axes run to 160 ft over 634 units from x = 56, and to 350,000 lb over 300 units from y = 320.
+test "the diagram steps down to the lower row, and puts G5 above what's allowed" {
+  tab = open_crane()
+  expect tab.count(css(`.charted[d="M333.4 320H373V250.6H333.4"]`)) == 1
+  expect tab.count(css(`.allowed[d="M333.4 320H373V257.5H333.4"]`)) == 1
+  expect ["cx", "cy"].map(name => tab.attribute(css("circle.failed"), name) else "")
+    == ["346.5", "256.1"]
+}
