@@ -35,3 +35,7 @@ hgroup input:not(:hover, :focus) { border-color: transparent; background: none; 
   .app { display: flex; flex-direction: column; height: 100dvh; }
   main { flex: 1; min-height: 0; overflow-y: auto; }
 }
+
+@media print {
+  .top-bar { display: none; }
+}

@@ -8,6 +8,7 @@ import ./state/work
 import ./views/crane_screen { CraneScreen }
 import ./views/icon_button { IconButton }
 import ./views/plan_screen { PlanScreen }
+import ./views/sheets { Sheets }
 
 const config = site.Config { base: "./" }
 
@@ -24,6 +25,7 @@ view Page() {
         match screens.shown {
           :plan => <PlanScreen/>
           :crane => <CraneScreen/>
+          :sheets => <Sheets/>
         }
       </tabs.Panel>
     </main>

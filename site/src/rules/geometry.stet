@@ -146,3 +146,8 @@ pub fn Bounds.overlap(self, other: Bounds) -> Bounds {
 pub fn Bounds.middle(self) -> Vector {
   Vector { east: mix(@west, @east, 0.5), north: mix(@south, @north, 0.5) }
 }
+
+pub fn centered_box(middle: Vector, width: F64, height: F64) -> Bounds {
+  (west, south) = (middle.east - width / 2.0, middle.north - height / 2.0)
+  Bounds { west, east: west + width, south, north: south + height }
+}

@@ -116,3 +116,8 @@ pub fn Schedule.most_pressing(self) -> Int? {
     .filter_map(group => group.governing())
     .max_by(lift => lift.rating.usage() else 0)?.girder.id
 }
+
+// The most that any hook load times its reach comes to, rounded up to a kip-foot.
+pub fn Group.greatest_moment(self) -> Int {
+  @lifts.map(lift => (lift.rating.load * lift.rating.far.units).ceil_div(10_000)).max() else 0
+}

@@ -55,10 +55,8 @@ view PositionGroup(group: Group) {
 }
 
 view LiftRow(one: Lift) {
-  live worst = one.worst_moment(work.current.crane)
-
   <Row girder={one.girder} status={one.status()}>
-    <span class="muted">"{words.feet(@worst.reach)} at {@worst.phase.name}"</span>
+    <span class="muted">{words.worst_moment(work.current.crane, one)}</span>
     <span class="gauge"><span style.width="{F64(one.rating.usage() else 0)}%"></span></span>
     <span class="usage">{words.percent(one.rating.usage())}</span>
   </Row>

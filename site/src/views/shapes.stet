@@ -1,7 +1,8 @@
 // The things on the plan, as both the screen and the sheets draw them. `pixel` is how many feet one
 // pixel spans.
 import ../rules/geometry { Bounds, Segment, Vector }
-import ../rules/job { Girder, Hazard, Position, Truck, tractor_length, truck_width }
+import ../rules/job { Girder, Hazard, Job, Position, Truck, tractor_length, truck_width }
+import ../rules/lift
 import ../rules/units { Length }
 import ./svg
 import ./words
@@ -96,7 +97,9 @@ pub view GirderLabel(girder: Girder, beam: Segment, pixel: F64) {
   <Label at={beam.from.toward(beam.to, share)} pixel={pixel} text={girder.name}/>
 }
 
-pub view PositionShape(position: Position, footprint: Length, can_stand: Bool, pixel: F64) {
+pub view PositionShape(whole: Job, position: Position) {
+  footprint = whole.crane.footprint
+  can_stand = lift.footing_faults(whole, position.center).is_empty()
   center = Vector.of(position.center)
 
   <g class="position {words.tone(position)}" class.blocked={not can_stand}>

@@ -1,8 +1,6 @@
 // The plan on the screen.
 import page
 import extra/gestures
-import ../rules/job { Girder }
-import ../rules/lift
 import ../state/camera
 import ../state/placing
 import ../state/playback
@@ -70,7 +68,11 @@ view TrucksAndGirders() {
   }
   for girder in work.current.girders {
     <Piece item={:girder(girder.id)}>
-      <GirderShape girder={girder} tone={tone_of(girder)} pixel={camera.pixel}/>
+      <GirderShape
+        girder={girder}
+        tone={words.girder_tone(work.plan, girder)}
+        pixel={camera.pixel}
+      />
     </Piece>
   }
 }
@@ -78,12 +80,7 @@ view TrucksAndGirders() {
 view Positions() {
   for position in work.current.positions {
     <Piece item={:position(position.id)}>
-      <PositionShape
-        position={position}
-        footprint={work.current.crane.footprint}
-        can_stand={lift.footing_faults(work.current, position.center).is_empty()}
-        pixel={camera.pixel}
-      />
+      <PositionShape whole={work.current} position={position}/>
     </Piece>
   }
 }
@@ -91,7 +88,7 @@ view Positions() {
 view ShownLift() {
   one = playback.attempt?.lift else return
 
-  <g class="shown-lift {tone_of(one.girder)}">
+  <g class="shown-lift {words.girder_tone(work.plan, one.girder)}">
     <Trail one={one}/>
     <HookPath one={one} pixel={camera.pixel}/>
     <Hoisted
@@ -101,9 +98,4 @@ view ShownLift() {
       pixel={camera.pixel}
     />
   </g>
-}
-
-fn tone_of(girder: Girder) -> HtmlName {
-  attempt = work.plan.attempt_for(girder.id) else return "unliftable"
-  if attempt.lift.passes() { words.tone(attempt.position) } else { "unliftable" }
 }

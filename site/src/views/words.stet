@@ -1,8 +1,8 @@
 // How numbers and findings are worded, on the screen and on the sheets alike.
 import ../rules/crane { Crane, Rating, Usage }
-import ../rules/job { Job, Position }
+import ../rules/job { Girder, Job, Position }
 import ../rules/lift { Fault, Lift }
-import ../rules/schedule { Unliftable }
+import ../rules/schedule { Schedule, Unliftable }
 import ../rules/units { Feet }
 
 pub fn pounds(weight: Int) -> Text { "{weight.with_commas()} lb" }
@@ -13,9 +13,17 @@ pub fn percent(usage: Usage?) -> Text {
   if usage is some(share) { "{share}%" } else { "Off chart" }
 }
 
+pub fn capacity(rating: Rating) -> Text {
+  rating.weakest.map(least => pounds(least.capacity)) else "no rating"
+}
+
 pub fn reading(rig: Crane, rating: Rating) -> Text {
-  capacity = rating.weakest.map(least => pounds(least.capacity)) else "no rating"
-  "{capacity} at {feet(rig.governing_reach(rating))}"
+  "{capacity(rating)} at {feet(rig.governing_reach(rating))}"
+}
+
+pub fn worst_moment(rig: Crane, one: Lift) -> Text {
+  worst = one.worst_moment(rig)
+  "{feet(worst.reach)} at {worst.phase.name}"
 }
 
 // An operator calls a clockwise swing a swing to the right.
@@ -74,7 +82,7 @@ pub fn reasons(whole: Job, entry: Unliftable) -> List<Text> {
   lines.values()
 }
 
-pub fn verdict(plan: schedule.Schedule) -> Text {
+pub fn verdict(plan: Schedule) -> Text {
   lifted = plan.lifted_count()
   total = lifted + plan.unliftable.size
   if total == 0 { return "No girders yet" }
@@ -92,3 +100,8 @@ pub fn why_idle(whole: Job, position: Position) -> Text {
 
 // The class that gives a position, and all that it sets, one color.
 pub fn tone(position: Position) -> HtmlName { "tone-{position.id.floor_mod(6)}" }
+
+pub fn girder_tone(plan: Schedule, girder: Girder) -> HtmlName {
+  attempt = plan.attempt_for(girder.id) else return "unliftable"
+  if attempt.lift.passes() { tone(attempt.position) } else { "unliftable" }
+}

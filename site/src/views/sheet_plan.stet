@@ -1,0 +1,71 @@
+// The plan on a printed sheet.
+import ../rules/geometry { Bounds, Vector }
+import ../rules/schedule { Group }
+import ../state/work
+import ./shapes {
+  Compass, GirderShape, HazardLabel, HazardShape, PositionShape, PositionTag, TruckShape,
+}
+import ./svg
+import ./sweep_shapes { Hoisted, HookPath, Trail }
+import ./words
+
+// The drawing's size on paper, in pixels.
+const width = 720.0
+const height = 380.0
+
+// With a group, it shows just that position and its lifts. With none, it shows the whole job.
+pub view SheetPlan(group: Group?) {
+  live wanted = (if group is some(one) { extent_of(one) } else { work.saved.extent() })?.grown(30.0)
+  live positions = if group is some(one) { [one.position].list() } else { work.saved.positions }
+
+  box = @wanted else return
+  pixel = max(box.width() / width, box.height() / height)
+  shown = geometry.centered_box(box.middle(), width * pixel, height * pixel)
+
+  <svg class="sheet-plan" viewBox={svg.view_box(shown)} role="img" aria-label="Site plan">
+    <Site group={group} shown={shown} pixel={pixel}/>
+    for position in @positions { <PositionShape whole={work.saved} position={position}/> }
+    if group is some(one) { <Lifts group={one} pixel={pixel}/> }
+    for position in @positions { <PositionTag position={position} pixel={pixel}/> }
+    <Compass shown={shown} pixel={pixel}/>
+  </svg>
+}
+
+fn extent_of(group: Group) -> Bounds? {
+  beams = group.lifts.flat_map(one => List.filled_by(5, i => one.sweep.beam(F64(i) / 4.0)))
+  geometry.bounds(beams.flat_map(beam => [beam.from, beam.to]) + [Vector.of(group.position.center)])
+}
+
+view Site(group: Group?, shown: Bounds, pixel: F64) {
+  for hazard in work.saved.hazards.sorted_by(it => Int(it.kind)) { <HazardShape hazard={hazard}/> }
+  for hazard in work.saved.hazards {
+    <HazardLabel hazard={hazard} shown={shown} pixel={pixel}/>
+  }
+  for truck in work.saved.trucks {
+    <TruckShape truck={truck} trailer_length={work.saved.trailer_length(truck)} pixel={pixel}/>
+  }
+  for girder in work.saved.girders {
+    is_elsewhere = group is some(one) and not one.lifts.any(it => it.girder.id == girder.id)
+    <GirderShape
+      girder={girder}
+      tone={if is_elsewhere { "faint" } else { words.girder_tone(work.plan, girder) }}
+      pixel={pixel}
+    />
+  }
+}
+
+view Lifts(group: Group, pixel: F64) {
+  governing = group.governing() else return
+  rig = work.saved.crane
+
+  <g class={words.tone(group.position)}>
+    <Trail one={governing}/>
+    for one in group.lifts key one.girder.id { <HookPath one={one} pixel={pixel}/> }
+    <Hoisted
+      one={governing}
+      progress={governing.worst_moment(rig).progress}
+      footprint={F64(rig.footprint)}
+      pixel={pixel}
+    />
+  </g>
+}

@@ -1,0 +1,129 @@
+// The printed sheets: a summary, and then one for each position that sets a girder.
+import icons { Icon }
+import locale
+import ../rules/lift
+import ../rules/schedule { Group }
+import ../state/work
+import ./sheet_plan { SheetPlan }
+import ./sheet_table { SheetTable }
+import ./words
+
+pub view Sheets() {
+  <div class="sheets">
+    <div class="print-bar">
+      <span>"A summary, and then a sheet for each position that sets a girder."</span>
+      <button class="primary" on.click={Window.print()}><Icon name={icons.printer}/>"Print"</button>
+    </div>
+    <Sheet number={1} title="Summary"><Summary/></Sheet>
+    for i, group in work.plan.used_groups() key group.position.id {
+      <Sheet number={i + 2} title="Crane position {group.position.name}">
+        <Lifts group={group}/>
+      </Sheet>
+    }
+  </div>
+}
+
+view Sheet(number: Int, title: Str, children: view()) {
+  var today = locale.local_date(Clock.now())
+
+  <article class="lift-sheet light" id="sheet-{number}">
+    <header>
+      <div><p>{work.saved.title}</p><h2>{title}</h2></div>
+      <p class="stamp"><b>"Preliminary"</b>" Not for construction"</p>
+    </header>
+    children()
+    <Basis/>
+    <footer>
+      <span>"Prepared by"</span>
+      <span>"Checked by"</span>
+      <span>
+        if @today is some(day) { {locale.date(day)} }
+      </span>
+      <b>"Sheet {number} of {work.plan.used_groups().size + 1}"</b>
+    </footer>
+  </article>
+}
+
+view Summary() {
+  <SheetPlan group={none}/>
+  <h3>{words.verdict(work.plan)}</h3>
+  <dl class="assignments">
+    for group in work.plan.groups key group.position.id {
+      names = group.lifts.map(one => one.girder.name).join(", ")
+      <dt>"Position {group.position.name}"</dt>
+      <dd>
+        if names.is_empty() { {words.why_idle(work.saved, group.position)} } else { {names} }
+      </dd>
+    }
+    for entry in work.plan.unliftable key entry.girder.id {
+      <dt class="unliftable">"Unliftable: {entry.girder.name}"</dt>
+      <dd>
+        for i, reason in words.reasons(work.saved, entry) key i { <p>{reason}</p> }
+      </dd>
+    }
+  </dl>
+}
+
+view Lifts(group: Group) {
+  (rig, center) = (work.saved.crane, group.position.center)
+  governing = group.governing() else return
+
+  <SheetPlan group={group}/>
+  <h3>
+    "{governing.girder.name} governs, using {words.percent(governing.rating.usage())} of the chart"
+  </h3>
+  <p class="setting-out">
+    "The center pin is at east {words.feet(center.east)}, north {words.feet(center.north)}. "
+    "The greatest load moment is {group.greatest_moment().with_commas()} kip-ft."
+  </p>
+  <SheetTable rig={rig} lifts={group.lifts}/>
+  if not work.plan.unliftable.is_empty() {
+    <p class="unliftable">
+      "This job has {work.plan.unliftable.size.with_noun("unliftable girder")}. See sheet 1."
+    </p>
+  }
+}
+
+// Every sheet repeats this, since it may be handed on alone.
+view Basis() {
+  rig = work.saved.crane
+
+  <dl class="basis">
+    <dt>"Crane"</dt>
+    <dd>
+      if not rig.name.is_blank() { "{rig.name}. " }
+      "Footprint radius {words.feet(rig.footprint)}. Lifts are limited to {rig.allowed_percent}% of the chart, "
+      "and are marked critical over {lift.critical_usage}%."
+    </dd>
+    <dt>"Hook load"</dt>
+    <dd>
+      "The girder, plus {words.pounds(rig.rigging)} of rigging and {words.pounds(rig.hook_block)} for the hook block."
+    </dd>
+    <dt>"Chart"</dt>
+    <dd>
+      <ul class="chart">
+        for row in rig.chart.rows key row.reach {
+          <li>"{words.feet(row.reach)}: {words.pounds(row.capacity)}"</li>
+        }
+      </ul>
+      "A reach between two rows uses the lower capacity. A reach past either end fails."
+    </dd>
+    <dt>"Kept clear"</dt>
+    <dd>
+      margins = work.saved.hazards.map(it => "{words.feet(it.margin)} from {it.name}")
+      if margins.is_empty() {
+        "No banks, water or lines were entered."
+      } else {
+        "{margins.join(", ")}."
+      }
+    </dd>
+    <dt>"Assumed"</dt>
+    <dd>
+      "One crane picks each girder at its middle. Reach, slew and the girder's angle change steadily. Clearances are measured in plan."
+    </dd>
+    <dt>"Not checked"</dt>
+    <dd>
+      "Ground bearing, wind, boom length and headroom, girder stability, access, erection order, and clashes with other trucks or girders."
+    </dd>
+  </dl>
+}

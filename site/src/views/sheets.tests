@@ -1,0 +1,60 @@
+import test_tabs { css, open_tab }
+import ../rules/example { alder_creek }
+import ../rules/fixtures { at }
+import ../rules/job { Girder }
+import ./steps { open_with }
+
+with test_tabs
+
+test "the summary accounts for every girder, and says why one is unliftable" {
+  tab = open_tab("/")
+  tab.click("Sheets")
+  expect tab.texts(css(".assignments dt"))
+    == ["Position A", "Position B", "Position C", "Position D", "Unliftable: G5"]
+  expect tab.texts(css(".assignments dd"))[..4]
+    == ["G1, G2, G3, G4", "G8", "G6, G7", "G9, G10, G11, G12"]
+  expect tab.texts(css(".assignments p")) == [
+    "From C, off T2: At 73.3 ft the load is 92.1% of the chart, over the 90% limit.",
+    "From B, off T1: At 74.7 ft the load is 92.1% of the chart, over the 90% limit.",
+    "From A, off T1: At 112.5 ft the load is 177.7% of the chart, over the 90% limit.",
+    "From D, off T2: At 114.3 ft the load is 177.7% of the chart, over the 90% limit.",
+  ]
+}
+
+test "a position's sheet has its own lifts, and is marked preliminary" {
+  tab = open_tab("/")
+  tab.click("Sheets")
+  expect tab.texts(css("#sheet-4 :is(h2, h3, .setting-out, p.unliftable, footer b)")) == [
+    "Crane position C",
+    "G6 governs, using 77.0% of the chart",
+    "The center pin is at east 54.0 ft, north -36.0 ft. The greatest load moment is 5,036 kip-ft.",
+    "This job has 1 unliftable girder. See sheet 1.",
+    "Sheet 4 of 5",
+  ]
+  expect tab.texts(css("#sheet-4 td"))[..11].join("|")
+    == "G6|T2|68,600 lb|74,600 lb|62.9 ft|164° right|67.5 ft|67.5 ft at landing|97,000 lb|77.0%|Critical"
+  expect tab.texts(css("#sheet-4 .girder:not(.faint), #sheet-4 .tag")) == ["G6", "G7", "C"]
+  expect tab.has_text(css("#sheet-4 .basis"), "3,200 lb of rigging and 2,800 lb for the hook block")
+  expect tab.texts(css("#sheet-4 .chart li"))[6] == "70.0 ft: 97,000 lb"
+  expect tab.has_text(css("#sheet-4 .basis"), "20.0 ft from 69 kV line")
+  expect tab.count(css(".stamp")) == 5
+}
+
+test "a position that sets nothing gets no sheet" {
+  var plan = copy alder_creek
+  plan.positions[1].center = at(0, -60)
+  tab = open_with(plan)
+  tab.click("Sheets")
+  expect tab.texts(css(".lift-sheet h2"))
+    == ["Summary", "Crane position A", "Crane position C", "Crane position D"]
+  expect tab.texts(css("#sheet-3 footer b")) == ["Sheet 3 of 4"]
+}
+
+test "printing from the plan gives the sheets, with every row of a long table" {
+  var plan = copy alder_creek
+  plan.girders = List.filled_by(40, id => Girder { ..alder_creek.girders[0], id })
+  tab = open_with(plan)
+  tab.set_printing(true)
+  expect tab.count(css("#sheet-2 td", text: "54,000 lb")) == 40
+  expect not tab.is_visible("Undo")
+}
