@@ -26,9 +26,14 @@ hgroup input:not(:hover, :focus) { border-color: transparent; background: none; 
 
 .screen { height: 100%; margin: 0; padding: 0; }
 
-@media (max-width: 44rem) {
+@media (max-width: 60rem) {
+  hgroup { flex-basis: calc(100% - 3rem); }
+  .actions { flex-basis: auto; }
+}
+
+@media (max-width: 40rem) {
   .screen-tabs { order: 1; width: 100%; }
-  .actions { flex: none; }
+  .actions { justify-content: space-between; gap: 0; }
 }
 
 @media screen and (min-width: 60.01rem) {

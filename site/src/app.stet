@@ -1,11 +1,17 @@
 import icons { Icon }
 import site
+import uploads
+import widgets/dialog
+import widgets/menus
 import widgets/tabs
+import widgets/toasts
 import widgets/tooltips
 import ./state/commands
+import ./state/files
 import ./state/screens { Screen }
 import ./state/work
 import ./views/crane_screen { CraneScreen }
+import ./views/help { Help }
 import ./views/icon_button { IconButton }
 import ./views/plan_screen { PlanScreen }
 import ./views/sheets { Sheets }
@@ -30,6 +36,8 @@ view Page() {
       </tabs.Panel>
     </main>
     <tooltips.Tooltips/>
+    <toasts.ToastList/>
+    <dialog.ConfirmDialog/>
   </div>
 }
 
@@ -55,19 +63,41 @@ view TopBar() {
     >
       view label(screen) { {screen.label} }
     </tabs.Tabs>
-    <div class="actions">
-      <IconButton
-        icon={icons.undo_2}
-        label="Undo"
-        disabled={not work.can_undo}
-        on.click={work.step_back()}
-      />
-      <IconButton
-        icon={icons.redo_2}
-        label="Redo"
-        disabled={not work.can_redo}
-        on.click={work.step_forward()}
-      />
-    </div>
+    <div class="actions"><Actions/></div>
   </header>
+}
+
+view Actions() {
+  var shows_help = false
+
+  <IconButton
+    icon={icons.undo_2}
+    label="Undo"
+    disabled={not work.can_undo}
+    on.click={work.step_back()}
+  />
+  <IconButton
+    icon={icons.redo_2}
+    label="Redo"
+    disabled={not work.can_redo}
+    on.click={work.step_forward()}
+  />
+  <menus.Menu class="ghost">
+    view label() { "New" }
+    <menus.MenuItem on.click={files.start_afresh()}>
+      "An empty site, with this crane"
+    </menus.MenuItem>
+    <menus.MenuItem on.click={files.open_example()}>"The example"</menus.MenuItem>
+  </menus.Menu>
+  <uploads.FileButton
+    class="ghost"
+    accept=".json"
+    multiple={false}
+    on.files={for file in value { files.open(file) }}
+  >
+    "Open"
+  </uploads.FileButton>
+  <button class="ghost" on.click={files.download()}>"Download"</button>
+  <IconButton icon={icons.info} label="How it works" on.click={@shows_help = true}/>
+  if @shows_help { <Help on.close={@shows_help = false}/> }
 }

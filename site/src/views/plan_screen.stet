@@ -26,7 +26,13 @@ pub view PlanScreen() {
     <aside aria-label="Results">
       <div class="results">
         <h2 class="verdict" aria-live="polite">{words.verdict(work.plan)}</h2>
-        if not work.saved.girders.is_empty() { <Fewest/> }
+        if work.saved.girders.is_empty() {
+          <p class="hint">
+            "Start with a span of girders and a truck. The page then suggests where the crane could stand."
+          </p>
+        } else {
+          <Fewest/>
+        }
         <LiftList/>
       </div>
       if selection.item is some(item) {

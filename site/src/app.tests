@@ -1,0 +1,74 @@
+import test_tabs { css, open_tab, wait }
+import ./views/steps { choose, enter, verdict }
+
+with test_tabs
+
+test "a job is built from an empty site, through to its sheets" {
+  tab = open_tab("/")
+  tab.click("New")
+  tab.click("An empty site, with this crane")
+  expect verdict(tab) == "No girders yet"
+  tab.click("Sheets")
+  expect tab.texts(css(".lift-sheet h2")) == ["Summary"]
+
+  tab.click("Plan")
+  tab.click("Span of girders")
+  enter(tab, "Weight of each (lb)", "50000")
+  expect tab.count(css(".reason", text: "There's no truck on the plan.")) == 4
+  tab.click("Truck")
+  tab.click("Put it in the middle")
+  enter(tab, "North (ft)", "-80")
+  wait(2s)
+  tab.click("Try it")
+  expect verdict(tab) == "4 of 4 girders set from 1 position"
+  tab.click("Sheets")
+  expect tab.texts(css(".lift-sheet h2")) == ["Summary", "Crane position A"]
+}
+
+test "a downloaded job opens in another browser, and a damaged one doesn't" {
+  mine = open_tab("/")
+  choose(mine, "Girder G5")
+  mine.click("Remove")
+  mine.click("Download")
+  sent = mine.downloads()[0]
+  expect sent.name == "Route 9 over Alder Creek.json"
+
+  theirs = open_tab("/", browser: "colleague")
+  theirs.add_file("cut.json", "application/json", sent.body[..500])
+  theirs.type(css("input[type=file]"), "cut.json")
+  expect theirs.is_visible("That file isn't a job that this page can read.")
+  expect verdict(theirs) == "11 of 12 girders set from 4 positions"
+  theirs.add_file("whole.json", "application/json", sent.body)
+  theirs.type(css("input[type=file]"), "whole.json")
+  expect verdict(theirs) == "11 of 11 girders set from 4 positions"
+}
+
+test "someone's own work is only replaced once they agree" {
+  tab = open_tab("/")
+  enter(tab, "Job name", "Mine")
+  for (answer, title) in [("Cancel", "Mine"), ("Replace", "Route 9 over Alder Creek")] {
+    tab.click("New")
+    tab.click("The example")
+    tab.click(answer)
+    expect tab.value("Job name") == title
+  }
+}
+
+test "every screen fits a phone" {
+  tab = open_tab("/")
+  tab.resize(390, 800)
+  for screen in ["Plan", "Crane and chart", "Sheets"] {
+    tab.click(screen)
+    expect not tab.overflows_horizontally(css("html"))
+  }
+}
+
+test "after random use, every girder on the plan is still listed once" {
+  set_time_limit(120s)
+  tab = open_tab("/")
+  for _ in 0..4 {
+    tab.run_random_steps(25)
+    tab.reload()
+    expect tab.count(css(".lift-row")) == tab.count(css("#plan .girder"))
+  }
+}

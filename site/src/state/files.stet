@@ -1,0 +1,47 @@
+// Starting, opening and downloading whole jobs.
+import browser
+import json
+import widgets/dialog
+import widgets/toasts
+import ../rules/example
+import ../rules/job { Job }
+import ../rules/job_file
+import ./camera
+import ./screens
+import ./work
+
+pub fn start_afresh() {
+  replace_with(Job { title: "New job", crane: work.saved.crane })
+}
+
+pub fn open_example() { replace_with(example.alder_creek) }
+
+pub action open(file: File) {
+  queue if running
+
+  if await Files.read_text(file) is some(text) and job_file.read(text) is some(opened) {
+    replace_with(opened)
+  } else {
+    toasts.show("That file isn't a job that this page can read.", kind: :error)
+  }
+}
+
+action replace_with(next: Job) {
+  skip if running
+
+  if work.saved != example.alder_creek {
+    detail = "This browser keeps one job at a time. Download this one first if you want to keep it."
+    if not await dialog.confirm("Replace the open job?", detail: detail, accept: "Replace") {
+      return
+    }
+  }
+
+  work.change(it => it = copy next)
+  screens.show(:plan)
+  camera.show_all()
+}
+
+pub fn download() {
+  name = if work.saved.title.is_blank() { "Lift plan" } else { work.saved.title.trim() }
+  Files.download(File([json.encode(work.saved)], "{name}.json"))
+}
