@@ -19,7 +19,13 @@
 .tone-5 { --ink: light-dark(#587214, #b2d160); }
 .tone-0 { --ink: light-dark(#4a5877, #aab8d8); }
 
-.fields { display: grid; grid-template-columns: repeat(3, minmax(0, 1fr)); gap: 0.5rem; align-items: start; }
+.fields {
+  display: grid;
+  grid-template-columns: repeat(3, minmax(0, 1fr));
+  gap: 0.5rem;
+  align-items: start;
+}
+
 .fields > button { place-self: end stretch; }
 .fields .double { grid-column: span 2; }
 .fields .whole-row { grid-column: 1 / -1; }

@@ -7,9 +7,16 @@
   border-bottom: 1px solid var(--border);
 }
 
-.logo { display: grid; place-items: center; width: 2.2rem; height: 2.2rem; border-radius: 8px; background: #f5b921; color: #20242a; font-size: 1.2rem; }
 hgroup { flex: 1 1 0; min-width: 0; display: block; }
-h1 { margin: 0 0.25rem; color: var(--muted-foreground); font-size: 0.72rem; font-weight: 500; letter-spacing: 0; white-space: nowrap; }
+
+h1 {
+  margin: 0 0.25rem;
+  color: var(--muted-foreground);
+  font-size: 0.72rem;
+  font-weight: 500;
+  letter-spacing: 0;
+  white-space: nowrap;
+}
 
 hgroup input {
   width: min(100%, 24rem);

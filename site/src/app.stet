@@ -43,7 +43,7 @@ view Page() {
 
 view TopBar() {
   <header class="top-bar">
-    <span class="logo"><Icon name={icons.construction}/></span>
+    <img src="icon.svg" alt="" width="36" height="36"/>
     <hgroup>
       <h1>"Bridge Girder Crane Positions"</h1>
       <input

@@ -1,4 +1,11 @@
-.crane-screen { display: grid; gap: 1.5rem 3rem; max-width: 78rem; margin: auto; padding: 1.2rem 1rem; }
+.crane-screen {
+  display: grid;
+  gap: 1.5rem 3rem;
+  max-width: 78rem;
+  margin: auto;
+  padding: 1.2rem 1rem;
+}
+
 section { display: flex; flex-direction: column; gap: 0.7rem; min-width: 0; }
 header { display: flex; justify-content: space-between; align-items: center; min-height: 2rem; }
 h2 { margin: 0; font-size: 1.1rem; }

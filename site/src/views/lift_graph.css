@@ -9,7 +9,15 @@ rect { fill: var(--fill); }
 .load { --fill: var(--pencil); stroke-width: 2; }
 .now { stroke-dasharray: 3 3; }
 
-.legend { order: -1; display: flex; gap: 0.9rem; margin: 0; color: var(--muted-foreground); font-size: 0.75rem; }
+.legend {
+  order: -1;
+  display: flex;
+  gap: 0.9rem;
+  margin: 0;
+  color: var(--muted-foreground);
+  font-size: 0.75rem;
+}
+
 .legend span { display: flex; align-items: center; gap: 0.3rem; }
 .legend span::before { content: ""; width: 0.7rem; height: 0.7rem; background: var(--fill); }
 .legend .load::before { height: 2px; }

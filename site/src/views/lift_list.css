@@ -18,7 +18,10 @@ li { margin: 0; }
   text-align: start;
 }
 
-.lift-row:hover, .lift-row[aria-current="true"] { background: color-mix(in srgb, var(--pencil) 8%, transparent); }
+.lift-row:hover, .lift-row[aria-current="true"] {
+  background: color-mix(in srgb, var(--pencil) 8%, transparent);
+}
+
 .lift-row b { overflow-wrap: anywhere; }
 .gauge { height: 0.4rem; border-radius: 1rem; background: var(--border); overflow: hidden; }
 .gauge span { display: block; height: 100%; background: var(--ink); }

@@ -13,6 +13,10 @@
   .lift-panel { grid-template-columns: 11fr 9fr; height: 12rem; overflow-y: auto; }
 }
 
+@media (60.01rem <= width < 78rem) {
+  .lift-panel { height: 15rem; }
+}
+
 .waiting { grid-column: 1 / -1; place-self: center; }
 h2 { margin: 0; font-size: 1rem; }
 p { margin: 0.1rem 0; }
@@ -33,10 +37,16 @@ p { margin: 0.1rem 0; }
 }
 
 .phases { display: grid; grid-template-columns: repeat(3, 1fr); gap: 0.4rem; margin: 0.4rem 0; }
-.phases div { padding: 0.3rem 0.5rem; border: 1px solid var(--border); border-radius: var(--radius); }
+
+.phases div {
+  padding: 0.3rem 0.5rem;
+  border: 1px solid var(--border);
+  border-radius: var(--radius);
+}
+
 .phases .worst { border-color: var(--status); }
 .worst b, .worst .share { color: var(--status); }
-dt, dd { margin: 0; color: var(--muted-foreground); font-size: 0.75rem; }
+dt, dd { margin: 0; text-wrap: balance; color: var(--muted-foreground); font-size: 0.75rem; }
 .share { color: var(--foreground); font-size: 1.15rem; font-weight: 650; }
 
 .player { display: flex; flex-direction: column; min-width: 0; }

@@ -16,6 +16,16 @@
   font-size: 0.78rem;
 }
 
-.key select { min-width: 0; min-height: 1.8rem; height: 1.8rem; padding-block: 0; border: 0; background-color: inherit; box-shadow: none; font-size: inherit; }
+.key select {
+  min-width: 0;
+  min-height: 1.8rem;
+  height: 1.8rem;
+  padding-block: 0;
+  border: 0;
+  background-color: inherit;
+  box-shadow: none;
+  font-size: inherit;
+}
+
 .swatch, .key svg { flex: none; width: 0.85rem; height: 0.85rem; }
 .swatch { background: var(--passes); opacity: 0.45; }

@@ -14,7 +14,7 @@ const width = 720.0
 const height = 380.0
 
 // With a group, it shows just that position and its lifts. With none, it shows the whole job.
-pub view SheetPlan(group: Group?) {
+pub view SheetPlan(group: read Group?) {
   live wanted = (if group is some(one) { extent_of(one) } else { work.saved.extent() })?.grown(30.0)
   live positions = if group is some(one) { [one.position].list() } else { work.saved.positions }
 
@@ -36,7 +36,7 @@ fn extent_of(group: Group) -> Bounds? {
   geometry.bounds(beams.flat_map(beam => [beam.from, beam.to]) + [Vector.of(group.position.center)])
 }
 
-view Site(group: Group?, shown: Bounds, pixel: F64) {
+view Site(group: read Group?, shown: Bounds, pixel: F64) {
   for hazard in work.saved.hazards.sorted_by(it => Int(it.kind)) { <HazardShape hazard={hazard}/> }
   for hazard in work.saved.hazards {
     <HazardLabel hazard={hazard} shown={shown} pixel={pixel}/>

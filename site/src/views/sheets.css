@@ -16,7 +16,15 @@ h2 { font-size: 22px; }
 h3 { font-size: 14px; }
 header { display: flex; justify-content: space-between; align-items: center; gap: 1rem; }
 
-.stamp { padding: 3px 10px; border: 2px solid; color: var(--fails); font-size: 10px; text-align: center; text-transform: uppercase; }
+.stamp {
+  padding: 3px 10px;
+  border: 2px solid;
+  color: var(--fails);
+  font-size: 10px;
+  text-align: center;
+  text-transform: uppercase;
+}
+
 .stamp b { display: block; font-size: 14px; letter-spacing: 0.1em; }
 .unliftable { color: var(--fails); font-weight: 600; }
 
@@ -25,15 +33,44 @@ header { display: flex; justify-content: space-between; align-items: center; gap
 
 dl { display: grid; grid-template-columns: 6.5rem 1fr; gap: 3px 8px; }
 dt { color: inherit; font-weight: 600; }
-.basis { margin-top: auto; padding-top: 8px; border-top: 1px solid; font-size: 10.5px; break-inside: avoid; }
-.chart { display: grid; grid-template-columns: repeat(auto-fill, minmax(6.2rem, 1fr)); padding: 0; list-style: none; }
 
-footer { display: grid; grid-template-columns: 2fr 2fr 1fr 1fr; border: 1px solid; font-size: 10px; break-inside: avoid; break-before: avoid; }
+.basis {
+  margin-top: auto;
+  padding-top: 8px;
+  border-top: 1px solid;
+  font-size: 10.5px;
+  break-inside: avoid;
+}
+
+.chart {
+  display: grid;
+  grid-template-columns: repeat(auto-fill, minmax(6.2rem, 1fr));
+  padding: 0;
+  list-style: none;
+}
+
+footer {
+  display: grid;
+  grid-template-columns: 2fr 2fr 1fr 1fr;
+  border: 1px solid;
+  font-size: 10px;
+  break-inside: avoid;
+  break-before: avoid;
+}
+
 footer > * { min-height: 38px; padding: 3px 6px; }
 footer > * + * { border-left: 1px solid; }
 
 @media screen {
-  .sheets { display: grid; grid-template-columns: min(100%, 8.5in); justify-content: center; gap: 1rem; padding: 1rem 0.5rem; background: var(--muted); }
+  .sheets {
+    display: grid;
+    grid-template-columns: min(100%, 8.5in);
+    justify-content: center;
+    gap: 1rem;
+    padding: 1rem 0.5rem;
+    background: var(--muted);
+  }
+
   .print-bar { display: flex; justify-content: space-between; align-items: center; gap: 1rem; }
   .lift-sheet { min-height: 11in; padding: min(0.5in, 4vw); box-shadow: 0 1px 6px #0003; }
 }

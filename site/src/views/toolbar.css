@@ -6,7 +6,7 @@
   padding: 0.3rem 1rem;
   border-bottom: 1px solid var(--border);
   font-size: 0.8rem;
-  overflow-x: auto;
+  flex-wrap: wrap;
 }
 
 .tools > * { flex: none; }
