@@ -1,5 +1,8 @@
 import test_tabs { css, open_tab, wait }
-import ./views/steps { choose, enter, verdict }
+import ./rules/chart { Row }
+import ./rules/example { alder_creek }
+import ./rules/fixtures { at }
+import ./views/steps { choose, enter, open_with, verdict }
 
 with test_tabs
 
@@ -71,4 +74,19 @@ test "after random use, every girder on the plan is still listed once" {
     tab.reload()
     expect tab.count(css(".lift-row")) == tab.count(css("#plan .girder"))
   }
+}
+
+test "every screen draws a job whose figures are at their extremes" {
+  var odd = copy alder_creek
+  odd.crane.chart.rows = each([], [Row { reach: 1000, capacity: 10_000_000 }])
+  (odd.trucks[0].center, odd.girders[0].center) = (odd.positions[0].center, odd.positions[0].center)
+  (odd.girders[1].center, odd.girders[1].weight) = (at(10_000, -10_000), 10_000_000)
+  odd.hazards[0].points = List.filled(3, at(0, 0))
+  tab = open_with(odd)
+  wait(5s)
+  expect tab.count(css(".lift-row")) == 12
+  tab.click("Crane and chart")
+  expect tab.count(css("circle.failed")) == 12
+  tab.click("Sheets")
+  expect tab.count(css("dt.unliftable")) == 12
 }

@@ -37,6 +37,7 @@ pub spec fn can_hold(crane: Crane, weight: Pounds, reach: Feet) -> Bool {
 pub fn Crane.rate(self, weight: Pounds, pickup: Distance, landing: Distance) -> Rating {
   claim result.load == weight + @rigging + @hook_block
   claim result.near == min(pickup.low, landing.low) and result.far == max(pickup.high, landing.high)
+  claim result.weakest == @chart.weakest(result.near, result.far)
   claim result.passes == every reach: Feet {
     if result.near <= reach <= result.far { can_hold(self, weight, reach) }
   }

@@ -44,6 +44,9 @@ pub fn check(job: Job, stand: Point, truck: Truck, girder: Girder) -> Lift {
   claim result.girder == girder and result.truck == truck and result.stand == stand
   claim result.rating.load == girder.weight + job.crane.rigging + job.crane.hook_block
   claim if result.passes() { is_within_chart(job.crane, result) }
+  spec is_clear =
+    footing_faults(job, stand).is_empty() and route(job, stand, truck, girder).1.is_empty()
+  claim result.passes() == (is_clear and is_within_chart(job.crane, result))
 
   rating = rate(job.crane, stand, truck, girder)
   (sweep, on_the_way) = route(job, stand, truck, girder)

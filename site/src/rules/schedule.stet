@@ -20,6 +20,7 @@ spec fn times_listed(groups: [Group], unliftable: [Unliftable], girder: Girder) 
 spec fn is_sound(job: Job, position: Position, lift: Lift) -> Bool {
   lift.stand == position.center
     and job.trucks.has(lift.truck)
+    and lift.rating.load == lift.girder.weight + job.crane.rigging + job.crane.hook_block
     and lift.girder.may_be_set_from(position)
     and lift.girder.may_come_from(lift.truck)
     and (not lift.passes() or is_within_chart(job.crane, lift))

@@ -57,3 +57,12 @@ test "with no positions, no trucks or no chart, every girder is unliftable" {
   job.crane.chart.rows.clear()
   expect summary(job) == "A[] B[] unliftable[G1 G2 G3]"
 }
+
+test "any job at all can be scheduled, and each worst moment is within its lift" (job: Job) {
+  schedule = Schedule(job)
+  expect schedule.lifted_count() + schedule.unliftable.size == job.girders.size
+  for girder in job.girders {
+    attempt = schedule.attempt_for(girder.id) else continue
+    expect 0.0 <= attempt.lift.worst_moment(job.crane).progress <= 1.0
+  }
+}

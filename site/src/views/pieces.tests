@@ -1,5 +1,5 @@
 import test_tabs { css, open_blank_tab, open_tab }
-import ./steps { click_at, point_to, start_drag, verdict }
+import ./steps { choose, click_at, point_to, start_drag, verdict }
 
 with test_tabs
 
@@ -85,4 +85,18 @@ test "a saved job that can't be read isn't silently replaced" {
   tab.store(:local, "girder-job", "[]")
   tab.visit("/")
   expect tab.is_visible("The job that was saved here couldn't be read, so this is the example.")
+}
+
+test "handles turn a girder, and bend a line" {
+  tab = open_tab("/")
+  choose(tab, "Girder G5")
+  start_drag(tab, (50.0, 13.5), (50.0, -36.5))
+  tab.pointer_up()
+  expect tab.value("Azimuth (°)") == "135.0"
+
+  choose(tab, "69 kV line")
+  start_drag(tab, (17.5, 63.0), (17.5, 50.0))
+  point_to(tab, 17.5, 40.0)
+  tab.pointer_up()
+  expect tab.count(css(".pole")) == 7
 }
