@@ -66,3 +66,9 @@ test "a girder that clears the crane at both ends can still strike it on the way
   lift = check(Job { ..open_field, girders: [end_on] }, at(0, 0), south_truck, end_on)
   expect lift.faults == [:strikes_crane]
 }
+
+test "a lift is critical from one pound over 75% of the chart" {
+  (weight, expected) = each((55_000, Status.routine), (55_001, Status.critical))
+  expect check(open_field, at(0, 0), south_truck, Girder { ..east_girder, weight }).status()
+    == expected
+}

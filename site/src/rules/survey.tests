@@ -54,3 +54,8 @@ test "the survey's shortcuts give the same answers as the full check" (east: i8,
     none => expect expected.all(usage => usage is none)
   }
 }
+
+// The truck and the bearings are 50 ft apart, so the best that any spot gets is the row for 40 ft.
+test "of the spots that would do, the one with the most to spare is proposed" {
+  expect search(open_field).worst_usage == 50.0
+}

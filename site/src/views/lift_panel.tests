@@ -40,6 +40,9 @@ test "a lift plays from its truck to its bearings, and can be paused and scrubbe
   tab.type("Progress of the lift", "0.5")
   expect tab.texts(css(".readout")) == ["50.0% · 80,000 lb at 35.0 ft"]
 
+  expect tab.attribute(css(".upper-works"), "transform") == "translate(0.0,0.0) rotate(45)"
+  expect (tab.attribute(css(".hook-path"), "points") else "").contains(" 24.7,24.7 ")
+
   tab.click("Play the lift")
   wait(1s)
   tab.click("Pause")

@@ -9,6 +9,8 @@ test "things are drawn where they are, with north up, in the color of their posi
   beam = css(".girder.unliftable rect")
   expect tab.attribute(beam, "transform") == "translate(0.0,-13.5) rotate(0.0)"
   expect tab.attribute(beam, "width") == "100"
+  expect tab.attribute(css("[aria-label='Truck T1'] .truck"), "transform")
+    == "translate(-92.0,84.0) rotate(205.0)"
   footprint = css(".position.tone-3 .footprint")
   expect ["cx", "cy", "r"].map(name => tab.attribute(footprint, name) else "") == ["54", "36", "16"]
   expect tab.attribute(css(".wire"), "points")
