@@ -86,11 +86,15 @@ fn least_usage(job: Job, stand: Point, girder: Girder) -> Usage? {
 
 pub data Proposal { centers: List<Point>, lifted_count: Int, worst_usage: Usage }
 
-// The job's own positions are candidates too, since one may fit a gap that the grid misses.
+// The job's own positions are candidates too, since one may fit a gap that the grid misses. They're
+// also the answer to beat, in case the search for a cover runs out of steps.
 pub fn propose(job: Job, surveyed: [Spot]) -> Proposal {
   var spots = job.positions.filter_map(position => try_spot(job, position.center))
+  own = fewest_within(spots, 100)
   spots.extend(surveyed)
-  chosen = with_most_to_spare(spots, fewest_within(spots, 100))
+  found = fewest_within(spots, 100)
+  is_own_better = own.size < found.size and best_usages(own).size == best_usages(found).size
+  chosen = with_most_to_spare(spots, if is_own_better { own } else { found })
   usages = best_usages(chosen)
   Proposal {
     centers: chosen.map(spot => spot.center).sorted_by(center => (center.east, center.north)),
