@@ -1,5 +1,7 @@
-import random
+import random { Rng }
+import ./draws
 import ./fixtures { at, east_girder, south_truck }
+import ./plain { Swing }
 
 const quarter = Sweep(at(0, 0), south_truck, east_girder)
 
@@ -41,22 +43,39 @@ test "a girder that lands end-on to the crane comes nearest just before it lands
   expect not end_on.clears_crane(2.0, 8.9)
 }
 
-test "the clearance check agrees with a look at 2,000 moments" (seed: u32) {
-  var rng = random.new(seed)
-  spots = List.filled_by(4, _ => {
-    Vector { east: rng.float() * 300.0 - 150.0, north: rng.float() * 300.0 - 150.0 }.snapped()
-  })
-
-  truck = Truck { ..south_truck, center: spots[0] }
-  short_way = Sweep(at(0, 0), truck, Girder { ..east_girder, center: spots[1], length: 120 })
-  sweep = if seed % 2 == 0 { short_way } else { short_way.other_way() }
-  wires = geometry.edges(spots[2..])
-
-  var least = F64.infinity()
-  for step in 0..=2000 {
-    least = min(least, sweep.gap_to_wires(F64(step) / 2000.0, 2.0, wires))
+fn any_swing(edit rng: Rng) -> Swing {
+  stand = draws.spot_near(edit rng, at(0, 0), 500)
+  pickup = draws.spot_near(edit rng, stand, 150)
+  landing = draws.spot_near(edit rng, stand, 150)
+  Swing {
+    stand,
+    truck: draws.truck(edit rng, 1, pickup),
+    girder: draws.girder(edit rng, 1, landing),
+    is_long_way: rng.chance(0.5),
   }
+}
 
-  expect not sweep.clears_wires(2.0, wires, least + 0.001)
-  expect sweep.clears_wires(2.0, wires, least - 0.7)
+fn sweep_of(swing: Swing) -> Sweep {
+  short_way = Sweep(swing.stand, swing.truck, swing.girder)
+  if swing.is_long_way { short_way.other_way() } else { short_way }
+}
+
+test "a line's clearance is never broken, and 0.05 ft to spare is enough" (seed: u32) {
+  var rng = random.new(seed)
+  swing = any_swing(edit rng)
+  first_pole = draws.spot_near(edit rng, swing.stand, 150)
+  (count, stride) = (2 + rng.below(4), if rng.chance(0.5) { 20 } else { 150 })
+  poles = draws.trail(edit rng, first_pole, count, stride)
+
+  (width, wires, gap) = (F64(swing.girder.width), geometry.edges(poles), swing.gap_to_line(poles))
+  expect not sweep_of(swing).clears_wires(width, wires, gap + 0.001)
+  expect sweep_of(swing).clears_wires(width, wires, gap - 0.055)
+}
+
+test "the footprint is never entered, and 0.05 ft to spare is enough" (seed: u32) {
+  var rng = random.new(seed)
+  swing = any_swing(edit rng)
+  (width, gap) = (F64(swing.girder.width), swing.gap_to_pin())
+  expect not sweep_of(swing).clears_crane(width, gap + 0.001)
+  expect sweep_of(swing).clears_crane(width, gap - 0.055)
 }

@@ -1,0 +1,39 @@
+// Random things of a real site's size. Those that Stet generates from the types are mostly tiny or
+// miles apart, so hardly any of their lifts would pass.
+import random { Rng }
+import ./fixtures { at }
+import ./job { Girder, Truck }
+import ./point { Point }
+import ./units { Degrees, Feet }
+
+pub fn feet(edit rng: Rng, low: Int, high: Int) -> Feet {
+  Feet.units(rng.between(low * 10, high * 10))
+}
+
+pub fn spot_near(edit rng: Rng, middle: Point, within: Int) -> Point {
+  east = middle.east + feet(edit rng, -within, within)
+  at(east, middle.north + feet(edit rng, -within, within))
+}
+
+pub fn truck(edit rng: Rng, id: Int, center: Point) -> Truck {
+  Truck { id, name: "T{id}", center, azimuth: Degrees.units(rng.below(3601)) }
+}
+
+pub fn girder(edit rng: Rng, id: Int, center: Point) -> Girder {
+  Girder {
+    id,
+    name: "G{id}",
+    weight: rng.between(10_000, 60_000),
+    length: feet(edit rng, 5, 120),
+    width: feet(edit rng, 1, 6),
+    center,
+    azimuth: Degrees.units(rng.below(3601)),
+  }
+}
+
+// Each point is near the one before it, so the line bends and may cross itself.
+pub fn trail(edit rng: Rng, start: Point, count: Int, stride: Int) -> List<Point> {
+  var points: List<Point> = [start]
+  for i in 1..count { points.push(spot_near(edit rng, points[i - 1], stride)) }
+  points
+}

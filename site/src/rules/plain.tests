@@ -1,0 +1,102 @@
+// A slow, plain model of the clearances, written from README.md for tests to compare against. It
+// mustn't use geometry.stet or sweep.stet, or one slip would change both. Its angles are degrees.
+import ./job { Girder, Truck }
+import ./point { Point }
+
+pub data Place { x: F64, y: F64 }
+pub data Rod { a: Place, b: Place }
+
+pub fn place(spot: Point) -> Place { Place { x: F64(spot.east), y: F64(spot.north) } }
+
+fn ahead(from: Place, azimuth: F64, feet: F64) -> Place {
+  from_east = (90.0 - azimuth).to_radians()
+  Place { x: from.x + feet * from_east.cos(), y: from.y + feet * from_east.sin() }
+}
+
+fn apart(a: Place, b: Place) -> F64 { (b.x - a.x).hypot(b.y - a.y) }
+
+fn azimuth_to(a: Place, b: Place) -> F64 { 90.0 - (b.y - a.y).atan2(b.x - a.x).to_degrees() }
+
+// It's the height of the triangle that they make, unless that leans past an end of the rod.
+fn off_rod(spot: Place, rod: Rod) -> F64 {
+  Rod { a, b } = rod
+  (to_a, to_b, base) = (apart(spot, a), apart(spot, b), apart(a, b))
+  if (to_a * to_a - to_b * to_b).abs() >= base * base { return min(to_a, to_b) }
+  ((a.x - spot.x) * (b.y - spot.y) - (a.y - spot.y) * (b.x - spot.x)).abs() / base
+}
+
+// Solves for how far along each rod their lines meet.
+fn cross(one: Rod, other: Rod) -> Bool {
+  (x1, y1) = (one.b.x - one.a.x, one.b.y - one.a.y)
+  (x2, y2) = (other.b.x - other.a.x, other.b.y - other.a.y)
+  (x, y) = (other.a.x - one.a.x, other.a.y - one.a.y)
+  divisor = x1 * y2 - y1 * x2
+  divisor != 0.0
+    and 0.0 <= (x * y2 - y * x2) / divisor <= 1.0
+    and 0.0 <= (x * y1 - y * x1) / divisor <= 1.0
+}
+
+fn between(one: Rod, other: Rod) -> F64 {
+  if cross(one, other) { return 0.0 }
+  from_one = min(off_rod(one.a, other), off_rod(one.b, other))
+  min(from_one, min(off_rod(other.a, one), off_rod(other.b, one)))
+}
+
+pub data Swing { stand: Point, truck: Truck, girder: Girder, is_long_way: Bool }
+
+pub fn Swing.turn(self) -> F64 {
+  (pin, pickup, landing) = (place(@stand), place(@truck.center), place(@girder.center))
+  clockwise = (azimuth_to(pin, landing) - azimuth_to(pin, pickup)).floor_mod(360.0)
+  if (clockwise < 180.0) == @is_long_way { clockwise - 360.0 } else { clockwise }
+}
+
+pub data Snapshot { boom: Rod, beam: Rod }
+
+pub fn Swing.at(self, progress: F64) -> Snapshot {
+  (pin, pickup, landing) = (place(@stand), place(@truck.center), place(@girder.center))
+  first_twist = (F64(@truck.azimuth) - azimuth_to(pin, pickup)).floor_mod(180.0)
+  last_twist = (F64(@girder.azimuth) - azimuth_to(pin, landing)).floor_mod(180.0)
+
+  slew = azimuth_to(pin, pickup) + @turn() * progress
+  hook = ahead(pin, slew, apart(pin, pickup) * (1.0 - progress) + apart(pin, landing) * progress)
+  heading = slew + first_twist * (1.0 - progress) + last_twist * progress
+  half = F64(@girder.length) / 2.0
+  Snapshot {
+    boom: Rod { a: pin, b: hook },
+    beam: Rod { a: ahead(hook, heading, half), b: ahead(hook, heading, -half) },
+  }
+}
+
+// Looks at 2,000 moments, and then a hundred times as closely round each that's a low point.
+fn Swing.least(self, measure: fn(Snapshot) -> F64) -> F64 {
+  found = List.filled_by(2001, i => measure(@at(F64(i) / 2000.0)))
+  var least = F64.infinity()
+  for i, gap in found {
+    (before, after) = (max(i - 1, 0), min(i + 1, 2000))
+    if (i > 0 and found[before] <= gap) or found[after] < gap { continue }
+    for fine in before * 100..=after * 100 {
+      least = min(least, measure(@at(F64(fine) / 200_000.0)))
+    }
+  }
+
+  least
+}
+
+// The nearest that the girder's side comes to the center pin.
+pub fn Swing.gap_to_pin(self) -> F64 {
+  @least(now => off_rod(place(@stand), now.beam)) - F64(@girder.width) / 2.0
+}
+
+// The nearest that the girder's side or the boom comes to a line that's strung on these poles.
+pub fn Swing.gap_to_line(self, poles: [Point]) -> F64 {
+  @least(now => {
+    var gap = F64.infinity()
+    for i in 1..poles.size {
+      wire = Rod { a: place(poles[i - 1]), b: place(poles[i]) }
+      gap = min(gap, between(now.beam, wire) - F64(@girder.width) / 2.0)
+      gap = min(gap, between(now.boom, wire))
+    }
+
+    gap
+  })
+}
