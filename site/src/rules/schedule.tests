@@ -1,5 +1,8 @@
+import tasks
 import ./fixtures { at, east_girder, open_field, south_truck }
-import ./job { Truck }
+import ./job { Hazard, Truck }
+import ./point { Point }
+import ./units { Coordinate, Feet }
 
 // A is 40 ft from G1 and 45 ft from G2. B is 45 ft from G1 and 40 ft from G2.
 const two_positions = Job {
@@ -65,4 +68,28 @@ test "any job at all can be scheduled, and each worst moment is within its lift"
     attempt = schedule.attempt_for(girder.id) else continue
     expect 0.0 <= attempt.lift.worst_moment(job.crane).progress <= 1.0
   }
+}
+
+// Fifty like girders, and a line due east on 41 poles, which everything has to clear by 20 ft.
+fn beside_a_line(stand: Point, truck: Truck, girder: Girder, line_north: Coordinate) -> Job {
+  points = List.filled_by(41, i => at(Feet(500) * (i - 20), line_north))
+  Job {
+    ..open_field,
+    girders: List.filled_by(50, id => Girder { ..girder, id }),
+    trucks: [truck],
+    positions: [Position { id: 1, name: "A", center: stand }],
+    hazards: [Hazard { id: 1, name: "Line", kind: :overhead_line, points, margin: 20 }],
+  }
+}
+
+// The page schedules at every move of a drag. These jobs take milliseconds, and once took seconds.
+fn faults_found_promptly(job: Job) -> List<lift.Fault>? {
+  limits = tasks.Limits { cpu: :total(1s) }
+  tasks.isolated(limits: limits, () => Schedule(job).attempt_for(1)?.lift.faults)
+}
+
+test "a center pin that's a hair outside a line's clearance doesn't stall the schedule" {
+  truck = Truck { ..south_truck, center: at(-900, -100) }
+  job = beside_a_line(at(0, 0), truck, Girder { ..east_girder, center: at(900, -100) }, 20.1)
+  expect faults_found_promptly(job) == [:stands_near(job.hazards[0]), :fails_chart]
 }

@@ -59,22 +59,35 @@ pub fn Sweep.clears_crane(self, width: F64, radius: F64) -> Bool {
 
 // Whether the girder and the boom both stay `clearance` away from every wire, as seen from above.
 pub fn Sweep.clears_wires(self, width: F64, wires: [Segment], clearance: F64) -> Bool {
-  @always_has_room(progress => @gap_to_wires(progress, width, wires) - clearance)
+  @boom_gap(wires) - clearance >= tolerance
+    and @always_has_room(progress => gap_to(wires, @beam(progress)) - width / 2.0 - clearance)
 }
 
-fn Sweep.gap_to_wires(self, progress: F64, width: F64, wires: [Segment]) -> F64 {
-  beam = @beam(progress)
-  boom = Segment { from: @pivot, to: beam.middle() }
-  var least = F64.infinity()
-  for wire in wires {
-    least = min(least, min(beam.gap(wire) - width / 2.0, boom.gap(wire)))
-  }
+// The boom isn't stepped along as the girder is. Its foot never moves, so a wire that it only just
+// cleared there would keep every step tiny. The ground that it covers has three edges: where it
+// starts, where it ends, and the hook's path, which is left to the girder's check. A wire that
+// touches none of those is wholly on that ground or wholly off it.
+fn Sweep.boom_gap(self, wires: [Segment]) -> F64 {
+  if wires.any(wire => @booms_over(wire.from)) { return 0.0 }
+  min(gap_to(wires, @boom(0.0)), gap_to(wires, @boom(1.0)))
+}
 
+fn Sweep.boom(self, progress: F64) -> Segment { Segment { from: @pivot, to: @hook(progress) } }
+
+fn Sweep.booms_over(self, spot: Vector) -> Bool {
+  clockwise = @pivot.angle_to(spot) - @from.slew
+  turned = (if @turn() < 0.0 { -clockwise } else { clockwise }).floor_mod(full_turn)
+  turned < @turn().abs() and @pivot.distance_to(spot) <= @reach(turned / @turn().abs())
+}
+
+fn gap_to(wires: [Segment], part: Segment) -> F64 {
+  var least = F64.infinity()
+  for wire in wires { least = min(least, part.gap(wire)) }
   least
 }
 
 // Fixed steps could jump over a near miss. So each step here is too short for any point of the
-// girder or the boom to use up the room that's left.
+// girder to use up the room that's left.
 fn Sweep.always_has_room(self, room_at: fn(F64) -> F64) -> Bool {
   travel = max(@longest_travel(), tolerance)
   var progress = 0.0
@@ -87,7 +100,7 @@ fn Sweep.always_has_room(self, room_at: fn(F64) -> F64) -> Bool {
   true
 }
 
-// No point of the girder or the boom moves faster than this, in feet for the whole sweep.
+// No point of the girder moves faster than this, in feet for the whole sweep.
 fn Sweep.longest_travel(self) -> F64 {
   by_boom = (@to.reach - @from.reach).abs() + max(@from.reach, @to.reach) * @turn().abs()
   by_boom + @length / 2.0 * (@turn() + @to.twist - @from.twist).abs()

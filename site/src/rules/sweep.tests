@@ -35,6 +35,30 @@ test "the girder's tip counts, and so does a boom that reaches over a wire" {
   expect not quarter.clears_wires(2.0, geometry.edges([at(10, -10), at(12, -11)]), 1.0)
 }
 
+// Halfway round, the hook is 35 ft out. The poles are 28.3 and 42.4 ft out, and the girder is a
+// stub.
+test "a lone pole is in the boom's way only on the side that it swings, and short of the hook" {
+  short_way = Sweep(at(0, 0), south_truck, Girder { ..east_girder, length: 1 })
+  (pole, expected) = each(
+    (at(20, -20), (false, true)),
+    (at(-20, 20), (true, false)),
+    (at(30, -30), (true, true)),
+    (at(-30, 30), (true, true)),
+  )
+  wires = geometry.edges([pole, pole])
+  expect short_way.clears_wires(1.0, wires, 0.0) == expected.0
+  expect short_way.other_way().clears_wires(1.0, wires, 0.0) == expected.1
+}
+
+test "a lift with no slew covers just the boom's line, or the long way, a whole circle" {
+  outward = Sweep(at(0, 0), south_truck, Girder { ..east_girder, length: 1, center: at(0, -60) })
+  (on_its_line, behind) =
+    (geometry.edges([at(0, -9), at(0, -10)]), geometry.edges([at(0, 9), at(0, 10)]))
+  expect not outward.clears_wires(1.0, on_its_line, 0.0)
+  expect outward.clears_wires(1.0, behind, 0.0)
+  expect not outward.other_way().clears_wires(1.0, behind, 0.0)
+}
+
 // Its near end lands 10 ft from the pin, but passes 9.83 ft from it while the boom is still going
 // out.
 test "a girder that lands end-on to the crane comes nearest just before it lands" {
