@@ -29,6 +29,9 @@ pub fn Crane.heaviest_girder(self, capacity: Pounds) -> Int {
 // A lift's load, and the reaches that it passes through. `weakest` is none if it leaves the chart.
 pub data Rating { load: Int, near: Feet, far: Feet, weakest: Reading?, passes: Bool }
 
+// A row's reach is a Length, so it's at most 1,000 ft.
+pub fn Rating.is_past_any_chart(self) -> Bool { @far > 1000 }
+
 pub spec fn can_hold(crane: Crane, weight: Pounds, reach: Feet) -> Bool {
   capacity = crane.chart.capacity_at(reach) else 0
   (weight + crane.rigging + crane.hook_block) * 100 <= capacity * crane.allowed_percent

@@ -49,7 +49,14 @@ pub fn check(job: Job, stand: Point, truck: Truck, girder: Girder) -> Lift {
   claim result.passes() == (is_clear and is_within_chart(job.crane, result))
 
   rating = rate(job.crane, stand, truck, girder)
-  (sweep, on_the_way) = route(job, stand, truck, girder)
+
+  // Such a lift fails whatever is in its way, and following it for miles could stall the page.
+  (sweep, on_the_way) = if rating.is_past_any_chart() {
+    (Sweep(stand, truck, girder), List<Fault>())
+  } else {
+    route(job, stand, truck, girder)
+  }
+
   var faults = footing_faults(job, stand)
   if not rating.passes { faults.push(:fails_chart) }
   Lift { girder, truck, stand, rating, sweep, faults: faults + on_the_way }

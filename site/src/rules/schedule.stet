@@ -84,10 +84,12 @@ fn attempts_at(job: Job, girder: Girder) -> List<Attempt> {
   attempts
 }
 
-// An attempt is better if it has fewer faults, and then if it uses less of the chart.
-fn rank(attempt: Attempt) -> (Int, Bool, Usage, Int) {
-  rating = attempt.lift.rating
-  (attempt.lift.faults.size, rating.weakest is none, rating.usage() else 0, rating.far.units)
+// An attempt is better if it has fewer faults, and then if it uses less of the chart. One that's
+// past any chart wasn't swept, so it goes last however few faults it has.
+fn rank(attempt: Attempt) -> (Bool, Int, Bool, Usage, Int) {
+  Lift { rating, faults, .. } = attempt.lift
+  usage = rating.usage()
+  (rating.is_past_any_chart(), faults.size, usage is none, usage else 0, rating.far.units)
 }
 
 pub fn Schedule.used_groups(self) -> List<Group> {

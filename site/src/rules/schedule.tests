@@ -93,3 +93,16 @@ test "a center pin that's a hair outside a line's clearance doesn't stall the sc
   job = beside_a_line(at(0, 0), truck, Girder { ..east_girder, center: at(900, -100) }, 20.1)
   expect faults_found_promptly(job) == [:stands_near(job.hazards[0]), :fails_chart]
 }
+
+test "a girder that would skim along a line for miles doesn't stall the schedule" {
+  truck = Truck { ..south_truck, center: at(-9900, 0) }
+  girder = Girder { ..east_girder, center: at(10_000, 0), azimuth: 90, width: 22 }
+  expect faults_found_promptly(beside_a_line(at(-10_000, 0), truck, girder, 31.1)) == [:fails_chart]
+}
+
+// From A it fails the chart, and the crane stands on the truck. From B, only the chart is checked.
+test "a position that's past any chart's reach isn't shown as the one that came nearest" {
+  var job = copy two_positions
+  (job.positions[0].center, job.positions[1].center) = (at(0, -20), at(-1000, 0))
+  expect Schedule(job).attempt_for(3)?.position.name == "A"
+}
