@@ -94,9 +94,10 @@ test "a center pin that's a hair outside a line's clearance doesn't stall the sc
   expect faults_found_promptly(job) == [:stands_near(job.hazards[0]), :fails_chart]
 }
 
-test "a girder that would skim along a line for miles doesn't stall the schedule" {
+test "a girder that would skim along a line doesn't stall the schedule" {
+  landing = each(at(-9000, 0), at(10_000, 0))  // As far as a chart can reach, and far past that.
   truck = Truck { ..south_truck, center: at(-9900, 0) }
-  girder = Girder { ..east_girder, center: at(10_000, 0), azimuth: 90, width: 22 }
+  girder = Girder { ..east_girder, center: landing, azimuth: 90, width: 22 }
   expect faults_found_promptly(beside_a_line(at(-10_000, 0), truck, girder, 31.1)) == [:fails_chart]
 }
 

@@ -59,17 +59,20 @@ pub fn Sweep.clears_crane(self, width: F64, radius: F64) -> Bool {
 
 // Whether the girder and the boom both stay `clearance` away from every wire, as seen from above.
 pub fn Sweep.clears_wires(self, width: F64, wires: [Segment], clearance: F64) -> Bool {
-  @boom_gap(wires) - clearance >= tolerance
-    and @always_has_room(progress => gap_to(wires, @beam(progress)) - width / 2.0 - clearance)
+  // Each wire has its own steps, so the tiny ones beside one wire aren't spent on all the others.
+  wires.all(wire => {
+    @boom_gap(wire) - clearance >= tolerance
+      and @always_has_room(progress => @beam(progress).gap(wire) - width / 2.0 - clearance)
+  })
 }
 
 // The boom isn't stepped along as the girder is. Its foot never moves, so a wire that it only just
 // cleared there would keep every step tiny. The ground that it covers has three edges: where it
 // starts, where it ends, and the hook's path, which is left to the girder's check. A wire that
 // touches none of those is wholly on that ground or wholly off it.
-fn Sweep.boom_gap(self, wires: [Segment]) -> F64 {
-  if wires.any(wire => @booms_over(wire.from)) { return 0.0 }
-  min(gap_to(wires, @boom(0.0)), gap_to(wires, @boom(1.0)))
+fn Sweep.boom_gap(self, wire: Segment) -> F64 {
+  if @booms_over(wire.from) { return 0.0 }
+  min(@boom(0.0).gap(wire), @boom(1.0).gap(wire))
 }
 
 fn Sweep.boom(self, progress: F64) -> Segment { Segment { from: @pivot, to: @hook(progress) } }
@@ -78,12 +81,6 @@ fn Sweep.booms_over(self, spot: Vector) -> Bool {
   clockwise = @pivot.angle_to(spot) - @from.slew
   turned = (if @turn() < 0.0 { -clockwise } else { clockwise }).floor_mod(full_turn)
   turned < @turn().abs() and @pivot.distance_to(spot) <= @reach(turned / @turn().abs())
-}
-
-fn gap_to(wires: [Segment], part: Segment) -> F64 {
-  var least = F64.infinity()
-  for wire in wires { least = min(least, part.gap(wire)) }
-  least
 }
 
 // Fixed steps could jump over a near miss. So each step here is too short for any point of the
