@@ -1,6 +1,6 @@
 // Gives each girder to one crane position, or lists it as unliftable.
 import ./crane { Usage }
-import ./job { Girder, Job, Position }
+import ./job { Girder, Job, Position, Truck }
 import ./lift { Lift, check, is_within_chart }
 
 pub data Attempt { position: Position, lift: Lift }
@@ -17,20 +17,24 @@ spec fn times_listed(groups: [Group], unliftable: [Unliftable], girder: Girder) 
     + unliftable.count(entry => entry.girder == girder)
 }
 
+// This says what a tie means without the code's `may_be_set_from` and `may_come_from`.
+spec fn breaks_a_tie(girder: Girder, position: Position, truck: Truck) -> Bool {
+  (girder.position is some(position_id) and position_id != position.id)
+    or (girder.truck is some(truck_id) and truck_id != truck.id)
+}
+
 spec fn is_sound(job: Job, position: Position, lift: Lift) -> Bool {
   lift.stand == position.center
     and job.trucks.has(lift.truck)
     and lift.rating.load == lift.girder.weight + job.crane.rigging + job.crane.hook_block
-    and lift.girder.may_be_set_from(position)
-    and lift.girder.may_come_from(lift.truck)
+    and not breaks_a_tie(lift.girder, position, lift.truck)
     and (not lift.passes() or is_within_chart(job.crane, lift))
 }
 
 spec fn can_be_lifted(job: Job, girder: Girder) -> Bool {
   any position in job.positions {
     any truck in job.trucks {
-      girder.may_be_set_from(position)
-        and girder.may_come_from(truck)
+      not breaks_a_tie(girder, position, truck)
         and check(job, position.center, truck, girder).passes()
     }
   }
