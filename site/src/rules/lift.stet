@@ -36,6 +36,38 @@ pub spec fn is_within_chart(crane: Crane, lift: Lift) -> Bool {
   }
 }
 
+// The whole footprint keeps its distance from every hazard, of any kind, and from every girder.
+spec fn can_stand(job: Job, stand: Point) -> Bool {
+  (pin, radius) = (Vector.of(stand), F64(job.crane.footprint))
+  is_near_a_hazard = any hazard in job.hazards {
+    hazard.distance_to(pin) < radius + F64(hazard.margin)
+  }
+
+  is_on_the_bridge = any girder in job.girders {
+    girder.seated().distance_to(pin) < radius + F64(girder.width) / 2.0
+  }
+
+  not is_near_a_hazard and not is_on_the_bridge
+}
+
+spec fn misses_every_line(job: Job, girder: Girder, sweep: Sweep) -> Bool {
+  every hazard in job.hazards {
+    if hazard.kind == :overhead_line {
+      sweep.clears_wires(F64(girder.width), hazard.edges(), F64(hazard.margin))
+    }
+  }
+}
+
+// No clearance is left out. The measuring itself is in floats, and is only tested.
+pub spec fn is_clear(job: Job, lift: Lift) -> Bool {
+  radius = F64(job.crane.footprint)
+  to_truck = lift.truck.centerline(lift.girder.length).distance_to(Vector.of(lift.stand))
+  can_stand(job, lift.stand)
+    and not (to_truck < radius + truck_width / 2.0)
+    and lift.sweep.clears_crane(F64(lift.girder.width), radius)
+    and misses_every_line(job, lift.girder, lift.sweep)
+}
+
 pub fn rate(crane: Crane, stand: Point, truck: Truck, girder: Girder) -> Rating {
   crane.rate(girder.weight, distance(stand, truck.center), distance(stand, girder.center))
 }
@@ -44,9 +76,15 @@ pub fn check(job: Job, stand: Point, truck: Truck, girder: Girder) -> Lift {
   claim result.girder == girder and result.truck == truck and result.stand == stand
   claim result.rating.load == girder.weight + job.crane.rigging + job.crane.hook_block
   claim if result.passes() { is_within_chart(job.crane, result) }
-  spec is_clear =
-    footing_faults(job, stand).is_empty() and route(job, stand, truck, girder).1.is_empty()
-  claim result.passes() == (is_clear and is_within_chart(job.crane, result))
+  claim result.passes() == (is_clear(job, result) and is_within_chart(job.crane, result))
+
+  // It swings the short way, unless only the long way clears the lines.
+  spec short_way = Sweep(stand, truck, girder)
+  spec needs_long_way = not misses_every_line(job, girder, short_way)
+    and misses_every_line(job, girder, short_way.other_way())
+  claim if is_within_chart(job.crane, result) {
+    identical(result.sweep, if needs_long_way { short_way.other_way() } else { short_way })
+  }
 
   rating = rate(job.crane, stand, truck, girder)
 
@@ -64,6 +102,8 @@ pub fn check(job: Job, stand: Point, truck: Truck, girder: Girder) -> Lift {
 
 // What keeps the crane from standing here, whatever it lifts.
 pub fn footing_faults(job: Job, stand: Point) -> List<Fault> {
+  claim result.is_empty() == can_stand(job, stand)
+
   (pin, radius) = (Vector.of(stand), F64(job.crane.footprint))
   var faults = List<Fault>()
   for hazard in job.hazards {
@@ -99,6 +139,8 @@ pub fn route(job: Job, stand: Point, truck: Truck, girder: Girder) -> (Sweep, Li
 }
 
 fn fouled_lines(job: Job, sweep: Sweep, girder: Girder) -> List<Fault> {
+  claim result.is_empty() == misses_every_line(job, girder, sweep)
+
   var faults = List<Fault>()
   for line in job.hazards {
     if line.kind != :overhead_line { continue }

@@ -43,6 +43,13 @@ test "the whole footprint keeps the setback from a soft bank" {
   expect lift_among([wider]).faults == [:stands_near(wider)]
 }
 
+test "the crane can't stand in a creek, however wide, or with its footprint over the edge" {
+  (west_edge, is_wet) = each((Feet(-500), true), (Feet(9.9), true), (Feet(10), false))
+  points: List<Point> = [at(west_edge, -500), at(500, -500), at(500, 500), at(west_edge, 500)]
+  creek = Hazard { id: 1, name: "Creek", kind: :water, points, margin: 0 }
+  expect lift_among([creek]).faults == if is_wet { [:stands_near(creek)] } else { [] }
+}
+
 test "the crane swings the long way to miss a line, and fails if both ways are barred" {
   (southeast, northwest) = (line(at(30, -30), at(31, -31)), line(at(-30, 30), at(-90, 90)))
   stub = Girder { ..east_girder, length: 10 }

@@ -1,7 +1,7 @@
 // Gives each girder to one crane position, or lists it as unliftable.
 import ./crane { Usage }
 import ./job { Girder, Job, Position, Truck }
-import ./lift { Lift, check, is_within_chart }
+import ./lift { Lift, check, is_clear, is_within_chart }
 
 pub data Attempt { position: Position, lift: Lift }
 pub data Group { position: Position, lifts: List<Lift> }
@@ -28,7 +28,7 @@ spec fn is_sound(job: Job, position: Position, lift: Lift) -> Bool {
     and job.trucks.has(lift.truck)
     and lift.rating.load == lift.girder.weight + job.crane.rigging + job.crane.hook_block
     and not breaks_a_tie(lift.girder, position, lift.truck)
-    and (not lift.passes() or is_within_chart(job.crane, lift))
+    and (not lift.passes() or (is_within_chart(job.crane, lift) and is_clear(job, lift)))
 }
 
 spec fn can_be_lifted(job: Job, girder: Girder) -> Bool {
