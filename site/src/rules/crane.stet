@@ -80,4 +80,12 @@ pub fn usage(load: Int, capacity: Pounds) -> Usage {
   Usage.units((load * 1000).ceil_div(capacity))
 }
 
-pub fn Rating.usage(self) -> Usage? { usage(@load, (try @weakest).capacity) }
+pub fn Rating.usage(self) -> Usage? {
+  claim if @weakest is some(least) {
+    result == usage(@load, least.capacity)
+  } else {
+    result is none
+  }
+
+  usage(@load, (try @weakest).capacity)
+}

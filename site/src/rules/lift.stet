@@ -36,6 +36,13 @@ pub spec fn is_within_chart(crane: Crane, lift: Lift) -> Bool {
   }
 }
 
+// The rating is for this lift's own load and reaches.
+pub spec fn is_rated_by(crane: Crane, lift: Lift) -> Bool {
+  pickup = distance(lift.stand, lift.truck.center)
+  landing = distance(lift.stand, lift.girder.center)
+  lift.rating == crane.rate(lift.girder.weight, pickup, landing)
+}
+
 // The whole footprint keeps its distance from every hazard, of any kind, and from every girder.
 spec fn can_stand(job: Job, stand: Point) -> Bool {
   (pin, radius) = (Vector.of(stand), F64(job.crane.footprint))
@@ -75,6 +82,7 @@ pub fn rate(crane: Crane, stand: Point, truck: Truck, girder: Girder) -> Rating 
 pub fn check(job: Job, stand: Point, truck: Truck, girder: Girder) -> Lift {
   claim result.girder == girder and result.truck == truck and result.stand == stand
   claim result.rating.load == girder.weight + job.crane.rigging + job.crane.hook_block
+  claim is_rated_by(job.crane, result)
   claim if result.passes() { is_within_chart(job.crane, result) }
   claim result.passes() == (is_clear(job, result) and is_within_chart(job.crane, result))
 

@@ -1,7 +1,7 @@
 // Gives each girder to one crane position, or lists it as unliftable.
 import ./crane { Usage }
 import ./job { Girder, Job, Position, Truck }
-import ./lift { Lift, check, is_clear, is_within_chart }
+import ./lift { Lift, check, is_clear, is_rated_by, is_within_chart }
 
 pub data Attempt { position: Position, lift: Lift }
 pub data Group { position: Position, lifts: List<Lift> }
@@ -27,6 +27,7 @@ spec fn is_sound(job: Job, position: Position, lift: Lift) -> Bool {
   lift.stand == position.center
     and job.trucks.has(lift.truck)
     and lift.rating.load == lift.girder.weight + job.crane.rigging + job.crane.hook_block
+    and is_rated_by(job.crane, lift)
     and not breaks_a_tie(lift.girder, position, lift.truck)
     and (not lift.passes() or (is_within_chart(job.crane, lift) and is_clear(job, lift)))
 }
@@ -36,6 +37,21 @@ spec fn can_be_lifted(job: Job, girder: Girder) -> Bool {
     any truck in job.trucks {
       not breaks_a_tie(girder, position, truck)
         and check(job, position.center, truck, girder).passes()
+    }
+  }
+}
+
+spec fn uses_no_more(lift: Lift, other: Lift) -> Bool {
+  lift.rating.usage() is some(mine) and other.rating.usage() is some(theirs) and mine <= theirs
+}
+
+spec fn uses_the_least(job: Job, lift: Lift) -> Bool {
+  every position in job.positions {
+    every truck in job.trucks {
+      other = check(job, position.center, truck, lift.girder)
+      if other.passes() and not breaks_a_tie(lift.girder, position, truck) {
+        uses_no_more(lift, other)
+      }
     }
   }
 }
@@ -52,13 +68,19 @@ pub fn Schedule.new(job: Job) -> Schedule {
     every lift in group.lifts { lift.passes() and is_sound(job, group.position, lift) }
   }
 
+  claim every group in result.groups {
+    every lift in group.lifts { uses_the_least(job, lift) }
+  }
+
   claim every entry in result.unliftable { not can_be_lifted(job, entry.girder) }
 
   var groups = job.positions.map(position => Group { position, lifts: [] })
   var unliftable = List<Unliftable>()
   for girder in job.girders {
     attempts = attempts_at(job, girder)
-    if attempts.filter(attempt => attempt.lift.passes()).min_by(rank) is some(best) {
+    if best_of(attempts) is some(best) {
+      prove uses_the_least(job, best.lift)
+      prove is_sound(job, best.position, best.lift)
       place = job.positions.find(best.position) else panic("an attempt is at one of the positions")
       groups[place].lifts.push(best.lift)
     } else {
@@ -75,6 +97,13 @@ fn attempts_at(job: Job, girder: Girder) -> List<Attempt> {
   }
 
   claim if can_be_lifted(job, girder) { result.any(attempt => attempt.lift.passes()) }
+  claim every position in job.positions {
+    every truck in job.trucks {
+      lift = check(job, position.center, truck, girder)
+      breaks_a_tie(girder, position, truck)
+        or any attempt in result { identical(attempt.lift, lift) }
+    }
+  }
 
   var attempts = List<Attempt>()
   for position in job.positions {
@@ -86,6 +115,26 @@ fn attempts_at(job: Job, girder: Girder) -> List<Attempt> {
   }
 
   attempts
+}
+
+fn best_of(attempts: [Attempt]) -> Attempt? {
+  proved require every attempt in attempts {
+    if attempt.lift.passes() {
+      attempt.lift.rating.weakest is not none and not attempt.lift.rating.is_past_any_chart()
+    }
+  }
+
+  claim if result is some(best) {
+    best.lift.passes() and any attempt in attempts { identical(attempt, best) }
+  }
+
+  claim every attempt in attempts {
+    if attempt.lift.passes() {
+      result is some(best) and uses_no_more(best.lift, attempt.lift)
+    }
+  }
+
+  attempts.filter(attempt => attempt.lift.passes()).min_by(rank)
 }
 
 // An attempt is better if it has fewer faults, and then if it uses less of the chart. One that's

@@ -1,4 +1,5 @@
 import tasks
+import ./chart { Row }
 import ./fixtures { at, east_girder, open_field, south_truck }
 import ./job { Hazard, Truck }
 import ./point { Point }
@@ -29,6 +30,24 @@ fn summary(job: Job) -> Text {
 
 test "each girder goes to the position that has the most to spare" {
   expect summary(two_positions) == "A[G1] B[G2] unliftable[G3]"
+}
+
+// G1's lift runs from 30 to 40 ft from A, and from 45 to 42.7 ft from B.
+test "on a chart that rises or dips, the longer reach wins if it uses less of the chart" {
+  var job = Job { ..two_positions, girders: [east_girder] }
+  job.positions[1].center = at(0, 15)
+  expect summary(job) == "A[G1] B[] unliftable[]"
+
+  job.crane.chart.set(Row { reach: each(20, 35), capacity: 45_000 })
+  expect check(job, at(0, 0), south_truck, east_girder).passes()
+  expect summary(job) == "A[] B[G1] unliftable[]"
+}
+
+// G1 lands 49 ft from A and 45 ft from B, and both use the row for 50 ft.
+test "of two positions that use the same share of the chart, the shorter reach wins" {
+  var job = Job { ..two_positions, girders: [east_girder] }
+  job.positions[0].center = at(-9, 0)
+  expect summary(job) == "A[] B[G1] unliftable[]"
 }
 
 test "a tie goes to the earlier position, and not to both" {
