@@ -53,6 +53,8 @@ pub fn Chart.weakest(self, near: Feet, far: Feet) -> Reading? {
     }
   }
 
+  claim if result is some(found) and @capacity_at(far) == found.capacity { found.reach == far }
+
   at_near = Reading { reach: near, capacity: try @capacity_at(near) }
   var least = Reading { reach: far, capacity: try @capacity_at(far) }
   for row in @rows {

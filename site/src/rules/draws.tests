@@ -1,6 +1,8 @@
 // Random things of a real site's size. Those that Stet generates from the types are mostly tiny or
 // miles apart, so hardly any of their lifts would pass.
 import random { Rng }
+import ./chart { Chart, Row }
+import ./crane { Crane }
 import ./fixtures { at }
 import ./job { Girder, Truck }
 import ./point { Point }
@@ -36,4 +38,22 @@ pub fn trail(edit rng: Rng, start: Point, count: Int, stride: Int) -> List<Point
   var points: List<Point> = [start]
   for i in 1..count { points.push(spot_near(edit rng, points[i - 1], stride)) }
   points
+}
+
+// Its chart rises and dips.
+pub fn rig(edit rng: Rng) -> Crane {
+  var uneven = Chart {}
+  for (low, high) in [(5, 25), (20, 60), (20, 100), (40, 120), (40, 120), (100, 180)] {
+    reach = feet(edit rng, low, high)
+    uneven.set(Row { reach, capacity: rng.between(40, 120) * 1000 })
+  }
+
+  Crane {
+    name: "",
+    chart: uneven,
+    rigging: rng.between(1, 5000),
+    hook_block: rng.between(0, 5000),
+    footprint: feet(edit rng, 2, 15),
+    allowed_percent: rng.between(75, 100),
+  }
 }

@@ -13,7 +13,7 @@ fn ahead(from: Place, azimuth: F64, feet: F64) -> Place {
   Place { x: from.x + feet * from_east.cos(), y: from.y + feet * from_east.sin() }
 }
 
-fn apart(a: Place, b: Place) -> F64 { (b.x - a.x).hypot(b.y - a.y) }
+pub fn apart(a: Place, b: Place) -> F64 { (b.x - a.x).hypot(b.y - a.y) }
 
 fn azimuth_to(a: Place, b: Place) -> F64 { 90.0 - (b.y - a.y).atan2(b.x - a.x).to_degrees() }
 

@@ -1,5 +1,8 @@
+import random
+import ./draws
 import ./fixtures { at, east_girder, open_field, small_crane, south_truck }
-import ./job { Truck }
+import ./job { Job, Truck }
+import ./plain { Swing }
 
 fn picked_at(center: point.Point) -> Lift {
   lift.check(open_field, at(0, 0), Truck { ..south_truck, center }, east_girder)
@@ -16,4 +19,17 @@ test "a lift that booms in from 90 ft to 40 ft comes onto the chart and climbs i
 test "a lift that stays on one row has one stretch" {
   expect stretches(small_crane, picked_at(at(0, -40)))
     == [Stretch { from: 0.0, to: 1.0, capacity: 80_000 }]
+}
+
+test "playback rests where the hook is at the worst reach, and reads the lift's usage" (seed: u32) {
+  var rng = random.new(seed)
+  (stand, rig) = (at(0, 0), draws.rig(edit rng))
+  (pickup, landing) = (draws.spot_near(edit rng, stand, 110), draws.spot_near(edit rng, stand, 110))
+  (truck, girder) = (draws.truck(edit rng, 1, pickup), draws.girder(edit rng, 1, landing))
+  one = lift.check(Job { title: "", crane: rig }, stand, truck, girder)
+
+  worst = one.worst_moment(rig)
+  boom = Swing { stand, truck, girder, is_long_way: false }.at(worst.progress).boom
+  expect plain.apart(boom.a, boom.b).is_near(F64(worst.reach), 0.1)
+  expect rating_at(rig, one, worst.progress).usage() == one.rating.usage()
 }

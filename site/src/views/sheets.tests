@@ -1,7 +1,9 @@
 import test_tabs { css, open_tab }
+import ../rules/chart { Row }
 import ../rules/example { alder_creek }
-import ../rules/fixtures { at }
-import ../rules/job { Girder }
+import ../rules/fixtures { at, open_field }
+import ../rules/job { Girder, Job, Position }
+import ../rules/units { Feet }
 import ./steps { open_with }
 
 with test_tabs
@@ -39,6 +41,19 @@ test "a position's sheet has its own lifts, and is marked preliminary" {
   expect tab.has_text(css("#sheet-4 .basis"), "20.0 ft from 69 kV line")
   expect tab.texts(css("#sheet-2 h3")) == ["G1 governs, using 45.8% of the chart"]
   expect tab.count(css(".stamp")) == 5
+}
+
+// The pickup is 30.02 ft out. Where the chart rises, rounding it down is what's safe.
+test "a sheet gives a worst moment at the near end of a rising chart, or in a dip" {
+  (weak_row, expected) = each((Feet(20), "30.0 ft at pickup"), (Feet(35), "35.0 ft at swing"))
+  var plan = Job { ..open_field, positions: [Position { id: 1, name: "A", center: at(0, 0) }] }
+  plan.trucks[0].center = at(1, -30)
+  plan.crane.chart.set(Row { reach: 32, capacity: 90_000 })
+  plan.crane.chart.set(Row { reach: weak_row, capacity: 50_000 })
+  tab = open_with(plan)
+  tab.click("Sheets")
+  expect tab.texts(css("#sheet-2 td"))[3..].join("|")
+    == "40,000 lb|30.1 ft|88° left|40.0 ft|{expected}|50,000 lb|80.0%|Critical"
 }
 
 test "a position that sets nothing gets no sheet" {
