@@ -4,7 +4,7 @@ import random { Rng }
 import ./chart { Chart, Row }
 import ./crane { Crane }
 import ./fixtures { at }
-import ./job { Girder, Truck }
+import ./job { Girder, Hazard, HazardKind, Job, Position, Truck }
 import ./point { Point }
 import ./units { Degrees, Feet }
 
@@ -56,4 +56,25 @@ pub fn rig(edit rng: Rng) -> Crane {
     footprint: feet(edit rng, 2, 15),
     allowed_percent: rng.between(75, 100),
   }
+}
+
+fn hazard(edit rng: Rng, id: Int, start: Point) -> Hazard {
+  kind = HazardKind.all[rng.below(HazardKind.all.size)]
+  count = kind.fewest_points + rng.below(4)
+  points = trail(edit rng, start, count, 80)
+  Hazard { id, name: "H{id}", kind, points, margin: feet(edit rng, 0, 20) }
+}
+
+// It has three of everything, around the origin.
+pub fn site(edit rng: Rng) -> Job {
+  var drawn = Job { title: "", crane: rig(edit rng) }
+  for id in 1..=3 {
+    spots = List.filled_by(4, _ => spot_near(edit rng, at(0, 0), 80))
+    drawn.girders.push(girder(edit rng, id, spots[0]))
+    drawn.trucks.push(truck(edit rng, id, spots[1]))
+    drawn.hazards.push(hazard(edit rng, id, spots[2]))
+    drawn.positions.push(Position { id, name: "P{id}", center: spots[3] })
+  }
+
+  drawn
 }

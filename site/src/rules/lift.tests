@@ -1,5 +1,8 @@
+import random
 import ./chart { Row }
+import ./draws
 import ./fixtures { at, east_girder, open_field, small_crane, south_truck }
+import ./plain { Swing }
 
 fn lift_among(hazards: List<Hazard>) -> Lift {
   check(Job { ..open_field, hazards }, at(0, 0), south_truck, east_girder)
@@ -78,4 +81,50 @@ test "a lift is critical from one pound over 75% of the chart" {
   (weight, expected) = each((55_000, Status.routine), (55_001, Status.critical))
   expect check(open_field, at(0, 0), south_truck, Girder { ..east_girder, weight }).status()
     == expected
+}
+
+// Whether a finding fits the room that the model has to spare. Within `slack`, either is right.
+fn agrees(is_faulted: Bool, to_spare: F64, slack: F64 = 1e-6) -> Bool {
+  if is_faulted { to_spare < slack } else { to_spare > -1e-6 }
+}
+
+test "on any site, the crane's footing has the faults that the plain model finds" (seed: u32) {
+  var rng = random.new(seed)
+  job = draws.site(edit rng)
+  (truck, girder, radius) = (job.trucks[0], job.girders[0], F64(job.crane.footprint))
+  for _ in 0..20 {
+    stand = draws.spot_near(edit rng, at(0, 0), 100)
+    faults = check(job, stand, truck, girder).faults
+    for hazard in job.hazards {
+      to_spare = plain.gap_to_hazard(stand, hazard) - radius - F64(hazard.margin)
+      expect agrees(faults.has(:stands_near(hazard)), to_spare)
+    }
+
+    to_bridge = job.girders.map(other => plain.gap_to_girder(stand, other)).sorted()[0]
+    expect agrees(faults.any(fault => fault is :stands_on_bridge(_)), to_bridge - radius)
+    expect agrees(faults.has(:stands_on_truck), plain.gap_to_truck(stand, truck, girder) - radius)
+  }
+}
+
+test "on any site, a swing has the faults that the plain model finds" (seed: u32) {
+  var rng = random.new(seed)
+  job = draws.site(edit rng)
+  (stand, truck, girder) = (job.positions[0].center, job.trucks[0], job.girders[0])
+  Lift { sweep, faults, .. } = check(job, stand, truck, girder)
+  turn = sweep.turn().to_degrees()
+  swing = Swing { stand, truck, girder, is_long_way: turn.abs() > 180.0 }
+  expect turn.is_near(swing.turn(), 1e-6)
+
+  for hazard in job.hazards {
+    is_fouled = faults.has(:fouls_line(hazard))
+    if hazard.kind == :overhead_line {
+      expect agrees(is_fouled, swing.gap_to_line(hazard.points) - F64(hazard.margin), slack: 0.055)
+    } else {
+      expect not is_fouled
+    }
+  }
+
+  if faults.has(:stands_on_truck) { return }  // That's reported in place of striking the crane.
+  to_spare = swing.gap_to_pin() - F64(job.crane.footprint)
+  expect agrees(faults.has(:strikes_crane), to_spare, slack: 0.055)
 }

@@ -1,7 +1,8 @@
 // A slow, plain model of the clearances, written from README.md for tests to compare against. It
 // mustn't use geometry.stet or sweep.stet, or one slip would change both. Its angles are degrees.
-import ./job { Girder, Truck }
+import ./job { Girder, Hazard, Truck }
 import ./point { Point }
+import ./units { Azimuth }
 
 pub data Place { x: F64, y: F64 }
 pub data Rod { a: Place, b: Place }
@@ -40,6 +41,36 @@ fn between(one: Rod, other: Rod) -> F64 {
   if cross(one, other) { return 0.0 }
   from_one = min(off_rod(one.a, other), off_rod(one.b, other))
   min(from_one, min(off_rod(other.a, one), off_rod(other.b, one)))
+}
+
+// Seen from inside an area, its outline goes all the way round at least once.
+pub fn gap_to_hazard(stand: Point, hazard: Hazard) -> F64 {
+  is_line = hazard.kind == :overhead_line
+  var corners = hazard.points.map(place), gap = F64.infinity(), degrees = 0.0
+  if not is_line { corners.push(corners[0]) }
+  for i in 1..corners.size {
+    (pin, a, b) = (place(stand), corners[i - 1], corners[i])
+    gap = min(gap, off_rod(pin, Rod { a, b }))
+    degrees += (azimuth_to(pin, b) - azimuth_to(pin, a) + 180.0).floor_mod(360.0) - 180.0
+  }
+
+  if not is_line and degrees.abs() > 180.0 { 0.0 } else { gap }
+}
+
+pub fn gap_to_girder(stand: Point, girder: Girder) -> F64 {
+  half = F64(girder.length) / 2.0
+  off_rod(place(stand), lying(girder.center, girder.azimuth, half, half)) - F64(girder.width) / 2.0
+}
+
+// A truck is 8.5 ft wide, and has 20 ft of tractor ahead of its load.
+pub fn gap_to_truck(stand: Point, truck: Truck, load: Girder) -> F64 {
+  half = F64(load.length) / 2.0
+  off_rod(place(stand), lying(truck.center, truck.azimuth, half, half + 20.0)) - 4.25
+}
+
+fn lying(center: Point, azimuth: Azimuth, behind: F64, in_front: F64) -> Rod {
+  (middle, heading) = (place(center), F64(azimuth))
+  Rod { a: ahead(middle, heading, -behind), b: ahead(middle, heading, in_front) }
 }
 
 pub data Swing { stand: Point, truck: Truck, girder: Girder, is_long_way: Bool }

@@ -1,3 +1,6 @@
+import random
+import ./additions
+import ./draws
 import ./example
 import ./fixtures { at, east_girder, open_field, south_truck }
 import ./job { Position, Truck }
@@ -58,4 +61,24 @@ test "the survey's shortcuts give the same answers as the full check" (east: i8,
 // The truck and the bearings are 50 ft apart, so the best that any spot gets is the row for 40 ft.
 test "of the spots that would do, the one with the most to spare is proposed" {
   expect search(open_field).worst_usage == 50.0
+}
+
+test "on any site, a proposal does what it says, and is no worse than the plan" (seed: u32) {
+  var rng = random.new(seed)
+  var job = draws.site(edit rng)
+  (job.girders[0].truck, job.girders[1].position) = (2, 3)
+  planned = Schedule(job)
+
+  // A scatter of spots stands in for the grid, which would take too long.
+  centers = List.filled_by(20, _ => draws.spot_near(edit rng, at(0, 0), 100))
+  proposal = propose(job, centers.filter_map(center => try_spot(job, center)))
+  expect proposal.lifted_count >= planned.lifted_count()
+  if proposal.lifted_count == planned.lifted_count() {
+    expect proposal.centers.size <= planned.used_groups().size
+  }
+
+  additions.replace_positions(edit job, proposal.centers)
+  lifts = Schedule(job).groups.flat_map(group => group.lifts)
+  expect lifts.size == proposal.lifted_count
+  expect (lifts.filter_map(one => one.rating.usage()).max() else 0) == proposal.worst_usage
 }
