@@ -220,6 +220,11 @@ pub table Status | label: Str {
 }
 
 pub fn Lift.status(self) -> Status {
+  claim (result == :failed) == not @faults.is_empty()
+  claim if @faults.is_empty() and @rating.weakest is some(least) {
+    (result == :critical) == (@rating.load * 100 > least.capacity * 75)
+  }
+
   if not @passes() { return :failed }
   if @rating.usage() is some(usage) and usage > critical_usage { :critical } else { :routine }
 }

@@ -146,6 +146,10 @@ fn rank(attempt: Attempt) -> (Bool, Int, Bool, Usage, Int) {
 }
 
 pub fn Schedule.used_groups(self) -> List<Group> {
+  // These get the sheets, so no sheet is empty and no lift is left off them.
+  claim every group in result { not group.lifts.is_empty() }
+  claim result.sum(group => group.lifts.size) == @groups.sum(group => group.lifts.size)
+
   @groups.filter(group => not group.lifts.is_empty())
 }
 
@@ -163,7 +167,18 @@ pub fn Schedule.attempt_for(self, girder_id: Int) -> Attempt? {
 }
 
 // The lift that uses the most of the chart.
-pub fn Group.governing(self) -> Lift? { @lifts.max_by(lift => lift.rating.usage() else 0) }
+pub fn Group.governing(self) -> Lift? {
+  claim (result is none) == @lifts.is_empty()
+  claim if result is some(most) {
+    any lift in @lifts { identical(lift, most) }
+  }
+
+  claim if result is some(most) {
+    every lift in @lifts { (lift.rating.usage() else 0) <= (most.rating.usage() else 0) }
+  }
+
+  @lifts.max_by(lift => lift.rating.usage() else 0)
+}
 
 // The id of the first girder that's unliftable, or else of the one that uses the most of the chart.
 pub fn Schedule.most_pressing(self) -> Int? {
@@ -175,5 +190,14 @@ pub fn Schedule.most_pressing(self) -> Int? {
 
 // The most that any hook load times its reach comes to, rounded up to a kip-foot.
 pub fn Group.greatest_moment(self) -> Int {
+  // A kip-foot is 1,000 pounds at 10 tenths of a foot.
+  claim every lift in @lifts {
+    lift.rating.load * lift.rating.far.units <= result * 1000 * 10
+  }
+
+  claim @lifts.is_empty() or any lift in @lifts {
+    lift.rating.load * lift.rating.far.units > (result - 1) * 1000 * 10
+  }
+
   @lifts.map(lift => (lift.rating.load * lift.rating.far.units).ceil_div(10_000)).max() else 0
 }
