@@ -12,6 +12,9 @@ pub fn add_position(edit plan: Job, center: Point) -> Item {
 }
 
 pub fn replace_positions(edit plan: Job, centers: [Point]) {
+  claim plan.positions.map(position => position.center) == centers
+  claim plan.girders == (old plan.girders).map(girder => Girder { ..girder, position: none })
+
   plan.positions.clear()
   for edit girder in plan.girders { girder.position = none }
   for center in centers { _ = add_position(edit plan, center) }

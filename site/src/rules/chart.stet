@@ -71,6 +71,9 @@ pub fn Chart.has_row_at(self, reach: Feet) -> Bool { @rows.any(row => row.reach 
 // Adds a row in its place, or replaces the one that has its reach.
 pub fn Chart.set(edit self, row: Row) {
   claim @rows.has(row)
+  claim every other: Row {
+    if other.reach != row.reach { @rows.has(other) == (old @rows).has(other) }
+  }
 
   match @rows.find_where(other => other.reach >= row.reach) {
     some(at) if @rows[at].reach == row.reach => @rows[at] = row
@@ -80,5 +83,9 @@ pub fn Chart.set(edit self, row: Row) {
 }
 
 pub fn Chart.remove(edit self, reach: Feet) {
+  claim every row: Row {
+    @rows.has(row) == (row.reach != reach and (old @rows).has(row))
+  }
+
   if @rows.find_where(row => row.reach == reach) is some(at) { _ = @rows.remove(at) }
 }

@@ -90,6 +90,14 @@ fn azimuth_to(from: Point, target: Vector) -> Azimuth {
 
 // A girder that was tied to the removed truck or position may then use any.
 pub fn remove(edit plan: Job, item: Item) {
+  claim if item is :truck(id) {
+    every girder in plan.girders { girder.truck != id }
+  }
+
+  claim if item is :position(id) {
+    every girder in plan.girders { girder.position != id }
+  }
+
   match item {
     :girder(id) => plan.girders.retain(it => it.id != id)
     :truck(id) => plan.trucks.retain(it => it.id != id)

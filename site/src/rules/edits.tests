@@ -53,3 +53,10 @@ test "removing a truck or a position unties its girders" {
   remove(edit plan, :position(1))
   expect plan == Job { ..one_of_each, trucks: [], positions: [] }
 }
+
+test "removing one truck or position leaves the ties to another" {
+  var plan = copy one_of_each
+  (plan.girders[0].truck, plan.girders[0].position) = (1, 1)
+  remove(edit plan, each(Item.truck(2), Item.position(2), Item.hazard(1)))
+  expect plan.girders[0].truck == 1 and plan.girders[0].position == 1
+}

@@ -1,4 +1,9 @@
+import ./additions { Span }
+import ./edits { Grip, Item }
 import ./example { alder_creek }
+import ./geometry { Vector }
+import ./job { HazardKind }
+import ./point { Point }
 
 test "a saved job reads back" { expect read(json.encode(alder_creek)) == alder_creek }
 
@@ -12,4 +17,38 @@ test "a job that breaks a rule isn't read" {
     (`"name":"G1"`, `"name":"G1","position":9`),
   )
   expect read(json.encode(alder_creek).replace(sound, broken)) is none
+}
+
+type Step =
+  | add_position(Point)
+  | add_truck(Point)
+  | add_hazard(HazardKind, [Point; 3])
+  | add_span(Span)
+  | try_positions([Point; 2])
+  | pull(Item, Grip, Point)
+  | remove(Item)
+  | remove_corner(hazard_id: u8, corner: u8)
+
+// A job that didn't read back, as with a repeated id or a tie to nothing, would be lost on reload.
+test "after any edits, the job still reads back" (steps: [Step; 8]) {
+  var plan = copy alder_creek
+  (plan.girders[11].truck, plan.girders[11].position, plan.girders[10].position) = (1, 1, 3)
+  for step in steps {
+    match step {
+      :add_position(center) => _ = additions.add_position(edit plan, center)
+      :add_truck(center) => _ = additions.add_truck(edit plan, center)
+      :add_hazard(kind, points) => _ = additions.add_hazard(edit plan, kind, points)
+      :add_span(span) => additions.add_span(edit plan, span)
+      :try_positions(centers) => additions.replace_positions(edit plan, centers)
+      :pull(item, grip, offset) => edits.pull(edit plan, item, grip, Vector.of(offset))
+      :remove(item) => edits.remove(edit plan, item)
+      :remove_corner(id, corner) => edits.remove_corner(edit plan, id, corner)
+    }
+
+    // Otherwise a name that's in use would keep a new thing off its id.
+    for edit girder in plan.girders { girder.name = "Renamed" }
+    for edit truck in plan.trucks { truck.name = "Renamed" }
+    for edit position in plan.positions { position.name = "Renamed" }
+    expect read(json.encode(plan)) == plan
+  }
 }
