@@ -13,7 +13,10 @@ pub data Crane is Json {
   allowed_percent: Percent,  // How much of the chart's capacity the owner lets a lift use.
 }
 
-pub fn Crane.hook_load(self, weight: Pounds) -> Int { weight + @rigging + @hook_block }
+// A girder, its rigging and the hook block are each at most 10,000,000 lb.
+pub type Load = Int where 1 <= it <= 30_000_000
+
+pub fn Crane.hook_load(self, weight: Pounds) -> Load { weight + @rigging + @hook_block }
 
 pub fn Crane.allowed_load(self, capacity: Pounds) -> Int { capacity * @allowed_percent / 100 }
 
@@ -27,7 +30,7 @@ pub fn Crane.heaviest_girder(self, capacity: Pounds) -> Int {
 }
 
 // A lift's load, and the reaches that it passes through. `weakest` is none if it leaves the chart.
-pub data Rating { load: Int, near: Feet, far: Feet, weakest: Reading?, passes: Bool }
+pub data Rating { load: Load, near: Feet, far: Feet, weakest: Reading?, passes: Bool }
 
 // A row's reach is a Length, so it's at most 1,000 ft.
 pub fn Rating.is_past_any_chart(self) -> Bool { @far > 1000 }
@@ -74,7 +77,7 @@ pub fn Crane.governing_reach(self, rating: Rating) -> Feet {
 pub type Usage = Decimal(1)
 
 // It's rounded up, so that an overload never reads as 100.0%.
-pub fn usage(load: Int, capacity: Pounds) -> Usage {
+pub fn usage(load: Load, capacity: Pounds) -> Usage {
   claim (result.units - 1) * capacity < load * 1000 <= result.units * capacity
 
   Usage.units((load * 1000).ceil_div(capacity))

@@ -25,6 +25,7 @@ spec fn breaks_a_tie(girder: Girder, position: Position, truck: Truck) -> Bool {
 
 spec fn is_sound(job: Job, position: Position, lift: Lift) -> Bool {
   lift.stand == position.center
+    and job.positions.has(position)
     and job.trucks.has(lift.truck)
     and lift.rating.load == lift.girder.weight + job.crane.rigging + job.crane.hook_block
     and is_rated_by(job.crane, lift)
@@ -57,6 +58,8 @@ spec fn uses_the_least(job: Job, lift: Lift) -> Bool {
 }
 
 pub fn Schedule.new(job: Job) -> Schedule {
+  claim terminates
+  claim never panics
   claim every girder: Girder {
     times_listed(result.groups, result.unliftable, girder)
       == job.girders.count(other => other == girder)

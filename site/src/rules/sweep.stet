@@ -88,13 +88,16 @@ fn Sweep.booms_over(self, spot: Vector) -> Bool {
 fn Sweep.always_has_room(self, room_at: fn(F64) -> F64) -> Bool {
   travel = max(@longest_travel(), tolerance)
   var progress = 0.0
-  while progress <= 1.0 {
+
+  // Each step covers at least `tolerance` of the travel, so this many always get to the end.
+  for _ in 0..=(travel / tolerance).ceil().to_int_clamped() {
     room = room_at(progress)
     if room < tolerance { return false }
     progress += room / travel
+    if progress > 1.0 { return true }
   }
 
-  true
+  false
 }
 
 // No point of the girder moves faster than this, in feet for the whole sweep.
