@@ -13,6 +13,9 @@ test "a job that breaks a rule isn't read" {
     (`"rigging":3200,`, ""),
     (`"reach":25.0`, `"reach":20.0`),
     (`"id":12`, `"id":11`),
+    (`"id":2,"name":"T2"`, `"id":1,"name":"T2"`),
+    (`"id":2,"name":"B"`, `"id":1,"name":"B"`),
+    (`"id":2,"name":"East bank"`, `"id":1,"name":"East bank"`),
     (`"name":"G1"`, `"name":"G1","truck":9`),
     (`"name":"G1"`, `"name":"G1","position":9`),
   )

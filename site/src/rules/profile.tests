@@ -21,6 +21,16 @@ test "a lift that stays on one row has one stretch" {
     == [Stretch { from: 0.0, to: 1.0, capacity: 80_000 }]
 }
 
+test "the readout rounds a reach outward, and leaves an exact one alone" {
+  one = picked_at(at(0, -90))
+  between = rating_at(small_crane, one, 0.799)
+  expect (between.near, between.far) == (50.0, 50.1) and between.weakest?.capacity == 25_000
+  for step in 0..=500 {
+    exact = rating_at(small_crane, one, F64(step) / 500.0)
+    expect (exact.near.units, exact.far.units) == (900 - step, 900 - step)
+  }
+}
+
 test "playback rests where the hook is at the worst reach, and reads the lift's usage" (seed: u32) {
   var rng = random.new(seed)
   (stand, rig) = (at(0, 0), draws.rig(edit rng))

@@ -72,6 +72,24 @@ test "a girder comes from the best truck, unless it's tied to one" {
   expect Schedule(job).attempt_for(1)?.lift.truck.name == "T2"
 }
 
+// G3 is beyond the chart from A, and overloads it from B and C. B also stands on the truck.
+test "the attempt that came nearest has the fewest faults, and then is on the chart" {
+  var job = copy two_positions
+  (job.positions[0].center, job.positions[1].center) = (at(-15, 0), at(22, -20))
+  job.positions.push(Position { id: 3, name: "C", center: at(0, 0) })
+  job.girders = [Girder { ..job.girders[2], weight: 50_000 }]
+  expect Schedule(job).unliftable[0].attempts.map(attempt => attempt.position.name).join("")
+    == "CAB"
+}
+
+test "the most pressing girder is an unliftable one, or else the one that uses the most" {
+  var job = copy two_positions
+  job.girders[1].weight = 36_000
+  expect Schedule(job).most_pressing() == 3
+  job.girders.truncate(2)
+  expect Schedule(job).most_pressing() == 2
+}
+
 test "with no positions, no trucks or no chart, every girder is unliftable" {
   expect summary(Job { ..two_positions, positions: [] }) == " unliftable[G1 G2 G3]"
   expect summary(Job { ..two_positions, trucks: [] }) == "A[] B[] unliftable[G1 G2 G3]"

@@ -5,6 +5,7 @@ import ./example
 import ./fixtures { at, east_girder, open_field, south_truck }
 import ./job { Position, Truck }
 import ./schedule { Schedule }
+import ./units { Feet }
 
 fn search(job: Job) -> Proposal {
   grid = Grid(job)
@@ -40,6 +41,28 @@ test "nothing is proposed without a truck in reach, or without a girder" {
 test "a position on the plan is used where the grid found nothing" {
   job = Job { ..open_field, positions: [Position { id: 1, name: "A", center: at(0.3, 0.7) }] }
   expect propose(job, []).centers == [at(0.3, 0.7)]
+}
+
+// Ten positions set five girders each. The other spots set six each, which leads the search astray.
+test "a plan that works is kept when the search runs out of steps before it finds one as good" {
+  var job = Job { title: "", crane: open_field.crane }
+  for id in 0..10 {
+    north = Feet(300) * id
+    job.positions.push(Position { id, name: "P", center: at(0, north) })
+    job.trucks.push(Truck { ..south_truck, id, center: at(0, north - 30) })
+    for i in 0..5 {
+      job.girders.push(Girder { ..east_girder, id: id * 5 + i, center: at(40, north) })
+    }
+  }
+
+  var rng = random.new(1)
+  decoys = List.filled_by(100, _ => {
+    var usages = List.filled_by(50, i => if i < 6 { some(Usage(50)) } else { none })
+    rng.shuffle(edit usages)
+    Spot { center: at(500, 0), usages }
+  })
+
+  expect propose(job, decoys).centers == job.positions.map(position => position.center)
 }
 
 test "the survey's shortcuts give the same answers as the full check" (east: i8, north: i8) {
