@@ -152,6 +152,9 @@ pub fn Schedule.used_groups(self) -> List<Group> {
   // These get the sheets, so no sheet is empty and no lift is left off them.
   claim every group in result { not group.lifts.is_empty() }
   claim result.sum(group => group.lifts.size) == @groups.sum(group => group.lifts.size)
+  claim every group in @groups {
+    group.lifts.is_empty() or any used in result { identical(used, group) }
+  }
 
   @groups.filter(group => not group.lifts.is_empty())
 }
