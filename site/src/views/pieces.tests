@@ -100,3 +100,21 @@ test "handles turn a girder, and bend a line" {
   tab.pointer_up()
   expect tab.count(css(".pole")) == 7
 }
+
+test "after a pan that starts on a bank, an arrow key nudges the selected crane and not the bank" {
+  tab = open_tab("/")
+  click_at(tab, 54.0, -36.0)
+  start_drag(tab, (24.0, -60.0), (44.0, -60.0))
+  tab.pointer_up()
+  tab.press("right")
+  expect tab.texts(css(".inspector h2")) == ["Position C"]
+  expect tab.value("East (ft)") == "55.0"
+}
+
+test "Delete removes what Tab has just highlighted, and not what was chosen before" {
+  tab = open_tab("/")
+  choose(tab, "Position A")
+  tab.press("tab")
+  tab.press("delete")
+  expect tab.texts(css("#plan .tag")) == ["A", "C", "D"]
+}
