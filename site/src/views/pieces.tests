@@ -1,5 +1,5 @@
 import test_tabs { css, open_blank_tab, open_tab }
-import ./steps { choose, click_at, point_to, start_drag, verdict }
+import ./steps { choose, click_at, point_to, saved_job, start_drag, verdict }
 
 with test_tabs
 
@@ -117,4 +117,38 @@ test "Delete removes what Tab has just highlighted, and not what was chosen befo
   tab.press("tab")
   tab.press("delete")
   expect tab.texts(css("#plan .tag")) == ["A", "C", "D"]
+}
+
+type Gesture = pan_or_drag | click | place_a_truck
+
+// These are on a bank, the creek, the line, a girder, a truck, a crane and bare ground.
+const one_spot_of_each_kind = [
+  (24.0, -60.0), (6.0, 30.0), (-110.0, 54.0), (-100.0, 4.5), (92.0, -86.0), (-100.0, -38.0),
+  (150.0, -10.0),
+]
+
+test "after any gesture on anything, an arrow key moves just what the inspector names" {
+  set_time_limit(120s)
+  tab = open_tab("/")
+  gesture = each(Gesture.pan_or_drag, Gesture.click, Gesture.place_a_truck)
+  for (east, north) in one_spot_of_each_kind {
+    choose(tab, "Position C")
+    if gesture == :place_a_truck { tab.click("Truck") }
+    start_drag(tab, (east, north), (east + if gesture == :pan_or_drag { 8.0 } else { 0.0 }, north))
+    tab.pointer_up()
+
+    var expected = saved_job(tab)
+    named = tab.texts(css(".inspector h2")).join("")
+    for id in 1..=12 {
+      for item in [Item.girder(id), :truck(id), :position(id), :hazard(id)] {
+        if edits.name_of(expected, item) != named { continue }
+        edits.pull(edit expected, item, :body, Vector { east: 1.0, north: 0.0 })
+      }
+    }
+
+    tab.press("right")
+    expect saved_job(tab) == expected
+    while tab.is_enabled("Undo") { tab.click("Undo") }
+    tab.click("Fit to the work")
+  }
 }

@@ -1,6 +1,7 @@
 // Steps and questions that the page tests share.
 import json
 import test_tabs { BrowserTab, css, open_blank_tab }
+import ../rules/example
 import ../rules/job { Job }
 
 pub fn open_with(saved: Job) -> BrowserTab {
@@ -8,6 +9,12 @@ pub fn open_with(saved: Job) -> BrowserTab {
   tab.store(:local, "girder-job", json.encode(saved))
   tab.visit("/")
   tab
+}
+
+// The job that a reload would open.
+pub fn saved_job(tab: BrowserTab) -> Job {
+  text = tab.stored(:local, "girder-job") else return example.alder_creek
+  json.try_decode<Job>(text) else panic("the page saved something that isn't a job")
 }
 
 pub fn verdict(tab: BrowserTab) -> Text { tab.texts(css(".verdict")).join("") }
