@@ -1,4 +1,5 @@
 // What makes a shape on the plan something to select, drag and nudge.
+import browser
 import ../rules/edits { Item }
 import ../rules/geometry { Vector }
 import ../state/camera
@@ -16,26 +17,38 @@ pub view Piece(item: Item, children: view()) {
     aria-label={edits.name_of(work.current, item)}
     aria-pressed={selection.item == item}
     on.pointerdown={pointer.touch(item, :body, event)}
-    on.keydown={press_key(item, event)}
+    on.keydown={select_by_key(item, event)}
   >
     children()
   </g>
 }
 
-fn press_key(item: Item, event: KeyEvent) {
+// A key selects the piece that has the focus, and then bubbles up to act on what's selected.
+fn select_by_key(item: Item, event: KeyEvent) {
+  is_a_click = event.key is "Enter" | " "
+  if is_a_click { event.prevent_default() }
+  if is_a_click or event.key == "Delete" or event.key.starts_with("Arrow") { selection.pick(item) }
+}
+
+// A press gives the focus to the whole plan. If the piece under it got the focus, as when a pan
+// starts on a bank, the next key would act on that and not on what's selected.
+pub fn focus_plan(event: PointerEvent) {
+  event.prevent_default()
+  if document.get_element_by_id("plan") is some(plan) { plan.focus(prevent_scroll: true) }
+}
+
+pub fn nudge_by_key(event: KeyEvent) {
   step = if event.shift { 10.0 } else { 1.0 }
   (east, north) = match event.key {
     "ArrowLeft" => (-step, 0.0)
     "ArrowRight" => (step, 0.0)
     "ArrowUp" => (0.0, step)
     "ArrowDown" => (0.0, -step)
-    "Enter" | " " => (0.0, 0.0)
     else => return
   }
 
   event.prevent_default()
   pointer.let_go()
-  selection.pick(item)
   selection.nudge(Vector { east, north })
 }
 

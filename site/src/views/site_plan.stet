@@ -27,7 +27,10 @@ pub view SitePlan() {
     class.placing={placing.tool is not none}
     role="group"
     aria-label="Site plan"
+    tabindex="-1"
     viewBox={svg.view_box(camera.visible)}
+    on.mousedown={pieces.focus_plan(event)}
+    on.keydown={pieces.nudge_by_key(event)}
     on.pointerdown={pointer.press(event)}
     on.pointermove={pointer.move(event)}
     on.pointerup={pointer.release(event)}
