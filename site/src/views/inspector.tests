@@ -72,3 +72,11 @@ test "a line's clearance and poles can be changed, and the line removed" {
   tab.click("Remove")
   expect verdict(tab) == "11 of 12 girders set from 4 positions"
 }
+
+test "a line can be given another pole without a pointer" {
+  tab = open_tab("/")
+  choose(tab, "69 kV line")
+  tab.press_in(in_row("3", "Add a point after this"), "enter")
+  expect (tab.value("Point 4 east"), tab.value("Point 4 north")) == ("17.5", "63.0")
+  expect tab.count(css(".pole")) == 7
+}

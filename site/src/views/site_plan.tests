@@ -1,4 +1,4 @@
-import test_tabs { css, open_tab }
+import test_tabs { BrowserTab, css, open_tab }
 
 with test_tabs
 
@@ -27,4 +27,23 @@ test "the scale bar stays true as the plan is zoomed" {
     measured = tab.bounding_box(css(".compass .bar")).width / across_footprint * 32.0
     expect measured.is_near(number.to_float() else 0.0, 1.0)
   }
+}
+
+test "with nothing selected, the plan can be reached by Tab and panned by the arrow keys" {
+  tab = open_tab("/")
+  tab.press_in("Overhead line", "tab")
+  expect tab.is_focused(css("#plan"))
+  var shown = view_box(tab)
+  for (key, across, down) in [("right", 1.0, 0.0), ("up", 0.0, -1.0)] {
+    tab.press(key)
+    before = replace(edit shown, view_box(tab))
+    expect shown[0].is_near(before[0] + across * before[2] / 10.0, 0.01)
+    expect shown[1].is_near(before[1] + down * before[3] / 10.0, 0.01)
+  }
+
+  expect tab.is_disabled("Undo")
+}
+
+fn view_box(tab: BrowserTab) -> List<F64> {
+  (tab.attribute(css("#plan"), "viewBox") else "").split(' ').list().filter_map(it => it.to_float())
 }
