@@ -1,5 +1,10 @@
-import test_tabs { css, in_row, open_tab }
-import ./steps { choose, click_at, enter, verdict }
+import test_tabs { BrowserTab, css, in_row, open_tab }
+import ../rules/edits { Item }
+import ../rules/fixtures { at, open_field }
+import ../rules/geometry { Vector }
+import ../rules/job { Hazard, Job }
+import ../rules/point { Point }
+import ./steps { choose, click_at, enter, open_with, saved_job, verdict }
 
 with test_tabs
 
@@ -79,4 +84,39 @@ test "a line can be given another pole without a pointer" {
   tab.press_in(in_row("3", "Add a point after this"), "enter")
   expect (tab.value("Point 4 east"), tab.value("Point 4 north")) == ("17.5", "63.0")
   expect tab.count(css(".pole")) == 7
+}
+
+// A new kind of Grip won't compile here until it's given its keys.
+test "whatever a pull on any handle does, the keyboard can do too" {
+  points: List<Point> = [at(0, 90), at(50, 90), at(50, 120)]
+  bank = Hazard { id: 1, name: "Bank", kind: :soft_bank, points, margin: 5 }
+  line = Hazard { ..bank, id: 2, name: "Line", kind: :overhead_line }
+  start = Job { ..open_field, hazards: [bank, line] }
+  tab = open_with(start)
+  for item in [Item.girder(1), :truck(1), :hazard(1), :hazard(2)] {
+    choose(tab, edits.name_of(start, item) else "")
+    for (grip, handle) in edits.handles(start, item) {
+      offset = Vector { east: 7.0, north: -9.0 }
+      var pulled = copy start
+      edits.pull(edit pulled, item, grip, offset)
+      match grip {
+        :body => panic("a body has no handle")
+        :nose if item is :truck(_) => enter(tab, "Azimuth (°)", "{pulled.trucks[0].azimuth}")
+        :nose => enter(tab, "Azimuth (°)", "{pulled.girders[0].azimuth}")
+        :corner(i) => enter_point(tab, i + 1, handle.plus(offset).snapped())
+        :side(i) => {
+          tab.press_in(in_row("{i + 1}", "Add a point after this"), "enter")
+          enter_point(tab, i + 2, handle.plus(offset).snapped())
+        }
+      }
+
+      expect saved_job(tab) == pulled
+      while tab.is_enabled("Undo") { tab.press_in("Undo", "enter") }
+    }
+  }
+}
+
+fn enter_point(tab: BrowserTab, number: Int, spot: Point) {
+  enter(tab, "Point {number} east", "{spot.east}")
+  enter(tab, "Point {number} north", "{spot.north}")
 }
