@@ -35,6 +35,7 @@ input:user-invalid { border-color: var(--fails); outline-color: var(--fails); }
 
 .compact :is(th, td) { height: auto; padding: 0.2rem 0.4rem; font-size: 0.85rem; }
 .compact td :is(input, button) { height: 1.8rem; min-height: 0; }
+.compact td button { width: 1.8rem; min-width: 0; }
 .compact td input { width: 5.4rem; padding: 0 0.4rem; text-align: end; }
 
 @page { size: portrait; margin: 0.5in; }

@@ -58,3 +58,9 @@ pub fn follow(motion: Motion) {
 }
 
 pub fn zoom(scale: F64) { follow(Motion { x: @width / 2.0, y: @height / 2.0, scale }) }
+
+pub fn press(event: KeyEvent) {
+  motion = gestures.key(event, @width, @height) else return
+  event.prevent_default()
+  follow(motion)
+}

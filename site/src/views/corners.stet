@@ -3,6 +3,7 @@ import fields
 import icons
 import extra/data_table { column }
 import ../rules/edits
+import ../rules/geometry { Vector }
 import ../rules/job { Hazard }
 import ../rules/point { Point }
 import ../rules/units { Coordinate }
@@ -18,10 +19,10 @@ pub view Corners(hazard: Hazard, on.save: Hazard) {
   })
 
   live columns = [
-    column("number", "Point", sortable: false, width: 56),
-    column("east", "East (ft)", sortable: false, width: 102),
-    column("north", "North (ft)", sortable: false, width: 102),
-    data_table.actions_column("Removal"),
+    column("number", "Point", sortable: false, width: 48),
+    column("east", "East (ft)", sortable: false, width: 96),
+    column("north", "North (ft)", sortable: false, width: 96),
+    data_table.actions_column("Add or remove", width: 76),
   ]
   live listing = data_table.table(@rows, row => "{row.number}", @columns, is_paged: false)
 
@@ -51,13 +52,25 @@ pub view Corners(hazard: Hazard, on.save: Hazard) {
           value={row.north}
           on.change={move(Corner { ..row, north: value })}
         />
-        else => <IconButton
-          icon={icons.x}
-          label="Remove this point"
-          disabled={hazard.points.size <= hazard.kind.fewest_points}
-          on.click={work.change(it => edits.remove_corner(edit it, hazard.id, row.number - 1))}
-        />
+        else => <CornerButtons hazard={hazard} corner={row.number - 1}/>
       }
     }
   </data_table.Table>
+}
+
+const no_offset = Vector { east: 0.0, north: 0.0 }
+
+view CornerButtons(hazard: Hazard, corner: Size) {
+  <IconButton
+    icon={icons.plus}
+    label="Add a point after this"
+    disabled={corner >= hazard.edges().size}
+    on.click={work.change(it => edits.pull(edit it, :hazard(hazard.id), :side(corner), no_offset))}
+  />
+  <IconButton
+    icon={icons.x}
+    label="Remove this point"
+    disabled={hazard.points.size <= hazard.kind.fewest_points}
+    on.click={work.change(it => edits.remove_corner(edit it, hazard.id, corner))}
+  />
 }

@@ -20,7 +20,7 @@ pub view Help(on.close) {
       </li>
     </ul>
     <p>
-      "Cranes and trucks drag at once. Click a girder, a bank or a line first to move it. Round handles turn and reshape things, and the arrow keys nudge by 1 ft, or 10 ft with Shift."
+      "Cranes and trucks drag at once. Click a girder, a bank or a line first to move it. Round handles turn and reshape things, and the arrow keys nudge by 1 ft, or 10 ft with Shift. With nothing selected, they pan."
     </p>
     <p>
       "The search for the fewest positions tries a grid of spots, so it can miss a tight one. All of this is preliminary, and each sheet lists what isn't checked."

@@ -34,7 +34,9 @@ fn select_by_key(item: Item, event: KeyEvent) {
 // starts on a bank, the next key would act on that and not on what's selected.
 pub fn focus_plan(event: PointerEvent) {
   event.prevent_default()
-  if document.get_element_by_id("plan") is some(plan) { plan.focus(prevent_scroll: true) }
+  if document.get_element_by_id("plan") is some(plan) {
+    plan.focus(focus_visible: false, prevent_scroll: true)
+  }
 }
 
 pub fn nudge_by_key(event: KeyEvent) {

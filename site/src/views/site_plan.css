@@ -4,6 +4,7 @@
   width: 100%;
   height: 100%;
   background: var(--paper);
+  outline-offset: -2px;
   touch-action: none;
   user-select: none;
 }

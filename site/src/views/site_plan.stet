@@ -27,10 +27,12 @@ pub view SitePlan() {
     class.placing={placing.tool is not none}
     role="group"
     aria-label="Site plan"
-    tabindex="-1"
+    tabindex="0"
     viewBox={svg.view_box(camera.visible)}
     on.mousedown={pieces.focus_plan(event)}
-    on.keydown={pieces.nudge_by_key(event)}
+    on.keydown={
+      if selection.item is none { camera.press(event) } else { pieces.nudge_by_key(event) }
+    }
     on.pointerdown={pointer.press(event)}
     on.pointermove={pointer.move(event)}
     on.pointerup={pointer.release(event)}
