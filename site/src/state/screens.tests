@@ -1,5 +1,6 @@
-import test_tabs { css, open_tab }
-import ../views/steps { choose }
+import test_tabs { BrowserTab, css, open_tab }
+import ../rules/example { alder_creek }
+import ../views/steps { choose, saved_job }
 
 with test_tabs
 
@@ -9,4 +10,45 @@ test "a weight that's typed just before the browser's Print is the one on the sh
   tab.type("Weight (lb)", "99000")
   tab.set_printing(true)
   expect tab.texts(css("dt.unliftable")) == ["Unliftable: G5", "Unliftable: G6"]
+}
+
+// The ways out of a field that don't move the focus.
+type Exit = print | reload | close
+
+// Returns the tab to carry on in.
+fn leave(tab: BrowserTab, exit: Exit) -> BrowserTab {
+  match exit {
+    :print => for is_printing in [true, false] { tab.set_printing(is_printing) }
+    :reload => tab.reload()
+    :close => {
+      tab.close()
+      return open_tab("/")
+    }
+  }
+
+  tab
+}
+
+test "however a field is left, its entry is kept just as Enter would keep it" {
+  set_time_limit(120s)
+  exit = each(Exit.print, Exit.reload, Exit.close)
+  var tab = open_tab("/")
+  careful = open_tab("/", browser: "careful")
+  for (screen, piece, field) in [
+    ("Plan", "", "Job name"),
+    ("Plan", "Girder G6", "Length (ft)"),
+    ("Plan", "69 kV line", "Point 3 north"),
+    ("Crane and chart", "", "Rigging (lb)"),
+    ("Crane and chart", "", "Capacity at 70.0 ft"),
+  ] {
+    for either in [tab, careful] {
+      either.click(screen)
+      if piece != "" { choose(either, piece) }
+      either.type(field, "44")
+    }
+
+    careful.press("enter")
+    tab = leave(tab, exit)
+    expect saved_job(tab) == saved_job(careful) and saved_job(tab) != alder_creek
+  }
 }
