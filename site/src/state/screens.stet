@@ -1,4 +1,5 @@
 // Which of the page's screens is showing.
+import browser
 import ./placing
 import ./pointer
 
@@ -21,6 +22,20 @@ pub fn show(next: Screen) {
 task print_sheets {
   loop {
     await Window.wait_for(["beforeprint"])
+    keep_entry()
+    await next_draw()
     show(:sheets)
   }
+}
+
+task keep_entry_on_leaving {
+  loop {
+    await Window.wait_for(["beforeunload", "pagehide"])
+    keep_entry()
+  }
+}
+
+// A field saves what's typed in it when it loses the focus, but not when it's taken away.
+fn keep_entry() {
+  if document.active_element is some(field) { field.blur() }
 }
