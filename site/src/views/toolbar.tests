@@ -55,3 +55,32 @@ test "everything can be placed without a pointer" {
 
   expect tab.value("Clearance (ft)") == "20.0"
 }
+
+test "a line that's traced but not ended is on the sheets" {
+  tab = open_tab("/")
+  tab.click("Overhead line")
+  click_at(tab, -150.0, -38.0)
+  click_at(tab, 150.0, -38.0)
+  tab.click("Sheets")
+  expect tab.texts(css("#sheet-1 h3")) == ["No girder can be set"]
+}
+
+test "a line that's traced back to its first pole has that last wire" {
+  tab = open_with(open_field)
+  tab.click("Overhead line")
+  for (east, north) in [(0.0, 20.0), (60.0, 20.0), (60.0, -60.0), (0.0, 20.0), (0.0, 20.0)] {
+    click_at(tab, east, north)
+  }
+
+  expect tab.count(css(".pole")) == 4
+}
+
+test "while tracing, Undo takes back the last corner and not an earlier edit" {
+  tab = open_tab("/")
+  enter(tab, "Job name", "Mine")
+  tab.click("Water")
+  for east in [90.0, 110.0, 130.0] { click_at(tab, east, -10.0) }
+  tab.press("ctrl+z")
+  tab.click("Undo")
+  expect (tab.value("Job name"), tab.count(css(".traced-corner"))) == ("Mine", 1)
+}
