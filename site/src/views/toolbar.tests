@@ -1,6 +1,8 @@
 import test_tabs { css, open_tab }
 import ../rules/fixtures { open_field }
-import ./steps { click_at, enter, open_with, verdict }
+import ../rules/geometry { Vector }
+import ../rules/job { HazardKind }
+import ./steps { click_at, enter, open_with, saved_job, verdict }
 
 with test_tabs
 
@@ -83,4 +85,30 @@ test "while tracing, Undo takes back the last corner and not an earlier edit" {
   tab.press("ctrl+z")
   tab.click("Undo")
   expect (tab.value("Job name"), tab.count(css(".traced-corner"))) == ("Mine", 1)
+}
+
+test "unless it's canceled, a tracing of any kind joins the job with every corner" {
+  set_time_limit(120s)
+  kind = HazardKind.all[each(0..3)]
+  clicks = [(0.0, 20.0), (60.0, 20.0), (60.0, -60.0)]
+  tab = open_with(open_field)
+  for exit in ["Finish", kind.label, "Truck", "Crane and chart", "print", "reload", "replace"] {
+    before = saved_job(tab).hazards.size
+    tab.click(kind.label)
+    for (east, north) in clicks { click_at(tab, east, north) }
+    match exit {
+      "print" => for is_printing in [true, false] { tab.set_printing(is_printing) }
+      "reload" => tab.reload()
+      "replace" => for button in ["New", "The example", "Replace", "Undo"] { tab.click(button) }
+      else => tab.click(exit)
+    }
+
+    added = saved_job(tab).hazards[before..]
+    expect added.map(hazard => (hazard.kind, hazard.points.size)) == [(kind, 3)]
+    for i, (east, north) in clicks {
+      expect Vector.of(added[0].points[i]).distance_to(Vector { east, north }) < 1.0
+    }
+
+    tab.click("Plan")
+  }
 }
