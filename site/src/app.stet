@@ -73,8 +73,8 @@ view Actions() {
   <IconButton
     icon={icons.undo_2}
     label="Undo"
-    disabled={not work.can_undo}
-    on.click={work.step_back()}
+    disabled={not commands.can_undo}
+    on.click={commands.undo()}
   />
   <IconButton
     icon={icons.redo_2}

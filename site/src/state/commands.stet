@@ -16,14 +16,20 @@ pub const all: List<Command<Action>> = [
 
 var listener = shortcuts.Listener()
 
+pub live can_undo = work.can_undo or not placing.traced.is_empty()
+
+pub fn undo() {
+  if placing.traced.is_empty() { work.step_back() } else { placing.take_back_corner() }
+}
+
 pub fn press(event: KeyEvent) {
   chosen = @listener.press(event, all) else return
   was_dragging = work.is_dragging
   pointer.let_go()
   match chosen {
-    :undo => if not was_dragging { work.step_back() }
+    :undo => if not was_dragging { undo() }
     :redo => work.step_forward()
     :remove => selection.remove()
-    :cancel => if not was_dragging { placing.choose(none) }
+    :cancel => if not was_dragging { placing.cancel() }
   }
 }

@@ -7,6 +7,7 @@ import ../rules/example
 import ../rules/job { Job }
 import ../rules/job_file
 import ./camera
+import ./placing
 import ./screens
 import ./work
 
@@ -29,6 +30,7 @@ pub action open(file: File) {
 action replace_with(next: Job) {
   skip if running
 
+  placing.finish()  // A tracing belongs to the old job.
   if work.saved != example.alder_creek {
     detail = "This browser keeps one job at a time. Download this one first if you want to keep it."
     if not await dialog.confirm("Replace the open job?", detail: detail, accept: "Replace") {

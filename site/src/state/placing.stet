@@ -17,24 +17,35 @@ pub var traced: List<Point> = []
 
 pub live can_finish = @tool is some(:hazard(kind)) and @traced.size >= kind.fewest_points
 
+// What has been traced joins the job, if it has enough corners. Only `cancel` throws that away.
 pub fn choose(next: Tool?) {
-  (@tool, @traced) = (next, [])
+  finish()
+  cancel()
+  @tool = next
+}
+
+pub fn cancel() {
+  (@tool, @traced) = (none, [])
   selection.pick(none)
 }
+
+pub fn take_back_corner() { _ = @traced.pop() }
 
 pub fn click(at: Point) {
   match @tool else return {
     :position => put(it => additions.add_position(edit it, at))
     :truck => put(it => additions.add_truck(edit it, at))
-    :hazard(_) => if is_on_an_end(at) { finish() } else { @traced.push(at) }
+    :hazard(kind) => if ends_tracing(kind, at) { finish() } else { @traced.push(at) }
   }
 }
 
-// A click on the first corner closes an outline, and a second click on the last one ends it too.
-fn is_on_an_end(at: Point) -> Bool {
-  [@traced.first(), @traced.last()].any(end => {
-    end is some(corner) and Vector.of(corner).distance_to(Vector.of(at)) < 8.0 * camera.pixel
-  })
+// A line doesn't close by itself as an area does, so a click on its first pole adds a wire.
+fn ends_tracing(kind: HazardKind, at: Point) -> Bool {
+  is_on(@traced.last(), at) or (kind.is_area and is_on(@traced.first(), at))
+}
+
+fn is_on(end: Point?, at: Point) -> Bool {
+  end is some(corner) and Vector.of(corner).distance_to(Vector.of(at)) < 8.0 * camera.pixel
 }
 
 pub fn finish() {
@@ -58,6 +69,6 @@ pub fn put_in_middle() {
 fn put(add: fn(edit Job) -> Item) {
   var added: Item? = none
   work.change(it => added = add(edit it))
-  choose(none)
+  cancel()
   selection.pick(added)
 }

@@ -28,10 +28,11 @@ task print_sheets {
   }
 }
 
-task keep_entry_on_leaving {
+task keep_work_on_leaving {
   loop {
     await Window.wait_for(["beforeunload", "pagehide"])
     keep_entry()
+    placing.finish()
   }
 }
 

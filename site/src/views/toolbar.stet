@@ -58,7 +58,7 @@ pub view Prompt(tool: Tool) {
         "Finish"
       </button>
     }
-    <button class="small ghost" on.click={placing.choose(none)}>"Cancel"</button>
+    <button class="small ghost" on.click={placing.cancel()}>"Cancel"</button>
   </div>
 }
 
