@@ -52,3 +52,35 @@ test "however a field is left, its entry is kept just as Enter would keep it" {
     expect saved_job(tab) == saved_job(careful) and saved_job(tab) != alder_creek
   }
 }
+
+// Each form that waits for a button: the clicks that reach it, a field, and an entry for that.
+const forms: List<(List<Text>, Text, Text)> = [
+  (["Plan", "Span of girders"], "Weight of each (lb)", "44000"),
+  (["Crane and chart", "Paste a chart"], "Rows", "20 44000"),
+  (["Crane and chart"], "Its capacity (lb)", "44000"),
+]
+
+test "every form keeps its entries while it's out of sight, and a reload asks first" {
+  (clicks, field, entry) = forms[each(0..3)]
+  tab = open_tab("/")
+  for button in clicks { tab.click(button) }
+  tab.type(field, entry)
+  tab.press("escape")
+  tab.click("Sheets")
+  for button in clicks { tab.click(button) }
+  expect tab.value(field) == entry
+  tab.reload()
+  expect tab.browser_messages() == ["Leave site?"]
+}
+
+test "a dialog starts afresh once it's sent or canceled" {
+  (clicks, field, entry) = forms[each(0..2)]
+  tab = open_tab("/")
+  for button in clicks { tab.click(button) }
+  tab.type(field, entry)
+  tab.click(css(each("dialog .primary", "dialog footer [type=button]")))
+  for button in clicks { tab.click(button) }
+  expect tab.value(field) == ""
+  tab.reload()
+  expect tab.browser_messages() == []
+}
