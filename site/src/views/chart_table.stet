@@ -1,6 +1,7 @@
 // The load chart's rows, and the ways to enter them.
 import fields
 import icons
+import router
 import extra/data_table { column }
 import widgets/dialog
 import ../rules/chart { Row }
@@ -61,22 +62,30 @@ view Cell(line: Line, name: Str) {
   }
 }
 
-pub view NewRow() {
-  var reach: Length? = none
-  var capacity: Pounds? = none
+// These outlast their forms, which a stray key or click can take away.
+var new_reach: Length? = none
+var new_capacity: Pounds? = none
+var typed_rows = ""
 
-  live is_listed = @reach is some(typed) and work.saved.crane.chart.has_row_at(typed)
+task guard_drafts {
+  run while @new_reach is not none or @new_capacity is not none or not @typed_rows.is_blank()
+
+  await router.ask_before_leaving("Leave without adding those rows to the chart?")
+}
+
+pub view NewRow() {
+  live is_listed = @new_reach is some(typed) and work.saved.crane.chart.has_row_at(typed)
 
   fn add() {
-    row = Row { reach: @reach else return, capacity: @capacity else return }
+    row = Row { reach: @new_reach else return, capacity: @new_capacity else return }
     work.change(it => it.crane.chart.set(row))
-    (@reach, @capacity) = (none, none)
+    (@new_reach, @new_capacity) = (none, none)
     Window.focus("new-reach")
   }
 
   <form class="fields" on.submit={add()}>
-    <label>"New reach (ft)" <input id="new-reach" required value={edit @reach}/></label>
-    <label>"Its capacity (lb)" <input required value={edit @capacity}/></label>
+    <label>"New reach (ft)" <input id="new-reach" required value={edit @new_reach}/></label>
+    <label>"Its capacity (lb)" <input required value={edit @new_capacity}/></label>
     <button>
       if @is_listed { "Replace row" } else { "Add row" }
     </button>
@@ -84,17 +93,21 @@ pub view NewRow() {
 }
 
 pub view PasteDialog(on.close) {
-  var text = ""
   var problem: Problem? = none
 
+  fn clear_and_close() {
+    @typed_rows = ""
+    on.close()
+  }
+
   fn accept() {
-    pasted = chart_text.read(@text) catch found {
+    pasted = chart_text.read(@typed_rows) catch found {
       @problem = found
       return
     }
 
     work.change(it => it.crane.chart = copy pasted)
-    on.close()
+    clear_and_close()
   }
 
   <dialog.Dialog aria-label="Paste a load chart" on.close={on.close()}>
@@ -108,12 +121,12 @@ pub view PasteDialog(on.close) {
         autofocus
         style.min-height="12rem"
         placeholder="20   330,000\n25   285,000"
-        value={edit @text}
+        value={edit @typed_rows}
         on.input={@problem = none}
       ></textarea>
       if @problem is some(found) { <p class="alert danger" role="alert">{explain(found)}</p> }
       <footer>
-        <button type="button" on.click={on.close()}>"Cancel"</button>
+        <button type="button" on.click={clear_and_close()}>"Cancel"</button>
         <button class="primary">"Replace the chart"</button>
       </footer>
     </form>

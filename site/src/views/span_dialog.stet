@@ -1,4 +1,5 @@
 // Asks for a span of like girders.
+import router
 import widgets/dialog
 import ../rules/additions { GirderCount, Skew, Span }
 import ../rules/job { usual_girder_length }
@@ -32,14 +33,26 @@ fn Draft.finished(self) -> Span? {
   }
 }
 
+// It outlasts the dialog, which a stray key or click can close.
+var draft = Draft {}
+
+task guard_draft {
+  run while @draft != Draft {}
+
+  await router.ask_before_leaving("Leave without adding the span?")
+}
+
 pub view SpanDialog(on.close) {
-  var draft = Draft {}
+  fn clear_and_close() {
+    @draft = Draft {}
+    on.close()
+  }
 
   fn add() {
     span = @draft.finished() else return
     work.change(it => additions.add_span(edit it, span))
     camera.show_all()
-    on.close()
+    clear_and_close()
   }
 
   <dialog.Dialog aria-label="Add a span" on.close={on.close()}>
@@ -60,7 +73,7 @@ pub view SpanDialog(on.close) {
         <label>"Azimuth (°)" <input required value={edit @draft.azimuth}/></label>
       </div>
       <footer>
-        <button type="button" on.click={on.close()}>"Cancel"</button>
+        <button type="button" on.click={clear_and_close()}>"Cancel"</button>
         <button class="primary">"Add the girders"</button>
       </footer>
     </form>
