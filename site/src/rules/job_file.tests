@@ -55,3 +55,13 @@ test "after any edits, the job still reads back" (steps: [Step; 8]) {
     expect read(json.encode(plan)) == plan
   }
 }
+
+test "a job with any name misspelled is refused, and not read without that part" {
+  var tied = copy alder_creek
+  (tied.girders[0].truck, tied.girders[0].position) = (1, 1)
+  text = json.encode(tied)
+  expect read(text) == tied
+  for i in 0..text.size {
+    if text[i..].starts_with(`":`) { expect read("{text[..i]}x{text[i..]}") is none }
+  }
+}
