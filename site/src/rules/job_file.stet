@@ -2,8 +2,9 @@
 import json
 import ./job { Job }
 
+// A name that isn't known refuses the job, since skipping it might leave out a bank or a line.
 pub fn read(text: Str) -> Job? {
-  found = try json.try_decode<Job>(text)
+  found = json.decode_strict<Job>(text) catch _ { return none }
   if has_sound_ids(found) { found } else { none }
 }
 
