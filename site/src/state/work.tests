@@ -1,3 +1,4 @@
+import json
 import test_tabs { css, open_blank_tab }
 import ../views/steps { enter }
 
@@ -10,4 +11,32 @@ test "a job that couldn't be read can still be downloaded after an edit to the e
   enter(tab, "Job name", "Another")
   tab.click("Download it")
   expect tab.downloads()[0].text() == `{"title":"Mine"`
+}
+
+test "whatever is saved over it, an unreadable job is offered whole until it's discarded" {
+  set_time_limit(120s)
+  damaged = json.encode(example.alder_creek).replace("hazards", "hazard")
+  tab = open_blank_tab()
+  is_from_another_tab = each(false, true)
+  if is_from_another_tab { tab.visit("/") }
+  tab.store(:local, "girder-job", damaged)
+  if not is_from_another_tab { tab.visit("/") }
+
+  for i, step in ["look", "edit", "undo", "replace", "reload"] {
+    match step {
+      "edit" => enter(tab, "Job name", "Another")
+      "undo" => tab.click("Undo")
+      "replace" => for button in ["New", "An empty site, with this crane"] { tab.click(button) }
+      "reload" => tab.reload()
+      else => {}
+    }
+
+    tab.click("Download it")
+    expect tab.downloads()[i].text() == damaged
+  }
+
+  for button in ["Discard it", "Discard"] { tab.click(button) }
+  expect tab.count(css(".alert")) == 0
+  tab.reload()
+  expect tab.count(css(".alert")) == 0 and tab.value("Job name") == "New job"
 }
