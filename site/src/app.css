@@ -31,6 +31,7 @@ hgroup input {
 hgroup input:not(:hover, :focus) { border-color: transparent; background: none; box-shadow: none; }
 .actions { display: flex; flex: 1 1 0; justify-content: end; align-items: center; gap: 0.15rem; }
 
+.unread { display: flex; flex-wrap: wrap; align-items: center; gap: 0.5rem; }
 .screen { height: 100%; margin: 0; padding: 0; }
 
 @media (max-width: 60rem) {
@@ -49,5 +50,5 @@ hgroup input:not(:hover, :focus) { border-color: transparent; background: none; 
 }
 
 @media print {
-  .top-bar { display: none; }
+  .top-bar, .unread { display: none; }
 }

@@ -9,6 +9,7 @@ import widgets/tooltips
 import ./state/commands
 import ./state/files
 import ./state/screens { Screen }
+import ./state/stored
 import ./state/work
 import ./views/crane_screen { CraneScreen }
 import ./views/help { Help }
@@ -21,11 +22,7 @@ const config = site.Config { base: "./" }
 view Page() {
   <div class="app" on.keydown={commands.press(event)}>
     <TopBar/>
-    if work.is_unreadable {
-      <p class="alert warning">
-        "The job that was saved here couldn't be read, so this is the example."
-      </p>
-    }
+    if stored.unread is some(text) { <Unread text={text}/> }
     <main>
       <tabs.Panel id="screens" class="screen">
         match screens.shown {
@@ -38,6 +35,20 @@ view Page() {
     <tooltips.Tooltips/>
     <toasts.ToastList/>
     <dialog.ConfirmDialog/>
+  </div>
+}
+
+view Unread(text: Str) {
+  <div class="alert warning unread">
+    <span>
+      if work.is_example {
+        "The job that was saved here couldn't be read, so this is the example."
+      } else {
+        "An earlier job that was saved here couldn't be read."
+      }
+    </span>
+    <button class="small" on.click={files.download_unread(text)}>"Download it"</button>
+    <button class="small" on.click={files.discard_unread(text)}>"Discard it"</button>
   </div>
 }
 

@@ -9,6 +9,7 @@ import ../rules/job_file
 import ./camera
 import ./placing
 import ./screens
+import ./stored
 import ./work
 
 pub fn start_afresh() {
@@ -31,7 +32,7 @@ action replace_with(next: Job) {
   skip if running
 
   placing.finish()  // A tracing belongs to the old job.
-  if work.saved != example.alder_creek {
+  if not work.is_example {
     detail = "This browser keeps one job at a time. Download this one first if you want to keep it."
     if not await dialog.confirm("Replace the open job?", detail: detail, accept: "Replace") {
       return
@@ -46,4 +47,13 @@ action replace_with(next: Job) {
 pub fn download() {
   name = if work.saved.title.is_blank() { "Lift plan" } else { work.saved.title.trim() }
   Files.download(File([json.encode(work.saved)], "{name}.json"))
+}
+
+pub fn download_unread(text: Str) { Files.download(File([text], "Unreadable job.json")) }
+
+pub action discard_unread(text: Text) {
+  skip if running
+
+  question = "Discard the job that couldn't be read?"
+  if await dialog.confirm(question, accept: "Discard", is_destructive: true) { stored.discard(text) }
 }

@@ -7,6 +7,7 @@ import ../rules/geometry { Vector }
 import ../rules/job { Job }
 import ../rules/job_file
 import ../rules/schedule { Schedule }
+import ./stored
 
 data Drag { item: Item, grip: Grip, offset: Vector }
 
@@ -14,7 +15,7 @@ var history = History<Job>.new(max_steps: 200)
 var drag: Drag? = none
 
 live slot = storage.slot(
-  "girder-job",
+  stored.job_key,
   example.alder_creek,
   from_text: job_file.read,
   on.outside_change: @history.clear(),
@@ -26,7 +27,7 @@ pub live saved = @slot.value
 pub live current = if @drag is some(held) { dragged(@saved, held) } else { @saved }
 pub live plan = Schedule(@current)
 
-pub live is_unreadable = @slot.is_unreadable
+pub live is_example = @saved == example.alder_creek
 pub live is_dragging = @drag is not none
 pub live can_undo = @history.can_undo()
 pub live can_redo = @history.can_redo()
