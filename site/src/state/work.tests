@@ -1,5 +1,6 @@
 import json
 import test_tabs { css, open_blank_tab }
+import ../rules/fixtures { open_field }
 import ../views/steps { enter }
 
 with test_tabs
@@ -39,4 +40,16 @@ test "whatever is saved over it, an unreadable job is offered whole until it's d
   expect tab.count(css(".alert")) == 0
   tab.reload()
   expect tab.count(css(".alert")) == 0 and tab.value("Job name") == "New job"
+}
+
+// A test can't kill its browser, so this looks in the one area that Stet keeps through that.
+test "a job from an older version opens, and its edits are saved where a crash can't take them" {
+  tab = open_blank_tab()
+  tab.store(:local, "girder-job", json.encode(open_field))
+  tab.visit("/")
+  expect tab.value("Job name") == "Open field"
+  enter(tab, "Job name", "Mine")
+  expect tab.stored(:unsent, "girder-job") == json.encode(Job { ..open_field, title: "Mine" })
+  tab.reload()
+  expect tab.value("Job name") == "Mine"
 }
