@@ -44,7 +44,7 @@ view Unread(text: Str) {
       if work.is_example {
         "The job that was saved here couldn't be read, so this is the example."
       } else {
-        "An earlier job that was saved here couldn't be read."
+        "Another job that was saved here couldn't be read."
       }
     </span>
     <button class="small" on.click={files.download_unread(text)}>"Download it"</button>

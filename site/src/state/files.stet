@@ -55,5 +55,7 @@ pub action discard_unread(text: Text) {
   skip if running
 
   question = "Discard the job that couldn't be read?"
-  if await dialog.confirm(question, accept: "Discard", is_destructive: true) { stored.discard(text) }
+  if await dialog.confirm(question, accept: "Discard", is_destructive: true) {
+    stored.discard(text)
+  }
 }

@@ -13,11 +13,13 @@ data Drag { item: Item, grip: Grip, offset: Vector }
 
 var history = History<Job>.new(max_steps: 200)
 var drag: Drag? = none
+var until_first_save = stored.older_job() else example.alder_creek
 
 live slot = storage.slot(
   stored.job_key,
-  example.alder_creek,
+  @until_first_save,
   from_text: job_file.read,
+  area: stored.area,
   on.outside_change: @history.clear(),
 )
 

@@ -1,14 +1,14 @@
 import json
-import test_tabs { css, open_blank_tab }
+import test_tabs { TabStorageArea, css, open_blank_tab, open_tab }
 import ../rules/fixtures { open_field }
 import ../views/steps { enter }
 
 with test_tabs
 
 test "a job that couldn't be read can still be downloaded after an edit to the example" {
-  tab = open_blank_tab()
-  tab.store(:local, "girder-job", `{"title":"Mine"`)
-  tab.visit("/")
+  tab = open_tab("/")
+  tab.store(each(TabStorageArea.unsent, TabStorageArea.local), "girder-job", `{"title":"Mine"`)
+  tab.reload()
   enter(tab, "Job name", "Another")
   tab.click("Download it")
   expect tab.downloads()[0].text() == `{"title":"Mine"`
@@ -17,11 +17,10 @@ test "a job that couldn't be read can still be downloaded after an edit to the e
 test "whatever is saved over it, an unreadable job is offered whole until it's discarded" {
   set_time_limit(120s)
   damaged = json.encode(example.alder_creek).replace("hazards", "hazard")
-  tab = open_blank_tab()
+  tab = open_tab("/")
   is_from_another_tab = each(false, true)
-  if is_from_another_tab { tab.visit("/") }
-  tab.store(:local, "girder-job", damaged)
-  if not is_from_another_tab { tab.visit("/") }
+  tab.store(:unsent, "girder-job", damaged, is_heard: is_from_another_tab)
+  if not is_from_another_tab { tab.reload() }
 
   for i, step in ["look", "edit", "undo", "replace", "reload"] {
     match step {

@@ -1,19 +1,19 @@
 // Steps and questions that the page tests share.
 import json
-import test_tabs { BrowserTab, css, open_blank_tab }
+import test_tabs { BrowserTab, css, open_tab }
 import ../rules/example
 import ../rules/job { Job }
 
 pub fn open_with(saved: Job) -> BrowserTab {
-  tab = open_blank_tab()
-  tab.store(:local, "girder-job", json.encode(saved))
-  tab.visit("/")
+  tab = open_tab("/")
+  tab.store(:unsent, "girder-job", json.encode(saved), is_heard: false)
+  tab.reload()
   tab
 }
 
 // The job that a reload would open.
 pub fn saved_job(tab: BrowserTab) -> Job {
-  text = tab.stored(:local, "girder-job") else return example.alder_creek
+  text = tab.stored(:unsent, "girder-job") else return example.alder_creek
   json.try_decode<Job>(text) else panic("the page saved something that isn't a job")
 }
 
