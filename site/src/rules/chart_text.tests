@@ -26,3 +26,5 @@ expect read("Radius Capacity\n") fails Problem.empty
 test "any row reads back" (row: Row) {
   expect read("{row.reach}\t{row.capacity.with_commas()}").rows == [row]
 }
+
+expect read("20\t330,000\n\t45,500\n60\t118,000") fails Problem.bad_line(2)
