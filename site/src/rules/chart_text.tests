@@ -1,3 +1,5 @@
+import random
+
 test "tabs, spaces, commas, a heading and any order are all read" {
   rows = read("Radius\tCapacity\r\n40\t80,000\r\n\n  20.5   100000 \n50, 50,000\n60,900").rows
   expect rows.map(row => "{row.reach}={row.capacity}")
@@ -28,3 +30,11 @@ test "any row reads back" (row: Row) {
 }
 
 expect read("20\t330,000\n\t45,500\n60\t118,000") fails Problem.bad_line(2)
+
+test "a line that has only one of its two cells refuses the chart" (reach: Length, seed: u32) {
+  var rng = random.new(seed)
+  capacity = rng.between(1, 1_500_000)
+  for line in ["{reach}\t", "{reach},", "\t{capacity}", ",{capacity}", capacity.with_commas()] {
+    expect read(line) fails Problem.bad_line(1)
+  }
+}
