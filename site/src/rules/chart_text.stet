@@ -22,6 +22,9 @@ pub fn read(text: Str) -> Chart {
 
 fn read_row(line: Str) -> Row? {
   trimmed = line.trim()
+
+  // "45,500" could be a capacity that has lost its reach.
+  if read_whole_number(trimmed) is not none { return none }
   end = try trimmed.bytes.find_in(ascii_set(" \t,"))
   reach = try Feet.read(trimmed[..end])
   rest = trimmed[end + 1..]

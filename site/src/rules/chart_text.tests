@@ -1,15 +1,16 @@
 import random
 
 test "tabs, spaces, commas, a heading and any order are all read" {
-  rows = read("Radius\tCapacity\r\n40\t80,000\r\n\n  20.5   100000 \n50, 50,000\n60,900").rows
+  rows = read("Radius\tCapacity\r\n40\t80,000\r\n\n  20.5   100000 \n50, 50,000\n60,9000").rows
   expect rows.map(row => "{row.reach}={row.capacity}")
-    == ["20.5=100000", "40.0=80000", "50.0=50000", "60.0=900"]
+    == ["20.5=100000", "40.0=80000", "50.0=50000", "60.0=9000"]
 }
 
 test "a line that's in any doubt refuses the chart" {
   line = each(
     "30",
     "30 0",
+    "60,900",
     "-30 500",
     "30.25 500",
     "30 85.5",
