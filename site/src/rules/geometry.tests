@@ -1,3 +1,5 @@
+import random
+import ./draws
 import ./fixtures { at }
 
 fn spot(east: F64, north: F64) -> Vector { Vector { east, north } }
@@ -28,4 +30,16 @@ test "an area has an inside, whichever way and however often its outline goes ro
   expect distance_to_area(outline, spot(50.0, 50.0)) == 0.0
   expect distance_to_area(outline, spot(-7.0, 50.0)) == 7.0
   expect distance_to_area(outline, spot(-7.0, 100.0)) == 7.0
+}
+
+test "on any one line, two segments are as far apart as their nearest ends" (seed: u32) {
+  var rng = random.new(seed)
+  for _ in 0..200 {
+    start = Vector.of(draws.spot_near(edit rng, at(0, 0), 100))
+    angle = rng.float() * full_turn
+    along = List.filled_by(4, _ => rng.between(0, 3000)).sorted()
+    ends = along.map(feet => start.moved(angle, F64(feet)))
+    gap = Segment { from: ends[0], to: ends[1] }.gap(Segment { from: ends[2], to: ends[3] })
+    expect gap.is_near(F64(along[2] - along[1]), 1e-6)
+  }
 }
