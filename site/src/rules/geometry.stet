@@ -59,9 +59,21 @@ pub fn Segment.distance_to(self, spot: Vector) -> F64 {
 }
 
 pub fn Segment.gap(self, other: Segment) -> F64 {
-  if @separates(other) and other.separates(self) { return 0.0 }
+  if @crosses(other) { return 0.0 }
   to_its_ends = min(@distance_to(other.from), @distance_to(other.to))
   min(to_its_ends, min(other.distance_to(@from), other.distance_to(@to)))
+}
+
+// For two segments on one line, rounding decides the sides, so their boxes have to meet too.
+fn Segment.crosses(self, other: Segment) -> Bool {
+  @separates(other)
+    and other.separates(self)
+    and ranges_meet(@from.east, @to.east, other.from.east, other.to.east)
+    and ranges_meet(@from.north, @to.north, other.from.north, other.to.north)
+}
+
+fn ranges_meet(from: F64, to: F64, other_from: F64, other_to: F64) -> Bool {
+  min(from, to) <= max(other_from, other_to) and min(other_from, other_to) <= max(from, to)
 }
 
 // Whether the other's ends are on opposite sides of the line through this segment.

@@ -132,6 +132,6 @@ test "on any site, a swing has the faults that the plain model finds" (seed: u32
 test "a line that's half a mile off isn't fouled by a boom that points straight at it" {
   distant = line(at(-2316.5, -990.4), at(-2984.3, -1287.2))
   truck = Truck { ..south_truck, center: at(-17.9, 31.2) }
-  found = check(Job { ..open_field, hazards: [distant] }, at(20.8, 48.4), truck, east_girder)
-  expect not found.faults.has(:fouls_line(distant))
+  light = Girder { ..east_girder, weight: 10_000 }
+  expect check(Job { ..open_field, hazards: [distant] }, at(20.8, 48.4), truck, light).passes()
 }
