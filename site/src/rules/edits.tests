@@ -60,3 +60,7 @@ test "removing one truck or position leaves the ties to another" {
   remove(edit plan, each(Item.truck(2), Item.position(2), Item.hazard(1)))
   expect plan.girders[0].truck == 1 and plan.girders[0].position == 1
 }
+
+test "a line that's pushed to the plan's edge keeps its shape" {
+  expect pulled(:hazard(1), :body, 9990.0, 0.0).hazards[0].points == [at(9950, 90), at(10_000, 90)]
+}

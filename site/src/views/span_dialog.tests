@@ -25,3 +25,13 @@ test "a skewed span is laid out from left to right, once it has a weight" {
   tab.click("Undo")
   expect tab.texts(css(".lift-row b")) == ["G1"]
 }
+
+test "a span that would run off the plan is refused" {
+  tab = open_with(open_field)
+  tab.click("Span of girders")
+  tab.type("Weight of each (lb)", "41,500")
+  tab.type("North (ft)", "10000")
+  tab.click("Add the girders")
+  expect tab.count(css(".lift-row")) == 1
+  expect tab.has_text(css("dialog .alert"), "would be off the plan")
+}
