@@ -64,3 +64,16 @@ test "removing one truck or position leaves the ties to another" {
 test "a line that's pushed to the plan's edge keeps its shape" {
   expect pulled(:hazard(1), :body, 9990.0, 0.0).hazards[0].points == [at(9950, 90), at(10_000, 90)]
 }
+
+test "however far a hazard is pulled, its points all move alike" (
+  from: Point,
+  to: Point,
+  offset: Point,
+) {
+  var plan = copy one_of_each
+  plan.hazards[0].points = [from, to]
+  pull(edit plan, :hazard(1), :body, Vector.of(offset).plus(Vector { east: 0.05, north: 0.02 }))
+  moved = plan.hazards[0].points
+  expect moved[0].east - from.east == moved[1].east - to.east
+  expect moved[0].north - from.north == moved[1].north - to.north
+}
