@@ -1,6 +1,6 @@
 // Putting new things on the plan, each with an id and a name that aren't in use.
 import ./edits { Item }
-import ./geometry { Vector, half_turn }
+import ./geometry { Vector, half_turn, plan_edge }
 import ./job { Girder, Hazard, HazardKind, Job, Position, Truck }
 import ./point { Point }
 import ./units { Azimuth, Degrees, Length, Pounds }
@@ -57,14 +57,26 @@ pub data Span {
   azimuth: Azimuth,
 }
 
-// The girders are numbered from left to right, looking along the azimuth.
+// They run from left to right, looking along the azimuth.
+fn Span.girder_centers(self) -> List<Vector> {
+  ahead = F64(@azimuth).to_radians()
+  List.filled_by(@count, i => {
+    to_right = (F64(i) - F64(@count - 1) / 2.0) * F64(@spacing)
+    abreast = Vector.of(@center).moved(ahead + half_turn / 2.0, to_right)
+    abreast.moved(ahead, -to_right * F64(@skew).to_radians().tan())
+  })
+}
+
+pub fn Span.is_on_plan(self) -> Bool {
+  @girder_centers().all(spot => max(spot.east.abs(), spot.north.abs()).round_to(1) <= plan_edge)
+}
+
+// Does nothing if the span isn't all on the plan.
 pub fn add_span(edit plan: Job, span: Span) {
+  if not span.is_on_plan() { return }
   Span { weight, length, width, azimuth, .. } = span
-  ahead = F64(azimuth).to_radians()
-  for i in 0..span.count {
-    to_right = (F64(i) - F64(span.count - 1) / 2.0) * F64(span.spacing)
-    abreast = Vector.of(span.center).moved(ahead + half_turn / 2.0, to_right)
-    center = abreast.moved(ahead, -to_right * F64(span.skew).to_radians().tan()).snapped()
+  for spot in span.girder_centers() {
+    center = spot.snapped()
     id = first_free(n => plan.girders.any(it => it.id == n or it.name == "G{n}"))
     plan.girders.push(Girder { id, name: "G{id}", weight, length, width, center, azimuth })
   }

@@ -1,5 +1,5 @@
 // Moving, reshaping and removing the things on the plan.
-import ./geometry { Vector }
+import ./geometry { Vector, plan_edge }
 import ./job { Job }
 import ./point { Point }
 import ./units { Azimuth, Degrees }
@@ -67,8 +67,19 @@ fn slide(edit plan: Job, item: Item, offset: Vector) {
   }
 
   for edit hazard in plan.hazards {
-    if item == :hazard(hazard.id) { hazard.points = hazard.points.map(it => shifted(it, offset)) }
+    if item == :hazard(hazard.id) { hazard.points = shifted_together(hazard.points, offset) }
   }
+}
+
+// They keep their shape, so they all stop when one of them reaches the plan's edge.
+fn shifted_together(points: [Point], offset: Vector) -> List<Point> {
+  box = geometry.bounds(points.map(it => Vector.of(it))) else panic("a hazard has points")
+  step = Vector {
+    east: offset.east.round_to(1).clamp(-plan_edge - box.west, plan_edge - box.east),
+    north: offset.north.round_to(1).clamp(-plan_edge - box.south, plan_edge - box.north),
+  }
+
+  points.map(it => shifted(it, step))
 }
 
 fn shifted(from: Point, offset: Vector) -> Point { Vector.of(from).plus(offset).snapped() }

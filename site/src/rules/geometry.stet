@@ -5,6 +5,9 @@ import ./units { Coordinate, Feet }
 pub const half_turn = 180.0.to_radians()
 pub const full_turn = 2.0 * half_turn
 
+// The plan runs this far each way from its origin.
+pub const plan_edge = 10_000.0
+
 pub data Vector { east: F64, north: F64 }
 
 pub fn Vector.of(point: Point) -> Vector {

@@ -43,6 +43,8 @@ task guard_draft {
 }
 
 pub view SpanDialog(on.close) {
+  live is_off_plan = @draft.finished() is some(entered) and not entered.is_on_plan()
+
   fn clear_and_close() {
     @draft = Draft {}
     on.close()
@@ -50,6 +52,7 @@ pub view SpanDialog(on.close) {
 
   fn add() {
     span = @draft.finished() else return
+    if @is_off_plan { return }
     work.change(it => additions.add_span(edit it, span))
     camera.show_all()
     clear_and_close()
@@ -72,6 +75,11 @@ pub view SpanDialog(on.close) {
         <label>"North (ft)" <input required value={edit @draft.north}/></label>
         <label>"Azimuth (°)" <input required value={edit @draft.azimuth}/></label>
       </div>
+      if @is_off_plan {
+        <p class="alert danger" role="alert">
+          "Some of these girders would be off the plan, which runs 10,000 ft each way from its origin."
+        </p>
+      }
       <footer>
         <button type="button" on.click={clear_and_close()}>"Cancel"</button>
         <button class="primary">"Add the girders"</button>
