@@ -14,6 +14,8 @@ pub fn add_position(edit plan: Job, center: Point) -> Item {
 pub fn replace_positions(edit plan: Job, centers: [Point]) {
   claim plan.positions.map(position => position.center) == centers
   claim plan.girders == (old plan.girders).map(girder => Girder { ..girder, position: none })
+  claim plan.hazards == old plan.hazards and plan.trucks == old plan.trucks
+  claim plan.crane == old plan.crane
 
   plan.positions.clear()
   for edit girder in plan.girders { girder.position = none }

@@ -109,6 +109,13 @@ pub fn remove(edit plan: Job, item: Item) {
     every girder in plan.girders { girder.position != id }
   }
 
+  // Nothing else goes with it, such as a line that has the same id.
+  claim plan.hazards == (old plan.hazards).filter(it => item != :hazard(it.id))
+  claim plan.trucks == (old plan.trucks).filter(it => item != :truck(it.id))
+  claim plan.positions == (old plan.positions).filter(it => item != :position(it.id))
+  claim plan.girders.size == (old plan.girders).count(it => item != :girder(it.id))
+  claim plan.crane == old plan.crane
+
   match item {
     :girder(id) => plan.girders.retain(it => it.id != id)
     :truck(id) => plan.trucks.retain(it => it.id != id)

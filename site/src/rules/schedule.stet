@@ -29,6 +29,7 @@ spec fn is_sound(job: Job, position: Position, lift: Lift) -> Bool {
     and job.trucks.has(lift.truck)
     and lift.rating.load == lift.girder.weight + job.crane.rigging + job.crane.hook_block
     and is_rated_by(job.crane, lift)
+    and identical(lift, check(job, position.center, lift.truck, lift.girder))
     and not breaks_a_tie(lift.girder, position, lift.truck)
     and (not lift.passes() or (is_within_chart(job.crane, lift) and is_clear(job, lift)))
 }
@@ -163,6 +164,14 @@ pub fn Schedule.lifted_count(self) -> Int { @groups.sum(group => group.lifts.siz
 
 // How a girder is set, or for one that can't be, the attempt that came nearest.
 pub fn Schedule.attempt_for(self, girder_id: Int) -> Attempt? {
+  // A girder that's set is shown with its own lift, from the position that it's listed under.
+  spec is_set = any group in @groups { group.lifts.any(lift => lift.girder.id == girder_id) }
+  claim if is_set {
+    result is some(shown) and shown.lift.girder.id == girder_id and any group in @groups {
+      group.position == shown.position and any lift in group.lifts { identical(lift, shown.lift) }
+    }
+  }
+
   for group in @groups {
     if group.lifts.first_where(lift => lift.girder.id == girder_id) is some(lift) {
       return Attempt { position: group.position, lift }
