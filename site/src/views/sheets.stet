@@ -119,11 +119,11 @@ view Basis() {
     </dd>
     <dt>"Assumed"</dt>
     <dd>
-      "One crane picks each girder at its middle. Reach, slew and the girder's angle change steadily. Clearances are measured in plan."
+      "One crane picks each girder at its middle. Reach, slew and the girder's angle to the boom change steadily. The girder is turned so that neither end passes under the boom, even if that's the longer way. Clearances are measured in plan."
     </dd>
     <dt>"Not checked"</dt>
     <dd>
-      "Ground bearing, wind, boom length and headroom, girder stability, access, erection order, and clashes with other trucks or girders."
+      "Ground bearing, where the trucks stand, wind, boom length and headroom, girder stability, access, erection order, and clashes with other trucks or girders."
     </dd>
   </dl>
 }
