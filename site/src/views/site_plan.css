@@ -9,5 +9,6 @@
   user-select: none;
 }
 
+#plan:not(:focus-visible) { outline: none; }
 .shown-lift.unliftable { --ink: var(--fails); }
 .placing, .placing :global(.piece) { cursor: crosshair; }
