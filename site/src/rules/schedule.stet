@@ -80,7 +80,13 @@ pub fn Schedule.new(job: Job) -> Schedule {
 
   var groups = job.positions.map(position => Group { position, lifts: [] })
   var unliftable = List<Unliftable>()
-  for girder in job.girders {
+  for done, girder in job.girders {
+    // The girders before this one are listed, and no others are.
+    invariant every listed: Girder {
+      times_listed(groups, unliftable, listed)
+        == job.girders[..done].count(other => other == listed)
+    }
+
     attempts = attempts_at(job, girder)
     if best_of(attempts) is some(best) {
       prove uses_the_least(job, best.lift)
