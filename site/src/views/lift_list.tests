@@ -1,4 +1,5 @@
-import test_tabs { css, open_tab }
+import test_tabs { css, open_tab, wait }
+import ./steps { choose, enter, verdict }
 
 with test_tabs
 
@@ -15,4 +16,42 @@ test "the example's girders are each listed once, with their worst moment" {
   expect tab.texts(css(".lift-row.critical b")) == ["G6", "G7"]
   expect tab.texts(css(".reason"))
     == ["From C, off T2: At 73.3 ft the load is 92.1% of the chart, over the 90% limit."]
+}
+
+test "no girder is set from a truck in the creek, and the search finds nowhere" {
+  tab = open_tab("/")
+  choose(tab, "Truck T2")
+  tab.click("Remove")
+  choose(tab, "Truck T1")
+  for (label, text) in [("East (ft)", "3"), ("North (ft)", "-60"), ("Azimuth (°)", "180")] {
+    enter(tab, label, text)
+  }
+
+  expect verdict(tab) == "No girder can be set"
+  reasons = tab.texts(css(".reason"))
+  expect reasons.count(it => it.contains("T1 stands too near Alder Creek.")) == 12
+  wait(2s)
+  expect tab.has_text(css(".fewest"), "The search found nowhere") and tab.count(css(".shade")) == 0
+}
+
+// At east 80, T2's tail is 2.2 ft inside East bank's setback under a 100 ft girder, and clear under
+// one of 70 ft. At east 84 it's 1.6 ft clear under both.
+test "a truck near a bank brings only the girders that keep its tail out of the setback" {
+  tab = open_tab("/")
+  choose(tab, "Truck T2")
+  enter(tab, "East (ft)", "80")
+  tab.click("Sheets")
+  cells = "td:is(:nth-child(1), :nth-child(2), :nth-child(10))"
+  expect tab.texts(css("#sheet-3 :is(h2, {cells})")).join(" ")
+    == "Crane position B G6 T1 77.0% G7 T1 77.0% G8 T1 63.3%"
+  expect tab.texts(css("#sheet-4 :is(h2, {cells})")).join(" ")
+    == "Crane position D G9 T2 45.8% G10 T2 45.8% G11 T2 45.8% G12 T2 45.8%"
+
+  tab.click("Plan")
+  choose(tab, "Truck T2")
+  enter(tab, "East (ft)", "84")
+  for name in ["G6", "G7", "G8"] {
+    choose(tab, "Girder {name}")
+    expect tab.has_text(css(".findings h2"), "{name} from position C, off T2")
+  }
 }
