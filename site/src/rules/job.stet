@@ -73,6 +73,13 @@ pub fn Hazard.distance_to(self, spot: Vector) -> F64 {
   geometry.distance_to_edges(@edges(), spot)
 }
 
+// A line that touches no edge of an area is wholly inside it or wholly outside.
+pub fn Hazard.gap(self, line: Segment) -> F64 {
+  var least = @distance_to(line.from)
+  for edge in @edges() { least = min(least, edge.gap(line)) }
+  least
+}
+
 pub fn Girder.may_come_from(self, truck: Truck) -> Bool { @truck is none or @truck == truck.id }
 
 pub fn Girder.may_be_set_from(self, position: Position) -> Bool {

@@ -57,6 +57,15 @@ spec fn can_stand(job: Job, stand: Point) -> Bool {
   not is_near_a_hazard and not is_on_the_bridge
 }
 
+// The whole truck, under this girder, keeps the setback from every bank and all water.
+spec fn is_on_firm_ground(job: Job, truck: Truck, girder: Girder) -> Bool {
+  every hazard in job.hazards {
+    if hazard.kind is :soft_bank | :water {
+      not (hazard.gap(truck.centerline(girder.length)) < truck_width / 2.0 + F64(hazard.margin))
+    }
+  }
+}
+
 spec fn misses_every_line(job: Job, girder: Girder, sweep: Sweep) -> Bool {
   every hazard in job.hazards {
     if hazard.kind == :overhead_line {
@@ -70,6 +79,7 @@ pub spec fn is_clear(job: Job, lift: Lift) -> Bool {
   radius = F64(job.crane.footprint)
   to_truck = lift.truck.centerline(lift.girder.length).distance_to(Vector.of(lift.stand))
   can_stand(job, lift.stand)
+    and is_on_firm_ground(job, lift.truck, lift.girder)
     and not (to_truck < radius + truck_width / 2.0)
     and lift.sweep.clears_crane(F64(lift.girder.width), radius)
     and misses_every_line(job, lift.girder, lift.sweep)

@@ -68,6 +68,19 @@ pub fn gap_to_truck(stand: Point, truck: Truck, load: Girder) -> F64 {
   off_rod(place(stand), lying(truck.center, truck.azimuth, half, half + 20.0)) - 4.25
 }
 
+// A truck is on an area if its middle is, or if it lies across the outline.
+pub fn gap_from_truck(truck: Truck, load: Girder, area: Hazard) -> F64 {
+  half = F64(load.length) / 2.0
+  body = lying(truck.center, truck.azimuth, half, half + 20.0)
+  var gap = gap_to_hazard(truck.center, area)
+  for i, corner in area.points {
+    next = area.points[(i + 1) % area.points.size]
+    gap = min(gap, between(body, Rod { a: place(corner), b: place(next) }))
+  }
+
+  gap - 4.25
+}
+
 fn lying(center: Point, azimuth: Azimuth, behind: F64, in_front: F64) -> Rod {
   (middle, heading) = (place(center), F64(azimuth))
   Rod { a: ahead(middle, heading, -behind), b: ahead(middle, heading, in_front) }

@@ -1,7 +1,10 @@
+import random
 import tasks
 import ./chart { Row }
+import ./draws
 import ./fixtures { at, east_girder, open_field, south_truck }
 import ./job { Hazard, Truck }
+import ./plain
 import ./point { Point }
 import ./units { Coordinate, Feet }
 
@@ -104,6 +107,16 @@ test "any job at all can be scheduled, and each worst moment is within its lift"
   for girder in job.girders {
     attempt = schedule.attempt_for(girder.id) else continue
     expect 0.0 <= attempt.lift.worst_moment(job.crane).progress <= 1.0
+  }
+}
+
+test "on any site, no girder is set from a truck that's on soft ground" (seed: u32) {
+  var rng = random.new(seed)
+  job = draws.site(edit rng)
+  for one in Schedule(job).groups.flat_map(group => group.lifts) {
+    for hazard in job.hazards.filter(it => it.kind != :overhead_line) {
+      expect plain.gap_from_truck(one.truck, one.girder, hazard) > F64(hazard.margin) - 1e-6
+    }
   }
 }
 
