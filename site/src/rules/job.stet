@@ -33,8 +33,8 @@ pub table HazardKind | label: Str      | is_area: Bool | fewest_points: Int | us
 
 pub HazardKind is Json
 
-// The crane has to stand `margin` clear of it. An overhead line needs that from the boom and the
-// girder too.
+// The crane has to stand `margin` clear of it. A bank or water needs that from the truck too, and
+// an overhead line from the boom and the girder.
 pub data Hazard is Json {
   key id: Int,
   name: Name,

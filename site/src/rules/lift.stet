@@ -10,6 +10,7 @@ pub type Fault =
   | stands_near(Hazard)
   | stands_on_bridge(girder: Text)
   | stands_on_truck
+  | truck_stands_near(Hazard)
   | fails_chart
   | strikes_crane
   | fouls_line(Hazard)
@@ -113,7 +114,7 @@ pub fn check(job: Job, stand: Point, truck: Truck, girder: Girder) -> Lift {
     route(job, stand, truck, girder)
   }
 
-  var faults = footing_faults(job, stand)
+  var faults = footing_faults(job, stand) + truck_faults(job, truck, girder)
   if not rating.passes { faults.push(:fails_chart) }
   Lift { girder, truck, stand, rating, sweep, faults: faults + on_the_way }
 }
@@ -133,6 +134,21 @@ pub fn footing_faults(job: Job, stand: Point) -> List<Fault> {
   })
 
   if overhead is some(girder) { faults.push(:stands_on_bridge(girder.name)) }
+  faults
+}
+
+// What keeps the truck from standing where it is with this girder, wherever the crane is.
+pub fn truck_faults(job: Job, truck: Truck, girder: Girder) -> List<Fault> {
+  claim result.is_empty() == is_on_firm_ground(job, truck, girder)
+
+  centerline = truck.centerline(girder.length)
+  var faults = List<Fault>()
+  for hazard in job.hazards {
+    if hazard.kind.is_area and hazard.gap(centerline) < truck_width / 2.0 + F64(hazard.margin) {
+      faults.push(:truck_stands_near(hazard))
+    }
+  }
+
   faults
 }
 

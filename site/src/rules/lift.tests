@@ -2,6 +2,7 @@ import random
 import ./chart { Row }
 import ./draws
 import ./fixtures { at, east_girder, open_field, small_crane, south_truck }
+import ./job { HazardKind }
 import ./plain { Swing }
 
 fn lift_among(hazards: List<Hazard>) -> Lift {
@@ -39,7 +40,7 @@ test "a lift that leaves the chart is worst at the end that's off it" {
 }
 
 test "the whole footprint keeps the setback from a soft bank" {
-  points: List<Point> = [at(15, -90), at(15, 90), at(90, 0)]
+  points: List<Point> = [at(15, -15), at(15, 90), at(90, 0)]
   bank = Hazard { id: 1, name: "Bank", kind: :soft_bank, points, margin: 5 }
   expect lift_among([bank]).passes()
   wider = Hazard { ..bank, margin: 5.1 }
@@ -50,7 +51,21 @@ test "the crane can't stand in a creek, however wide, or with its footprint over
   (west_edge, is_wet) = each((Feet(-500), true), (Feet(9.9), true), (Feet(10), false))
   points: List<Point> = [at(west_edge, -500), at(500, -500), at(500, 500), at(west_edge, 500)]
   creek = Hazard { id: 1, name: "Creek", kind: :water, points, margin: 0 }
-  expect lift_among([creek]).faults == if is_wet { [:stands_near(creek)] } else { [] }
+  of_crane: List<Fault> = if is_wet { [:stands_near(creek)] } else { [] }
+  expect lift_among([creek]).faults == of_crane + [:truck_stands_near(creek)]
+}
+
+// The truck's centerline runs along north -30, from its tail at east -30 to its bumper at east 50.
+test "a truck keeps the setback at its tail, its bumper and its side, but may stand by a line" {
+  (tip, away) =
+    each((at(-40, -30), at(-90, -30)), (at(60, -30), at(90, -30)), (at(0, -40), at(9, -90)))
+  points: List<Point> = [tip, away, at(away.east, away.north - 1)]
+  for kind in HazardKind.all {
+    clear = Hazard { id: 1, name: "H", kind, points, margin: 5.7 }
+    near = Hazard { ..clear, id: 2, margin: 5.8 }
+    faults = truck_faults(Job { ..open_field, hazards: [clear, near] }, south_truck, east_girder)
+    expect faults == if kind == :overhead_line { [] } else { [:truck_stands_near(near)] }
+  }
 }
 
 test "the crane swings the long way to miss a line, and fails if both ways are barred" {
@@ -103,6 +118,23 @@ test "on any site, the crane's footing has the faults that the plain model finds
     to_bridge = job.girders.map(other => plain.gap_to_girder(stand, other)).sorted()[0]
     expect agrees(faults.any(fault => fault is :stands_on_bridge(_)), to_bridge - radius)
     expect agrees(faults.has(:stands_on_truck), plain.gap_to_truck(stand, truck, girder) - radius)
+  }
+}
+
+test "on any site, a truck has one fault for each area that the model finds it near" (seed: u32) {
+  var rng = random.new(seed)
+  job = draws.site(edit rng)
+  for i, truck in job.trucks {
+    faults = check(job, job.positions[i].center, truck, job.girders[i]).faults
+    for hazard in job.hazards {
+      found = faults.count(fault => fault == :truck_stands_near(hazard))
+      if hazard.kind == :overhead_line {
+        expect found == 0
+      } else {
+        to_spare = plain.gap_from_truck(truck, job.girders[i], hazard) - F64(hazard.margin)
+        expect found <= 1 and agrees(found == 1, to_spare)
+      }
+    }
   }
 }
 

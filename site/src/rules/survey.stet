@@ -3,7 +3,7 @@
 import ./cover
 import ./crane { Usage }
 import ./geometry { Vector }
-import ./job { Girder, Job }
+import ./job { Girder, Job, Truck }
 import ./lift
 import ./point { Point }
 
@@ -58,21 +58,35 @@ pub fn Grid.survey_row(self, job: Job, row: Int) -> List<Spot> {
     Vector { east: @corner.east + F64(column) * @step, north }.snapped()
   })
 
-  centers.filter_map(center => try_spot(job, center))
+  try_spots(job, centers)
 }
 
-fn try_spot(job: Job, center: Point) -> Spot? {
-  if not lift.footing_faults(job, center).is_empty() { return none }
-  usages = job.girders.map(girder => least_usage(job, center, girder))
-  if usages.all(usage => usage is none) { return none }
-  Spot { center, usages }
+// A girder, and the trucks that may bring it and are on firm ground when they do.
+data Delivery { girder: Girder, trucks: List<Truck> }
+
+fn Delivery.new(job: Job, girder: Girder) -> Delivery {
+  trucks = job.trucks.filter(truck => {
+    girder.may_come_from(truck) and lift.truck_faults(job, truck, girder).is_empty()
+  })
+
+  Delivery { girder, trucks }
+}
+
+fn try_spots(job: Job, centers: [Point]) -> List<Spot> {
+  deliveries = job.girders.map(girder => Delivery(job, girder))
+  centers.filter_map(center => {
+    if not lift.footing_faults(job, center).is_empty() { return none }
+    usages = deliveries.map(delivery => least_usage(job, center, delivery))
+    if usages.all(usage => usage is none) { return none }
+    Spot { center, usages }
+  })
 }
 
 // This makes the same checks as `lift.check`, but skips the slow sweep whenever it can.
-fn least_usage(job: Job, stand: Point, girder: Girder) -> Usage? {
+fn least_usage(job: Job, stand: Point, delivery: Delivery) -> Usage? {
+  Delivery { girder, trucks } = delivery
   var least: Usage? = none
-  for truck in job.trucks {
-    if not girder.may_come_from(truck) { continue }
+  for truck in trucks {
     rating = lift.rate(job.crane, stand, truck, girder)
     if not rating.passes { continue }
     usage = rating.usage() else panic("a lift that passes is on the chart")
@@ -89,7 +103,7 @@ pub data Proposal { centers: List<Point>, lifted_count: Int, worst_usage: Usage 
 // The job's own positions are candidates too, since one may fit a gap that the grid misses. They're
 // also the answer to beat, in case the search for a cover runs out of steps.
 pub fn propose(job: Job, surveyed: [Spot]) -> Proposal {
-  var spots = job.positions.filter_map(position => try_spot(job, position.center))
+  var spots = try_spots(job, job.positions.map(position => position.center))
   own = fewest_within(spots, 100)
   spots.extend(surveyed)
   found = fewest_within(spots, 100)

@@ -3,7 +3,7 @@ import ./additions
 import ./draws
 import ./example
 import ./fixtures { at, east_girder, open_field, south_truck }
-import ./job { Position, Truck }
+import ./job { Position }
 import ./schedule { Schedule }
 import ./units { Feet }
 
@@ -69,13 +69,14 @@ test "the survey's shortcuts give the same answers as the full check" (east: i8,
   stand = Vector { east: F64(east), north: F64(north) }.snapped()
   var job = copy example.alder_creek
   job.girders[7].truck = 2
+  job.trucks[1].center.east = each(92, 80)  // At 80, it's only on firm ground with a short girder.
   expected = job.girders.map(girder => {
     trucks = job.trucks.filter(truck => girder.may_come_from(truck))
     lifts = trucks.map(truck => lift.check(job, stand, truck, girder))
     lifts.filter(one => one.passes()).filter_map(one => one.rating.usage()).min()
   })
 
-  match try_spot(job, stand) {
+  match try_spots(job, [stand]).first() {
     some(spot) => expect spot.usages == expected
     none => expect expected.all(usage => usage is none)
   }
@@ -94,7 +95,7 @@ test "on any site, a proposal does what it says, and is no worse than the plan" 
 
   // A scatter of spots stands in for the grid, which would take too long.
   centers = List.filled_by(20, _ => draws.spot_near(edit rng, at(0, 0), 100))
-  proposal = propose(job, centers.filter_map(center => try_spot(job, center)))
+  proposal = propose(job, try_spots(job, centers))
   expect proposal.lifted_count >= planned.lifted_count()
   if proposal.lifted_count == planned.lifted_count() {
     expect proposal.centers.size <= planned.used_groups().size

@@ -14,7 +14,10 @@ pub view Help(on.close) {
         "the girder, the rigging and the hook block are within the chart's limit at every reach on the way,"
       </li>
       <li>"the crane's footprint is clear of banks, water, lines, the bridge and the truck,"</li>
-      <li>"the girder stays outside that footprint, and"</li>
+      <li>"the girder stays outside that footprint,"</li>
+      <li>
+        "the truck is clear of banks, water and their setbacks (to show a causeway, trace the water around it), and"
+      </li>
       <li>
         "the girder and the boom keep their distance from each line, swinging one way or the other."
       </li>

@@ -123,7 +123,7 @@ view Basis() {
     </dd>
     <dt>"Not checked"</dt>
     <dd>
-      "Ground bearing, where the trucks stand, wind, boom length and headroom, girder stability, access, erection order, and clashes with other trucks or girders."
+      "Ground bearing, trucks' clearance from lines, wind, boom length and headroom, girder stability, access, erection order, and clashes with other trucks or girders."
     </dd>
   </dl>
 }

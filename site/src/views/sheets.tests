@@ -40,7 +40,7 @@ test "a position's sheet has its own lifts, and is marked preliminary" {
   expect tab.texts(css("#sheet-4 .chart li"))[6] == "70.0 ft: 97,000 lb"
   expect tab.has_text(css("#sheet-4 .basis"), "20.0 ft from 69 kV line")
   expect tab.has_text(css("#sheet-4 .basis"), "neither end passes under the boom")
-  expect tab.has_text(css("#sheet-4 .basis"), "where the trucks stand")
+  expect tab.has_text(css("#sheet-4 .basis"), "Ground bearing, trucks' clearance from lines, wind")
   expect tab.texts(css("#sheet-2 h3")) == ["G1 governs, using 45.8% of the chart"]
   expect tab.count(css(".stamp")) == 5
 }

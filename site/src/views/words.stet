@@ -49,6 +49,7 @@ fn fault(rig: Crane, one: Lift, found: Fault) -> Text {
     :stands_near(hazard) => "The crane stands too near {hazard.name}."
     :stands_on_bridge(girder) => "The crane stands where {girder} lands."
     :stands_on_truck => "The crane stands on {one.truck.name}."
+    :truck_stands_near(hazard) => "{one.truck.name} stands too near {hazard.name}."
     :fails_chart => chart_fault(rig, one)
     :strikes_crane => "The girder passes over the crane's footprint."
     :fouls_line(line) => "The girder or boom comes within {feet(line.margin)} of {line.name}."
