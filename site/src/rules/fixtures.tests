@@ -1,9 +1,11 @@
 // A small crane and other things that tests share, with numbers that are easy to work by hand.
+import ./additions { Span }
 import ./chart { Chart, Row }
 import ./crane { Crane }
+import ./example
 import ./job { Girder, Job, Truck }
 import ./point { Point }
-import ./units { Coordinate }
+import ./units { Coordinate, Feet }
 
 pub const small_crane = Crane {
   name: "Test crane",
@@ -41,4 +43,24 @@ pub const open_field = Job {
   crane: small_crane,
   girders: [east_girder],
   trucks: [south_truck],
+}
+
+// A crane can set two of these spans, but only from a patch under 3 ft wide beside their pier.
+pub fn ten_spans() -> Job {
+  var long = Job { title: "Ten spans", crane: example.made_up_crane }
+  for i in 0..10 {
+    additions.add_span(edit long, Span {
+      count: 4,
+      spacing: 9,
+      skew: 0,
+      weight: 68_600,
+      length: 104,
+      width: 3.5,
+      center: at(Feet(105) * i, 0),
+      azimuth: 90,
+    })
+  }
+
+  for i in 0..5 { _ = additions.add_truck(edit long, at(Feet(210) * i + 52.5, -80)) }
+  long
 }

@@ -1,6 +1,6 @@
 import test_tabs { css, open_tab, wait }
 import ../rules/example { alder_creek }
-import ../rules/fixtures { open_field }
+import ../rules/fixtures { open_field, ten_spans }
 import ../rules/job { Job }
 import ./steps { choose, open_with, verdict }
 
@@ -48,4 +48,14 @@ test "the search says so when it finds nothing" {
   tab = open_with(Job { ..open_field, trucks: [] })
   wait(2s)
   expect tab.has_text(css(".fewest"), "The search found nowhere")
+}
+
+test "five positions set a bridge of ten spans" {
+  set_time_limit(120s)
+  tab = open_with(ten_spans())
+  wait(2s)
+  expect tab.texts(css(".fewest p"))
+    == ["5 positions might do for 40 of 40 girders, at up to 77.0% of the chart."]
+  tab.click("Try it")
+  expect verdict(tab) == "40 of 40 girders set from 5 positions"
 }
