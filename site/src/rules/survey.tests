@@ -1,5 +1,6 @@
 import random
 import ./additions
+import ./chart { Row }
 import ./draws
 import ./example
 import ./fixtures { at, east_girder, open_field, south_truck }
@@ -105,4 +106,21 @@ test "on any site, a proposal does what it says, and is no worse than the plan" 
   lifts = Schedule(job).groups.flat_map(group => group.lifts)
   expect lifts.size == proposal.lifted_count
   expect (lifts.filter_map(one => one.rating.usage()).max() else 0) == proposal.worst_usage
+}
+
+// The girders are at the corners of the deck, each with a truck nearby.
+test "any bridge of up to 1,200 ft, with a chart out to 200 ft, is tried every 2 ft" (seed: u32) {
+  var rng = random.new(seed)
+  (length, width) = each((1200.0, 490.0), (rng.float() * 1200.0, rng.float() * 490.0))
+  start = Vector.of(draws.spot_near(edit rng, at(0, 0), 8000))
+  ahead = rng.float() * geometry.full_turn
+  var job = Job { title: "", crane: example.made_up_crane }
+  job.crane.chart.set(Row { reach: 200, capacity: 1_000_000 })
+  for id, (along, across) in [(0.0, 0.0), (length, 0.0), (0.0, width), (length, width)] {
+    center = start.moved(ahead, along).moved(ahead + geometry.half_turn / 2.0, across).snapped()
+    job.girders.push(draws.girder(edit rng, id, center))
+    job.trucks.push(draws.truck(edit rng, id, draws.spot_near(edit rng, center, 200)))
+  }
+
+  expect Grid(job).step == 2.0
 }
