@@ -61,6 +61,9 @@ pub fn ten_spans() -> Job {
     })
   }
 
-  for i in 0..5 { _ = additions.add_truck(edit long, at(Feet(210) * i + 52.5, -80)) }
+  for i in 0..5 {
+    _ = additions.add_truck(edit long, at(Feet(210) * i + 52.5, -80))
+  }
+
   long
 }

@@ -7,8 +7,13 @@ import ./job { Girder, Job, Truck }
 import ./lift
 import ./point { Point }
 
-// Spots are never nearer than this, in feet, and are farther apart if there would be too many.
-const finest_step = 2.0
+// Spots are this far apart, in feet, on any site that's within the next two limits. 1,300 ft is the
+// diagonal of a deck of 1,200 by 500 ft, so that fits whichever way it runs.
+pub const finest_step = 2.0
+const longest_fine_bridge = 1300.0
+const longest_fine_reach = 200.0
+
+// On a larger site, they're spread out until there are about this many.
 const most_spots = 12_000.0
 
 // The spots are at whole multiples of `step`, so they stay put when something on the plan moves.
@@ -27,7 +32,13 @@ pub fn Grid.new(job: Job) -> Grid {
   }
 
   area = trucks.grown(reach).overlap(girders.grown(reach))
-  step = max((area.width() * area.height() / most_spots).sqrt().ceil(), finest_step)
+  bridge = max(girders.width(), girders.height())
+  step = if bridge <= longest_fine_bridge and reach <= longest_fine_reach {
+    finest_step
+  } else {
+    max((area.width() * area.height() / most_spots).sqrt().ceil(), finest_step)
+  }
+
   Grid {
     corner: Vector {
       east: (area.west / step).ceil() * step,
@@ -48,8 +59,6 @@ fn longest_useful_reach(job: Job) -> F64 {
 
 // `usages` has an entry for each girder, which is none if it can't be set from here.
 pub data Spot { center: Point, usages: List<Usage?> }
-
-pub fn Spot.lifted_count(self) -> Int { @usages.count(usage => usage is not none) }
 
 // Returns the spots in one row from which some girder can be set.
 pub fn Grid.survey_row(self, job: Job, row: Int) -> List<Spot> {
@@ -85,6 +94,11 @@ fn try_spots(job: Job, centers: [Point]) -> List<Spot> {
 // This makes the same checks as `lift.check`, but skips the slow sweep whenever it can.
 fn least_usage(job: Job, stand: Point, delivery: Delivery) -> Usage? {
   Delivery { girder, trucks } = delivery
+
+  // On a long bridge, most girders are out of reach.
+  farthest = (try job.crane.chart.rows.last()).reach
+  if Vector.of(stand).distance_to(Vector.of(girder.center)) > F64(farthest) + 1.0 { return none }
+
   var least: Usage? = none
   for truck in trucks {
     rating = lift.rate(job.crane, stand, truck, girder)
@@ -96,6 +110,27 @@ fn least_usage(job: Job, stand: Point, delivery: Delivery) -> Usage? {
   }
 
   least
+}
+
+// A run of spots, going east from `first`, that can all set the same girders. A long bridge has too
+// many spots to draw one by one.
+pub data Strip { first: Point, spot_count: Int, can_set: List<Bool> }
+
+pub fn Strip.lifted_count(self) -> Int { @can_set.count(can => can) }
+
+pub fn Grid.strips(self, row: [Spot]) -> List<Strip> {
+  var strips = List<Strip>()
+  for i, spot in row {
+    can_set = spot.usages.map(usage => usage is not none)
+    follows_on = i > 0 and F64(spot.center.east - row[i - 1].center.east) == @step
+    if follows_on and strips[strips.size - 1].can_set == can_set {
+      strips[strips.size - 1].spot_count += 1
+    } else {
+      strips.push(Strip { first: spot.center, spot_count: 1, can_set })
+    }
+  }
+
+  strips
 }
 
 pub data Proposal { centers: List<Point>, lifted_count: Int, worst_usage: Usage }

@@ -124,3 +124,22 @@ test "any bridge of up to 1,200 ft, with a chart out to 200 ft, is tried every 2
 
   expect Grid(job).step == 2.0
 }
+
+test "a girder that lands on the chart's last row isn't skipped as out of reach" {
+  light = Girder { ..east_girder, weight: 20_000, center: at(48, 64) }
+  expect try_spots(Job { ..open_field, girders: [light] }, [at(0, 0)])[0].usages[0] == 100.0
+}
+
+test "the strips of a row stand for just its spots, and what each can set" {
+  job = example.alder_creek
+  grid = Grid(job)
+  for row in 0..grid.rows {
+    spots = grid.survey_row(job, row)
+    spread = grid.strips(spots).flat_map(strip => {
+      Point { east, north } = strip.first
+      List.filled_by(strip.spot_count, i => (at(east + Feet(2) * i, north), strip.can_set))
+    })
+
+    expect spread == spots.map(spot => (spot.center, spot.usages.map(it => it is not none)))
+  }
+}

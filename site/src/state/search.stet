@@ -1,15 +1,19 @@
 // Searches for the fewest positions in the background, whenever the job changes.
+import worker
 import ../rules/additions
 import ../rules/job { Job }
-import ../rules/survey { Grid, Proposal, Spot }
+import ../rules/survey { Grid, Proposal, Spot, Strip }
 import ./selection
 import ./work
 
-pub data Surveyed { site: Job, step: F64, spots: List<Spot> }
+pub data Surveyed { site: Job, step: F64, strips: List<Strip> }
 
 // Each result keeps what it was worked out from, so that an outdated one is never shown or used.
 var last_survey: Frozen<Surveyed>? = none
 var last_proposal: (Job, Proposal)? = none
+
+// The worker's script couldn't be loaded.
+pub var is_unavailable = false
 
 // The survey is the slow part, and moving a crane position doesn't change it.
 live site = without_positions(work.saved)
@@ -27,25 +31,39 @@ fn without_positions(take bare: Job) -> Job {
   bare
 }
 
+// A long bridge takes seconds, so a worker does the searching and keeps the spots. It lasts as long
+// as the page, since a new one would need the network.
 task look {
-  restart on work.saved
-
-  await sleep(200ms)
-  if @surveyed is none { @last_survey = Frozen.of(await survey_site(copy @site)) }
-  ground = @surveyed else return
-  @last_proposal = (work.saved, survey.propose(work.saved, ground.spots))
-}
-
-// It pauses after each row, so that the page stays responsive.
-fn survey_site(take bare: Job) -> Surveyed {
-  grid = Grid(bare)
-  var spots = List<Spot>()
-  for row in 0..grid.rows {
-    spots.append(grid.survey_row(bare, row))
-    await sleep(1ms)
+  var kept = await worker.keep(() => List<Spot>()) else {
+    @is_unavailable = true
+    return
   }
 
-  Surveyed { site: bare, step: grid.step, spots }
+  loop {
+    await sleep(200ms)
+    await search_while_unchanged(edit kept, copy @site)
+  }
+}
+
+fn search_while_unchanged(edit kept: worker.Kept<List<Spot>>, take bare: Job) {
+  grid = Grid(bare)
+  var strips = List<Strip>()
+  await kept.run(spots => spots.clear())
+  for row in 0..grid.rows {
+    if @site != bare { return }
+    strips.append(await kept.run(spots => {
+      found = grid.survey_row(bare, row)
+      spots.extend(found)
+      grid.strips(found)
+    }))
+  }
+
+  @last_survey = Frozen.of(Surveyed { site: bare, step: grid.step, strips })
+  while @site == bare {
+    asked = copy work.saved
+    @last_proposal = (asked, await kept.run(spots => survey.propose(asked, spots)))
+    await until work.saved != asked
+  }
 }
 
 pub fn adopt() {

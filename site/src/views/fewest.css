@@ -13,3 +13,4 @@
 p { flex: 1; margin: 0; }
 b { display: block; color: var(--primary-text); font-size: 1.05rem; }
 button { flex: none; }
+.coarse { display: block; margin-top: 0.2rem; color: var(--caution); }

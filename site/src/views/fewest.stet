@@ -1,16 +1,20 @@
 // What the search for the fewest positions has found.
-import ../rules/survey { Proposal }
+import ../rules/survey { Proposal, finest_step }
 import ../state/search
 import ../state/work
 
 pub view Fewest() {
   <section class="fewest" aria-label="Fewest positions">
     match search.proposal {
+      none if search.is_unavailable => <p>
+        "The search couldn't start. Reload the page to try again."
+      </p>
       none => <p class="muted">
         <span class="spinner"></span>" Searching for the fewest positions…"
       </p>
       some(found) if found.centers.is_empty() => <p>
         "The search found nowhere that this crane can set a girder from. Check the trucks and the chart."
+        <Coarseness/>
       </p>
       some(found) => <Found found={found}/>
     }
@@ -28,8 +32,19 @@ view Found(found: Proposal) {
       " for {found.lifted_count} of {total.with_noun("girder")}, "
       "at up to {found.worst_usage}% of the chart."
     </span>
+    <Coarseness/>
   </p>
   <button class="primary small" disabled={is_in_use} on.click={search.adopt()}>
     if is_in_use { "On the plan" } else { "Try it" }
   </button>
+}
+
+view Coarseness() {
+  step = search.surveyed?.step else return
+
+  if step > finest_step {
+    <small class="coarse">
+      " The search was coarser than usual, with spots {step} ft apart instead of {finest_step} ft, so it may have missed a better plan."
+    </small>
+  }
 }

@@ -1,8 +1,9 @@
 import test_tabs { css, open_tab, wait }
+import ../rules/chart { Row }
 import ../rules/example { alder_creek }
-import ../rules/fixtures { open_field, ten_spans }
+import ../rules/fixtures { at, open_field, ten_spans }
 import ../rules/job { Job }
-import ./steps { choose, open_with, verdict }
+import ./steps { choose, enter, open_with, verdict }
 
 with test_tabs
 
@@ -34,14 +35,14 @@ test "a suggestion is withdrawn as soon as the site changes, and then made afres
     == ["1 position might do", "for 8 of 12 girders, at up to 77.0% of the chart."]
 }
 
-// (-48, -36) is 69.0 ft from G5, and (-51, -36) is 71.1 ft. A 3 ft square starts at its northwest
-// corner.
+// (-48, -36) is 69.0 ft from G5, and (-50, -36) is 70.4 ft. A strip of 2 ft squares starts at its
+// northwest corner.
 test "the shading for one girder stops where its reach runs out" {
   tab = open_tab("/")
   wait(2s)
   tab.type("Shading", "Where it can set G5")
   squares = tab.attribute(css(".shade"), "d") else ""
-  expect squares.contains("M-49.5,34.5h3") and not squares.contains("M-52.5,34.5h3")
+  expect squares.contains("M-49.0,35.0h2v2") and not squares.contains("M-51.0,35.0h")
 }
 
 test "the search says so when it finds nothing" {
@@ -58,4 +59,45 @@ test "five positions set a bridge of ten spans" {
     == ["5 positions might do for 40 of 40 girders, at up to 77.0% of the chart."]
   tab.click("Try it")
   expect verdict(tab) == "40 of 40 girders set from 5 positions"
+}
+
+test "the search says so when it's coarser, whether or not it finds anything" {
+  set_time_limit(120s)
+  var large = ten_spans()
+  if each(true, false) {
+    (large.girders[39].center, large.trucks[4].center) = (at(1300.1, 0), at(1300, -80))
+  } else {
+    large.crane.chart.set(Row { reach: 200.1, capacity: 80_000 })
+  }
+
+  (limit, finding) = each((90, "might do"), (1, "found nowhere"))
+  large.crane.allowed_percent = limit
+  tab = open_with(large)
+  wait(2s)
+  step = survey.Grid(large).step
+  expect tab.has_text(css(".fewest"), finding)
+  expect tab.has_text(css(".fewest"), "coarser than usual, with spots {step} ft apart instead of 2")
+}
+
+test "edits in the middle of a search leave nothing of the old site in its answer" {
+  set_time_limit(120s)
+  without_t2 = "1 position might do for 8 of 12 girders, at up to 77.0% of the chart."
+  tab = open_tab("/")
+  wait(each(500ms, 750ms))
+  expect tab.has_text(css(".fewest"), "Searching")
+  choose(tab, "Truck T2")
+  tab.press("delete")
+  wait(400ms)
+  choose(tab, "Position A")
+  enter(tab, "East (ft)", "-110")
+  wait(2s)
+  expect tab.texts(css(".fewest p")) == [without_t2]
+
+  // The finished survey is shown again, though the worker has begun to replace its spots.
+  choose(tab, "Truck T1")
+  enter(tab, "East (ft)", "92")
+  wait(500ms)
+  for _ in 0..2 { tab.click("Undo") }
+  wait(2s)
+  expect tab.texts(css(".fewest p")) == [without_t2]
 }

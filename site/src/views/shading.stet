@@ -1,6 +1,6 @@
 // Shows on the plan where the search found that the crane can work from.
 import ../rules/geometry { Vector }
-import ../rules/survey { Spot }
+import ../rules/survey { Strip }
 import ../state/camera
 import ../state/playback
 import ../state/search
@@ -14,28 +14,30 @@ var mode = Mode.any_girder
 live girder = playback.attempt?.lift.girder
 live girder_index = work.saved.girders.find_where(it => it.id == @girder?.id)
 
-live most_lifted = search.surveyed?.spots.map(spot => spot.lifted_count()).max() else 1
+live most_lifted = search.surveyed?.strips.map(strip => strip.lifted_count()).max() else 1
 
-// One path of squares for each depth of shade, in percent.
+// One path of strips for each depth of shade, in percent.
 live layers = draw_layers()
 
 fn draw_layers() -> Map<Int, Text> {
   var paths = Map<Int, Text>()
   ground = search.surveyed else return paths
   side = ground.step
-  for spot in ground.spots {
-    if depth(spot) == 0 { continue }
-    corner = Vector.of(spot.center).plus(Vector { east: -side / 2.0, north: side / 2.0 })
-    paths.get_or_insert(depth(spot), "").add("M{svg.pair(corner)}h{side}v{side}h-{side}z")
+  for strip in ground.strips {
+    percent = depth(strip)
+    if percent == 0 { continue }
+    length = side * F64(strip.spot_count)
+    corner = Vector.of(strip.first).plus(Vector { east: -side / 2.0, north: side / 2.0 })
+    paths.get_or_insert(percent, "").add("M{svg.pair(corner)}h{length}v{side}h-{length}z")
   }
 
   paths
 }
 
-fn depth(spot: Spot) -> Int {
+fn depth(strip: Strip) -> Int {
   match @mode {
-    :any_girder => (100 * spot.lifted_count()).ceil_div(@most_lifted)
-    :shown_girder => if @girder_index is some(i) and spot.usages[i] is not none { 100 } else { 0 }
+    :any_girder => (100 * strip.lifted_count()).ceil_div(@most_lifted)
+    :shown_girder => if @girder_index is some(i) and strip.can_set[i] { 100 } else { 0 }
     :off => 0
   }
 }
