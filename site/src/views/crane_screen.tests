@@ -59,6 +59,21 @@ test "a pasted chart replaces the old one, unless a line is wrong" {
   expect verdict(tab) == "6 of 12 girders set from 2 positions"
 }
 
+test "a chart in other units is refused, and the old one is kept" {
+  tab = open_crane()
+  tab.click("Paste a chart")
+  for heading in ["Radius (m)\tCapacity (kg)", "Radius (ft) Capacity (Tons)"] {
+    tab.type("Rows", "{heading}\n10\t100,000")
+    tab.click("Replace the chart")
+    expect tab.count(css(".heaviest")) == 12
+    expect tab.has_text(role(:alert), "must be in feet and pounds")
+  }
+
+  tab.type("Rows", "Maximum radius (ft) Main boom capacity (lb)\n10\t100,000")
+  tab.click("Replace the chart")
+  expect tab.texts(css(".heaviest")) == ["84,000 lb"]
+}
+
 test "Delete doesn't remove something that was selected on another screen" {
   tab = open_tab("/")
   choose(tab, "Girder G1")
