@@ -39,3 +39,28 @@ test "a line that has only one of its two cells refuses the chart" (reach: Lengt
     expect read(line) fails Problem.bad_line(1)
   }
 }
+
+const listed_units = ["m", "meter", "metre", "kg", "kilogram", "t", "ton", "tonne", "kN", "kip"]
+
+fn is_read(heading: Str) -> Bool {
+  _ = read("{heading}\n10\t100,000") catch _ { return false }
+  true
+}
+
+test "a listed unit refuses the chart however it's written, unless it's part of a longer word" {
+  for unit in listed_units {
+    for word in [unit, "{unit}s", unit.upper_ascii(), "{unit.lower_ascii()}S"] {
+      for (before, after) in [
+        ("", ""), ("Load (", ")"), ("Load [", "]"), ("Radius\t", "."), ("Load,", "/line"),
+        ("load_", ""), ("Load '", "'"), ("Load\u{a0}", "\r"), ("Chart\n\nLoad in ", "\nMain boom"),
+        ("Load（", "）"), ("Load in ", "'s"),
+      ] {
+        expect not is_read("{before}{word}{after}")
+      }
+
+      for (before, after) in [("f", ""), ("", "x"), ("", "áx"), ("Don'", ""), ("Don’", "")] {
+        expect is_read("Load {before}{word}{after} (lb)")
+      }
+    }
+  }
+}
