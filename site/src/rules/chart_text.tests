@@ -64,3 +64,5 @@ test "a listed unit refuses the chart however it's written, unless it's part of 
     }
   }
 }
+
+expect read("Radius\t30m boom\n10\t100,000") fails Problem.other_unit("m")

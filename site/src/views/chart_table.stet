@@ -138,5 +138,6 @@ fn explain(problem: Problem) -> Text {
     :empty => "There are no rows here yet."
     :bad_line(number) => "Line {number} isn't a reach in feet and a capacity in whole pounds."
     :repeated_reach(number) => "Line {number} repeats an earlier reach."
+    :other_unit(word) => "The chart must be in feet and pounds, but its heading has “{word}”."
   }
 }
