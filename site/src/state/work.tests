@@ -52,3 +52,31 @@ test "a job from an older version opens, and its edits are saved where a crash c
   tab.reload()
   expect tab.value("Job name") == "Mine"
 }
+
+type Source = file | saved | older_save | other_tab
+
+test "wherever a job that repeats a name comes from, it opens with the later one renamed" {
+  var twice = copy example.alder_creek
+  twice.girders[4].name = "G6"
+  text = json.encode(twice)
+  tab = open_tab("/")
+  match each(Source.file, Source.saved, Source.older_save, Source.other_tab) {
+    :file => {
+      tab.add_file("job.json", "application/json", text.bytes)
+      tab.type(css("input[type=file]"), "job.json")
+    }
+    :saved => {
+      tab.store(:unsent, "girder-job", text, is_heard: false)
+      tab.reload()
+    }
+    :older_save => {
+      tab.store(:local, "girder-job", text, is_heard: false)
+      tab.reload()
+    }
+    :other_tab => tab.store(:unsent, "girder-job", text)
+  }
+
+  expect tab.texts(css(".group.unliftable b")) == ["G6"]
+  expect tab.texts(css(".group.tone-3 :is(h3, b)")) == ["Position C", "G6 (2)", "G7"]
+  expect tab.count(css(".alert")) == 0
+}

@@ -55,6 +55,25 @@ test "an entry that isn't valid changes nothing" {
   expect tab.value("Weight (lb)") == "48000" and tab.value("Name") == "G1"
 }
 
+test "a name is refused if another thing of its kind has it" {
+  tab = open_tab("/")
+  for (piece, name) in [
+    ("Girder G5", "G6"), ("Position B", " a"), ("Truck T1", "t2 "), ("69 kV line", "alder creek"),
+  ] {
+    choose(tab, piece)
+    enter(tab, "Name", name)
+    expect tab.is_disabled("Undo") and piece.ends_with(tab.value("Name"))
+    expect tab.is_visible("The name “{name.trim()}” is already in use.")
+  }
+
+  for (piece, name) in [("Truck T1", "A"), ("Girder G5", "g5")] {
+    choose(tab, piece)
+    enter(tab, "Name", name)
+  }
+
+  expect saved_job(tab).trucks[0].name == "A" and saved_job(tab).girders[4].name == "g5"
+}
+
 test "an entry that's left by clicking another item goes to the first" {
   tab = open_tab("/")
   choose(tab, "Position A")
