@@ -1,9 +1,12 @@
 // Reads a job that was saved in the browser or in a file, which someone may have edited by hand.
 import json
 import ./job { Job }
+import ./names
 
 // A name that isn't known refuses the job, since skipping it might leave out a bank or a line.
 pub fn read(text: Str) -> Job? {
+  claim if result is some(opened) { names.are_unique(opened) }
+
   found = json.decode_strict<Job>(text) catch _ { return none }
   if has_sound_ids(found) { found } else { none }
 }
