@@ -2,11 +2,13 @@
 import ./edits { Item }
 import ./geometry { Vector, half_turn, plan_edge }
 import ./job { Girder, Hazard, HazardKind, Job, Position, Truck }
+import ./names { is_in_use }
 import ./point { Point }
 import ./units { Azimuth, Degrees, Length, Pounds }
 
 pub fn add_position(edit plan: Job, center: Point) -> Item {
-  id = first_free(n => plan.positions.any(it => it.id == n or it.name == letters(n)))
+  taken = plan.positions.map(it => it.name)
+  id = first_free(n => plan.positions.any(it => it.id == n) or is_in_use(taken, letters(n)))
   plan.positions.push(Position { id, name: letters(id), center })
   :position(id)
 }
@@ -23,7 +25,8 @@ pub fn replace_positions(edit plan: Job, centers: [Point]) {
 }
 
 pub fn add_truck(edit plan: Job, center: Point) -> Item {
-  id = first_free(n => plan.trucks.any(it => it.id == n or it.name == "T{n}"))
+  taken = plan.trucks.map(it => it.name)
+  id = first_free(n => plan.trucks.any(it => it.id == n) or is_in_use(taken, "T{n}"))
   plan.trucks.push(Truck { id, name: "T{id}", center, azimuth: 90 })
   :truck(id)
 }
@@ -32,7 +35,8 @@ pub fn add_hazard(edit plan: Job, kind: HazardKind, points: [Point]) -> Item {
   require points.size >= kind.fewest_points
 
   id = first_free(n => plan.hazards.any(it => it.id == n))
-  number = first_free(n => plan.hazards.any(it => it.name == "{kind.label} {n}"))
+  taken = plan.hazards.map(it => it.name)
+  number = first_free(n => is_in_use(taken, "{kind.label} {n}"))
   plan.hazards.push(Hazard {
     id,
     name: "{kind.label} {number}",
@@ -79,7 +83,8 @@ pub fn add_span(edit plan: Job, span: Span) {
   Span { weight, length, width, azimuth, .. } = span
   for spot in span.girder_centers() {
     center = spot.snapped()
-    id = first_free(n => plan.girders.any(it => it.id == n or it.name == "G{n}"))
+    taken = plan.girders.map(it => it.name)
+    id = first_free(n => plan.girders.any(it => it.id == n) or is_in_use(taken, "G{n}"))
     plan.girders.push(Girder { id, name: "G{id}", weight, length, width, center, azimuth })
   }
 }

@@ -3,12 +3,14 @@ import json
 import ./job { Job }
 import ./names
 
-// A name that isn't known refuses the job, since skipping it might leave out a bank or a line.
+// A field that isn't known refuses the job, since skipping it might leave out a bank or a line.
 pub fn read(text: Str) -> Job? {
   claim if result is some(opened) { names.are_unique(opened) }
 
-  found = json.decode_strict<Job>(text) catch _ { return none }
-  if has_sound_ids(found) { found } else { none }
+  var found = json.decode_strict<Job>(text) catch _ { return none }
+  if not has_sound_ids(found) { return none }
+  names.make_unique(edit found)
+  found
 }
 
 fn has_sound_ids(found: Job) -> Bool {

@@ -49,9 +49,9 @@ test "after any edits, the job still reads back" (steps: [Step; 8]) {
     }
 
     // Otherwise a name that's in use would keep a new thing off its id.
-    for edit girder in plan.girders { girder.name = "Renamed" }
-    for edit truck in plan.trucks { truck.name = "Renamed" }
-    for edit position in plan.positions { position.name = "Renamed" }
+    for edit girder in plan.girders { girder.name = "Renamed {girder.id}" }
+    for edit truck in plan.trucks { truck.name = "Renamed {truck.id}" }
+    for edit position in plan.positions { position.name = "Renamed {position.id}" }
     expect read(json.encode(plan)) == plan
   }
 }
@@ -63,5 +63,31 @@ test "a job with any name misspelled is refused, and not read without that part"
   expect read(text) == tied
   for i in 0..text.size {
     if text[i..].starts_with(`":`) { expect read("{text[..i]}x{text[i..]}") is none }
+  }
+}
+
+// The example, with ties, and with these names for the first four things of every kind.
+fn named(given: [Str]) -> Job {
+  var plan = copy alder_creek
+  (plan.girders[1].truck, plan.girders[1].position) = (2, 2)
+  for _ in 0..2 {
+    _ = additions.add_truck(edit plan, Point { east: 0, north: 0 })
+  }
+
+  for i, name in given {
+    (plan.girders[i].name, plan.positions[i].name, plan.hazards[i].name) = (name, name, name)
+    plan.trucks[i].name = name
+  }
+
+  plan
+}
+
+test "each later use of a name gets the first free ending, and nothing else changes" {
+  for (saved, opened) in [
+    (["X", "X", "X", "Y"], ["X", "X (2)", "X (3)", "Y"]),
+    (["X", " x ", "x (2)", "X (4)"], ["X", "x (3)", "x (2)", "X (4)"]),
+    (["É (2)", "é (2)", "É", "é"], ["É (2)", "é (2) (2)", "É", "é (3)"]),
+  ] {
+    expect read(json.encode(named(saved))) == named(opened)
   }
 }

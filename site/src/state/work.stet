@@ -1,11 +1,13 @@
 // The job that's open, its history, and its schedule.
 import storage
 import extra/undo { History }
+import widgets/toasts
 import ../rules/edits { Grip, Item }
 import ../rules/example
 import ../rules/geometry { Vector }
 import ../rules/job { Job }
 import ../rules/job_file
+import ../rules/names
 import ../rules/schedule { Schedule }
 import ./stored
 
@@ -39,10 +41,17 @@ fn dragged(take moved: Job, held: Drag) -> Job {
   moved
 }
 
-// Makes one step of the history, unless nothing changes.
+// Makes one step of the history, unless nothing changes. Every edit comes through here, so none can
+// repeat a name.
 pub fn change(make_change: fn(edit Job)) {
+  var changed = copy @saved
+  make_change(edit changed)
+  if names.has_repeat(changed) {
+    return toasts.show("That name is already in use.", kind: :error)
+  }
+
   var next = copy @saved
-  @history.change(edit next, make_change)
+  @history.change(edit next, it => it = copy changed)
   store(next)
 }
 

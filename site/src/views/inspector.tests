@@ -63,7 +63,8 @@ test "a name is refused if another thing of its kind has it" {
     choose(tab, piece)
     enter(tab, "Name", name)
     expect tab.is_disabled("Undo") and piece.ends_with(tab.value("Name"))
-    expect tab.is_visible("The name “{name.trim()}” is already in use.")
+    expect tab.is_visible("That name is already in use.")
+    tab.click("Dismiss")
   }
 
   for (piece, name) in [("Truck T1", "A"), ("Girder G5", "g5")] {
