@@ -1,0 +1,74 @@
+// Opens the built site in Chromium. A page test can't do this job, since it never makes pages.
+import { spawn } from "node:child_process";
+import { once } from "node:events";
+import { mkdtemp, readFile, rm } from "node:fs/promises";
+import { createServer } from "node:http";
+import { tmpdir } from "node:os";
+import { extname, join } from "node:path";
+import { setTimeout as sleep } from "node:timers/promises";
+
+const contentTypes = { ".html": "text/html", ".js": "text/javascript", ".css": "text/css" };
+
+async function serve(folder) {
+  const server = createServer(async (request, response) => {
+    const file = join(folder, request.url === "/" ? "index.html" : request.url);
+    const body = await readFile(file).catch(() => null);
+    const type = contentTypes[extname(file)] ?? "application/octet-stream";
+    response.writeHead(body ? 200 : 404, { "content-type": type }).end(body);
+  });
+  await once(server.listen(0, "127.0.0.1").unref(), "listening");
+  return `http://127.0.0.1:${server.address().port}/`;
+}
+
+export async function withSite(steps) {
+  const address = await serve(process.env.SITE);
+  const profile = await mkdtemp(join(tmpdir(), "print-"));
+  const flags = ["--headless", "--remote-debugging-pipe", `--user-data-dir=${profile}`];
+  if (process.getuid() === 0) flags.push("--no-sandbox");  // It has none for root.
+  const browser = spawn(process.env.CHROME_PATH || "chromium", flags, {
+    stdio: ["ignore", "ignore", "ignore", "pipe", "pipe"],
+    timeout: 300_000,
+  });
+  const ended = once(browser, "exit");
+
+  const waiting = [];
+  let unread = "";
+  browser.stdio[4].setEncoding("utf8").on("data", (text) => {
+    const messages = (unread + text).split("\0");
+    unread = messages.pop();
+    for (const reply of messages.map((message) => JSON.parse(message))) waiting[reply.id]?.(reply);
+  });
+
+  async function send(method, params, sessionId) {
+    const message = JSON.stringify({ id: waiting.length, method, params, sessionId });
+    browser.stdio[3].write(`${message}\0`);
+    const { result, error } = await new Promise((resolve) => waiting.push(resolve));
+    const problem = error ?? result.exceptionDetails;
+    if (problem) throw new Error(`${method}: ${JSON.stringify(problem)}`);
+    return result;
+  }
+
+  try {
+    const { targetId } = await send("Target.createTarget", { url: "about:blank" });
+    const { sessionId } = await send("Target.attachToTarget", { targetId, flatten: true });
+    const run = async (code, ...values) => {
+      const expression = `(${code})(...${JSON.stringify(values)})`;
+      const answer = await send("Runtime.evaluate", { expression, returnByValue: true }, sessionId);
+      return answer.result.value;
+    };
+
+    await send("Page.navigate", { url: address }, sessionId);
+    await steps({
+      run,
+      until: async (condition, ...values) => {
+        while (!(await run(condition, ...values))) await sleep(50);
+      },
+      print: async (paper) =>
+        Buffer.from((await send("Page.printToPDF", paper, sessionId)).data, "base64"),
+    });
+  } finally {
+    browser.kill();
+    await ended;
+    await rm(profile, { recursive: true, force: true, maxRetries: 10 });
+  }
+}
