@@ -5,6 +5,7 @@ import { withSite } from "./support/chromium.mjs";
 import { pageTexts } from "./support/pdf.mjs";
 
 const letter = { paperWidth: 8.5, paperHeight: 11 };
+const a4 = { paperWidth: 8.27, paperHeight: 11.69 };
 
 // A PDF has no space where a line wraps, and has the case and the ligatures that were drawn.
 const plain = (text) => text.normalize("NFKC").toLowerCase().replace(/[\s,]/g, "");
@@ -36,7 +37,8 @@ async function checkPages(tab, paper, jobName) {
   let sheet = 0;
   for (const [index, page] of pageTexts(await tab.print(paper)).map(plain).entries()) {
     for (const words of ["Preliminary, not for construction", jobName, titles[sheet]]) {
-      assert(page.includes(plain(words)), `Page ${index + 1} doesn't have "${words}".`);
+      const start = words.slice(0, 60);  // A name that's many lines long may be cut short.
+      assert(page.includes(plain(start)), `Page ${index + 1} doesn't have "${start}".`);
     }
     counts[sheet] += 1;
     if (page.includes(plain(`Sheet ${sheet + 1} of ${titles.length}`))) sheet += 1;
@@ -53,3 +55,51 @@ await withSite(async (tab) => {
   await enter(tab, "[aria-describedby=limit-hint]", "30");
   assert.deepEqual(await checkPages(tab, letter, example), [2]);
 });
+
+const times = (count, make) => Array.from({ length: count }, (_, i) => make(i + 1));
+
+// Position 1 sets every girder that's light enough.
+function job({ title = "Long job", stand = "A", light = 1, heavy = 0, rows = 40 }) {
+  const chart = { rows: times(rows, (n) => ({ reach: 10 + n, capacity: 100_000 })) };
+  return {
+    title,
+    crane: { name: "", chart, rigging: 1, hook_block: 0, footprint: 10, allowed_percent: 100 },
+    girders: times(light + heavy, (id) => ({
+      id,
+      name: `G${id}`,
+      weight: id <= light ? 30_000 : 300_000,
+      length: 60,
+      width: 2,
+      center: { east: 40, north: 0 },
+      azimuth: 0,
+    })),
+    trucks: [{ id: 1, name: "T1", center: { east: 0, north: -30 }, azimuth: 90 }],
+    positions: [{ id: 1, name: stand, center: { east: 0, north: 0 } }],
+  };
+}
+
+async function open(tab, opened) {
+  await show(tab, "Crane and chart");
+  await tab.run((text) => {
+    const [chooser, chosen] = [document.querySelector("[type=file]"), new DataTransfer()];
+    chosen.items.add(new File([text], "job.json"));
+    chooser.files = chosen.files;
+    chooser.dispatchEvent(new Event("change", { bubbles: true }));
+  }, JSON.stringify(opened));
+  await tab.until((title) => document.querySelector("hgroup input").value === title, opened.title);
+}
+
+// Each part of a sheet that can grow is made to run over.
+for (const long of [
+  job({ light: 80 }),
+  job({ heavy: 80 }),
+  job({ rows: 600 }),
+  job({ light: 40, heavy: 40, title: "A long name ".repeat(200), stand: "W".repeat(400) }),
+]) {
+  await withSite(async (tab) => {
+    await open(tab, long);
+    for (const paper of [letter, a4]) {
+      assert(Math.max(...(await checkPages(tab, paper, long.title))) > 1);
+    }
+  });
+}
