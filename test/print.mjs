@@ -8,7 +8,7 @@ const letter = { paperWidth: 8.5, paperHeight: 11 };
 const a4 = { paperWidth: 8.27, paperHeight: 11.69 };
 
 // A PDF has no space where a line wraps, and has the case and the ligatures that were drawn.
-const plain = (text) => text.normalize("NFKC").toLowerCase().replace(/[\s,]/g, "");
+const plain = (text) => text.normalize("NFKC").toLowerCase().replace(/\s/g, "");
 
 async function show(tab, screen) {
   await tab.until((label) => {

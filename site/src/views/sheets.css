@@ -1,7 +1,7 @@
+.lift-sheet, .contents { display: flex; flex-direction: column; gap: 8px; }
+.contents { flex: 1; }
+
 .lift-sheet {
-  display: flex;
-  flex-direction: column;
-  gap: 8px;
   background: white;
   color: #1b2027;
   font-size: 12px;
@@ -15,8 +15,10 @@ h2, h3, p, dl, dt, dd, ul, li { margin: 0; font-size: inherit; }
 h2 { font-size: 22px; }
 h3 { font-size: 14px; }
 header { display: flex; justify-content: space-between; align-items: center; gap: 1rem; }
+.titles { overflow-wrap: anywhere; }
 
 .stamp {
+  flex: none;
   padding: 3px 10px;
   border: 2px solid;
   color: var(--fails);
@@ -77,6 +79,18 @@ footer > * + * { border-left: 1px solid; }
 
 @media print {
   .print-bar { display: none; }
-  .lift-sheet { min-height: 99vh; }
   .lift-sheet + .lift-sheet { break-before: page; }
+
+  /* A table's heading is repeated on each page, if it's unbroken and under a quarter of one. */
+  .lift-sheet { display: table; table-layout: fixed; width: 100%; height: 99vh; }
+  .on-every-page { display: table-header-group; break-inside: avoid; }
+  header { padding-bottom: 8px; }
+  .contents { height: 100%; }
+
+  .titles > * {
+    display: -webkit-box;
+    -webkit-box-orient: vertical;
+    -webkit-line-clamp: 4;
+    overflow: hidden;
+  }
 }

@@ -27,20 +27,24 @@ view Sheet(number: Int, title: Str, children: view()) {
   var today = locale.local_date(Clock.now())
 
   <article class="lift-sheet light" id="sheet-{number}">
-    <header>
-      <div><p>{work.saved.title}</p><h2>{title}</h2></div>
-      <p class="stamp"><b>"Preliminary"</b>" Not for construction"</p>
-    </header>
-    children()
-    <Basis/>
-    <footer>
-      <span>"Prepared by"</span>
-      <span>"Checked by"</span>
-      <span>
-        if @today is some(day) { {locale.date(day)} }
-      </span>
-      <b>"Sheet {number} of {work.plan.used_groups().size + 1}"</b>
-    </footer>
+    <div class="on-every-page">
+      <header>
+        <div class="titles"><p>{work.saved.title}</p><h2>{title}</h2></div>
+        <p class="stamp"><b>"Preliminary,"</b>" not for construction"</p>
+      </header>
+    </div>
+    <div class="contents">
+      children()
+      <Basis/>
+      <footer>
+        <span>"Prepared by"</span>
+        <span>"Checked by"</span>
+        <span>
+          if @today is some(day) { {locale.date(day)} }
+        </span>
+        <b>"Sheet {number} of {work.plan.used_groups().size + 1}"</b>
+      </footer>
+    </div>
   </article>
 }
 
