@@ -31,6 +31,23 @@ test "the rigging can't be left out, nor the limit put over the chart" {
   expect tab.is_disabled("Undo")
 }
 
+test "a refused figure says what its field takes, and the old one stays" {
+  tab = open_crane()
+  for (label, text, advice, kept) in [
+    ("Limit (% of chart)", "101", "Enter 1 to 100 percent.", "90"),
+    ("Rigging (lb)", "0", "Enter 1 to 10,000,000 lb.", "3200"),
+    ("Rigging (lb)", "abc", "Enter 1 to 10,000,000 lb.", "3200"),
+  ] {
+    tab.type(label, text)
+    for key in ["enter", "tab"] {
+      tab.press(key)
+      expect tab.has_text(css("#notices"), "{label}: {advice}")
+    }
+
+    expect tab.value(label) == kept and tab.is_disabled("Undo")
+  }
+}
+
 test "rows can be added, replaced, changed and removed" {
   tab = open_crane()
   enter(tab, "New reach (ft)", "75")
