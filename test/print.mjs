@@ -10,14 +10,6 @@ const a4 = { paperWidth: 8.27, paperHeight: 11.69 };
 // A PDF has no space where a line wraps, and has the case and the ligatures that were drawn.
 const plain = (text) => text.normalize("NFKC").toLowerCase().replace(/\s/g, "");
 
-async function show(tab, screen) {
-  await tab.until((label) => {
-    const button = [...document.querySelectorAll("[role=tab]")].find((it) => it.innerText === label);
-    button?.click();
-    return button?.ariaSelected === "true";
-  }, screen);
-}
-
 async function enter(tab, selector, text) {
   await tab.run((selector, text) => {
     const field = document.querySelector(selector);
@@ -28,7 +20,7 @@ async function enter(tab, selector, text) {
 
 // Returns how many pages each sheet took. A sheet's last page is the one that has its number.
 async function checkPages(tab, paper, jobName) {
-  await show(tab, "Sheets");
+  await tab.click("Sheets", ".sheets");
   const titles = await tab.run(() => {
     return [...document.querySelectorAll(".lift-sheet h2")].map((it) => it.textContent);
   });
@@ -51,7 +43,7 @@ await withSite(async (tab) => {
   const example = "Route 9 over Alder Creek";
   assert.deepEqual(await checkPages(tab, letter, example), [1, 1, 1, 1, 1]);
 
-  await show(tab, "Crane and chart");
+  await tab.click("Crane and chart", ".crane-screen");
   await enter(tab, "[aria-describedby=limit-hint]", "30");
   assert.deepEqual(await checkPages(tab, letter, example), [2]);
 });
@@ -79,7 +71,7 @@ function job({ title = "Long job", stand = "A", light = 1, heavy = 0, rows = 40 
 }
 
 async function open(tab, opened) {
-  await show(tab, "Crane and chart");
+  await tab.click("Crane and chart", ".crane-screen");
   await tab.run((text) => {
     const [chooser, chosen] = [document.querySelector("[type=file]"), new DataTransfer()];
     chosen.items.add(new File([text], "job.json"));

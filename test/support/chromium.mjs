@@ -1,4 +1,4 @@
-// Opens the built site in Chromium. A page test can't do this job, since it never makes pages.
+// Opens the built site in Chromium, for what a page test can't see.
 import { spawn } from "node:child_process";
 import { once } from "node:events";
 import { mkdtemp, readFile, rm } from "node:fs/promises";
@@ -20,9 +20,16 @@ async function serve(folder) {
   return `http://127.0.0.1:${server.address().port}/`;
 }
 
+// This runs in the page, whose script may not have started yet.
+function clickFor(label, awaited) {
+  if (document.querySelector(awaited)) return true;
+  [...document.querySelectorAll("button")].find((it) => it.textContent.trim() === label)?.click();
+  return false;
+}
+
 export async function withSite(steps) {
   const address = await serve(process.env.SITE);
-  const profile = await mkdtemp(join(tmpdir(), "print-"));
+  const profile = await mkdtemp(join(tmpdir(), "chromium-"));
   const flags = ["--headless", "--remote-debugging-pipe", `--user-data-dir=${profile}`];
   if (process.getuid() === 0) flags.push("--no-sandbox");  // It has none for root.
   const browser = spawn(process.env.CHROME_PATH || "chromium", flags, {
@@ -57,12 +64,15 @@ export async function withSite(steps) {
       return answer.result.value;
     };
 
+    const until = async (condition, ...values) => {
+      while (!(await run(condition, ...values))) await sleep(50);
+    };
+
     await send("Page.navigate", { url: address }, sessionId);
     await steps({
       run,
-      until: async (condition, ...values) => {
-        while (!(await run(condition, ...values))) await sleep(50);
-      },
+      until,
+      click: (label, awaited) => until(clickFor, label, awaited),
       print: async (paper) =>
         Buffer.from((await send("Page.printToPDF", paper, sessionId)).data, "base64"),
     });
