@@ -1,4 +1,5 @@
 // The load chart's rows, and the ways to enter them.
+import browser
 import fields
 import icons
 import router
@@ -8,6 +9,7 @@ import ../rules/chart { Row }
 import ../rules/chart_text { Problem }
 import ../rules/units { Length, Pounds }
 import ../state/work
+import ./figures
 import ./icon_button { IconButton }
 import ./words
 
@@ -49,6 +51,7 @@ view Cell(line: Line, name: Str) {
     "capacity" => <input
       aria-label="Capacity at {line.reach} ft"
       value={line.capacity}
+      on.mount={figures.explain(element, line.capacity)}
       on.change={work.change(it => it.crane.chart.set(Row { reach: line.reach, capacity: value }))}
     />
     "heaviest" => <span class="heaviest">
@@ -84,8 +87,23 @@ pub view NewRow() {
   }
 
   <form class="fields" on.submit={add()}>
-    <label>"New reach (ft)" <input id="new-reach" required value={edit @new_reach}/></label>
-    <label>"Its capacity (lb)" <input required value={edit @new_capacity}/></label>
+    <label>
+      "New reach (ft)"
+      <input
+        id="new-reach"
+        required
+        value={edit @new_reach}
+        on.mount={figures.explain(element, @new_reach)}
+      />
+    </label>
+    <label>
+      "Its capacity (lb)"
+      <input
+        required
+        value={edit @new_capacity}
+        on.mount={figures.explain(element, @new_capacity)}
+      />
+    </label>
     <button>
       if @is_listed { "Replace row" } else { "Add row" }
     </button>

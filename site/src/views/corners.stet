@@ -1,4 +1,5 @@
 // The coordinates of a hazard's corners, or of a line's poles.
+import browser
 import fields
 import icons
 import extra/data_table { column }
@@ -8,6 +9,7 @@ import ../rules/job { Hazard }
 import ../rules/point { Point }
 import ../rules/units { Coordinate }
 import ../state/work
+import ./figures
 import ./icon_button { IconButton }
 
 data Corner { number: Int, east: Coordinate, north: Coordinate }
@@ -45,11 +47,13 @@ pub view Corners(hazard: Hazard, on.save: Hazard) {
         "east" => <input
           aria-label="Point {row.number} east"
           value={row.east}
+          on.mount={figures.explain(element, row.east)}
           on.change={move(Corner { ..row, east: value })}
         />
         "north" => <input
           aria-label="Point {row.number} north"
           value={row.north}
+          on.mount={figures.explain(element, row.north)}
           on.change={move(Corner { ..row, north: value })}
         />
         else => <CornerButtons hazard={hazard} corner={row.number - 1}/>

@@ -1,8 +1,10 @@
 // The crane, its rigging and its load chart.
+import browser
 import icons { Icon }
 import ../state/work
 import ./chart_diagram { ChartDiagram }
 import ./chart_table { ChartTable, NewRow, PasteDialog }
+import ./figures
 import ./words
 
 pub view CraneScreen() {
@@ -48,6 +50,7 @@ view CraneFields() {
         <input
           aria-describedby="rigging-hint"
           value={rig.rigging}
+          on.mount={figures.explain(element, rig.rigging)}
           on.change={work.change(it => it.crane.rigging = value)}
         />
       </label>
@@ -61,6 +64,7 @@ view CraneFields() {
         <input
           aria-describedby="hook-block-hint"
           value={rig.hook_block}
+          on.mount={figures.explain(element, rig.hook_block)}
           on.change={work.change(it => it.crane.hook_block = value)}
         />
       </label>
@@ -74,6 +78,7 @@ view CraneFields() {
         <input
           aria-describedby="limit-hint"
           value={rig.allowed_percent}
+          on.mount={figures.explain(element, rig.allowed_percent)}
           on.change={work.change(it => it.crane.allowed_percent = value)}
         />
       </label>
@@ -85,6 +90,7 @@ view CraneFields() {
         <input
           aria-describedby="footprint-hint"
           value={rig.footprint}
+          on.mount={figures.explain(element, rig.footprint)}
           on.change={work.change(it => it.crane.footprint = value)}
         />
       </label>

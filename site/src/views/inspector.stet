@@ -1,4 +1,5 @@
 // The exact figures for whatever is selected on the plan.
+import browser
 import icons
 import ../rules/edits { Item }
 import ../rules/job { Girder, Hazard, Position, Truck }
@@ -6,6 +7,7 @@ import ../rules/point { Point }
 import ../state/selection
 import ../state/work
 import ./corners { Corners }
+import ./figures
 import ./icon_button { IconButton }
 
 pub view Inspector(item: Item) {
@@ -42,20 +44,36 @@ view GirderFields(girder: Girder, on.save: Girder) {
   </label>
   <label>
     "Weight (lb)"
-    <input value={girder.weight} on.change={on.save(Girder { ..girder, weight: value })}/>
+    <input
+      value={girder.weight}
+      on.mount={figures.explain(element, girder.weight)}
+      on.change={on.save(Girder { ..girder, weight: value })}
+    />
   </label>
   <label>
     "Length (ft)"
-    <input value={girder.length} on.change={on.save(Girder { ..girder, length: value })}/>
+    <input
+      value={girder.length}
+      on.mount={figures.explain(element, girder.length)}
+      on.change={on.save(Girder { ..girder, length: value })}
+    />
   </label>
   <CenterFields center={girder.center} on.save={on.save(Girder { ..girder, center: value })}/>
   <label>
     "Azimuth (°)"
-    <input value={girder.azimuth} on.change={on.save(Girder { ..girder, azimuth: value })}/>
+    <input
+      value={girder.azimuth}
+      on.mount={figures.explain(element, girder.azimuth)}
+      on.change={on.save(Girder { ..girder, azimuth: value })}
+    />
   </label>
   <label>
     "Width (ft)"
-    <input value={girder.width} on.change={on.save(Girder { ..girder, width: value })}/>
+    <input
+      value={girder.width}
+      on.mount={figures.explain(element, girder.width)}
+      on.change={on.save(Girder { ..girder, width: value })}
+    />
   </label>
   <Choice
     label="Comes on"
@@ -88,7 +106,11 @@ view TruckFields(truck: Truck, on.save: Truck) {
   <CenterFields center={truck.center} on.save={on.save(Truck { ..truck, center: value })}/>
   <label>
     "Azimuth (°)"
-    <input value={truck.azimuth} on.change={on.save(Truck { ..truck, azimuth: value })}/>
+    <input
+      value={truck.azimuth}
+      on.mount={figures.explain(element, truck.azimuth)}
+      on.change={on.save(Truck { ..truck, azimuth: value })}
+    />
   </label>
 }
 
@@ -101,10 +123,20 @@ view PositionFields(position: Position, on.save: Position) {
 
 view CenterFields(center: Point, on.save: Point) {
   <label>
-    "East (ft)" <input value={center.east} on.change={on.save(Point { ..center, east: value })}/>
+    "East (ft)"
+    <input
+      value={center.east}
+      on.mount={figures.explain(element, center.east)}
+      on.change={on.save(Point { ..center, east: value })}
+    />
   </label>
   <label>
-    "North (ft)" <input value={center.north} on.change={on.save(Point { ..center, north: value })}/>
+    "North (ft)"
+    <input
+      value={center.north}
+      on.mount={figures.explain(element, center.north)}
+      on.change={on.save(Point { ..center, north: value })}
+    />
   </label>
 }
 
@@ -117,6 +149,7 @@ view HazardFields(hazard: Hazard, on.save: Hazard) {
   <label>
     if hazard.kind.is_area { "Setback (ft)" } else { "Clearance (ft)" } <input
       value={hazard.margin}
+      on.mount={figures.explain(element, hazard.margin)}
       on.change={on.save(Hazard { ..hazard, margin: value })}
     />
   </label>

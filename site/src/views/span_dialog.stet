@@ -1,4 +1,5 @@
 // Asks for a span of like girders.
+import browser
 import router
 import widgets/dialog
 import ../rules/additions { GirderCount, Skew, Span }
@@ -7,6 +8,7 @@ import ../rules/point { Point }
 import ../rules/units { Azimuth, Coordinate, Length, Pounds }
 import ../state/camera
 import ../state/work
+import ./figures
 
 data Draft {
   count: GirderCount? = 4,
@@ -65,15 +67,79 @@ pub view SpanDialog(on.close) {
         "Coordinates are of the span's middle. Azimuth and skew both run clockwise, and an azimuth of 90° is due east."
       </p>
       <div class="fields">
-        <label>"Weight of each (lb)" <input required autofocus value={edit @draft.weight}/></label>
-        <label>"Length (ft)" <input required value={edit @draft.length}/></label>
-        <label>"Width (ft)" <input required value={edit @draft.width}/></label>
-        <label>"How many" <input required value={edit @draft.count}/></label>
-        <label>"Spacing (ft)" <input required value={edit @draft.spacing}/></label>
-        <label>"Skew (°)" <input required value={edit @draft.skew}/></label>
-        <label>"East (ft)" <input required value={edit @draft.east}/></label>
-        <label>"North (ft)" <input required value={edit @draft.north}/></label>
-        <label>"Azimuth (°)" <input required value={edit @draft.azimuth}/></label>
+        <label>
+          "Weight of each (lb)"
+          <input
+            required
+            autofocus
+            value={edit @draft.weight}
+            on.mount={figures.explain(element, @draft.weight)}
+          />
+        </label>
+        <label>
+          "Length (ft)"
+          <input
+            required
+            value={edit @draft.length}
+            on.mount={figures.explain(element, @draft.length)}
+          />
+        </label>
+        <label>
+          "Width (ft)"
+          <input
+            required
+            value={edit @draft.width}
+            on.mount={figures.explain(element, @draft.width)}
+          />
+        </label>
+        <label>
+          "How many"
+          <input
+            required
+            value={edit @draft.count}
+            on.mount={figures.explain(element, @draft.count)}
+          />
+        </label>
+        <label>
+          "Spacing (ft)"
+          <input
+            required
+            value={edit @draft.spacing}
+            on.mount={figures.explain(element, @draft.spacing)}
+          />
+        </label>
+        <label>
+          "Skew (°)"
+          <input
+            required
+            value={edit @draft.skew}
+            on.mount={figures.explain(element, @draft.skew)}
+          />
+        </label>
+        <label>
+          "East (ft)"
+          <input
+            required
+            value={edit @draft.east}
+            on.mount={figures.explain(element, @draft.east)}
+          />
+        </label>
+        <label>
+          "North (ft)"
+          <input
+            required
+            value={edit @draft.north}
+            on.mount={figures.explain(element, @draft.north)}
+          />
+        </label>
+        <label>
+          "Azimuth (°)"
+          <input
+            required
+            value={edit @draft.azimuth}
+            on.mount={figures.explain(element, @draft.azimuth)}
+          />
+        </label>
       </div>
       if @is_off_plan {
         <p class="alert danger" role="alert">
