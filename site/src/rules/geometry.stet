@@ -67,16 +67,23 @@ pub fn Segment.gap(self, other: Segment) -> F64 {
   min(to_its_ends, min(other.distance_to(@from), other.distance_to(@to)))
 }
 
-// For two segments on one line, rounding decides the sides, so their boxes have to meet too.
-fn Segment.crosses(self, other: Segment) -> Bool {
-  @separates(other)
-    and other.separates(self)
-    and ranges_meet(@from.east, @to.east, other.from.east, other.to.east)
-    and ranges_meet(@from.north, @to.north, other.from.north, other.to.north)
+// It compares their boxes first, which is far quicker than measuring.
+pub fn Segment.comes_within(self, room: F64, other: Segment) -> Bool {
+  @box_gap(other) < room and @gap(other) < room
 }
 
-fn ranges_meet(from: F64, to: F64, other_from: F64, other_to: F64) -> Bool {
-  min(from, to) <= max(other_from, other_to) and min(other_from, other_to) <= max(from, to)
+// For two segments on one line, rounding decides the sides, so their boxes have to meet too.
+fn Segment.crosses(self, other: Segment) -> Bool {
+  @separates(other) and other.separates(self) and @box_gap(other) <= 0.0
+}
+
+fn Segment.box_gap(self, other: Segment) -> F64 {
+  across = range_gap(@from.east, @to.east, other.from.east, other.to.east)
+  max(across, range_gap(@from.north, @to.north, other.from.north, other.to.north))
+}
+
+fn range_gap(from: F64, to: F64, other_from: F64, other_to: F64) -> F64 {
+  max(min(from, to) - max(other_from, other_to), min(other_from, other_to) - max(from, to))
 }
 
 // Whether the other's ends are on opposite sides of the line through this segment.

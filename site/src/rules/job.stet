@@ -74,10 +74,8 @@ pub fn Hazard.distance_to(self, spot: Vector) -> F64 {
 }
 
 // A line that touches no edge of an area is wholly inside it or wholly outside.
-pub fn Hazard.gap(self, line: Segment) -> F64 {
-  var least = @distance_to(line.from)
-  for edge in @edges() { least = min(least, edge.gap(line)) }
-  least
+pub fn Hazard.comes_within(self, room: F64, line: Segment) -> Bool {
+  @distance_to(line.from) < room or @edges().any(edge => edge.comes_within(room, line))
 }
 
 pub fn Girder.may_come_from(self, truck: Truck) -> Bool { @truck is none or @truck == truck.id }

@@ -62,7 +62,8 @@ spec fn can_stand(job: Job, stand: Point) -> Bool {
 spec fn is_on_firm_ground(job: Job, truck: Truck, girder: Girder) -> Bool {
   every hazard in job.hazards {
     if hazard.kind is :soft_bank | :water {
-      not (hazard.gap(truck.centerline(girder.length)) < truck_width / 2.0 + F64(hazard.margin))
+      room = truck_width / 2.0 + F64(hazard.margin)
+      not hazard.comes_within(room, truck.centerline(girder.length))
     }
   }
 }
@@ -144,7 +145,8 @@ pub fn truck_faults(job: Job, truck: Truck, girder: Girder) -> List<Fault> {
   centerline = truck.centerline(girder.length)
   var faults = List<Fault>()
   for hazard in job.hazards {
-    if hazard.kind.is_area and hazard.gap(centerline) < truck_width / 2.0 + F64(hazard.margin) {
+    room = truck_width / 2.0 + F64(hazard.margin)
+    if hazard.kind.is_area and hazard.comes_within(room, centerline) {
       faults.push(:truck_stands_near(hazard))
     }
   }
