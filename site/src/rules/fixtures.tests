@@ -45,6 +45,31 @@ pub const open_field = Job {
   trucks: [south_truck],
 }
 
+// The example's girders, with the creek span first.
+pub const creek_first: List<Girder> = {
+  girders = example.alder_creek.girders
+  girders[4..8].list() + girders[..4].list() + girders[8..].list()
+}
+
+// The example, with B in the west span, and T1 out of its way.
+pub fn in_west_span() -> Job {
+  var moved = copy example.alder_creek
+  moved.positions[1].center = at(-68, 0)
+  (moved.trucks[0].center, moved.trucks[0].azimuth) = (at(-100, -60), 270)
+  moved
+}
+
+// The example with no positions, and with 90,000 lb girders over the creek.
+pub fn with_heavy_creek(girders: List<Girder>) -> Job {
+  var heavy = Job { ..example.alder_creek, girders, positions: [] }
+  (heavy.trucks[0].center, heavy.trucks[0].azimuth) = (at(-92, -56), 270)
+  for edit girder in heavy.girders {
+    if 5 <= girder.id <= 8 { girder.weight = 90_000 }
+  }
+
+  heavy
+}
+
 // A crane can set two of these spans, but only from a patch under 3 ft wide beside their pier.
 pub fn ten_spans() -> Job {
   var long = Job { title: "Ten spans", crane: example.made_up_crane }

@@ -43,6 +43,7 @@ pub data Hazard is Json {
   margin: Margin,
 } where points.size >= kind.fewest_points
 
+// The girders are in the order of erection, so each has one step, and there are no gaps.
 pub data Job is Json {
   title: Text,
   crane: Crane,
@@ -50,6 +51,13 @@ pub data Job is Json {
   trucks: List<Truck> = [],
   hazards: List<Hazard> = [],
   positions: List<Position> = [],
+}
+
+// Steps count from 1.
+pub fn Job.girder_at(self, step: Int) -> read Girder {
+  require 1 <= step <= @girders.size
+
+  @girders[step - 1]
 }
 
 pub const truck_width = 8.5

@@ -1,4 +1,4 @@
-// Checks one girder, from one truck, with the crane in one place.
+// Checks the girder of one step, from one truck, with the crane in one place.
 import ./crane { Crane, Rating, Usage, can_hold }
 import ./geometry { Vector }
 import ./job { Girder, Hazard, Job, Truck, truck_width }
@@ -6,9 +6,12 @@ import ./point { Point, distance }
 import ./sweep { Sweep }
 import ./units { Feet }
 
+// A girder that's in the way, and the step at which it lands.
+pub data Landing { girder: Text, step: Int }
+
 pub type Fault =
   | stands_near(Hazard)
-  | stands_on_bridge(girder: Text)
+  | stands_on_bridge(Landing)
   | stands_on_truck
   | truck_stands_near(Hazard)
   | fails_chart
@@ -16,6 +19,7 @@ pub type Fault =
   | fouls_line(Hazard)
 
 pub data Lift {
+  step: Int,
   girder: Girder,
   truck: Truck,
   stand: Point,
@@ -44,15 +48,20 @@ pub spec fn is_rated_by(crane: Crane, lift: Lift) -> Bool {
   lift.rating == crane.rate(lift.girder.weight, pickup, landing)
 }
 
-// The whole footprint keeps its distance from every hazard, of any kind, and from every girder.
-spec fn can_stand(job: Job, stand: Point) -> Bool {
+spec fn lands_on_footprint(girder: Girder, crane: Crane, stand: Point) -> Bool {
+  girder.seated().distance_to(Vector.of(stand)) < F64(crane.footprint) + F64(girder.width) / 2.0
+}
+
+// The whole footprint keeps its distance from every hazard, of any kind, and from the girders of
+// this step and of every earlier one.
+spec fn can_stand(job: Job, stand: Point, step: Int) -> Bool {
   (pin, radius) = (Vector.of(stand), F64(job.crane.footprint))
   is_near_a_hazard = any hazard in job.hazards {
     hazard.distance_to(pin) < radius + F64(hazard.margin)
   }
 
-  is_on_the_bridge = any girder in job.girders {
-    girder.seated().distance_to(pin) < radius + F64(girder.width) / 2.0
+  is_on_the_bridge = any i, girder in job.girders {
+    i < step and lands_on_footprint(girder, job.crane, stand)
   }
 
   not is_near_a_hazard and not is_on_the_bridge
@@ -80,7 +89,7 @@ spec fn misses_every_line(job: Job, girder: Girder, sweep: Sweep) -> Bool {
 pub spec fn is_clear(job: Job, lift: Lift) -> Bool {
   radius = F64(job.crane.footprint)
   to_truck = lift.truck.centerline(lift.girder.length).distance_to(Vector.of(lift.stand))
-  can_stand(job, lift.stand)
+  can_stand(job, lift.stand, lift.step)
     and is_on_firm_ground(job, lift.truck, lift.girder)
     and not (to_truck < radius + truck_width / 2.0)
     and lift.sweep.clears_crane(F64(lift.girder.width), radius)
@@ -91,21 +100,24 @@ pub fn rate(crane: Crane, stand: Point, truck: Truck, girder: Girder) -> Rating 
   crane.rate(girder.weight, distance(stand, truck.center), distance(stand, girder.center))
 }
 
-pub fn check(job: Job, stand: Point, truck: Truck, girder: Girder) -> Lift {
-  claim result.girder == girder and result.truck == truck and result.stand == stand
-  claim result.rating.load == girder.weight + job.crane.rigging + job.crane.hook_block
+pub fn check(job: Job, stand: Point, truck: Truck, step: Int) -> Lift {
+  require 1 <= step <= job.girders.size
+  claim result.step == step and result.girder == job.girders[step - 1]
+  claim result.truck == truck and result.stand == stand
+  claim result.rating.load == result.girder.weight + job.crane.rigging + job.crane.hook_block
   claim is_rated_by(job.crane, result)
   claim if result.passes() { is_within_chart(job.crane, result) }
   claim result.passes() == (is_clear(job, result) and is_within_chart(job.crane, result))
 
   // It swings the short way, unless only the long way clears the lines.
-  spec short_way = Sweep(stand, truck, girder)
-  spec needs_long_way = not misses_every_line(job, girder, short_way)
-    and misses_every_line(job, girder, short_way.other_way())
+  spec short_way = Sweep(stand, truck, result.girder)
+  spec needs_long_way = not misses_every_line(job, result.girder, short_way)
+    and misses_every_line(job, result.girder, short_way.other_way())
   claim if is_within_chart(job.crane, result) {
     identical(result.sweep, if needs_long_way { short_way.other_way() } else { short_way })
   }
 
+  girder = job.girder_at(step)
   rating = rate(job.crane, stand, truck, girder)
 
   // Such a lift fails whatever is in its way, and following it for miles could stall the page.
@@ -115,14 +127,15 @@ pub fn check(job: Job, stand: Point, truck: Truck, girder: Girder) -> Lift {
     route(job, stand, truck, girder)
   }
 
-  var faults = footing_faults(job, stand) + truck_faults(job, truck, girder)
+  var faults = footing_faults(job, stand, step) + truck_faults(job, truck, girder)
   if not rating.passes { faults.push(:fails_chart) }
-  Lift { girder, truck, stand, rating, sweep, faults: faults + on_the_way }
+  Lift { step, girder, truck, stand, rating, sweep, faults: faults + on_the_way }
 }
 
-// What keeps the crane from standing here, whatever it lifts.
-pub fn footing_faults(job: Job, stand: Point) -> List<Fault> {
-  claim result.is_empty() == can_stand(job, stand)
+// What keeps the crane from standing here at this step.
+fn footing_faults(job: Job, stand: Point, step: Int) -> List<Fault> {
+  require 0 <= step <= job.girders.size
+  claim result.is_empty() == can_stand(job, stand, step)
 
   (pin, radius) = (Vector.of(stand), F64(job.crane.footprint))
   var faults = List<Fault>()
@@ -130,12 +143,40 @@ pub fn footing_faults(job: Job, stand: Point) -> List<Fault> {
     if hazard.distance_to(pin) < radius + F64(hazard.margin) { faults.push(:stands_near(hazard)) }
   }
 
-  overhead = job.girders.first_where(girder => {
+  if first_on_footprint(job.girders[..step], job.crane, stand) is some(landing) {
+    faults.push(:stands_on_bridge(landing))
+  }
+
+  faults
+}
+
+// What keeps the crane from standing here at any step. The bridge only grows, so the first has the
+// most room.
+pub fn lasting_faults(job: Job, stand: Point) -> List<Fault> {
+  claim job.girders.is_empty()
+    or result.is_empty() == any step in 1..=job.girders.size { can_stand(job, stand, step) }
+
+  footing_faults(job, stand, min(job.girders.size, 1))
+}
+
+// The earliest of these girders, which begin at step 1, to land where the crane stands.
+pub fn first_on_footprint(girders: [Girder], crane: Crane, stand: Point) -> Landing? {
+  claim if result is some(first) {
+    1 <= first.step <= girders.size
+      and first.girder == girders[first.step - 1].name
+      and lands_on_footprint(girders[first.step - 1], crane, stand)
+  }
+
+  claim every i, girder in girders {
+    if lands_on_footprint(girder, crane, stand) { result is some(first) and first.step <= i + 1 }
+  }
+
+  (pin, radius) = (Vector.of(stand), F64(crane.footprint))
+  at = try girders.find_where(girder => {
     girder.seated().distance_to(pin) < radius + F64(girder.width) / 2.0
   })
 
-  if overhead is some(girder) { faults.push(:stands_on_bridge(girder.name)) }
-  faults
+  Landing { girder: girders[at].name, step: at + 1 }
 }
 
 // What keeps the truck from standing where it is with this girder, wherever the crane is.

@@ -6,7 +6,11 @@ import ./job { HazardKind }
 import ./plain { Swing }
 
 fn lift_among(hazards: List<Hazard>) -> Lift {
-  check(Job { ..open_field, hazards }, at(0, 0), south_truck, east_girder)
+  check(Job { ..open_field, hazards }, at(0, 0), south_truck, 1)
+}
+
+fn lift_of(girder: Girder, hazards: List<Hazard> = []) -> Lift {
+  check(Job { ..open_field, girders: [girder], hazards }, at(0, 0), south_truck, 1)
 }
 
 fn line(from: Point, to: Point) -> Hazard {
@@ -18,7 +22,7 @@ test "a lift in the open passes, and is worst at its longer reach" {
   expect lift.passes() and lift.rating.usage() == 50.0
   expect lift.worst_moment(small_crane) == WorstMoment { phase: :landing, progress: 1.0, reach: 40 }
 
-  far_pick = check(open_field, at(0, 0), Truck { ..south_truck, center: at(0, -45) }, east_girder)
+  far_pick = check(open_field, at(0, 0), Truck { ..south_truck, center: at(0, -45) }, 1)
   expect far_pick.rating.usage() == 80.0
   expect far_pick.worst_moment(small_crane).phase == :pickup
 }
@@ -27,15 +31,15 @@ test "a dip in the chart fails a lift in mid-swing, though both ends pass" {
   var job = copy open_field
   job.crane.chart.set(Row { reach: 30, capacity: 90_000 })
   job.crane.chart.set(Row { reach: 32.5, capacity: 39_000 })
-  lift = check(job, at(0, 0), south_truck, east_girder)
+  lift = check(job, at(0, 0), south_truck, 1)
   expect lift.faults == [:fails_chart]
   expect lift.worst_moment(job.crane) == WorstMoment { phase: :swing, progress: 0.25, reach: 32.5 }
 }
 
 test "a lift that leaves the chart is worst at the end that's off it" {
-  near = check(open_field, at(0, 0), Truck { ..south_truck, center: at(0, -18) }, east_girder)
+  near = check(open_field, at(0, 0), Truck { ..south_truck, center: at(0, -18) }, 1)
   expect near.worst_moment(small_crane) == WorstMoment { phase: :pickup, progress: 0.0, reach: 18 }
-  far = check(open_field, at(0, 0), south_truck, Girder { ..east_girder, center: at(81, 0) })
+  far = lift_of(Girder { ..east_girder, center: at(81, 0) })
   expect far.worst_moment(small_crane) == WorstMoment { phase: :landing, progress: 1.0, reach: 81 }
 }
 
@@ -71,31 +75,42 @@ test "a truck keeps the setback at its tail, its bumper and its side, but may st
 test "the crane swings the long way to miss a line, and fails if both ways are barred" {
   (southeast, northwest) = (line(at(30, -30), at(31, -31)), line(at(-30, 30), at(-90, 90)))
   stub = Girder { ..east_girder, length: 10 }
-  detour = check(Job { ..open_field, hazards: [southeast] }, at(0, 0), south_truck, stub)
+  detour = lift_of(stub, hazards: [southeast])
   expect detour.passes() and detour.sweep.turn().to_degrees().is_near(270.0, 1e-9)
 
-  barred = check(Job { ..open_field, hazards: [southeast, northwest] }, at(0, 0), south_truck, stub)
+  barred = lift_of(stub, hazards: [southeast, northwest])
   expect barred.faults == [:fouls_line(southeast)]
 }
 
 test "the crane can't stand under a line, on the bridge or on the truck's tractor" {
   behind = line(at(-19, 0), at(-90, 0))
   expect lift_among([behind]).faults == [:stands_near(behind)]
-  expect footing_faults(open_field, at(29.1, 20)) == [:stands_on_bridge("G1")]
-  expect footing_faults(open_field, at(28.9, 20)) == []
-  expect check(open_field, at(60, -35), south_truck, east_girder).faults.has(:stands_on_truck)
+  expect footing_faults(open_field, at(29.1, 20), 1)
+    == [:stands_on_bridge(Landing { girder: "G1", step: 1 })]
+  expect footing_faults(open_field, at(28.9, 20), 1) == []
+  expect check(open_field, at(60, -35), south_truck, 1).faults.has(:stands_on_truck)
+}
+
+test "the crane may stand where a later girder lands, but not its own or an earlier one" {
+  underfoot = Girder { ..east_girder, id: 2, name: "G2", center: at(0, 35) }
+  job = Job { ..open_field, girders: [east_girder, underfoot, underfoot, east_girder] }
+  in_the_way = Fault.stands_on_bridge(Landing { girder: "G2", step: 2 })
+  expect check(job, at(0, 0), south_truck, 1).passes()
+  for step in 2..=4 {
+    expect check(job, at(0, 0), south_truck, step).faults.has(in_the_way)
+  }
+
+  expect lasting_faults(job, at(0, 0)) == []
 }
 
 test "a girder that clears the crane at both ends can still strike it on the way" {
   end_on = Girder { ..east_girder, center: at(41.1, 0), azimuth: 90 }
-  lift = check(Job { ..open_field, girders: [end_on] }, at(0, 0), south_truck, end_on)
-  expect lift.faults == [:strikes_crane]
+  expect lift_of(end_on).faults == [:strikes_crane]
 }
 
 test "a lift is critical from one pound over 75% of the chart" {
   (weight, expected) = each((55_000, Status.routine), (55_001, Status.critical))
-  expect check(open_field, at(0, 0), south_truck, Girder { ..east_girder, weight }).status()
-    == expected
+  expect lift_of(Girder { ..east_girder, weight }).status() == expected
 }
 
 // Whether a finding fits the room that the model has to spare. Within `slack`, either is right.
@@ -103,20 +118,28 @@ fn agrees(is_faulted: Bool, to_spare: F64, slack: F64 = 1e-6) -> Bool {
   if is_faulted { to_spare < slack } else { to_spare > -1e-6 }
 }
 
+// Only the earliest girder that leaves no room is named, and none is if they all leave some.
+fn expect_earliest(named: [Landing], girders: [Girder], to_spare: fn(Girder) -> F64) {
+  expect named.size <= 1
+  for i, girder in girders[..named.first()?.step else girders.size] {
+    expect agrees(named.has(Landing { girder: girder.name, step: i + 1 }), to_spare(girder))
+  }
+}
+
 test "on any site, the crane's footing has the faults that the plain model finds" (seed: u32) {
   var rng = random.new(seed)
   job = draws.site(edit rng)
-  (truck, girder, radius) = (job.trucks[0], job.girders[0], F64(job.crane.footprint))
+  (truck, radius) = (job.trucks[0], F64(job.crane.footprint))
   for _ in 0..20 {
-    stand = draws.spot_near(edit rng, at(0, 0), 100)
-    faults = check(job, stand, truck, girder).faults
+    (stand, step) = (draws.spot_near(edit rng, at(0, 0), 100), rng.between(1, 3))
+    Lift { girder, faults, .. } = check(job, stand, truck, step)
     for hazard in job.hazards {
       to_spare = plain.gap_to_hazard(stand, hazard) - radius - F64(hazard.margin)
       expect agrees(faults.has(:stands_near(hazard)), to_spare)
     }
 
-    to_bridge = job.girders.map(other => plain.gap_to_girder(stand, other)).sorted()[0]
-    expect agrees(faults.any(fault => fault is :stands_on_bridge(_)), to_bridge - radius)
+    named = faults.filter_map(it => if it is :stands_on_bridge(landing) { landing } else { none })
+    expect_earliest(named, job.girders[..step], it => plain.gap_to_girder(stand, it) - radius)
     expect agrees(faults.has(:stands_on_truck), plain.gap_to_truck(stand, truck, girder) - radius)
   }
 }
@@ -125,7 +148,7 @@ test "on any site, a truck has one fault for each area that the model finds it n
   var rng = random.new(seed)
   job = draws.site(edit rng)
   for i, truck in job.trucks {
-    faults = check(job, job.positions[i].center, truck, job.girders[i]).faults
+    faults = check(job, job.positions[i].center, truck, i + 1).faults
     for hazard in job.hazards {
       found = faults.count(fault => fault == :truck_stands_near(hazard))
       if hazard.kind == :overhead_line {
@@ -142,7 +165,7 @@ test "on any site, a swing has the faults that the plain model finds" (seed: u32
   var rng = random.new(seed)
   job = draws.site(edit rng)
   (stand, truck, girder) = (job.positions[0].center, job.trucks[0], job.girders[0])
-  Lift { sweep, faults, .. } = check(job, stand, truck, girder)
+  Lift { sweep, faults, .. } = check(job, stand, truck, 1)
   turn = sweep.turn().to_degrees()
   swing = Swing { stand, truck, girder, is_long_way: turn.abs() > 180.0 }
   expect turn.is_near(swing.turn(), 1e-6)
@@ -165,5 +188,6 @@ test "a line that's half a mile off isn't fouled by a boom that points straight 
   distant = line(at(-2316.5, -990.4), at(-2984.3, -1287.2))
   truck = Truck { ..south_truck, center: at(-17.9, 31.2) }
   light = Girder { ..east_girder, weight: 10_000 }
-  expect check(Job { ..open_field, hazards: [distant] }, at(20.8, 48.4), truck, light).passes()
+  job = Job { ..open_field, girders: [light], hazards: [distant] }
+  expect check(job, at(20.8, 48.4), truck, 1).passes()
 }

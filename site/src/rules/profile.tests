@@ -5,7 +5,7 @@ import ./job { Job, Truck }
 import ./plain { Swing }
 
 fn picked_at(center: point.Point) -> Lift {
-  lift.check(open_field, at(0, 0), Truck { ..south_truck, center }, east_girder)
+  lift.check(open_field, at(0, 0), Truck { ..south_truck, center }, 1)
 }
 
 test "a lift that booms in from 90 ft to 40 ft comes onto the chart and climbs it" {
@@ -36,7 +36,7 @@ test "playback rests where the hook is at the worst reach, and reads the lift's 
   (stand, rig) = (at(0, 0), draws.rig(edit rng))
   (pickup, landing) = (draws.spot_near(edit rng, stand, 110), draws.spot_near(edit rng, stand, 110))
   (truck, girder) = (draws.truck(edit rng, 1, pickup), draws.girder(edit rng, 1, landing))
-  one = lift.check(Job { title: "", crane: rig }, stand, truck, girder)
+  one = lift.check(Job { title: "", crane: rig, girders: [girder] }, stand, truck, 1)
 
   worst = one.worst_moment(rig)
   boom = Swing { stand, truck, girder, is_long_way: false }.at(worst.progress).boom

@@ -7,7 +7,7 @@ pub data Attempt { position: Position, lift: Lift }
 pub data Group { position: Position, lifts: List<Lift> }
 
 // The attempts that came nearest to passing are first.
-pub data Unliftable { girder: Girder, attempts: List<Attempt> }
+pub data Unliftable { step: Int, girder: Girder, attempts: List<Attempt> }
 
 // Only this file can make one, so every Schedule on the page keeps the claims of `Schedule.new`.
 pub type Schedule { pub readonly groups: List<Group>, pub readonly unliftable: List<Unliftable> }
@@ -27,18 +27,20 @@ spec fn is_sound(job: Job, position: Position, lift: Lift) -> Bool {
   lift.stand == position.center
     and job.positions.has(position)
     and job.trucks.has(lift.truck)
+    and 1 <= lift.step <= job.girders.size
+    and lift.girder == job.girders[lift.step - 1]
     and lift.rating.load == lift.girder.weight + job.crane.rigging + job.crane.hook_block
     and is_rated_by(job.crane, lift)
-    and identical(lift, check(job, position.center, lift.truck, lift.girder))
+    and identical(lift, check(job, position.center, lift.truck, lift.step))
     and not breaks_a_tie(lift.girder, position, lift.truck)
     and (not lift.passes() or (is_within_chart(job.crane, lift) and is_clear(job, lift)))
 }
 
-spec fn can_be_lifted(job: Job, girder: Girder) -> Bool {
-  any position in job.positions {
+spec fn can_be_lifted(job: Job, step: Int) -> Bool {
+  1 <= step <= job.girders.size and any position in job.positions {
     any truck in job.trucks {
-      not breaks_a_tie(girder, position, truck)
-        and check(job, position.center, truck, girder).passes()
+      not breaks_a_tie(job.girders[step - 1], position, truck)
+        and check(job, position.center, truck, step).passes()
     }
   }
 }
@@ -48,9 +50,9 @@ spec fn uses_no_more(lift: Lift, other: Lift) -> Bool {
 }
 
 spec fn uses_the_least(job: Job, lift: Lift) -> Bool {
-  every position in job.positions {
+  1 <= lift.step <= job.girders.size and every position in job.positions {
     every truck in job.trucks {
-      other = check(job, position.center, truck, lift.girder)
+      other = check(job, position.center, truck, lift.step)
       if other.passes() and not breaks_a_tie(lift.girder, position, truck) {
         uses_no_more(lift, other)
       }
@@ -76,7 +78,9 @@ pub fn Schedule.new(job: Job) -> Schedule {
     every lift in group.lifts { uses_the_least(job, lift) }
   }
 
-  claim every entry in result.unliftable { not can_be_lifted(job, entry.girder) }
+  claim every entry in result.unliftable {
+    job.girders.get(entry.step - 1) == entry.girder and not can_be_lifted(job, entry.step)
+  }
 
   var groups = job.positions.map(position => Group { position, lifts: [] })
   var unliftable = List<Unliftable>()
@@ -87,39 +91,41 @@ pub fn Schedule.new(job: Job) -> Schedule {
         == job.girders[..done].count(other => other == listed)
     }
 
-    attempts = attempts_at(job, girder)
+    attempts = attempts_at(job, done + 1)
     if best_of(attempts) is some(best) {
       prove uses_the_least(job, best.lift)
       prove is_sound(job, best.position, best.lift)
       place = job.positions.find(best.position) else panic("an attempt is at one of the positions")
       groups[place].lifts.push(best.lift)
     } else {
-      unliftable.push(Unliftable { girder, attempts: attempts.sorted_by(rank) })
+      unliftable.push(Unliftable { step: done + 1, girder, attempts: attempts.sorted_by(rank) })
     }
   }
 
   Schedule { groups, unliftable }
 }
 
-fn attempts_at(job: Job, girder: Girder) -> List<Attempt> {
+fn attempts_at(job: Job, step: Int) -> List<Attempt> {
+  require 1 <= step <= job.girders.size
   claim every attempt in result {
-    attempt.lift.girder == girder and is_sound(job, attempt.position, attempt.lift)
+    attempt.lift.step == step and is_sound(job, attempt.position, attempt.lift)
   }
 
-  claim if can_be_lifted(job, girder) { result.any(attempt => attempt.lift.passes()) }
+  claim if can_be_lifted(job, step) { result.any(attempt => attempt.lift.passes()) }
   claim every position in job.positions {
     every truck in job.trucks {
-      lift = check(job, position.center, truck, girder)
-      breaks_a_tie(girder, position, truck)
+      lift = check(job, position.center, truck, step)
+      breaks_a_tie(lift.girder, position, truck)
         or any attempt in result { identical(attempt.lift, lift) }
     }
   }
 
+  girder = job.girder_at(step)
   var attempts = List<Attempt>()
   for position in job.positions {
     for truck in job.trucks {
       if girder.may_be_set_from(position) and girder.may_come_from(truck) {
-        attempts.push(Attempt { position, lift: check(job, position.center, truck, girder) })
+        attempts.push(Attempt { position, lift: check(job, position.center, truck, step) })
       }
     }
   }

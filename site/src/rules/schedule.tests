@@ -42,7 +42,7 @@ test "on a chart that rises or dips, the longer reach wins if it uses less of th
   expect summary(job) == "A[G1] B[] unliftable[]"
 
   job.crane.chart.set(Row { reach: each(20, 35), capacity: 45_000 })
-  expect check(job, at(0, 0), south_truck, east_girder).passes()
+  expect check(job, at(0, 0), south_truck, 1).passes()
   expect summary(job) == "A[] B[G1] unliftable[]"
 }
 

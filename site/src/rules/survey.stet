@@ -71,21 +71,27 @@ pub fn Grid.survey_row(self, job: Job, row: Int) -> List<Spot> {
 }
 
 // A girder, and the trucks that may bring it and are on firm ground when they do.
-data Delivery { girder: Girder, trucks: List<Truck> }
+data Delivery { step: Int, girder: Girder, trucks: List<Truck> }
 
-fn Delivery.new(job: Job, girder: Girder) -> Delivery {
+fn Delivery.new(job: Job, step: Int) -> Delivery {
+  girder = job.girder_at(step)
   trucks = job.trucks.filter(truck => {
     girder.may_come_from(truck) and lift.truck_faults(job, truck, girder).is_empty()
   })
 
-  Delivery { girder, trucks }
+  Delivery { step, girder, trucks }
 }
 
 fn try_spots(job: Job, centers: [Point]) -> List<Spot> {
-  deliveries = job.girders.map(girder => Delivery(job, girder))
+  deliveries = List.filled_by(job.girders.size, i => Delivery(job, i + 1))
   centers.filter_map(center => {
-    if not lift.footing_faults(job, center).is_empty() { return none }
-    usages = deliveries.map(delivery => least_usage(job, center, delivery))
+    if not lift.lasting_faults(job, center).is_empty() { return none }
+    in_the_way = lift.first_on_footprint(job.girders, job.crane, center)
+    usages = deliveries.map(delivery => {
+      if in_the_way is some(landing) and landing.step <= delivery.step { return none }
+      least_usage(job, center, delivery)
+    })
+
     if usages.all(usage => usage is none) { return none }
     Spot { center, usages }
   })
@@ -93,7 +99,7 @@ fn try_spots(job: Job, centers: [Point]) -> List<Spot> {
 
 // This makes the same checks as `lift.check`, but skips the slow sweep whenever it can.
 fn least_usage(job: Job, stand: Point, delivery: Delivery) -> Usage? {
-  Delivery { girder, trucks } = delivery
+  Delivery { girder, trucks, .. } = delivery
 
   // On a long bridge, most girders are out of reach.
   farthest = (try job.crane.chart.rows.last()).reach

@@ -3,7 +3,7 @@ import ./additions
 import ./chart { Row }
 import ./draws
 import ./example
-import ./fixtures { at, east_girder, open_field, south_truck }
+import ./fixtures { at, creek_first, east_girder, open_field, south_truck, with_heavy_creek }
 import ./job { Position }
 import ./schedule { Schedule }
 import ./units { Feet }
@@ -24,6 +24,12 @@ test "two positions set the whole example, and the schedule agrees" {
 
   positions = List.filled_by(2, id => Position { id, name: "P", center: proposal.centers[id] })
   expect Schedule(Job { ..example.alder_creek, positions }).lifted_count() == 12
+}
+
+test "heavy creek girders are only all set if they go before the end spans" {
+  (girders, expected) = each((example.alder_creek.girders, (2, 10)), (creek_first, (3, 12)))
+  proposal = search(with_heavy_creek(girders))
+  expect (proposal.centers.size, proposal.lifted_count) == expected
 }
 
 test "a girder that nothing can lift doesn't stop the others" {
@@ -69,11 +75,12 @@ test "a plan that works is kept when the search runs out of steps before it find
 test "the survey's shortcuts give the same answers as the full check" (east: i8, north: i8) {
   stand = Vector { east: F64(east), north: F64(north) }.snapped()
   var job = copy example.alder_creek
+  job.girders = each(example.alder_creek.girders, creek_first)
   job.girders[7].truck = 2
   job.trucks[1].center.east = each(92, 80)  // At 80, it's only on firm ground with a short girder.
-  expected = job.girders.map(girder => {
-    trucks = job.trucks.filter(truck => girder.may_come_from(truck))
-    lifts = trucks.map(truck => lift.check(job, stand, truck, girder))
+  expected = List.filled_by(job.girders.size, i => {
+    trucks = job.trucks.filter(truck => job.girders[i].may_come_from(truck))
+    lifts = trucks.map(truck => lift.check(job, stand, truck, i + 1))
     lifts.filter(one => one.passes()).filter_map(one => one.rating.usage()).min()
   })
 

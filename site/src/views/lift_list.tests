@@ -1,5 +1,8 @@
 import test_tabs { css, open_tab, wait }
-import ./steps { choose, enter, verdict }
+import ../rules/example { alder_creek }
+import ../rules/fixtures { at, creek_first, in_west_span }
+import ../rules/job { Job }
+import ./steps { choose, enter, open_with, verdict }
 
 with test_tabs
 
@@ -54,4 +57,29 @@ test "a truck near a bank brings only the girders that keep its tail out of the 
     choose(tab, "Girder {name}")
     expect tab.has_text(css(".findings h2"), "{name} from position C, off T2")
   }
+}
+
+test "the crane can't stand at a position only if that's so at every step" {
+  var plan = in_west_span()
+  plan.positions[1].center = at(-110, 0)  // It's too far from the creek to set anything.
+  tab = open_with(plan)
+  expect tab.texts(css(".tone-2 > p"))
+    == ["The crane can't stand here: it's where G1 lands, at step 1."]
+  expect tab.count(css(".blocked")) == 1
+
+  later = open_with(Job { ..plan, girders: creek_first })
+  expect later.texts(css(".tone-2 > p")) == ["No girder is set from here."]
+  expect later.count(css(".blocked")) == 0
+}
+
+test "the crane sets girders from where a later one lands, and then can't set that one" {
+  var plan = Job { ..alder_creek, girders: creek_first }
+  plan.positions[1].center = at(-50, -24)
+  (plan.trucks[0].center, plan.trucks[0].azimuth) = (at(-92, -62), 270)
+  for i in 0..4 { plan.girders[i].position = 2 }
+  tab = open_with(plan)
+  expect tab.texts(css(".tone-2 .lift-row :is(b, .usage)")).join(" ")
+    == "G5 77.0% G6 63.3% G7 63.3%"
+  expect tab.texts(css(".unliftable .lift-row b")) == ["G8"]
+  expect tab.has_text(css(".reason"), "The crane stands where G8 lands, at step 4.")
 }

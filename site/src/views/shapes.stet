@@ -99,7 +99,7 @@ pub view GirderLabel(girder: Girder, beam: Segment, pixel: F64) {
 
 pub view PositionShape(whole: Job, position: Position) {
   footprint = whole.crane.footprint
-  can_stand = lift.footing_faults(whole, position.center).is_empty()
+  can_stand = lift.lasting_faults(whole, position.center).is_empty()
   center = Vector.of(position.center)
 
   <g class="position {words.tone(position)}" class.blocked={not can_stand}>

@@ -1,7 +1,7 @@
 // How numbers and findings are worded, on the screen and on the sheets alike.
 import ../rules/crane { Crane, Rating, Usage }
 import ../rules/job { Girder, Job, Position }
-import ../rules/lift { Fault, Lift }
+import ../rules/lift { Fault, Landing, Lift }
 import ../rules/schedule { Schedule, Unliftable }
 import ../rules/units { Feet }
 
@@ -47,7 +47,7 @@ fn faults(rig: Crane, one: Lift) -> Text {
 fn fault(rig: Crane, one: Lift, found: Fault) -> Text {
   match found {
     :stands_near(hazard) => "The crane stands too near {hazard.name}."
-    :stands_on_bridge(girder) => "The crane stands where {girder} lands."
+    :stands_on_bridge(landing) => "The crane stands {place_of(landing)}."
     :stands_on_truck => "The crane stands on {one.truck.name}."
     :truck_stands_near(hazard) => "{one.truck.name} stands too near {hazard.name}."
     :fails_chart => chart_fault(rig, one)
@@ -55,6 +55,8 @@ fn fault(rig: Crane, one: Lift, found: Fault) -> Text {
     :fouls_line(line) => "The girder or boom comes within {feet(line.margin)} of {line.name}."
   }
 }
+
+fn place_of(landing: Landing) -> Text { "where {landing.girder} lands, at step {landing.step}" }
 
 fn chart_fault(rig: Crane, one: Lift) -> Text {
   first_row = rig.chart.rows.first() else return "The load chart is empty."
@@ -92,9 +94,9 @@ pub fn verdict(plan: Schedule) -> Text {
 }
 
 pub fn why_idle(whole: Job, position: Position) -> Text {
-  match lift.footing_faults(whole, position.center).first() {
+  match lift.lasting_faults(whole, position.center).first() {
     some(:stands_near(hazard)) => "The crane can't stand here: it's too near {hazard.name}."
-    some(:stands_on_bridge(girder)) => "The crane can't stand here: it's where {girder} lands."
+    some(:stands_on_bridge(landing)) => "The crane can't stand here: it's {place_of(landing)}."
     else => "No girder is set from here."
   }
 }
