@@ -14,6 +14,7 @@ pub type Fault =
   | stands_on_bridge(Landing)
   | stands_on_truck
   | truck_stands_near(Hazard)
+  | truck_stands_on_bridge(Landing)
   | fails_chart
   | strikes_crane
   | fouls_line(Hazard)
@@ -77,6 +78,14 @@ spec fn is_on_firm_ground(job: Job, truck: Truck, girder: Girder) -> Bool {
   }
 }
 
+// The whole truck, under this girder, keeps clear of the girder of every earlier step.
+spec fn is_off_the_bridge(job: Job, truck: Truck, girder: Girder, step: Int) -> Bool {
+  every i, earlier in job.girders {
+    room = truck_width / 2.0 + F64(earlier.width) / 2.0
+    i + 1 >= step or not earlier.seated().comes_within(room, truck.centerline(girder.length))
+  }
+}
+
 spec fn misses_every_line(job: Job, girder: Girder, sweep: Sweep) -> Bool {
   every hazard in job.hazards {
     if hazard.kind == :overhead_line {
@@ -91,6 +100,7 @@ pub spec fn is_clear(job: Job, lift: Lift) -> Bool {
   to_truck = lift.truck.centerline(lift.girder.length).distance_to(Vector.of(lift.stand))
   can_stand(job, lift.stand, lift.step)
     and is_on_firm_ground(job, lift.truck, lift.girder)
+    and is_off_the_bridge(job, lift.truck, lift.girder, lift.step)
     and not (to_truck < radius + truck_width / 2.0)
     and lift.sweep.clears_crane(F64(lift.girder.width), radius)
     and misses_every_line(job, lift.girder, lift.sweep)
@@ -127,7 +137,7 @@ pub fn check(job: Job, stand: Point, truck: Truck, step: Int) -> Lift {
     route(job, stand, truck, girder)
   }
 
-  var faults = footing_faults(job, stand, step) + truck_faults(job, truck, girder)
+  var faults = footing_faults(job, stand, step) + truck_faults(job, truck, step)
   if not rating.passes { faults.push(:fails_chart) }
   Lift { step, girder, truck, stand, rating, sweep, faults: faults + on_the_way }
 }
@@ -179,17 +189,28 @@ pub fn first_on_footprint(girders: [Girder], crane: Crane, stand: Point) -> Land
   Landing { girder: girders[at].name, step: at + 1 }
 }
 
-// What keeps the truck from standing where it is with this girder, wherever the crane is.
-pub fn truck_faults(job: Job, truck: Truck, girder: Girder) -> List<Fault> {
-  claim result.is_empty() == is_on_firm_ground(job, truck, girder)
+// What keeps the truck from standing where it is with this step's girder, wherever the crane is.
+pub fn truck_faults(job: Job, truck: Truck, step: Int) -> List<Fault> {
+  require 1 <= step <= job.girders.size
+  spec load = job.girders[step - 1]
+  claim result.is_empty()
+    == (is_on_firm_ground(job, truck, load) and is_off_the_bridge(job, truck, load, step))
 
-  centerline = truck.centerline(girder.length)
+  centerline = truck.centerline(job.girder_at(step).length)
   var faults = List<Fault>()
   for hazard in job.hazards {
     room = truck_width / 2.0 + F64(hazard.margin)
     if hazard.kind.is_area and hazard.comes_within(room, centerline) {
       faults.push(:truck_stands_near(hazard))
     }
+  }
+
+  in_the_way = job.girders[..step - 1].find_where(earlier => {
+    earlier.seated().comes_within(truck_width / 2.0 + F64(earlier.width) / 2.0, centerline)
+  })
+
+  if in_the_way is some(at) {
+    faults.push(:truck_stands_on_bridge(Landing { girder: job.girders[at].name, step: at + 1 }))
   }
 
   faults

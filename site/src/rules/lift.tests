@@ -4,6 +4,7 @@ import ./draws
 import ./fixtures { at, east_girder, open_field, small_crane, south_truck }
 import ./job { HazardKind }
 import ./plain { Swing }
+import ./units { Degrees }
 
 fn lift_among(hazards: List<Hazard>) -> Lift {
   check(Job { ..open_field, hazards }, at(0, 0), south_truck, 1)
@@ -67,7 +68,7 @@ test "a truck keeps the setback at its tail, its bumper and its side, but may st
   for kind in HazardKind.all {
     clear = Hazard { id: 1, name: "H", kind, points, margin: 5.7 }
     near = Hazard { ..clear, id: 2, margin: 5.8 }
-    faults = truck_faults(Job { ..open_field, hazards: [clear, near] }, south_truck, east_girder)
+    faults = truck_faults(Job { ..open_field, hazards: [clear, near] }, south_truck, 1)
     expect faults == if kind == :overhead_line { [] } else { [:truck_stands_near(near)] }
   }
 }
@@ -101,6 +102,21 @@ test "the crane may stand where a later girder lands, but not its own or an earl
   }
 
   expect lasting_faults(job, at(0, 0)) == []
+}
+
+// The truck's centerline ends at (50, -30). Its 4.25 ft and half of G2's width come to 5.75 ft.
+test "a truck keeps clear of an earlier girder's full width, but not of its own or a later one" {
+  (center, azimuth, is_in_the_way) = each(
+    (at(0, -35.7), Degrees(90), true),
+    (at(0, -35.8), Degrees(90), false),
+    (at(55.7, -30), Degrees(0), true),
+    (at(55.8, -30), Degrees(0), false),
+  )
+  beside = Girder { ..east_girder, id: 2, name: "G2", width: 3, center, azimuth }
+  job = Job { ..open_field, girders: [Girder { ..east_girder, length: 10 }, beside, beside] }
+  for step in 1..=2 { expect truck_faults(job, south_truck, step) == [] }
+  fault = Fault.truck_stands_on_bridge(Landing { girder: "G2", step: 2 })
+  expect truck_faults(job, south_truck, 3) == if is_in_the_way { [fault] } else { [] }
 }
 
 test "a girder that clears the crane at both ends can still strike it on the way" {
@@ -157,6 +173,19 @@ test "on any site, a truck has one fault for each area that the model finds it n
         to_spare = plain.gap_from_truck(truck, job.girders[i], hazard) - F64(hazard.margin)
         expect found <= 1 and agrees(found == 1, to_spare)
       }
+    }
+  }
+}
+
+test "on any site, a truck's fault names the earliest girder that the model finds" (seed: u32) {
+  var rng = random.new(seed)
+  job = draws.site(edit rng)
+  for truck in job.trucks {
+    for step in 1..=3 {
+      Lift { girder, faults, .. } = check(job, job.positions[0].center, truck, step)
+      named = faults.filter_map(it => if it is :truck_stands_on_bridge(at) { at } else { none })
+      earlier = job.girders[..step - 1]
+      expect_earliest(named, earlier, it => plain.gap_from_truck_to_girder(truck, girder, it))
     }
   }
 }

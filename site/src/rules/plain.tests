@@ -81,6 +81,12 @@ pub fn gap_from_truck(truck: Truck, load: Girder, area: Hazard) -> F64 {
   gap - 4.25
 }
 
+pub fn gap_from_truck_to_girder(truck: Truck, load: Girder, girder: Girder) -> F64 {
+  (half_load, half) = (F64(load.length) / 2.0, F64(girder.length) / 2.0)
+  body = lying(truck.center, truck.azimuth, half_load, half_load + 20.0)
+  between(body, lying(girder.center, girder.azimuth, half, half)) - 4.25 - F64(girder.width) / 2.0
+}
+
 fn lying(center: Point, azimuth: Azimuth, behind: F64, in_front: F64) -> Rod {
   (middle, heading) = (place(center), F64(azimuth))
   Rod { a: ahead(middle, heading, -behind), b: ahead(middle, heading, in_front) }

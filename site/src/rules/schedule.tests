@@ -12,7 +12,7 @@ import ./units { Coordinate, Feet }
 const two_positions = Job {
   ..open_field,
   girders: [
-    east_girder,
+    Girder { ..east_girder, length: 40 },  // At its full length, it would land on the truck.
     Girder { ..east_girder, id: 2, name: "G2", center: at(-45, 0) },
     Girder { ..east_girder, id: 3, name: "G3", center: at(70, 0) },
   ],
@@ -116,6 +116,18 @@ test "on any site, no girder is set from a truck that's on soft ground" (seed: u
   for one in Schedule(job).groups.flat_map(group => group.lifts) {
     for hazard in job.hazards.filter(it => it.kind != :overhead_line) {
       expect plain.gap_from_truck(one.truck, one.girder, hazard) > F64(hazard.margin) - 1e-6
+    }
+  }
+}
+
+test "on any site, no girder is set with the crane or its truck on an earlier one" (seed: u32) {
+  var rng = random.new(seed)
+  job = draws.site(edit rng)
+  for one in Schedule(job).groups.flat_map(group => group.lifts) {
+    for earlier in job.girders {
+      if earlier == one.girder { break }
+      expect plain.gap_to_girder(one.stand, earlier) > F64(job.crane.footprint) - 1e-6
+      expect plain.gap_from_truck_to_girder(one.truck, one.girder, earlier) > -1e-6
     }
   }
 }

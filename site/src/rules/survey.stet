@@ -70,13 +70,13 @@ pub fn Grid.survey_row(self, job: Job, row: Int) -> List<Spot> {
   try_spots(job, centers)
 }
 
-// A girder, and the trucks that may bring it and are on firm ground when they do.
+// A girder, and the trucks that may bring it and have room to stand when they do.
 data Delivery { step: Int, girder: Girder, trucks: List<Truck> }
 
 fn Delivery.new(job: Job, step: Int) -> Delivery {
   girder = job.girder_at(step)
   trucks = job.trucks.filter(truck => {
-    girder.may_come_from(truck) and lift.truck_faults(job, truck, girder).is_empty()
+    girder.may_come_from(truck) and lift.truck_faults(job, truck, step).is_empty()
   })
 
   Delivery { step, girder, trucks }

@@ -56,7 +56,7 @@ test "a plan that works is kept when the search runs out of steps before it find
   for id in 0..10 {
     north = Feet(300) * id
     job.positions.push(Position { id, name: "P", center: at(0, north) })
-    job.trucks.push(Truck { ..south_truck, id, center: at(0, north - 30) })
+    job.trucks.push(Truck { ..south_truck, id, center: at(0, north - 30), azimuth: 270 })
     for i in 0..5 {
       job.girders.push(Girder { ..east_girder, id: id * 5 + i, center: at(40, north) })
     }
@@ -77,7 +77,9 @@ test "the survey's shortcuts give the same answers as the full check" (east: i8,
   var job = copy example.alder_creek
   job.girders = each(example.alder_creek.girders, creek_first)
   job.girders[7].truck = 2
-  job.trucks[1].center.east = each(92, 80)  // At 80, it's only on firm ground with a short girder.
+
+  // The second is only on firm ground with a short girder, and the third is in the east span.
+  job.trucks[1].center = each(at(92, -86), at(80, -86), at(130, 0))
   expected = List.filled_by(job.girders.size, i => {
     trucks = job.trucks.filter(truck => job.girders[i].may_come_from(truck))
     lifts = trucks.map(truck => lift.check(job, stand, truck, i + 1))

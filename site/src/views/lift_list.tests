@@ -83,3 +83,14 @@ test "the crane sets girders from where a later one lands, and then can't set th
   expect tab.texts(css(".unliftable .lift-row b")) == ["G8"]
   expect tab.has_text(css(".reason"), "The crane stands where G8 lands, at step 4.")
 }
+
+test "a truck in a span brings girders until one lands on it" {
+  var plan = copy alder_creek
+  (plan.trucks[1].center, plan.trucks[1].azimuth) = (at(110, 0), 90)
+  tab = open_with(plan)
+  expect tab.texts(css(".tone-4 .lift-row :is(b, .usage)")).join(" ") == "G9 45.8% G10 37.0%"
+  expect tab.texts(css(".unliftable .lift-row b")) == ["G5", "G11", "G12"]
+  choose(tab, "Girder G12")
+  tab.type("Comes on", "T2")
+  expect tab.texts(css(".reason"))[2] == "From D, off T2: T2 stands where G10 lands, at step 10."
+}

@@ -50,6 +50,7 @@ fn fault(rig: Crane, one: Lift, found: Fault) -> Text {
     :stands_on_bridge(landing) => "The crane stands {place_of(landing)}."
     :stands_on_truck => "The crane stands on {one.truck.name}."
     :truck_stands_near(hazard) => "{one.truck.name} stands too near {hazard.name}."
+    :truck_stands_on_bridge(landing) => "{one.truck.name} stands {place_of(landing)}."
     :fails_chart => chart_fault(rig, one)
     :strikes_crane => "The girder passes over the crane's footprint."
     :fouls_line(line) => "The girder or boom comes within {feet(line.margin)} of {line.name}."
