@@ -23,7 +23,7 @@ test "a job is built from an empty site, through to its sheets" {
   enter(tab, "North (ft)", "-80")
   wait(2s)
   tab.click("Try it")
-  expect verdict(tab) == "4 of 4 girders set from 1 position"
+  expect verdict(tab) == "4 of 4 girders set from 1 position, in 1 setup"
   tab.click("Sheets")
   expect tab.texts(css(".lift-sheet h2")) == ["Summary", "Crane position A"]
 }
@@ -40,10 +40,10 @@ test "a downloaded job opens in another browser, and a damaged one doesn't" {
   theirs.add_file("cut.json", "application/json", sent.body[..500])
   theirs.type(css("input[type=file]"), "cut.json")
   expect theirs.is_visible("That file isn't a job that this page can read.")
-  expect verdict(theirs) == "11 of 12 girders set from 4 positions"
+  expect verdict(theirs) == "11 of 12 girders set from 4 positions, in 4 setups"
   theirs.add_file("whole.json", "application/json", sent.body)
   theirs.type(css("input[type=file]"), "whole.json")
-  expect verdict(theirs) == "11 of 11 girders set from 4 positions"
+  expect verdict(theirs) == "11 of 11 girders set from 4 positions, in 4 setups"
 }
 
 test "someone's own work is only replaced once they agree" {

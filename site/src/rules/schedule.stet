@@ -2,6 +2,7 @@
 import ./crane { Usage }
 import ./job { Girder, Job, Position, Truck }
 import ./lift { Lift, check, is_clear, is_rated_by, is_within_chart }
+import ./setups { Place, setups_in }
 
 pub data Attempt { position: Position, lift: Lift }
 pub data Group { position: Position, lifts: List<Lift> }
@@ -10,7 +11,11 @@ pub data Group { position: Position, lifts: List<Lift> }
 pub data Unliftable { step: Int, girder: Girder, attempts: List<Attempt> }
 
 // Only this file can make one, so every Schedule on the page keeps the claims of `Schedule.new`.
-pub type Schedule { pub readonly groups: List<Group>, pub readonly unliftable: List<Unliftable> }
+pub type Schedule {
+  pub readonly groups: List<Group>,
+  pub readonly unliftable: List<Unliftable>,
+  places: List<Place>,  // For each step, the group that has its lift.
+}
 
 spec fn times_listed(groups: [Group], unliftable: [Unliftable], girder: Girder) -> Int {
   groups.sum(group => group.lifts.count(lift => lift.girder == girder))
@@ -82,8 +87,17 @@ pub fn Schedule.new(job: Job) -> Schedule {
     job.girders.get(entry.step - 1) == entry.girder and not can_be_lifted(job, entry.step)
   }
 
+  // Each girder is listed at its own step.
+  claim result.places.size == job.girders.size
+  claim every i, place in result.places {
+    match place {
+      some(at) => at < result.groups.size and result.groups[at].lifts.any(it => it.step == i + 1)
+      none => result.unliftable.any(it => it.step == i + 1)
+    }
+  }
+
   var groups = job.positions.map(position => Group { position, lifts: [] })
-  var unliftable = List<Unliftable>()
+  var unliftable = List<Unliftable>(), places = List<Place>()
   for done, girder in job.girders {
     // The girders before this one are listed, and no others are.
     invariant every listed: Girder {
@@ -97,12 +111,14 @@ pub fn Schedule.new(job: Job) -> Schedule {
       prove is_sound(job, best.position, best.lift)
       place = job.positions.find(best.position) else panic("an attempt is at one of the positions")
       groups[place].lifts.push(best.lift)
+      places.push(place)
     } else {
       unliftable.push(Unliftable { step: done + 1, girder, attempts: attempts.sorted_by(rank) })
+      places.push(none)
     }
   }
 
-  Schedule { groups, unliftable }
+  Schedule { groups, unliftable, places }
 }
 
 fn attempts_at(job: Job, step: Int) -> List<Attempt> {
@@ -173,6 +189,12 @@ pub fn Schedule.used_groups(self) -> List<Group> {
 }
 
 pub fn Schedule.lifted_count(self) -> Int { @groups.sum(group => group.lifts.size) }
+
+pub fn Schedule.setup_count(self) -> Int {
+  claim result == setups_in(@places, @places.size)
+
+  setups.running_count(@places).last() else 0
+}
 
 // How a girder is set, or for one that can't be, the attempt that came nearest.
 pub fn Schedule.attempt_for(self, girder_id: Int) -> Attempt? {

@@ -67,6 +67,18 @@ test "a girder that's tied to a position is set from there or not at all" {
   expect summary(job) == "A[] B[G2] unliftable[G1 G3]"
 }
 
+test "coming back to a position is another setup, but an unliftable girder breaks no run" {
+  [from_a, from_b, too_far] = two_positions.girders else panic("there are three")
+  (girders, expected) = each(
+    ([from_a, from_a, from_a].list(), 1),
+    ([from_a, from_b, from_a].list(), 3),
+    ([too_far, from_a, too_far, from_a, too_far].list(), 1),
+    ([too_far].list(), 0),
+  )
+  short = girders.map(girder => Girder { ..girder, length: 40 })
+  expect Schedule(Job { ..two_positions, girders: short }).setup_count() == expected
+}
+
 test "a girder comes from the best truck, unless it's tied to one" {
   var job = copy two_positions
   job.trucks.insert(0, Truck { ..south_truck, id: 2, name: "T2", center: at(0, -48) })

@@ -14,12 +14,16 @@ test "the rigging, the hook block and the limit count against every lift" {
   tab = open_crane()
   enter(tab, "Rigging (lb)", "15900")
   expect tab.texts(in_row("70.0 ft", css(".heaviest"))) == ["68,600 lb"]
-  expect verdict(tab) == "11 of 12 girders set from 4 positions"
+  expect verdict(tab) == "11 of 12 girders set from 4 positions, in 4 setups"
   enter(tab, "Hook block (lb)", "2801")
-  expect verdict(tab) == "9 of 12 girders set from 3 positions"
+  expect verdict(tab) == "9 of 12 girders set from 3 positions, in 3 setups"
   enter(tab, "Limit (% of chart)", "91")
-  expect verdict(tab) == "11 of 12 girders set from 4 positions"
+  expect verdict(tab) == "11 of 12 girders set from 4 positions, in 4 setups"
+
+  // A and D are 24.5 ft from the last girder of their span, and 51.5 ft from its first.
   enter(tab, "Footprint radius (ft)", "30")
+  expect verdict(tab) == "6 of 12 girders set from 2 positions, in 2 setups"
+  enter(tab, "Footprint radius (ft)", "50")
   expect verdict(tab) == "No girder can be set"
 }
 
@@ -53,15 +57,15 @@ test "rows can be added, replaced, changed and removed" {
   enter(tab, "New reach (ft)", "75")
   expect tab.is_disabled("Undo")
   enter(tab, "Its capacity (lb)", "88,000")
-  expect verdict(tab) == "12 of 12 girders set from 4 positions"
+  expect verdict(tab) == "12 of 12 girders set from 4 positions, in 4 setups"
   tab.type("New reach (ft)", "75")
   tab.type("Its capacity (lb)", "82000")
   tab.click("Replace row")
-  expect verdict(tab) == "11 of 12 girders set from 4 positions"
+  expect verdict(tab) == "11 of 12 girders set from 4 positions, in 4 setups"
   enter(tab, "Capacity at 75.0 ft", "83000")
-  expect verdict(tab) == "12 of 12 girders set from 4 positions"
+  expect verdict(tab) == "12 of 12 girders set from 4 positions, in 4 setups"
   tab.click(in_row("75.0 ft", "Remove this row"))
-  expect verdict(tab) == "11 of 12 girders set from 4 positions"
+  expect verdict(tab) == "11 of 12 girders set from 4 positions, in 4 setups"
 }
 
 test "a pasted chart replaces the old one, unless a line is wrong" {
@@ -73,7 +77,7 @@ test "a pasted chart replaces the old one, unless a line is wrong" {
   tab.type("Rows", "20\t200,000\n50\t100,000")
   tab.click("Replace the chart")
   expect tab.texts(css(".heaviest")) == ["174,000 lb", "84,000 lb"]
-  expect verdict(tab) == "6 of 12 girders set from 2 positions"
+  expect verdict(tab) == "6 of 12 girders set from 2 positions, in 2 setups"
 }
 
 test "a chart in other units is refused, and the old one is kept" {

@@ -15,11 +15,11 @@ test "the suggested positions set every girder, even one that was tied, and Undo
   expect tab.texts(css(".fewest b, .fewest span"))
     == ["2 positions might do", "for 12 of 12 girders, at up to 77.0% of the chart."]
   tab.click("Try it")
-  expect verdict(tab) == "12 of 12 girders set from 2 positions"
+  expect verdict(tab) == "12 of 12 girders set from 2 positions, in 2 setups"
   wait(2s)
   expect tab.is_disabled("On the plan")
   tab.click("Undo")
-  expect verdict(tab) == "11 of 12 girders set from 4 positions"
+  expect verdict(tab) == "11 of 12 girders set from 4 positions, in 4 setups"
 }
 
 // Without T2, the east span is out of reach of the truck that's left.
@@ -58,7 +58,7 @@ test "five positions set a bridge of ten spans" {
   expect tab.texts(css(".fewest p"))
     == ["5 positions might do for 40 of 40 girders, at up to 77.0% of the chart."]
   tab.click("Try it")
-  expect verdict(tab) == "40 of 40 girders set from 5 positions"
+  expect verdict(tab) == "40 of 40 girders set from 5 positions, in 5 setups"
 }
 
 test "the search says so when it's coarser, whether or not it finds anything" {

@@ -13,7 +13,7 @@ test "a girder passes at the limit, and fails one pound over it" {
   tab = open_tab("/")
   choose(tab, "Girder G5")
   enter(tab, "Weight (lb)", "66900")
-  expect verdict(tab) == "12 of 12 girders set from 4 positions"
+  expect verdict(tab) == "12 of 12 girders set from 4 positions, in 4 setups"
   enter(tab, "Weight (lb)", "66,901")
   expect tab.texts(css(".outcome"))
     == ["At 73.3 ft the load is 90.1% of the chart, over the 90% limit."]
@@ -95,7 +95,7 @@ test "a line's clearance and poles can be changed, and the line removed" {
     "-330.0,-34.0 -45.0,-30.0 80.0"
   )
   tab.click("Remove")
-  expect verdict(tab) == "11 of 12 girders set from 4 positions"
+  expect verdict(tab) == "11 of 12 girders set from 4 positions, in 4 setups"
 }
 
 test "a line can be given another pole without a pointer" {

@@ -3,7 +3,7 @@ import ./steps { choose, click_at, point_to, saved_job, start_drag, verdict }
 
 with test_tabs
 
-const as_given = "11 of 12 girders set from 4 positions"
+const as_given = "11 of 12 girders set from 4 positions, in 4 setups"
 
 test "a crane that's dragged onto the bank is refused at once, and one Undo brings it back" {
   tab = open_tab("/")
@@ -11,7 +11,7 @@ test "a crane that's dragged onto the bank is refused at once, and one Undo brin
   expect tab.is_visible("The crane can't stand here: it's too near East bank.")
   point_to(tab, 35.0, -50.0)
   tab.pointer_up()
-  expect verdict(tab) == "11 of 12 girders set from 3 positions"
+  expect verdict(tab) == "11 of 12 girders set from 3 positions, in 3 setups"
   tab.click("Undo")
   expect verdict(tab) == as_given and tab.is_disabled("Undo")
   tab.click("Redo")
@@ -66,7 +66,7 @@ test "the arrow keys nudge a position until the last girder is in reach, and Del
 
   expect verdict(tab) == as_given
   tab.press("right")
-  expect verdict(tab) == "12 of 12 girders set from 4 positions"
+  expect verdict(tab) == "12 of 12 girders set from 4 positions, in 4 setups"
   tab.press("delete")
   expect tab.texts(css("#plan .tag")) == ["A", "C", "D"]
 }

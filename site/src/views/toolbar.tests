@@ -46,7 +46,7 @@ test "everything can be placed without a pointer" {
   tab.click("Put it in the middle")
   enter(tab, "East (ft)", "0")
   enter(tab, "North (ft)", "0")
-  expect verdict(tab) == "1 of 1 girder set from 1 position"
+  expect verdict(tab) == "1 of 1 girder set from 1 position, in 1 setup"
   for (tool, name) in [
     ("Truck", "T2"), ("Water", "Water 1"), ("Overhead line", "Overhead line 1"),
   ] {

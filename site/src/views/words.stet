@@ -91,7 +91,9 @@ pub fn verdict(plan: Schedule) -> Text {
   total = lifted + plan.unliftable.size
   if total == 0 { return "No girders yet" }
   if lifted == 0 { return "No girder can be set" }
-  "{lifted} of {total.with_noun("girder")} set from {plan.used_groups().size.with_noun("position")}"
+  positions = plan.used_groups().size.with_noun("position")
+  setups = plan.setup_count().with_noun("setup")
+  "{lifted} of {total.with_noun("girder")} set from {positions}, in {setups}"
 }
 
 pub fn why_idle(whole: Job, position: Position) -> Text {
