@@ -64,6 +64,9 @@ test "every screen fits a phone" {
     tab.click(screen)
     expect not tab.overflows_horizontally(css("html"))
   }
+
+  for target in ["Plan", "In order", "Tick G1"] { tab.click(target) }
+  expect not tab.overflows_horizontally(css("html"))
 }
 
 test "after random use, every girder on the plan is still listed once" {

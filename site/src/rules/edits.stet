@@ -1,4 +1,4 @@
-// Moving, reshaping and removing the things on the plan.
+// Moving, reshaping, reordering and removing the things on the plan.
 import ./geometry { Vector, plan_edge }
 import ./job { Job }
 import ./point { Point }
@@ -97,6 +97,23 @@ fn aim(edit plan: Job, item: Item, target: Vector) {
 // It's in whole degrees, so that a hand can find a right angle.
 fn azimuth_to(from: Point, target: Vector) -> Azimuth {
   Degrees(Vector.of(from).angle_to(target).to_degrees().round().to_int_clamped().floor_mod(360))
+}
+
+// Gives the girders that have these ids the steps from `step` on.
+pub fn reorder(edit plan: Job, ids: Set<Int>, step: Int) {
+  require 1 <= step <= plan.girders.count(it => not ids.has(it.id)) + 1
+  spec chosen = (old plan.girders).filter(it => ids.has(it.id))
+
+  // No girder is lost, repeated or changed, and those that move keep their order, as do the others.
+  claim is_permutation(plan.girders, old plan.girders)
+  claim plan.girders[step - 1..step - 1 + chosen.size] == chosen
+  claim plan.girders[..step - 1] + plan.girders[step - 1 + chosen.size..]
+    == (old plan.girders).filter(it => not ids.has(it.id))
+  claim plan == Job { ..old plan, girders: plan.girders }
+
+  moved = plan.girders.filter(it => ids.has(it.id))
+  others = plan.girders.filter(it => not ids.has(it.id))
+  plan.girders = others[..step - 1].list() + moved + others[step - 1..].list()
 }
 
 // A girder that was tied to the removed truck or position may then use any.

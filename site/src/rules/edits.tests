@@ -1,5 +1,5 @@
-import ./fixtures { at, open_field }
-import ./job { Hazard, Position }
+import ./fixtures { at, east_girder, open_field }
+import ./job { Girder, Hazard, Position }
 
 // Everything has the id 1, so an edit that confuses two kinds will show.
 const one_of_each = Job {
@@ -76,4 +76,12 @@ test "however far a hazard is pulled, its points all move alike" (
   moved = plan.hazards[0].points
   expect moved[0].east - from.east == moved[1].east - to.east
   expect moved[0].north - from.north == moved[1].north - to.north
+}
+
+test "girders that move together keep their order, as do the others" {
+  (step, expected) = each((1, [2, 4, 1, 3, 5]), (3, [1, 3, 2, 4, 5]), (4, [1, 3, 5, 2, 4]))
+  var plan = copy one_of_each
+  plan.girders = List.filled_by(5, i => Girder { ..east_girder, id: i + 1 })
+  reorder(edit plan, Set.of([4, 2]), step)
+  expect plan.girders.map(it => it.id) == expected
 }

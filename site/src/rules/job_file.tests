@@ -29,6 +29,7 @@ type Step =
   | add_span(Span)
   | try_positions([Point; 2])
   | pull(Item, Grip, Point)
+  | reorder(ids: [u8; 3], step: u8)
   | remove(Item)
   | remove_corner(hazard_id: u8, corner: u8)
 
@@ -44,6 +45,14 @@ test "after any edits, the job still reads back" (steps: [Step; 8]) {
       :add_span(span) => additions.add_span(edit plan, span)
       :try_positions(centers) => additions.replace_positions(edit plan, centers)
       :pull(item, grip, offset) => edits.pull(edit plan, item, grip, Vector.of(offset))
+      :reorder(ids, at) => {
+        moved = Set.of(ids.map(id => Int(id)))
+        edits.reorder(
+          edit plan,
+          moved,
+          min(Int(at), plan.girders.count(it => not moved.has(it.id))) + 1,
+        )
+      }
       :remove(item) => edits.remove(edit plan, item)
       :remove_corner(id, corner) => edits.remove_corner(edit plan, id, corner)
     }

@@ -196,6 +196,27 @@ pub fn Schedule.setup_count(self) -> Int {
   setups.running_count(@places).last() else 0
 }
 
+// `set` is none if the girder is unliftable. `begins_setup` has the number of a setup that starts
+// with this lift.
+pub data Step { number: Int, girder: Girder, set: Attempt?, begins_setup: Int? }
+
+// The whole sequence, in order.
+pub fn Schedule.steps(self) -> List<Step> {
+  counts = setups.running_count(@places)
+  List.filled_by(@places.size, i => {
+    number = i + 1
+    place = @places[i] else {
+      entry = @unliftable.first_where(it => it.step == number) else panic("it's listed at its step")
+      return Step { number, girder: entry.girder, set: none, begins_setup: none }
+    }
+
+    Group { position, lifts } = @groups[place]
+    lift = lifts.first_where(it => it.step == number) else panic("it's listed at its step")
+    begins_setup = if i == 0 or counts[i - 1] < counts[i] { counts[i] } else { none }
+    Step { number, girder: lift.girder, set: Attempt { position, lift }, begins_setup }
+  })
+}
+
 // How a girder is set, or for one that can't be, the attempt that came nearest.
 pub fn Schedule.attempt_for(self, girder_id: Int) -> Attempt? {
   // A girder that's set is shown with its own lift, from the position that it's listed under.

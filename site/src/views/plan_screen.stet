@@ -1,5 +1,6 @@
 // The main screen: the plan, with the results beside it.
 import icons
+import widgets/tabs
 import ../state/camera
 import ../state/placing
 import ../state/selection
@@ -9,10 +10,18 @@ import ./icon_button { IconButton }
 import ./inspector { Inspector }
 import ./lift_list { LiftList }
 import ./lift_panel { LiftPanel }
+import ./order_list { OrderList }
 import ./shading { ShadingKey }
 import ./site_plan { SitePlan }
 import ./toolbar { Prompt, Toolbar }
 import ./words
+
+table Listing | label: Str {
+  by_position | "By position"
+  in_order    | "In order"
+}
+
+var listing = Listing.by_position
 
 pub view PlanScreen() {
   <div class="plan-screen">
@@ -33,7 +42,7 @@ pub view PlanScreen() {
         } else {
           <Fewest/>
         }
-        <LiftList/>
+        <Lifts/>
       </div>
       if selection.item is some(item) {
         <Inspector item={item}/>
@@ -44,6 +53,25 @@ pub view PlanScreen() {
       }
     </aside>
   </div>
+}
+
+view Lifts() {
+  <tabs.Tabs
+    id="lifts"
+    class="listings"
+    aria-label="Lifts"
+    items={Listing.all}
+    selected={@listing}
+    on.select={@listing = value}
+  >
+    view label(it) { {it.label} }
+  </tabs.Tabs>
+  <tabs.Panel id="lifts" class="listed">
+    match @listing {
+      :by_position => <LiftList/>
+      :in_order => <OrderList/>
+    }
+  </tabs.Panel>
 }
 
 view ZoomButtons() {

@@ -42,3 +42,13 @@ pub fn enter(tab: BrowserTab, label: Str, text: Str) {
   tab.type(label, text)
   tab.press("enter")
 }
+
+// Moves these girders together, to an option such as "steps 1 to 4".
+pub fn move_to(tab: BrowserTab, names: [Str], steps: Str) {
+  tab.click("In order")
+  for name in names { tab.click("Tick {name}") }
+  tab.type("New step", steps)
+  tab.click("Move")
+}
+
+pub fn put_creek_first(tab: BrowserTab) { move_to(tab, ["G5", "G6", "G7", "G8"], "steps 1 to 4") }
