@@ -191,7 +191,7 @@ pub fn Schedule.used_groups(self) -> List<Group> {
 pub fn Schedule.lifted_count(self) -> Int { @groups.sum(group => group.lifts.size) }
 
 pub fn Schedule.setup_count(self) -> Int {
-  claim result == setups_in(@places, @places.size)
+  claim result == setups_in(@places)
 
   setups.running_count(@places).last() else 0
 }
