@@ -43,6 +43,14 @@ pub data Hazard is Json {
   margin: Margin,
 } where points.size >= kind.fewest_points
 
+// How each girder's position is chosen.
+pub table PositionChoice | label: Str {
+  least_of_chart | "Least of the chart"
+  fewest_setups | "Fewest setups"
+}
+
+pub PositionChoice is Json
+
 // The girders are in the order of erection, so each has one step, and there are no gaps.
 pub data Job is Json {
   title: Text,
@@ -51,6 +59,7 @@ pub data Job is Json {
   trucks: List<Truck> = [],
   hazards: List<Hazard> = [],
   positions: List<Position> = [],
+  choice: PositionChoice = :least_of_chart,
 }
 
 // Steps count from 1.

@@ -7,11 +7,18 @@ import ./point { Point }
 
 test "a saved job reads back" { expect read(json.encode(alder_creek)) == alder_creek }
 
+test "a job from before there was a choice opens in its order, by the least of the chart" {
+  older = json.encode(alder_creek).replace(`,"choice":"least_of_chart"`, "")
+  expect not older.contains("choice") and read(older) == alder_creek
+  expect read(older)?.choice == :least_of_chart
+}
+
 test "a job that breaks a rule isn't read" {
   (sound, broken) = each(
     (`"rigging":3200`, `"rigging":0`),
     (`"rigging":3200,`, ""),
     (`"reach":25.0`, `"reach":20.0`),
+    (`"least_of_chart"`, `"quickest"`),
     (`"id":12`, `"id":11`),
     (`"id":2,"name":"T2"`, `"id":1,"name":"T2"`),
     (`"id":2,"name":"B"`, `"id":1,"name":"B"`),

@@ -2,7 +2,7 @@
 import ./crane { Usage }
 import ./job { Girder, Job, Position, Truck }
 import ./lift { Lift, check, is_clear, is_rated_by, is_within_chart }
-import ./setups { Place, setups_in }
+import ./setups { Place, Shares, setups_in }
 
 pub data Attempt { position: Position, lift: Lift }
 pub data Group { position: Position, lifts: List<Lift> }
@@ -41,12 +41,30 @@ spec fn is_sound(job: Job, position: Position, lift: Lift) -> Bool {
     and (not lift.passes() or (is_within_chart(job.crane, lift) and is_clear(job, lift)))
 }
 
+spec fn can_be_set_from(job: Job, step: Int, position: Position) -> Bool {
+  1 <= step <= job.girders.size and any truck in job.trucks {
+    not breaks_a_tie(job.girders[step - 1], position, truck)
+      and check(job, position.center, truck, step).passes()
+  }
+}
+
 spec fn can_be_lifted(job: Job, step: Int) -> Bool {
-  1 <= step <= job.girders.size and any position in job.positions {
-    any truck in job.trucks {
-      not breaks_a_tie(job.girders[step - 1], position, truck)
-        and check(job, position.center, truck, step).passes()
+  any position in job.positions { can_be_set_from(job, step, position) }
+}
+
+// These places set every girder that can be set, in the job's order, and keep the ties.
+spec fn is_a_plan(job: Job, places: [Place]) -> Bool {
+  places.size == job.girders.size and every i, place in places {
+    match place {
+      some(at) => at < job.positions.size and can_be_set_from(job, i + 1, job.positions[at])
+      none => not can_be_lifted(job, i + 1)
     }
+  }
+}
+
+spec fn has_fewest_setups(job: Job, places: [Place]) -> Bool {
+  every other: List<Place> {
+    if is_a_plan(job, other) { setups_in(places) <= setups_in(other) }
   }
 }
 
@@ -54,15 +72,18 @@ spec fn uses_no_more(lift: Lift, other: Lift) -> Bool {
   lift.rating.usage() is some(mine) and other.rating.usage() is some(theirs) and mine <= theirs
 }
 
-spec fn uses_the_least(job: Job, lift: Lift) -> Bool {
-  1 <= lift.step <= job.girders.size and every position in job.positions {
-    every truck in job.trucks {
-      other = check(job, position.center, truck, lift.step)
-      if other.passes() and not breaks_a_tie(lift.girder, position, truck) {
-        uses_no_more(lift, other)
-      }
+// No truck that it may use would pass from this position with less of the chart.
+spec fn is_unbeaten_from(job: Job, lift: Lift, position: Position) -> Bool {
+  1 <= lift.step <= job.girders.size and every truck in job.trucks {
+    other = check(job, position.center, truck, lift.step)
+    if other.passes() and not breaks_a_tie(lift.girder, position, truck) {
+      uses_no_more(lift, other)
     }
   }
+}
+
+spec fn uses_the_least(job: Job, lift: Lift) -> Bool {
+  every position in job.positions { is_unbeaten_from(job, lift, position) }
 }
 
 pub fn Schedule.new(job: Job) -> Schedule {
@@ -80,8 +101,14 @@ pub fn Schedule.new(job: Job) -> Schedule {
   }
 
   claim every group in result.groups {
-    every lift in group.lifts { uses_the_least(job, lift) }
+    every lift in group.lifts { is_unbeaten_from(job, lift, group.position) }
   }
+
+  claim every group in result.groups {
+    every lift in group.lifts { job.choice != :least_of_chart or uses_the_least(job, lift) }
+  }
+
+  claim if job.choice == :fewest_setups { has_fewest_setups(job, result.places) }
 
   claim every entry in result.unliftable {
     job.girders.get(entry.step - 1) == entry.girder and not can_be_lifted(job, entry.step)
@@ -96,8 +123,14 @@ pub fn Schedule.new(job: Job) -> Schedule {
     }
   }
 
+  tried = List.filled_by(job.girders.size, i => attempts_at(job, i + 1))
+  places = match job.choice {
+    :least_of_chart => tried.map(attempts => place_of_best(job.positions, attempts))
+    :fewest_setups => setups.fewest(tried.map(attempts => shares_of(job.positions, attempts)))
+  }
+
   var groups = job.positions.map(position => Group { position, lifts: [] })
-  var unliftable = List<Unliftable>(), places = List<Place>()
+  var unliftable = List<Unliftable>()
   for done, girder in job.girders {
     // The girders before this one are listed, and no others are.
     invariant every listed: Girder {
@@ -105,20 +138,29 @@ pub fn Schedule.new(job: Job) -> Schedule {
         == job.girders[..done].count(other => other == listed)
     }
 
-    attempts = attempts_at(job, done + 1)
-    if best_of(attempts) is some(best) {
-      prove uses_the_least(job, best.lift)
-      prove is_sound(job, best.position, best.lift)
-      place = job.positions.find(best.position) else panic("an attempt is at one of the positions")
+    if places[done] is some(place) {
+      best =
+        best_from(job.positions[place], tried[done]) else panic("it was chosen since it passes")
       groups[place].lifts.push(best.lift)
-      places.push(place)
     } else {
-      unliftable.push(Unliftable { step: done + 1, girder, attempts: attempts.sorted_by(rank) })
-      places.push(none)
+      unliftable.push(Unliftable { step: done + 1, girder, attempts: tried[done].sorted_by(rank) })
     }
   }
 
   Schedule { groups, unliftable, places }
+}
+
+fn place_of_best(positions: [Position], attempts: [Attempt]) -> Place {
+  positions.find((try best_of(attempts)).position)
+    else panic("an attempt is at one of the positions")
+}
+
+fn shares_of(positions: [Position], attempts: [Attempt]) -> Shares {
+  positions.map(position => (try best_from(position, attempts)).lift.rating.usage())
+}
+
+fn best_from(position: Position, attempts: [Attempt]) -> Attempt? {
+  best_of(attempts.filter(attempt => attempt.lift.passes() and attempt.position == position))
 }
 
 fn attempts_at(job: Job, step: Int) -> List<Attempt> {

@@ -2,8 +2,9 @@ import random
 import tasks
 import ./chart { Row }
 import ./draws
+import ./example
 import ./fixtures { at, east_girder, open_field, south_truck }
-import ./job { Hazard, Truck }
+import ./job { Hazard, PositionChoice, Truck }
 import ./plain
 import ./point { Point }
 import ./units { Coordinate, Feet }
@@ -134,7 +135,7 @@ test "on any site, no girder is set from a truck that's on soft ground" (seed: u
 
 test "on any site, no girder is set with the crane or its truck on an earlier one" (seed: u32) {
   var rng = random.new(seed)
-  job = draws.site(edit rng)
+  job = Job { ..draws.site(edit rng), choice: each(PositionChoice.all) }
   for one in Schedule(job).groups.flat_map(group => group.lifts) {
     for earlier in job.girders {
       if earlier == one.girder { break }
@@ -142,6 +143,55 @@ test "on any site, no girder is set with the crane or its truck on an earlier on
       expect plain.gap_from_truck_to_girder(one.truck, one.girder, earlier) > -1e-6
     }
   }
+}
+
+// Most girders can be set from two of the example's positions, which a drawn site seldom allows.
+fn shuffled_example(edit rng: random.Rng) -> Job {
+  var job = copy example.alder_creek
+  rng.shuffle(edit job.girders)
+  job.girders.truncate(7)
+  job.girders[rng.below(7)].position = rng.between(1, 4)
+  job.girders[rng.below(7)].truck = rng.between(1, 2)
+  job.trucks.push(draws.truck(edit rng, 3, draws.spot_near(edit rng, at(-90, -60), 30)))
+  for edit position in job.positions {
+    position.center = draws.spot_near(edit rng, position.center, 6)
+  }
+
+  job
+}
+
+// The setups, the greatest share and the sum of shares.
+fn merit(lifts: [Attempt]) -> (Int, Usage, Int) {
+  moves = List.filled_by(lifts.size, i => i == 0 or lifts[i].position != lifts[i - 1].position)
+  shares = lifts.filter_map(it => it.lift.rating.usage())
+  (moves.count(has_moved => has_moved), shares.max() else 0, shares.sum(share => share.units))
+}
+
+test "no other choice of positions and trucks beats that of the fewest setups" (seed: u32) {
+  set_time_limit(120s)
+  var rng = random.new(seed)
+  job = Job { ..shuffled_example(edit rng), choice: :fewest_setups }
+  var plans: List<List<Attempt>> = [[]]
+  for i, girder in job.girders {
+    var options = List<Attempt>()
+    for position in job.positions.filter(it => (girder.position else it.id) == it.id) {
+      for truck in job.trucks.filter(it => (girder.truck else it.id) == it.id) {
+        lift = check(job, position.center, truck, i + 1)
+        if lift.passes() { options.push(Attempt { position, lift }) }
+      }
+    }
+
+    if not options.is_empty() {
+      plans = plans.flat_map(plan => options.map(it => plan + [it]))
+    }
+  }
+
+  schedule = Schedule(job)
+  chosen = schedule.steps().filter_map(step => step.set)
+  expect schedule.steps().map(step => step.girder) == job.girders
+  expect plans.has(chosen) and merit(chosen) == plans.map(plan => merit(plan)).min()
+  expect schedule.setup_count() == merit(chosen).0
+  expect schedule.steps().count(step => step.begins_setup is not none) == merit(chosen).0
 }
 
 // Fifty like girders, and a line due east on 41 poles, which everything has to clear by 20 ft.

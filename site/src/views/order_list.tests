@@ -138,3 +138,26 @@ test "a girder is dragged to another step, and a weight that's being typed stays
   expect order(tab) == "G4 G1 G2 G3 G5 G6 G7 G8 G9 G10 G11 G12"
   expect saved_job(tab).girders[..4].map(it => it.weight) == [48_000, 48_000, 44_000, 48_000]
 }
+
+test "the fewest setups cross the creek once, keep a tie, and are saved and undone" {
+  tab = open_tab("/")
+  tab.type("Choose positions by", "Fewest setups")
+  tab.reload()
+  expect tab.value("Choose positions by") == "fewest_setups"
+  expect verdict(tab) == "11 of 12 girders set from 2 positions, in 2 setups"
+  expect landmarks(tab)
+    == "1 G1 B, off T1 Setup 1 55.7% 5 G5 Unliftable 9 G9 D, off T2 Setup 2 45.8%"
+  expect tab.texts(css(".step .usage")).max() == "77.0%"
+  tab.click("Sheets")
+  expect tab.texts(css(".lift-sheet h2")) == ["Summary", "Crane position B", "Crane position D"]
+
+  tab.click("Plan")
+  choose(tab, "Girder G8")
+  tab.type("Set from", "C")
+  expect landmarks(tab)
+    == "1 G1 A, off T1 Setup 1 45.8% 5 G5 Unliftable 6 G6 C, off T2 Setup 2 77.0%"
+  tab.type("Choose positions by", "Least of the chart")
+  expect verdict(tab) == "11 of 12 girders set from 3 positions, in 3 setups"
+  tab.click("Undo")
+  expect verdict(tab) == "11 of 12 girders set from 2 positions, in 2 setups"
+}

@@ -27,6 +27,8 @@ aside {
 .results { flex: 1; overflow-y: auto; }
 .hint { margin: 0; padding: 0.6rem 1rem; border-top: 1px solid var(--border); font-size: 0.8rem; }
 .verdict { margin: 0.8rem 1rem 0.6rem; font-size: 1.05rem; }
+.choice { display: flex; align-items: center; gap: 0.5rem; margin: 0 1rem; font-size: 0.85rem; }
+.choice select { flex: 1; min-width: 0; min-height: 0; height: 2rem; padding-block: 0; font-size: inherit; }
 .listings { padding-inline: 1rem; font-size: 0.85rem; }
 .listed { margin: 0; padding: 0; }
 

@@ -1,6 +1,7 @@
 // The main screen: the plan, with the results beside it.
 import icons
 import widgets/tabs
+import ../rules/job { PositionChoice }
 import ../state/camera
 import ../state/placing
 import ../state/selection
@@ -56,6 +57,12 @@ pub view PlanScreen() {
 }
 
 view Lifts() {
+  <label class="choice">
+    "Choose positions by"
+    <select value={work.saved.choice} on.change={work.change(it => it.choice = value)}>
+      for choice in PositionChoice.all { <option value={choice.name}>{choice.label}</option> }
+    </select>
+  </label>
   <tabs.Tabs
     id="lifts"
     class="listings"
