@@ -1,11 +1,13 @@
 // Tries the crane on a grid of spots, and proposes as few of them as will set the girders. A
 // proposal is only a suggestion: once it's on the plan, it's checked like any other position.
+import ./additions
 import ./cover
 import ./crane { Usage }
 import ./geometry { Vector }
 import ./job { Girder, Job, Truck }
 import ./lift
 import ./point { Point }
+import ./schedule { Schedule }
 
 // Spots are this far apart, in feet, on any site that's within the next two limits. 1,300 ft is the
 // diagonal of a deck of 1,200 by 500 ft, so that fits whichever way it runs.
@@ -139,7 +141,7 @@ pub fn Grid.strips(self, row: [Spot]) -> List<Strip> {
   strips
 }
 
-pub data Proposal { centers: List<Point>, lifted_count: Int, worst_usage: Usage }
+pub data Proposal { centers: List<Point>, lifted_count: Int, setup_count: Int, worst_usage: Usage }
 
 // The job's own positions are candidates too, since one may fit a gap that the grid misses. They're
 // also the answer to beat, in case the search for a cover runs out of steps.
@@ -150,11 +152,20 @@ pub fn propose(job: Job, surveyed: [Spot]) -> Proposal {
   found = fewest_within(spots, 100)
   is_own_better = own.size < found.size and best_usages(own).size == best_usages(found).size
   chosen = with_most_to_spare(spots, if is_own_better { own } else { found })
-  usages = best_usages(chosen)
+  tried_on(job, chosen.map(spot => spot.center).sorted_by(center => (center.east, center.north)))
+}
+
+// The figures come from the job's own schedule, since the fewest setups may use more of the chart
+// than these spots need to. Leaving out a spot that it doesn't use changes nothing else.
+fn tried_on(take job: Job, centers: [Point]) -> Proposal {
+  additions.replace_positions(edit job, centers)
+  plan = Schedule(job)
+  used = plan.used_groups()
   Proposal {
-    centers: chosen.map(spot => spot.center).sorted_by(center => (center.east, center.north)),
-    lifted_count: usages.size,
-    worst_usage: usages.max() else 0,
+    centers: used.map(group => group.position.center),
+    lifted_count: plan.lifted_count(),
+    setup_count: plan.setup_count(),
+    worst_usage: used.filter_map(group => group.governing()?.rating.usage()).max() else 0,
   }
 }
 

@@ -1,11 +1,9 @@
 import random
-import ./additions
 import ./chart { Row }
 import ./draws
 import ./example
 import ./fixtures { at, creek_first, east_girder, open_field, south_truck, with_heavy_creek }
-import ./job { Position }
-import ./schedule { Schedule }
+import ./job { Position, PositionChoice }
 import ./units { Feet }
 
 fn search(job: Job) -> Proposal {
@@ -99,7 +97,7 @@ test "of the spots that would do, the one with the most to spare is proposed" {
 
 test "on any site, a proposal does what it says, and is no worse than the plan" (seed: u32) {
   var rng = random.new(seed)
-  var job = draws.site(edit rng)
+  var job = Job { ..draws.site(edit rng), choice: each(PositionChoice.all) }
   (job.girders[0].truck, job.girders[1].position) = (2, 3)
   planned = Schedule(job)
 
@@ -111,10 +109,34 @@ test "on any site, a proposal does what it says, and is no worse than the plan" 
     expect proposal.centers.size <= planned.used_groups().size
   }
 
+  expect_as_proposed(job, proposal)
+}
+
+fn expect_as_proposed(take job: Job, proposal: Proposal) {
   additions.replace_positions(edit job, proposal.centers)
-  lifts = Schedule(job).groups.flat_map(group => group.lifts)
+  tried = Schedule(job)
+  lifts = tried.groups.flat_map(group => group.lifts)
   expect lifts.size == proposal.lifted_count
   expect (lifts.filter_map(one => one.rating.usage()).max() else 0) == proposal.worst_usage
+  expect tried.used_groups().size == proposal.centers.size
+  expect tried.setup_count() == proposal.setup_count
+}
+
+// G8 uses less of the chart from the west spot, but the east one sets the girders on either side.
+test "a proposal's figures allow for the fewest setups using more of the chart" {
+  (choice, expected) = each(
+    (PositionChoice.least_of_chart, (4, Usage(63.3))),
+    (PositionChoice.fewest_setups, (2, Usage(77))),
+  )
+  girders = [8, 7, 9, 0].map(i => example.alder_creek.girders[i])
+  job = Job { ..example.alder_creek, girders, positions: [], choice }
+  proposal = propose(job, try_spots(job, [at(-54, -38), at(54, -36)]))
+  expect (proposal.setup_count, proposal.worst_usage) == expected
+  expect_as_proposed(job, proposal)
+}
+
+test "a spot that the schedule wouldn't use isn't proposed" {
+  expect tried_on(open_field, [at(-5, 0), at(0, 0)]).centers == [at(0, 0)]
 }
 
 // The girders are at the corners of the deck, each with a truck nearby.

@@ -13,7 +13,7 @@ import ./stored
 import ./work
 
 pub fn start_afresh() {
-  replace_with(Job { title: "New job", crane: work.saved.crane })
+  replace_with(Job { title: "New job", crane: work.saved.crane, choice: :least_of_chart })
 }
 
 pub fn open_example() { replace_with(example.alder_creek) }

@@ -15,7 +15,7 @@ var last_proposal: (Job, Proposal)? = none
 // The worker's script couldn't be loaded.
 pub var is_unavailable = false
 
-// The survey is the slow part, and moving a crane position doesn't change it.
+// The survey is the slow part, and neither the crane positions nor how they're chosen changes it.
 live site = without_positions(work.saved)
 
 pub live surveyed: Frozen<Surveyed>? = if @last_survey?.site == @site { @last_survey } else { none }
@@ -28,7 +28,7 @@ pub live proposal: Proposal? = if @last_proposal is some((source, found)) and so
 
 fn without_positions(take bare: Job) -> Job {
   additions.replace_positions(edit bare, [])
-  bare
+  Job { ..bare, choice: :least_of_chart }
 }
 
 // A long bridge takes seconds, so a worker does the searching and keeps the spots. It lasts as long

@@ -30,7 +30,7 @@ view Found(found: Proposal) {
     <b>"{found.centers.size.with_noun("position")} might do"</b>
     <span>
       " for {found.lifted_count} of {total.with_noun("girder")}, "
-      "at up to {found.worst_usage}% of the chart."
+      "in {found.setup_count.with_noun("setup")}, at up to {found.worst_usage}% of the chart."
     </span>
     <Coarseness/>
   </p>

@@ -1,9 +1,9 @@
 import test_tabs { css, open_tab, wait }
 import ../rules/chart { Row }
 import ../rules/example { alder_creek }
-import ../rules/fixtures { at, open_field, ten_spans }
+import ../rules/fixtures { at, creek_first, open_field, ten_spans, with_heavy_creek }
 import ../rules/job { Job }
-import ./steps { choose, enter, open_with, verdict }
+import ./steps { choose, enter, open_with, put_creek_first, saved_job, verdict }
 
 with test_tabs
 
@@ -13,7 +13,7 @@ test "the suggested positions set every girder, even one that was tied, and Undo
   tab = open_with(tied)
   wait(2s)
   expect tab.texts(css(".fewest b, .fewest span"))
-    == ["2 positions might do", "for 12 of 12 girders, at up to 77.0% of the chart."]
+    == ["2 positions might do", "for 12 of 12 girders, in 2 setups, at up to 77.0% of the chart."]
   tab.click("Try it")
   expect verdict(tab) == "12 of 12 girders set from 2 positions, in 2 setups"
   wait(2s)
@@ -32,7 +32,7 @@ test "a suggestion is withdrawn as soon as the site changes, and then made afres
   expect not tab.is_visible("Try it") and tab.count(css(".shade")) == 0
   wait(2s)
   expect tab.texts(css(".fewest b, .fewest span"))
-    == ["1 position might do", "for 8 of 12 girders, at up to 77.0% of the chart."]
+    == ["1 position might do", "for 8 of 12 girders, in 1 setup, at up to 77.0% of the chart."]
 }
 
 // (-48, -36) is 69.0 ft from G5, and (-50, -36) is 70.4 ft. A strip of 2 ft squares starts at its
@@ -43,6 +43,26 @@ test "the shading for one girder stops where its reach runs out" {
   tab.type("Shading", "Where it can set G5")
   squares = tab.attribute(css(".shade"), "d") else ""
   expect squares.contains("M-49.0,35.0h2v2") and not squares.contains("M-51.0,35.0h")
+}
+
+test "the search follows the order, and Try it gives its figures under either choice" {
+  set_time_limit(120s)
+  tab = open_with(with_heavy_creek(alder_creek.girders))
+  wait(2s)
+  expect tab.texts(css(".fewest p"))[0].starts_with("2 positions might do for 10 of 12 girders")
+  put_creek_first(tab)
+  wait(2s)
+
+  // The choice makes no difference to the green ground, so that isn't searched again.
+  tab.type("Choose positions by", each("Least of the chart", "Fewest setups"))
+  expect tab.count(css(".shade")) > 0
+  wait(2s)
+  expect tab.texts(css(".fewest p"))
+    == ["3 positions might do for 12 of 12 girders, in 3 setups, at up to 81.4% of the chart."]
+  tab.click("Try it")
+  expect verdict(tab) == "12 of 12 girders set from 3 positions, in 3 setups"
+  expect tab.texts(css(".usage")).max() == "81.4%"
+  expect saved_job(tab).girders == with_heavy_creek(creek_first).girders
 }
 
 test "the search says so when it finds nothing" {
@@ -56,7 +76,7 @@ test "five positions set a bridge of ten spans" {
   tab = open_with(ten_spans())
   wait(2s)
   expect tab.texts(css(".fewest p"))
-    == ["5 positions might do for 40 of 40 girders, at up to 77.0% of the chart."]
+    == ["5 positions might do for 40 of 40 girders, in 5 setups, at up to 77.0% of the chart."]
   tab.click("Try it")
   expect verdict(tab) == "40 of 40 girders set from 5 positions, in 5 setups"
 }
@@ -81,7 +101,7 @@ test "the search says so when it's coarser, whether or not it finds anything" {
 
 test "edits in the middle of a search leave nothing of the old site in its answer" {
   set_time_limit(120s)
-  without_t2 = "1 position might do for 8 of 12 girders, at up to 77.0% of the chart."
+  without_t2 = "1 position might do for 8 of 12 girders, in 1 setup, at up to 77.0% of the chart."
   tab = open_tab("/")
   wait(each(500ms, 750ms))
   expect tab.has_text(css(".fewest"), "Searching")
