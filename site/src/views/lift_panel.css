@@ -21,6 +21,9 @@
 h2 { margin: 0; font-size: 1rem; }
 p { margin: 0.1rem 0; }
 
+.findings { display: grid; grid-template-columns: minmax(0, 1fr) auto; align-content: start; gap: 0 0.5rem; }
+.sum, .phases, .outcome { grid-column: 1 / -1; }
+
 .routine { --status: var(--passes); }
 .critical { --status: var(--caution); }
 .failed { --status: var(--fails); }

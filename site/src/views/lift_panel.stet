@@ -34,6 +34,7 @@ view Findings(rig: Crane, attempt: Attempt) {
       "{one.girder.name} from position {attempt.position.name}, off {one.truck.name} "
       <span class="status-tag">{one.status().label}</span>
     </h2>
+    <p class="which-step muted">"Step {one.step} of {work.current.girders.size}"</p>
     <p class="sum muted">
       "Girder {one.girder.weight.with_commas()} + rigging {rig.rigging.with_commas()} "
       "+ hook block {rig.hook_block.with_commas()} = "

@@ -41,6 +41,12 @@ text { font-size: 11px; font-weight: 600; text-anchor: middle; dominant-baseline
 .girder.unliftable { --ink: var(--fails); }
 .girder.unliftable rect { fill: var(--paper); stroke-width: 2; stroke-dasharray: 6 3; }
 .girder.unliftable .label { fill: var(--fails); }
+.girder.unliftable.in-place rect { fill: color-mix(in srgb, var(--ink) 55%, var(--paper)); }
+
+/* A transparent fill still takes a click. */
+.girder.to-come rect { fill: transparent; stroke-dasharray: 2 3; }
+.girder.to-come.unliftable rect { stroke-width: 1; }
+.girder.to-come .label { font-weight: 400; opacity: 0.7; }
 
 .position.blocked { --ink: var(--fails); }
 .footprint { fill: var(--ink); fill-opacity: 0.12; stroke: var(--ink); }

@@ -71,11 +71,14 @@ pub view TruckShape(truck: Truck, trailer_length: Length, pixel: F64) {
   />
 }
 
+// Whether a girder is set before or after the lift that's on show.
+pub type Stage = in_place | to_come
+
 // `tone` is its position's color, "unliftable", or "faint" if it belongs to another sheet.
-pub view GirderShape(girder: Girder, tone: HtmlName, pixel: F64) {
+pub view GirderShape(girder: Girder, tone: HtmlName, pixel: F64, stage: Stage? = none) {
   (length, width) = (F64(girder.length), F64(girder.width))
 
-  <g class="girder {tone}">
+  <g class="girder {tone}" class.in-place={stage == :in_place} class.to-come={stage == :to_come}>
     <rect
       transform={svg.posed(girder.center, girder.azimuth)}
       x={-length / 2.0}

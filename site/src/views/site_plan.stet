@@ -9,7 +9,7 @@ import ../state/selection
 import ../state/work
 import ./pieces { Handles, Piece }
 import ./shading { ProposedMarks, Shading }
-import ./shapes { Compass, GirderShape, HazardLabel, HazardShape, PositionShape, TruckShape }
+import ./shapes { Compass, GirderShape, HazardLabel, HazardShape, PositionShape, Stage, TruckShape }
 import ./svg
 import ./sweep_shapes { Hoisted, HookPath, Trail }
 import ./toolbar { Tracing }
@@ -71,15 +71,21 @@ view TrucksAndGirders() {
       <TruckShape truck={truck} trailer_length={length} pixel={camera.pixel}/>
     </Piece>
   }
-  for girder in work.current.girders {
+  for i, girder in work.current.girders {
     <Piece item={:girder(girder.id)}>
       <GirderShape
         girder={girder}
         tone={words.girder_tone(work.plan, girder)}
         pixel={camera.pixel}
+        stage={stage_of(i + 1, playback.attempt?.lift.step)}
       />
     </Piece>
   }
+}
+
+fn stage_of(step: Int, shown: Int?) -> Stage? {
+  now = try shown
+  if step < now { :in_place } else if step > now { :to_come } else { none }
 }
 
 view Positions() {

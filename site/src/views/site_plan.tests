@@ -1,4 +1,7 @@
 import test_tabs { BrowserTab, css, open_tab }
+import ../rules/example { alder_creek }
+import ../rules/job { Job }
+import ./steps { choose, click_at, open_with, put_creek_first }
 
 with test_tabs
 
@@ -16,6 +19,27 @@ test "things are drawn where they are, with north up, in the color of their posi
   expect tab.attribute(css(".wire"), "points")
     == "-330.0,-34.0 -175.0,-48.0 -45.0,-60.0 80.0,-66.0 178.0,-42.0 330.0,-36.0"
   expect tab.attribute(css(".overhead_line .margin"), "stroke-width") == "40"
+}
+
+test "the bridge is drawn as it stands at the lift that's on show" {
+  tab = open_tab("/")
+  expect tab.texts(css(".which-step")) == ["Step 5 of 12"]
+  expect tab.texts(css(".girder.in-place")).join(" ") == "G1 G2 G3 G4"
+  expect tab.texts(css(".girder.to-come")).join(" ") == "G6 G7 G8 G9 G10 G11 G12"
+
+  // The unliftable G5 counts as in place.
+  put_creek_first(tab)
+  choose(tab, "Girder G2")
+  expect tab.texts(css(".girder.in-place")).join(" ") == "G5 G6 G7 G8 G1"
+  expect tab.texts(css(".girder.to-come")).join(" ") == "G3 G4 G9 G10 G11 G12"
+
+  click_at(tab, 100.0, 4.5)
+  expect tab.texts(css(".which-step, .girder.to-come")) == ["G11", "G12", "Step 10 of 12"]
+}
+
+test "with no lift to show, the whole bridge is drawn" {
+  tab = open_with(Job { ..alder_creek, positions: [] })
+  expect tab.count(css(".girder")) == 12 and tab.count(css(".to-come")) == 0
 }
 
 test "the scale bar stays true as the plan is zoomed" {
