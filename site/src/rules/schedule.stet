@@ -5,6 +5,8 @@ import ./lift { Lift, check, is_clear, is_rated_by, is_within_chart }
 import ./setups { Place, Shares, setups_in }
 
 pub data Attempt { position: Position, lift: Lift }
+
+// Its lifts are in the order of their steps.
 pub data Group { position: Position, lifts: List<Lift> }
 
 // The attempts that came nearest to passing are first.
@@ -112,6 +114,10 @@ pub fn Schedule.new(job: Job) -> Schedule {
 
   claim every entry in result.unliftable {
     job.girders.get(entry.step - 1) == entry.girder and not can_be_lifted(job, entry.step)
+  }
+
+  claim every group in result.groups {
+    every i in 1..group.lifts.size { group.lifts[i - 1].step < group.lifts[i].step }
   }
 
   // Each girder is listed at its own step.

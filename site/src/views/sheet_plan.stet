@@ -13,7 +13,8 @@ import ./words
 const width = 720.0
 const height = 380.0
 
-// With a group, it shows just that position and its lifts. With none, it shows the whole job.
+// With a group, it shows just that position and its lifts, and the bridge as it stands at the last
+// of them. With none, it shows the whole job.
 pub view SheetPlan(group: read Group?) {
   live wanted = (if group is some(one) { extent_of(one) } else { work.saved.extent() })?.grown(30.0)
   live positions = if group is some(one) { [one.position].list() } else { work.saved.positions }
@@ -44,7 +45,7 @@ view Site(group: read Group?, shown: Bounds, pixel: F64) {
   for truck in work.saved.trucks {
     <TruckShape truck={truck} trailer_length={work.saved.trailer_length(truck)} pixel={pixel}/>
   }
-  for girder in work.saved.girders {
+  for girder in work.saved.girders[..group?.lifts.last()?.step else work.saved.girders.size] {
     is_elsewhere = group is some(one) and not one.lifts.any(it => it.girder.id == girder.id)
     <GirderShape
       girder={girder}

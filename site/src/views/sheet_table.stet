@@ -8,6 +8,7 @@ import ./words
 
 data Line {
   id: Int,
+  step: Text,
   girder: Text,
   truck: Text,
   weight: Text,
@@ -24,7 +25,7 @@ data Line {
 Line is fields.Fields
 
 const headings: List<(Text, Text)> = [
-  ("girder", "Girder"), ("truck", "Truck"), ("weight", "Weight"), ("load", "Hook load"),
+  ("step", "Step"), ("girder", "Girder"), ("truck", "Truck"), ("weight", "Weight"), ("load", "Hook load"),
   ("pickup", "Pickup"), ("swing", "Swing"), ("landing", "Landing"), ("worst", "Worst moment"),
   ("capacity", "Capacity"), ("usage", "Used"), ("status", "Result"),
 ]
@@ -32,6 +33,7 @@ const headings: List<(Text, Text)> = [
 fn Line.new(rig: Crane, one: Lift) -> Line {
   Line {
     id: one.girder.id,
+    step: "{one.step}",
     girder: one.girder.name,
     truck: one.truck.name,
     weight: words.pounds(one.girder.weight),

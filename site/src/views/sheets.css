@@ -28,6 +28,7 @@ header { display: flex; justify-content: space-between; align-items: center; gap
 }
 
 .stamp b { display: block; font-size: 14px; letter-spacing: 0.1em; }
+.leave { font-weight: 700; }
 .unliftable { color: var(--fails); font-weight: 600; }
 
 .lift-sheet :global(.sheet-plan) { flex: none; width: 100%; border: 1px solid; }

@@ -80,6 +80,9 @@ view Lifts(group: Group) {
     "The center pin is at east {words.feet(center.east)}, north {words.feet(center.north)}. "
     "The greatest load moment is {group.greatest_moment().with_commas()} kip-ft."
   </p>
+  if lift.first_on_footprint(work.saved.girders, rig, center) is some(landing) {
+    <p class="leave">"Leave before step {landing.step}, when {landing.girder} lands here."</p>
+  }
   <SheetTable rig={rig} lifts={group.lifts}/>
   if not work.plan.unliftable.is_empty() {
     <p class="unliftable">
@@ -123,11 +126,11 @@ view Basis() {
     </dd>
     <dt>"Assumed"</dt>
     <dd>
-      "One crane picks each girder at its middle. Reach, slew and the girder's angle to the boom change steadily. The girder is turned so that neither end passes under the boom, even if that's the longer way. Clearances are measured in plan."
+      "Girders are set in the order of their steps, and every earlier one is in place, even if it's unliftable here. The boom and the load may pass over them. One crane picks each girder at its middle. Reach, slew and the girder's angle to the boom change steadily. The girder is turned so that neither end passes under the boom, even if that's the longer way. Clearances are measured in plan."
     </dd>
     <dt>"Not checked"</dt>
     <dd>
-      "Ground bearing, trucks' clearance from lines, wind, boom length and headroom, girder stability, access, erection order, and clashes with other trucks or girders."
+      "Ground bearing, trucks' clearance from lines, wind, boom length and headroom, girder stability, access, the crane's route between positions, the boom's and the load's clearance over girders in place, and clashes with other trucks."
     </dd>
   </dl>
 }

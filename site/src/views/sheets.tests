@@ -1,10 +1,10 @@
 import test_tabs { css, open_tab }
 import ../rules/chart { Row }
 import ../rules/example { alder_creek }
-import ../rules/fixtures { at, open_field }
+import ../rules/fixtures { at, creek_first, in_west_span, open_field }
 import ../rules/job { Girder, Job, Position }
 import ../rules/units { Feet }
-import ./steps { open_with }
+import ./steps { move_to, open_with }
 
 with test_tabs
 
@@ -33,14 +33,16 @@ test "a position's sheet has its own lifts, and is marked preliminary" {
     "This job has 1 unliftable girder. See sheet 1.",
     "Sheet 4 of 5",
   ]
-  expect tab.texts(css("#sheet-4 td"))[..11].join("|")
-    == "G6|T2|68,600 lb|74,600 lb|62.9 ft|164° right|67.5 ft|67.5 ft at landing|97,000 lb|77.0%|Critical"
+  expect tab.texts(css("#sheet-4 td"))[..12].join("|")
+    == "6|G6|T2|68,600 lb|74,600 lb|62.9 ft|164° right|67.5 ft|67.5 ft at landing|97,000 lb|77.0%|Critical"
   expect tab.texts(css("#sheet-4 .girder:not(.faint), #sheet-4 .tag")) == ["G6", "G7", "C"]
   expect tab.has_text(css("#sheet-4 .basis"), "3,200 lb of rigging and 2,800 lb for the hook block")
   expect tab.texts(css("#sheet-4 .chart li"))[6] == "70.0 ft: 97,000 lb"
   expect tab.has_text(css("#sheet-4 .basis"), "20.0 ft from 69 kV line")
   expect tab.has_text(css("#sheet-4 .basis"), "neither end passes under the boom")
   expect tab.has_text(css("#sheet-4 .basis"), "Ground bearing, trucks' clearance from lines, wind")
+  expect tab.has_text(css("#sheet-4 .basis"), "every earlier one is in place")
+  expect tab.has_text(css("#sheet-4 .basis"), "access, the crane's route between positions")
   expect tab.texts(css("#sheet-2 h3")) == ["G1 governs, using 45.8% of the chart"]
   expect tab.count(css(".stamp")) == 5
 }
@@ -54,8 +56,28 @@ test "a sheet gives a worst moment at the near end of a rising chart, or in a di
   plan.crane.chart.set(Row { reach: weak_row, capacity: 50_000 })
   tab = open_with(plan)
   tab.click("Sheets")
-  expect tab.texts(css("#sheet-2 td"))[3..].join("|")
+  expect tab.texts(css("#sheet-2 td"))[4..].join("|")
     == "40,000 lb|30.1 ft|88° left|40.0 ft|{expected}|50,000 lb|80.0%|Critical"
+}
+
+test "a sheet says when to leave, if a girder lands on its position" {
+  tab = open_with(Job { ..in_west_span(), girders: creek_first })
+  tab.click("Sheets")
+  expect tab.texts(css("#sheet-3 :is(h2, .leave)"))
+    == ["Crane position B", "Leave before step 5, when G1 lands here."]
+  expect tab.count(css(".leave")) == 1
+  expect tab.texts(css("#sheet-3 .girder")) == ["G5"]
+}
+
+test "a position that's used twice has one sheet, with the bridge as it stands at its last lift" {
+  tab = open_with(Job { ..in_west_span(), girders: creek_first })
+  move_to(tab, ["G1"], "step 1")
+  tab.click("Sheets")
+  expect tab.texts(css(".lift-sheet h2"))
+    == ["Summary", "Crane position A", "Crane position C", "Crane position D"]
+  expect tab.texts(css("#sheet-2 td:nth-child(-n+2)")).join(" ") == "1 G1 6 G2 7 G3 8 G4"
+  expect tab.texts(css("#sheet-2 .girder")).join(" ") == "G1 G5 G6 G7 G8 G2 G3 G4"
+  expect tab.count(css("#sheet-1 .girder")) == 12
 }
 
 test "a position that sets nothing gets no sheet" {
