@@ -41,11 +41,11 @@ async function checkPages(tab, paper, jobName) {
 
 await withSite(async (tab) => {
   const example = "Route 9 over Alder Creek";
-  assert.deepEqual(await checkPages(tab, letter, example), [1, 1, 1, 1, 1]);
+  assert.deepEqual(await checkPages(tab, letter, example), [2, 1, 1, 1, 1]);
 
   await tab.click("Crane and chart", ".crane-screen");
   await enter(tab, "[aria-describedby=limit-hint]", "30");
-  assert.deepEqual(await checkPages(tab, letter, example), [2]);
+  assert.deepEqual(await checkPages(tab, letter, example), [3]);
 });
 
 const times = (count, make) => Array.from({ length: count }, (_, i) => make(i + 1));
@@ -91,7 +91,12 @@ for (const long of [
   await withSite(async (tab) => {
     await open(tab, long);
     for (const paper of [letter, a4]) {
-      assert(Math.max(...(await checkPages(tab, paper, long.title))) > 1);
+      const counts = await checkPages(tab, paper, long.title);
+      assert(Math.max(...counts) > 1);
+
+      // Each row of the sequence begins with its step and its girder.
+      const summary = plain(pageTexts(await tab.print(paper)).slice(0, counts[0]).join(""));
+      for (const { id } of long.girders) assert(summary.includes(`${id}g${id}`), `No step ${id}.`);
     }
   });
 }

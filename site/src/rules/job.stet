@@ -45,8 +45,8 @@ pub data Hazard is Json {
 
 // How each girder's position is chosen.
 pub table PositionChoice | label: Str {
-  least_of_chart | "Least of the chart"
-  fewest_setups | "Fewest setups"
+  least_of_chart         | "Least of the chart"
+  fewest_setups          | "Fewest setups"
 }
 
 pub PositionChoice is Json

@@ -25,9 +25,9 @@ data Line {
 Line is fields.Fields
 
 const headings: List<(Text, Text)> = [
-  ("step", "Step"), ("girder", "Girder"), ("truck", "Truck"), ("weight", "Weight"), ("load", "Hook load"),
-  ("pickup", "Pickup"), ("swing", "Swing"), ("landing", "Landing"), ("worst", "Worst moment"),
-  ("capacity", "Capacity"), ("usage", "Used"), ("status", "Result"),
+  ("step", "Step"), ("girder", "Girder"), ("truck", "Truck"), ("weight", "Weight"),
+  ("load", "Hook load"), ("pickup", "Pickup"), ("swing", "Swing"), ("landing", "Landing"),
+  ("worst", "Worst moment"), ("capacity", "Capacity"), ("usage", "Used"), ("status", "Result"),
 ]
 
 fn Line.new(rig: Crane, one: Lift) -> Line {

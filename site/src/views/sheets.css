@@ -28,6 +28,7 @@ header { display: flex; justify-content: space-between; align-items: center; gap
 }
 
 .stamp b { display: block; font-size: 14px; letter-spacing: 0.1em; }
+.erection-order > :is(h3, p) { margin-bottom: 4px; break-after: avoid; }
 .leave { font-weight: 700; }
 .unliftable { color: var(--fails); font-weight: 600; }
 

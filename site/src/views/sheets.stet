@@ -4,6 +4,7 @@ import locale
 import ../rules/lift
 import ../rules/schedule { Group }
 import ../state/work
+import ./sequence_table { SequenceTable }
 import ./sheet_plan { SheetPlan }
 import ./sheet_table { SheetTable }
 import ./words
@@ -66,6 +67,13 @@ view Summary() {
       </dd>
     }
   </dl>
+  if not work.saved.girders.is_empty() {
+    <section class="erection-order">
+      <h3>"Erection order"</h3>
+      <p>"Positions are chosen by: {work.saved.choice.label}."</p>
+      <SequenceTable steps={work.plan.steps()}/>
+    </section>
+  }
 }
 
 view Lifts(group: Group) {

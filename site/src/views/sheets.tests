@@ -1,4 +1,4 @@
-import test_tabs { css, open_tab }
+import test_tabs { BrowserTab, css, open_tab }
 import ../rules/chart { Row }
 import ../rules/example { alder_creek }
 import ../rules/fixtures { at, creek_first, in_west_span, open_field }
@@ -21,6 +21,33 @@ test "the summary accounts for every girder, and says why one is unliftable" {
     "From A, off T1: At 112.5 ft the load is 177.7% of the chart, over the 90% limit.",
     "From D, off T2: At 114.3 ft the load is 177.7% of the chart, over the 90% limit.",
   ]
+}
+
+fn sequence(tab: BrowserTab) -> Text {
+  tab.click("Sheets")
+  tab.texts(css(".erection-order > p, .sequence tbody :is(th, td:not(:empty))")).join(" ")
+}
+
+test "the summary gives the choice, and the whole sequence in its setups" {
+  tab = open_tab("/")
+  expect sequence(tab)
+    == [
+      "Positions are chosen by: Least of the chart.",
+      "Setup 1, at position A 1 G1 A T1 45.8% 2 G2 A T1 37.0% 3 G3 A T1 37.0% 4 G4 A T1 37.0%",
+      "5 G5 Unliftable",
+      "Setup 2, at position C 6 G6 C T2 77.0% 7 G7 C T2 77.0%",
+      "Setup 3, at position B 8 G8 B T1 63.3%",
+      "Setup 4, at position D 9 G9 D T2 45.8% 10 G10 D T2 37.0% 11 G11 D T2 37.0% 12 G12 D T2 37.0%",
+    ].join(" ")
+}
+
+test "an unliftable girder keeps its step in the sequence, before a setup or within one" {
+  girders = [4, 0, 4, 5].map(i => alder_creek.girders[i])
+  var plan = Job { ..alder_creek, girders, choice: :fewest_setups }
+  (plan.girders[2].id, plan.girders[2].name) = (13, "G13")
+  expect sequence(open_with(plan))
+    == "Positions are chosen by: Fewest setups. 1 G5 Unliftable "
+      + "Setup 1, at position B 2 G1 B T1 55.7% 3 G13 Unliftable 4 G6 B T1 77.0%"
 }
 
 test "a position's sheet has its own lifts, and is marked preliminary" {
@@ -96,5 +123,6 @@ test "printing from the plan gives the sheets, with every row of a long table" {
   tab = open_with(plan)
   tab.set_printing(true)
   expect tab.count(css("#sheet-2 td", text: "54,000 lb")) == 40
+  expect tab.count(css(".sequence td", text: "45.8%")) == 40
   expect not tab.is_visible("Undo")
 }

@@ -1,0 +1,56 @@
+// The whole order of erection on the summary sheet, divided into setups.
+import fields
+import extra/data_table { Query }
+import ../rules/schedule { Step }
+import ./words
+
+data Line {
+  step: Text,
+  girder: Text,
+  position: Text = "",
+  truck: Text = "",
+  usage: Text = "",
+  heading: Text? = none,
+}
+
+Line is fields.Fields
+
+const headings: List<(Text, Text)> = [
+  ("step", "Step"), ("girder", "Girder"), ("position", "Position"), ("truck", "Truck"),
+  ("usage", "Share of the chart"),
+]
+
+fn Line.new(step: Step) -> Line {
+  unset = Line { step: "{step.number}", girder: step.girder.name, position: "Unliftable" }
+  attempt = step.set else return unset
+  Line {
+    ..unset,
+    position: attempt.position.name,
+    truck: attempt.lift.truck.name,
+    usage: words.percent(attempt.lift.rating.usage()),
+    heading: step.begins_setup.map(setup => "Setup {setup}, at position {attempt.position.name}"),
+  }
+}
+
+pub view SequenceTable(steps: [Step]) {
+  live lines = steps.map(step => Line(step))
+  live columns = headings.map(((name, label)) => data_table.column(name, label, sortable: false))
+
+  // Paper needs every row drawn, so they're all on one page of the table.
+  live listing =
+    data_table.table(@lines, line => line.step, @columns, Query { page_size: steps.size })
+
+  <data_table.Table table={@listing} label="Sequence" cards={false} class="sequence">
+    view row(index, row) {
+      if row.record.heading is some(heading) {
+        <tr class="setup"><th colspan={headings.size}>{heading}</th></tr>
+      }
+      <data_table.TableRow
+        table={@listing}
+        index={index}
+        row={row}
+        class.unset={row.record.truck.is_empty()}
+      />
+    }
+  </data_table.Table>
+}
