@@ -24,6 +24,19 @@ spec fn times_listed(groups: [Group], unliftable: [Unliftable], girder: Girder) 
     + unliftable.count(entry => entry.girder == girder)
 }
 
+spec fn is_listed_at(groups: [Group], unliftable: [Unliftable], step: Int, place: Place) -> Bool {
+  match place {
+    some(at) => at < groups.size and groups[at].lifts.any(lift => lift.step == step)
+    none => unliftable.any(entry => entry.step == step)
+  }
+}
+
+spec fn is_in_order(group: Group, last_step: Int) -> Bool {
+  every i, lift in group.lifts {
+    lift.step <= last_step and (i == 0 or group.lifts[i - 1].step < lift.step)
+  }
+}
+
 // This says what a tie means without the code's `may_be_set_from` and `may_come_from`.
 spec fn breaks_a_tie(girder: Girder, position: Position, truck: Truck) -> Bool {
   (girder.position is some(position_id) and position_id != position.id)
@@ -116,25 +129,16 @@ pub fn Schedule.new(job: Job) -> Schedule {
     job.girders.get(entry.step - 1) == entry.girder and not can_be_lifted(job, entry.step)
   }
 
-  claim every group in result.groups {
-    every i in 1..group.lifts.size { group.lifts[i - 1].step < group.lifts[i].step }
-  }
+  claim every group in result.groups { is_in_order(group, job.girders.size) }
 
   // Each girder is listed at its own step.
   claim result.places.size == job.girders.size
   claim every i, place in result.places {
-    match place {
-      some(at) => at < result.groups.size and result.groups[at].lifts.any(it => it.step == i + 1)
-      none => result.unliftable.any(it => it.step == i + 1)
-    }
+    is_listed_at(result.groups, result.unliftable, i + 1, place)
   }
 
-  tried = List.filled_by(job.girders.size, i => attempts_at(job, i + 1))
-  places = match job.choice {
-    :least_of_chart => tried.map(attempts => place_of_best(job.positions, attempts))
-    :fewest_setups => setups.fewest(tried.map(attempts => shares_of(job.positions, attempts)))
-  }
-
+  options = List.filled_by(job.girders.size, i => Options(job, i + 1))
+  places = choose_places(job, options)
   var groups = job.positions.map(position => Group { position, lifts: [] })
   var unliftable = List<Unliftable>()
   for done, girder in job.girders {
@@ -144,53 +148,133 @@ pub fn Schedule.new(job: Job) -> Schedule {
         == job.girders[..done].count(other => other == listed)
     }
 
+    invariant every group in groups { is_in_order(group, done) }
+    invariant every i in 0..done { is_listed_at(groups, unliftable, i + 1, places[i]) }
+
+    Options { best, attempts } = options[done]
     if places[done] is some(place) {
-      best =
-        best_from(job.positions[place], tried[done]) else panic("it was chosen since it passes")
-      groups[place].lifts.push(best.lift)
+      groups[place].lifts.push(best[place]?.lift else panic("a girder goes where it can be set"))
     } else {
-      unliftable.push(Unliftable { step: done + 1, girder, attempts: tried[done].sorted_by(rank) })
+      unliftable.push(Unliftable { step: done + 1, girder, attempts: attempts.sorted_by(rank) })
     }
   }
 
   Schedule { groups, unliftable, places }
 }
 
-fn place_of_best(positions: [Position], attempts: [Attempt]) -> Place {
-  positions.find((try best_of(attempts)).position)
-    else panic("an attempt is at one of the positions")
+// All that was tried at one step, and the best that passes from each position.
+data Options { attempts: List<Attempt>, best: List<Attempt?> }
+
+spec fn is_best_from(job: Job, step: Int, position: Position, best: Attempt?) -> Bool {
+  attempt = best else return not can_be_set_from(job, step, position)
+  attempt.lift.step == step
+    and attempt.lift.passes()
+    and is_sound(job, position, attempt.lift)
+    and is_unbeaten_from(job, attempt.lift, position)
 }
 
-fn shares_of(positions: [Position], attempts: [Attempt]) -> Shares {
-  positions.map(position => (try best_from(position, attempts)).lift.rating.usage())
+spec fn are_options_at(job: Job, step: Int, options: Options) -> Bool {
+  options.best.size == job.positions.size
+    and every place, best in options.best { is_best_from(job, step, job.positions[place], best) }
 }
 
-fn best_from(position: Position, attempts: [Attempt]) -> Attempt? {
-  best_of(attempts.filter(attempt => attempt.lift.passes() and attempt.position == position))
-}
-
-fn attempts_at(job: Job, step: Int) -> List<Attempt> {
+fn Options.new(job: Job, step: Int) -> Options {
   require 1 <= step <= job.girders.size
-  claim every attempt in result {
-    attempt.lift.step == step and is_sound(job, attempt.position, attempt.lift)
+  claim are_options_at(job, step, result)
+
+  var options = Options { attempts: [], best: [] }
+  for done, position in job.positions {
+    invariant options.best.size == done
+    invariant every place, best in options.best {
+      is_best_from(job, step, job.positions[place], best)
+    }
+
+    attempts = attempts_from(job, step, position)
+    best = best_of(attempts)
+    prove is_best_from(job, step, position, best)
+    options.best.push(best)
+    options.attempts.append(attempts)
   }
 
-  claim if can_be_lifted(job, step) { result.any(attempt => attempt.lift.passes()) }
-  claim every position in job.positions {
-    every truck in job.trucks {
-      lift = check(job, position.center, truck, step)
-      breaks_a_tie(lift.girder, position, truck)
-        or any attempt in result { identical(attempt.lift, lift) }
+  options
+}
+
+fn choose_places(job: Job, options: [Options]) -> List<Place> {
+  proved require options.size == job.girders.size
+  proved require every i, offered in options { are_options_at(job, i + 1, offered) }
+  claim is_a_plan(job, result)
+  claim if job.choice == :fewest_setups { has_fewest_setups(job, result) }
+  claim every i, place in result {
+    if job.choice == :least_of_chart and place is some(at) and options[i].best[at] is some(best) {
+      uses_the_least(job, best.lift)
+    }
+  }
+
+  match job.choice {
+    :least_of_chart => options.map(offered => offered.best_place())
+    :fewest_setups => setups.fewest(options.map(offered => offered.shares()))
+  }
+}
+
+spec fn is_least_of(best: [Attempt?], place: Place) -> Bool {
+  at = place else return best.all(entry => entry is none)
+  at < best.size and best[at] is some(least) and every entry in best {
+    if entry is some(other) { uses_no_more(least.lift, other.lift) }
+  }
+}
+
+spec fn is_rated_pass(lift: Lift) -> Bool {
+  lift.passes() and lift.rating.weakest is not none and not lift.rating.is_past_any_chart()
+}
+
+fn Options.best_place(self) -> Place {
+  proved require every entry in @best {
+    if entry is some(attempt) { is_rated_pass(attempt.lift) }
+  }
+
+  claim is_least_of(@best, result)
+
+  var found: Place = none
+  for place, entry in @best {
+    invariant is_least_of(@best[..place], found)
+
+    attempt = entry else continue
+    if found is some(earlier) and @best[earlier] is some(rival) and rank(rival) <= rank(attempt) {
+      continue
+    }
+
+    found = place
+  }
+
+  found
+}
+
+fn Options.shares(self) -> Shares { @best.map(entry => entry?.lift.rating.usage()) }
+
+fn attempts_from(job: Job, step: Int, position: Position) -> List<Attempt> {
+  require 1 <= step <= job.girders.size
+  proved require job.positions.has(position)
+  claim every attempt in result {
+    attempt.lift.step == step and is_sound(job, position, attempt.lift)
+  }
+
+  claim every truck in job.trucks {
+    breaks_a_tie(job.girders[step - 1], position, truck) or any attempt in result {
+      identical(attempt.lift, check(job, position.center, truck, step))
     }
   }
 
   girder = job.girder_at(step)
   var attempts = List<Attempt>()
-  for position in job.positions {
-    for truck in job.trucks {
-      if girder.may_be_set_from(position) and girder.may_come_from(truck) {
-        attempts.push(Attempt { position, lift: check(job, position.center, truck, step) })
+  for done, truck in job.trucks {
+    invariant every earlier in job.trucks[..done] {
+      breaks_a_tie(girder, position, earlier) or any attempt in attempts {
+        identical(attempt.lift, check(job, position.center, earlier, step))
       }
+    }
+
+    if girder.may_be_set_from(position) and girder.may_come_from(truck) {
+      attempts.push(Attempt { position, lift: check(job, position.center, truck, step) })
     }
   }
 

@@ -25,7 +25,11 @@ pub fn running_count(places: [Place]) -> List<Int> {
   claim every i, count in result { count == setups_in(places[..i + 1]) }
 
   var counts = List<Int>(), count = 0, standing: Place = none
-  for place in places {
+  for done, place in places {
+    invariant count == setups_in(places[..done]) and standing == latest(places[..done])
+    invariant counts.size == done
+    invariant every i, earlier in counts { earlier == setups_in(places[..i + 1]) }
+
     if place is not none and place != standing { (count, standing) = (count + 1, place) }
     counts.push(count)
   }
@@ -38,14 +42,37 @@ expect running_count([none, 0, none, 0, 1, none, 0]) == [0, 1, 1, 1, 2, 2, 3]
 // The share of the chart that a step's girder uses from each position that can set it.
 pub type Shares = List<Usage?>
 
+spec fn suits(shares: Shares, place: Place) -> Bool {
+  match place {
+    some(at) => at < shares.size and shares[at] is not none
+    none => shares.all(share => share is none)
+  }
+}
+
 // Every girder that can be set is, from a position that can set it.
 pub spec fn is_a_way(steps: [Shares], places: [Place]) -> Bool {
-  places.size == steps.size and every i, place in places {
-    match place {
-      some(at) => at < steps[i].size and steps[i][at] is not none
-      none => steps[i].all(share => share is none)
-    }
+  places.size == steps.size and every i, place in places { suits(steps[i], place) }
+}
+
+// In tenths of a percent, as are the next two.
+spec fn last_share(steps: [Shares], places: [Place]) -> Int {
+  last = places.size - 1
+  if not (0 <= last < steps.size) { return 0 }
+  if places[last] is some(at) and at < steps[last].size and steps[last][at] is some(share) {
+    share.units
+  } else {
+    0
   }
+}
+
+spec fn greatest_share(steps: [Shares], places: [Place]) -> Int {
+  if places.is_empty() { return 0 }
+  max(greatest_share(steps, places[..places.size - 1]), last_share(steps, places))
+}
+
+spec fn total_share(steps: [Shares], places: [Place]) -> Int {
+  if places.is_empty() { return 0 }
+  total_share(steps, places[..places.size - 1]) + last_share(steps, places)
 }
 
 // If ways tie on setups, on the greatest share and on the sum of shares, the earlier position wins
@@ -54,6 +81,13 @@ pub fn fewest(steps: [Shares]) -> List<Place> {
   claim is_a_way(steps, result)
   claim every other: List<Place> {
     if is_a_way(steps, other) { setups_in(result) <= setups_in(other) }
+  }
+
+  claim every other: List<Place> {
+    if is_a_way(steps, other) and setups_in(other) == setups_in(result) {
+      (greatest_share(steps, result), total_share(steps, result))
+        <= (greatest_share(steps, other), total_share(steps, other))
+    }
   }
 
   // The first search may give up a low sum for a low peak that a later lift goes past anyway. So
@@ -67,25 +101,110 @@ data Score { setups: Int, peak: Usage, total: i128 }
 Score is Ordered
 
 // A way of setting the steps so far, which leaves the crane at `standing`.
-data Route { places: List<Place>, standing: Place, score: Score }
+type Route { places: List<Place>, standing: Place, score: Score }
+  // So its score can't overflow.
+  claim 0 <= @score.setups <= @places.size
+  claim -@places.size * (Int.max_value() + 1) <= @score.total <= @places.size * Int.max_value()
 
-fn Route.score_after(self, place: Size, share: Usage) -> Score {
-  Score {
-    setups: @score.setups + if @standing == place { 0 } else { 1 },
-    peak: max(@score.peak, share),
-    total: @score.total + share.units,
+// It's a way of setting the first `done` steps, with the score that it says.
+spec fn is_true_route(steps: [Shares], done: Int, first_peak: Usage, route: Route) -> Bool {
+  Route { places, standing, score } = route
+  0 <= done <= steps.size
+    and is_a_way(steps[..done], places)
+    and standing == latest(places)
+    and score.setups == setups_in(places)
+    and score.peak.units == max(first_peak.units, greatest_share(steps, places))
+    and score.total == total_share(steps, places)
+}
+
+// The sum is only compared with a way that stays within the first peak.
+spec fn is_no_worse(steps: [Shares], first_peak: Usage, score: Score, other: [Place]) -> Bool {
+  peak = max(first_peak.units, greatest_share(steps, other))
+  (score.setups, score.peak.units) <= (setups_in(other), peak)
+    and if score.setups == setups_in(other) and peak == first_peak.units {
+      score.total <= total_share(steps, other)
+    }
+}
+
+spec fn is_matched(steps: [Shares], first_peak: Usage, routes: [Route], other: [Place]) -> Bool {
+  any route in routes {
+    route.standing == latest(other) and is_no_worse(steps, first_peak, route.score, other)
   }
 }
 
 // What's left to do depends only on where the crane stands, so it keeps one route to each position.
 fn best_route(steps: [Shares], first_peak: Usage) -> Route {
+  proved require first_peak >= 0
+  claim is_true_route(steps, steps.size, first_peak, result)
+  claim every other: List<Place> {
+    if is_a_way(steps, other) { is_no_worse(steps, first_peak, result.score, other) }
+  }
+
   score = Score { setups: 0, peak: first_peak, total: 0 }
   var routes: List<Route> = [Route { places: [], standing: none, score }]
-  for shares in steps { routes = continued(routes, shares) }
+  for done, shares in steps {
+    invariant not routes.is_empty()
+    invariant every route in routes { is_true_route(steps, done, first_peak, route) }
+    invariant every other: List<Place> {
+      if is_a_way(steps, other) { is_matched(steps, first_peak, routes, other[..done]) }
+    }
+
+    spec before = routes
+    routes = continued(routes, shares)
+    prove every route in routes { is_true_route(steps, done + 1, first_peak, route) } by {
+      stays_true(steps, done, first_peak, before, route)
+    }
+
+    prove every other: List<Place> {
+      if is_a_way(steps, other) { is_matched(steps, first_peak, routes, other[..done + 1]) }
+    } by {
+      stays_matched(steps, done, first_peak, before, routes, other)
+    }
+  }
+
   routes.min_by(route => route.score) else panic("there's always a route")
 }
 
+// Whether `next` is `route` with one more step.
+spec fn goes_on(route: Route, shares: Shares, next: Route) -> Bool {
+  if shares.all(share => share is none) {
+    return next.places == route.places + [none]
+      and next.standing == route.standing
+      and next.score == route.score
+  }
+
+  next.standing is some(at)
+    and at < shares.size
+    and shares[at] is some(share)
+    and next.places == route.places + [some(at)]
+    and next.score == route.score_after(at, share)
+}
+
+spec fn keeps_the_best(routes: [Route], shares: Shares, longer: [Route]) -> Bool {
+  every route in routes {
+    if shares.all(share => share is none) {
+      any next in longer {
+        next.standing == route.standing and next.score == route.score
+      }
+    } else {
+      every at, entry in shares {
+        if entry is some(share) {
+          any next in longer {
+            next.standing == at and next.score <= route.score_after(at, share)
+          }
+        }
+      }
+    }
+  }
+}
+
 fn continued(routes: [Route], shares: Shares) -> List<Route> {
+  proved require not routes.is_empty()
+  claim not result.is_empty() and keeps_the_best(routes, shares, result)
+  claim every next in result {
+    any route in routes { goes_on(route, shares, next) }
+  }
+
   if shares.all(share => share is none) {
     return routes.map(route => Route { ..route, places: route.places + [none] })
   }
@@ -99,4 +218,34 @@ fn continued(routes: [Route], shares: Shares) -> List<Route> {
   }
 
   longer
+}
+
+fn Route.score_after(self, place: Size, share: Usage) -> Score {
+  Score {
+    setups: @score.setups + if @standing == place { 0 } else { 1 },
+    peak: max(@score.peak, share),
+    total: @score.total + share.units,
+  }
+}
+
+proof fn stays_true(steps: [Shares], done: Int, first_peak: Usage, routes: [Route], next: Route) {
+  require 0 <= done < steps.size and first_peak >= 0
+  require every route in routes { is_true_route(steps, done, first_peak, route) }
+  require any route in routes { goes_on(route, steps[done], next) }
+  claim is_true_route(steps, done + 1, first_peak, next)
+}
+
+proof fn stays_matched(
+  steps: [Shares],
+  done: Int,
+  first_peak: Usage,
+  routes: [Route],
+  longer: [Route],
+  other: [Place],
+) {
+  require 0 <= done < steps.size and first_peak >= 0 and is_a_way(steps, other)
+  require is_matched(steps, first_peak, routes, other[..done])
+  require keeps_the_best(routes, steps[done], longer)
+  require every next in longer { next.score.peak >= first_peak }
+  claim is_matched(steps, first_peak, longer, other[..done + 1])
 }
