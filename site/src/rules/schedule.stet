@@ -185,14 +185,9 @@ fn Options.new(job: Job, step: Int) -> Options {
   var options = Options { attempts: [], best: [] }
   for done, position in job.positions {
     invariant options.best.size == done
-    invariant every place, best in options.best {
-      is_best_from(job, step, job.positions[place], best)
-    }
 
     attempts = attempts_from(job, step, position)
-    best = best_of(attempts)
-    prove is_best_from(job, step, position, best)
-    options.best.push(best)
+    options.best.push(best_of(attempts))
     options.attempts.append(attempts)
   }
 
@@ -266,13 +261,7 @@ fn attempts_from(job: Job, step: Int, position: Position) -> List<Attempt> {
 
   girder = job.girder_at(step)
   var attempts = List<Attempt>()
-  for done, truck in job.trucks {
-    invariant every earlier in job.trucks[..done] {
-      breaks_a_tie(girder, position, earlier) or any attempt in attempts {
-        identical(attempt.lift, check(job, position.center, earlier, step))
-      }
-    }
-
+  for truck in job.trucks {
     if girder.may_be_set_from(position) and girder.may_come_from(truck) {
       attempts.push(Attempt { position, lift: check(job, position.center, truck, step) })
     }

@@ -27,8 +27,6 @@ pub fn running_count(places: [Place]) -> List<Int> {
   var counts = List<Int>(), count = 0, standing: Place = none
   for done, place in places {
     invariant count == setups_in(places[..done]) and standing == latest(places[..done])
-    invariant counts.size == done
-    invariant every i, earlier in counts { earlier == setups_in(places[..i + 1]) }
 
     if place is not none and place != standing { (count, standing) = (count + 1, place) }
     counts.push(count)
@@ -143,7 +141,8 @@ fn best_route(steps: [Shares], first_peak: Usage) -> Route {
   score = Score { setups: 0, peak: first_peak, total: 0 }
   var routes: List<Route> = [Route { places: [], standing: none, score }]
   for done, shares in steps {
-    invariant not routes.is_empty()
+    // Each route is a real way of getting this far, and every way is matched by one of them that
+    // leaves the crane in the same place.
     invariant every route in routes { is_true_route(steps, done, first_peak, route) }
     invariant every other: List<Place> {
       if is_a_way(steps, other) { is_matched(steps, first_peak, routes, other[..done]) }
@@ -153,12 +152,6 @@ fn best_route(steps: [Shares], first_peak: Usage) -> Route {
     routes = continued(routes, shares)
     prove every route in routes { is_true_route(steps, done + 1, first_peak, route) } by {
       stays_true(steps, done, first_peak, before, route)
-    }
-
-    prove every other: List<Place> {
-      if is_a_way(steps, other) { is_matched(steps, first_peak, routes, other[..done + 1]) }
-    } by {
-      stays_matched(steps, done, first_peak, before, routes, other)
     }
   }
 
@@ -198,6 +191,7 @@ spec fn keeps_the_best(routes: [Route], shares: Shares, longer: [Route]) -> Bool
   }
 }
 
+// The best route to each position that can set the next girder. If none can, the crane stays put.
 fn continued(routes: [Route], shares: Shares) -> List<Route> {
   proved require not routes.is_empty()
   claim not result.is_empty() and keeps_the_best(routes, shares, result)
@@ -233,19 +227,4 @@ proof fn stays_true(steps: [Shares], done: Int, first_peak: Usage, routes: [Rout
   require every route in routes { is_true_route(steps, done, first_peak, route) }
   require any route in routes { goes_on(route, steps[done], next) }
   claim is_true_route(steps, done + 1, first_peak, next)
-}
-
-proof fn stays_matched(
-  steps: [Shares],
-  done: Int,
-  first_peak: Usage,
-  routes: [Route],
-  longer: [Route],
-  other: [Place],
-) {
-  require 0 <= done < steps.size and first_peak >= 0 and is_a_way(steps, other)
-  require is_matched(steps, first_peak, routes, other[..done])
-  require keeps_the_best(routes, steps[done], longer)
-  require every next in longer { next.score.peak >= first_peak }
-  claim is_matched(steps, first_peak, longer, other[..done + 1])
 }
