@@ -231,3 +231,15 @@ test "a position that's past any chart's reach isn't shown as the one that came 
   (job.positions[0].center, job.positions[1].center) = (at(0, -20), at(-1000, 0))
   expect Schedule(job).attempt_for(3)?.position.name == "A"
 }
+
+// Every position can set every girder, which gives the search for the fewest setups the most to do.
+test "eighty girders and twenty positions are scheduled promptly under either choice" {
+  job = Job {
+    ..open_field,
+    girders: List.filled_by(80, id => Girder { ..east_girder, id, length: 40 }),
+    positions: List.filled_by(20, id => Position { id, name: "P", center: at(Feet(0.5) * id, 0) }),
+    choice: each(PositionChoice.all),
+  }
+
+  expect faults_found_promptly(job) == [] and Schedule(job).setup_count() == 1
+}

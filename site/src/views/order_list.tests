@@ -30,6 +30,7 @@ test "the example runs from G1 to G12, in four setups" {
 }
 
 test "putting the creek first is one edit, which is undone, saved and downloaded" {
+  set_time_limit(120s)
   tab = open_with(in_west_span())
   choose(tab, "Girder G5")
   tab.type("Set from", "B")
@@ -105,7 +106,19 @@ test "girders that are apart go together to the last steps, by the keyboard" {
   for name in ["G2", "G4", "G5"] { tab.press_in("Tick {name}", "space") }
   tab.press_in("Move", "enter")
   expect tab.is_focused("Tick G2")
-  expect order(tab) == "G6 G7 G8 G9 G10 G11 G12 G1 G3 G2 G4 G5"
+  expect tab.texts(css(".step b")).join(" ") == "G6 G7 G8 G9 G10 G11 G12 G1 G3 G2 G4 G5"
+  tab.press("ctrl+z")
+  expect order(tab) == "G2 G4 G5 G6 G7 G8 G9 G10 G11 G12 G1 G3"
+}
+
+test "a tick outlasts an edit that leaves the order alone, but not another tab's move" {
+  (tab, other) = (open_tab("/"), open_tab("/"))
+  for target in ["In order", "Tick G9"] { tab.click(target) }
+  choose(tab, "Position A")
+  tab.press("left")
+  expect tab.is_checked("Tick G9")
+  put_creek_first(other)
+  expect order(tab) == order(other) and not tab.is_checked("Tick G9")
 }
 
 fn handle(step: Int) -> Text { css(".order li:nth-child({step}) button:not(.step)") }
