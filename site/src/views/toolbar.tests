@@ -64,7 +64,7 @@ test "a line that's traced but not ended is on the sheets" {
   click_at(tab, -150.0, -38.0)
   click_at(tab, 150.0, -38.0)
   tab.click("Sheets")
-  expect tab.texts(css("#sheet-1 h3")) == ["No girder can be set"]
+  expect tab.texts(css("#sheet-1 h3")) == ["No girder can be set", "Erection order"]
 }
 
 test "a line that's traced back to its first pole has that last wire" {
