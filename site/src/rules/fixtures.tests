@@ -5,7 +5,7 @@ import ./crane { Crane }
 import ./example
 import ./job { Girder, Job, Truck }
 import ./point { Point }
-import ./units { Coordinate, Feet }
+import ./units { Coordinate, Feet, Percent, Pounds }
 
 pub const small_crane = Crane {
   name: "Test crane",
@@ -68,6 +68,14 @@ pub fn with_heavy_creek(girders: List<Girder>) -> Job {
   }
 
   heavy
+}
+
+// The example with this limit, and with the girders from G`first` to G`last` at this weight.
+pub fn reweighed(limit: Percent, first: Int, last: Int, weight: Pounds) -> Job {
+  var changed = copy example.alder_creek
+  changed.crane.allowed_percent = limit
+  for edit girder in changed.girders[first - 1..last] { girder.weight = weight }
+  changed
 }
 
 // A crane can set two of these spans, but only from a patch under 3 ft wide beside their pier.

@@ -2,7 +2,9 @@ import random
 import ./chart { Row }
 import ./draws
 import ./example
-import ./fixtures { at, creek_first, east_girder, open_field, south_truck, with_heavy_creek }
+import ./fixtures {
+  at, creek_first, east_girder, open_field, reweighed, south_truck, with_heavy_creek,
+}
 import ./job { Position, PositionChoice }
 import ./units { Feet }
 
@@ -22,6 +24,36 @@ test "two positions set the whole example, and the schedule agrees" {
 
   positions = List.filled_by(2, id => Position { id, name: "P", center: proposal.centers[id] })
   expect Schedule(Job { ..example.alder_creek, positions }).lifted_count() == 12
+}
+
+fn expect_suggestion(job: Job, positions: Int, girders: Int, usage: Usage) {
+  proposal = search(job)
+  expect (proposal.centers.size, proposal.lifted_count) == (positions, girders)
+  expect proposal.worst_usage == usage
+  expect_as_proposed(job, proposal)
+}
+
+test "a higher limit doesn't raise the suggestion's share of the chart" {
+  var job = copy example.alder_creek
+  job.crane.allowed_percent = each(90, 100)
+  if each(false, true) { job.positions.clear() }
+  expect_suggestion(job, 2, 12, 77)
+}
+
+test "the suggestion uses no more of the chart than so few positions have to" {
+  (job, girders, usage) = each(
+    (reweighed(100, 5, 8, 75_000), 12, Usage(83.6)),
+    (reweighed(90, 5, 5, 66_901), 12, Usage(77)),
+    (reweighed(90, 5, 5, 66_900), 12, Usage(77)),
+    (reweighed(90, 1, 12, 15_000), 12, Usage(21.7)),
+    (reweighed(100, 6, 6, 400_000), 11, Usage(77)),
+  )
+  expect_suggestion(job, 2, girders, usage)
+}
+
+test "fewer positions come before a lower share of the chart" {
+  expect_suggestion(reweighed(100, 1, 4, 80_000), 2, 12, 88.7)
+  expect_suggestion(reweighed(78, 1, 4, 80_000), 3, 12, 77)
 }
 
 test "heavy creek girders are only all set if they go before the end spans" {

@@ -1,7 +1,7 @@
 import test_tabs { css, open_tab, wait }
 import ../rules/chart { Row }
 import ../rules/example { alder_creek }
-import ../rules/fixtures { at, creek_first, open_field, ten_spans, with_heavy_creek }
+import ../rules/fixtures { at, creek_first, open_field, reweighed, ten_spans, with_heavy_creek }
 import ../rules/job { Job }
 import ./steps { choose, enter, open_with, put_creek_first, saved_job, verdict }
 
@@ -20,6 +20,21 @@ test "the suggested positions set every girder, even one that was tied, and Undo
   expect tab.is_disabled("On the plan")
   tab.click("Undo")
   expect verdict(tab) == "11 of 12 girders set from 4 positions, in 4 setups"
+}
+
+test "Try it makes no lift critical when the plan has as few positions and none that is" {
+  var job = reweighed(90, 5, 8, 55_000)
+  job.positions.retain(position => position.name is "B" | "D")
+  job.positions[0].center = at(-48, -36)
+  tab = open_with(job)
+  wait(2s)
+  expect verdict(tab) == "12 of 12 girders set from 2 positions, in 2 setups"
+  expect tab.texts(css(".usage")).max() == "62.9%"
+  expect tab.texts(css(".fewest p"))
+    == ["2 positions might do for 12 of 12 girders, in 2 setups, at up to 62.9% of the chart."]
+  tab.click("Try it")
+  expect verdict(tab) == "12 of 12 girders set from 2 positions, in 2 setups"
+  expect tab.texts(css(".usage")).max() == "62.9%" and tab.count(css(".critical")) == 0
 }
 
 // Without T2, the east span is out of reach of the truck that's left.
