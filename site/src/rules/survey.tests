@@ -1,4 +1,4 @@
-import random
+import random { Rng }
 import ./chart { Row }
 import ./draws
 import ./example
@@ -125,6 +125,65 @@ test "the survey's shortcuts give the same answers as the full check" (east: i8,
 // The truck and the bearings are 50 ft apart, so the best that any spot gets is the row for 40 ft.
 test "of the spots that would do, the one with the most to spare is proposed" {
   expect search(open_field).worst_usage == 50.0
+}
+
+// A lower one is better. This and the next three are a model of the rule as README.md gives it, so
+// they mustn't use the code in survey.stet or cover.stet.
+data Merit { unset_count: Int, position_count: Int, greatest_share: Usage }
+Merit is Ordered
+
+fn merit_of(job: Job, spots: [Spot]) -> Merit {
+  var shares = List<Usage>()
+  for i in 0..job.girders.size {
+    if spots.filter_map(spot => spot.usages[i]).min() is some(least) { shares.push(least) }
+  }
+
+  Merit {
+    unset_count: job.girders.size - shares.size,
+    position_count: spots.size,
+    greatest_share: shares.max() else 0,
+  }
+}
+
+fn best_merit(job: Job, spots: [Spot]) -> Merit? {
+  var choices: List<List<Spot>> = [[]]
+  for spot in spots {
+    choices = choices.flat_map(choice => [choice, choice + [spot]])
+  }
+
+  choices.map(choice => merit_of(job, choice)).min()
+}
+
+// What the schedule sets from here, with no other position on the plan.
+fn scheduled_from(take job: Job, center: Point) -> Spot {
+  additions.replace_positions(edit job, [center])
+  Spot { center, usages: Schedule(job).steps().map(step => step.set?.lift.rating.usage()) }
+}
+
+// The example at any limit and weights, where most spots near the creek can set several girders.
+fn varied_example(edit rng: Rng) -> Job {
+  var job = copy example.alder_creek
+  job.crane.allowed_percent = rng.between(70, 100)
+  for edit girder in job.girders { girder.weight = rng.between(10_000, 70_000) }
+  for edit position in job.positions {
+    position.center = draws.spot_near(edit rng, position.center, 10)
+  }
+
+  job.girders[rng.below(12)].position = rng.between(1, 4)
+  job
+}
+
+test "no other choice among the spots and the plan's positions is better" (seed: u32) {
+  var rng = random.new(seed)
+  var job = if each(true, false) { varied_example(edit rng) } else { draws.site(edit rng) }
+  job.choice = PositionChoice.all[rng.below(2)]
+  centers = List.filled_by(4, i => draws.spot_near(edit rng, job.positions[i % 3].center, 15))
+  proposal = propose(job, try_spots(job, centers))
+
+  all_centers = centers + job.positions.map(position => position.center)
+  expect merit_of(job, proposal.centers.map(center => scheduled_from(job, center)))
+    == best_merit(job, all_centers.map(center => scheduled_from(job, center)))
+  expect_as_proposed(job, proposal)
 }
 
 test "on any site, a proposal does what it says, and is no worse than the plan" (seed: u32) {
