@@ -174,23 +174,20 @@ fn fewest_within(spots: [Spot], limit: Usage) -> List<Spot> {
   cover.fewest(options).map(i => spots[i])
 }
 
-// Bisects for the lowest limit on usage at which as few spots still set as many girders.
+// Bisects for the lowest limit on usage at which as few spots will do. It tries no limit that's
+// under what all the spots together need, so every trial sets all the girders within its limit.
 fn with_most_to_spare(spots: [Spot], take first_found: List<Spot>) -> List<Spot> {
-  lifted_count = best_usages(first_found).size
-  var best = first_found, too_low = 0, enough = 1000
-  while enough - too_low > 1 {
-    middle = (too_low + enough) / 2
+  var best = first_found, too_low = greatest_usage(spots).units - 1
+  while greatest_usage(best).units - too_low > 1 {
+    middle = (too_low + greatest_usage(best).units) / 2
     trial = fewest_within(spots, Usage.units(middle))
-    if trial.size <= best.size and best_usages(trial).size == lifted_count {
-      best = trial
-      enough = middle
-    } else {
-      too_low = middle
-    }
+    if trial.size <= best.size { best = trial } else { too_low = middle }
   }
 
   best
 }
+
+fn greatest_usage(spots: [Spot]) -> Usage { best_usages(spots).max() else 0 }
 
 // The least usage among these spots, for each girder that one of them can set.
 fn best_usages(spots: [Spot]) -> List<Usage> {
