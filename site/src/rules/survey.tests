@@ -80,8 +80,8 @@ test "a position on the plan is used where the grid found nothing" {
   expect propose(job, []).centers == [at(0.3, 0.7)]
 }
 
-// Ten positions set five girders each. The other spots set six each, which leads the search astray.
-test "a plan that works is kept when the search runs out of steps before it finds one as good" {
+// Ten positions set five girders each, at 50% of the chart.
+fn ten_clusters() -> Job {
   var job = Job { title: "", crane: open_field.crane }
   for id in 0..10 {
     north = Feet(300) * id
@@ -92,14 +92,36 @@ test "a plan that works is kept when the search runs out of steps before it find
     }
   }
 
+  job
+}
+
+// These set six girders each, which leads the search astray.
+fn decoys() -> List<Spot> {
   var rng = random.new(1)
-  decoys = List.filled_by(100, _ => {
+  List.filled_by(100, _ => {
     var usages = List.filled_by(50, i => if i < 6 { some(Usage(50)) } else { none })
     rng.shuffle(edit usages)
     Spot { center: at(500, 0), usages }
   })
+}
 
-  expect propose(job, decoys).centers == job.positions.map(position => position.center)
+test "a plan that works is kept when the search runs out of steps before it finds one as good" {
+  job = ten_clusters()
+  expect propose(job, decoys()).centers == job.positions.map(position => position.center)
+}
+
+// No spot sets the first girder of two clusters, so ten are needed. The ten that stand farther back
+// are said to set all the other girders too, which makes them the easiest to find.
+test "a plan is kept when the search runs out of steps with as few positions at a higher share" {
+  job = ten_clusters()
+  farther = List.filled_by(10, id => {
+    usages = List.filled_by(50, i => if i == id * 5 or i % 5 > 0 { some(Usage(80)) } else { none })
+    Spot { center: at(-10, Feet(300) * id), usages }
+  })
+
+  astray = decoys().filter(spot => spot.usages.chunks(5).list().count(it => it[0] is not none) < 2)
+  proposal = propose(job, astray + farther)
+  expect (proposal.lifted_count, proposal.centers.size, proposal.worst_usage) == (50, 10, 50)
 }
 
 test "the survey's shortcuts give the same answers as the full check" (east: i8, north: i8) {
