@@ -3,9 +3,11 @@
 // Whether an option covers each item. All the options in one search have the same size.
 pub type Coverage = List<Bool>
 
+pub const step_limit = 2000
+
 // Returns the indexes of the chosen options. They're the fewest possible, unless the search runs
 // out of steps. It then returns the best that it has found, which still covers everything.
-pub fn fewest(options: [Coverage], steps: Int = 2000) -> List<Size> {
+pub fn fewest(options: [Coverage], steps: Int = step_limit) -> List<Size> {
   first = options.first() else return []
   useful = undominated(options)
   holders = List.filled_by(first.size, item => useful.filter(option => options[option][item]))

@@ -145,13 +145,13 @@ pub data Proposal { centers: List<Point>, lifted_count: Int, setup_count: Int, w
 
 // The job's own positions are candidates too, since one may fit a gap that the grid misses. They're
 // also the answer to beat, in case the search for a cover runs out of steps.
-pub fn propose(job: Job, surveyed: [Spot]) -> Proposal {
+pub fn propose(job: Job, surveyed: [Spot], steps: Int = cover.step_limit) -> Proposal {
   var spots = try_spots(job, job.positions.map(position => position.center))
-  own = fewest_within(spots, 100)
+  own = fewest_within(spots, 100, steps)
   spots.extend(surveyed)
-  found = fewest_within(spots, 100)
+  found = fewest_within(spots, 100, steps)
   is_own_better = own.size < found.size and best_usages(own).size == best_usages(found).size
-  chosen = with_most_to_spare(spots, if is_own_better { own } else { found })
+  chosen = with_most_to_spare(spots, if is_own_better { own } else { found }, steps)
   tried_on(job, chosen.map(spot => spot.center).sorted_by(center => (center.east, center.north)))
 }
 
@@ -169,18 +169,18 @@ fn tried_on(take job: Job, centers: [Point]) -> Proposal {
   }
 }
 
-fn fewest_within(spots: [Spot], limit: Usage) -> List<Spot> {
+fn fewest_within(spots: [Spot], limit: Usage, steps: Int) -> List<Spot> {
   options = spots.map(spot => spot.usages.map(entry => entry is some(usage) and usage <= limit))
-  cover.fewest(options).map(i => spots[i])
+  cover.fewest(options, steps: steps).map(i => spots[i])
 }
 
 // Bisects for the lowest limit on usage at which as few spots will do. It tries no limit that's
 // under what all the spots together need, so every trial sets all the girders within its limit.
-fn with_most_to_spare(spots: [Spot], take first_found: List<Spot>) -> List<Spot> {
+fn with_most_to_spare(spots: [Spot], take first_found: List<Spot>, steps: Int) -> List<Spot> {
   var best = first_found, too_low = greatest_usage(spots).units - 1
   while greatest_usage(best).units - too_low > 1 {
     middle = (too_low + greatest_usage(best).units) / 2
-    trial = fewest_within(spots, Usage.units(middle))
+    trial = fewest_within(spots, Usage.units(middle), steps)
     if trial.size <= best.size { best = trial } else { too_low = middle }
   }
 

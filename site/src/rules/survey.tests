@@ -208,6 +208,40 @@ test "no other choice among the spots and the plan's positions is better" (seed:
   expect_as_proposed(job, proposal)
 }
 
+// Its girders are far enough apart to need several positions, which makes the search take steps.
+fn scattered_site(edit rng: Rng) -> Job {
+  var job = Job { title: "", crane: example.made_up_crane }
+  for id in 1..=12 {
+    center = draws.spot_near(edit rng, at(0, 0), 150)
+    job.girders.push(Girder { ..draws.girder(edit rng, id, center), length: 10 })
+    job.trucks.push(draws.truck(edit rng, id, draws.spot_near(edit rng, center, 60)))
+    job.girders[id - 1].truck = id
+  }
+
+  job
+}
+
+// The plan is a hard one to match: its girders are tied to the best that a full search finds, and
+// it has some idle positions too.
+test "however soon the search runs out of steps, it suggests nothing worse than the plan" (
+  seed: u32,
+) {
+  var rng = random.new(seed)
+  var job = scattered_site(edit rng)
+  spots = try_spots(job, List.filled_by(40, _ => draws.spot_near(edit rng, at(0, 0), 150)))
+  additions.replace_positions(edit job, propose(job, spots).centers)
+  for i, step in Schedule(job).steps() { job.girders[i].position = step.set?.position.id }
+  for spot in spots[..min(spots.size, each(0, 20))] {
+    _ = additions.add_position(edit job, spot.center)
+  }
+
+  planned = Schedule(job).used_groups().map(group => scheduled_from(job, group.position.center))
+  proposal = propose(job, spots, steps: rng.below(3))
+  expect merit_of(job, proposal.centers.map(center => scheduled_from(job, center)))
+    <= merit_of(job, planned)
+  expect_as_proposed(job, proposal)
+}
+
 test "on any site, a proposal does what it says, and is no worse than the plan" (seed: u32) {
   var rng = random.new(seed)
   var job = Job { ..draws.site(edit rng), choice: each(PositionChoice.all) }
