@@ -8,6 +8,7 @@ import ./job { Girder, Job, Truck }
 import ./lift
 import ./point { Point }
 import ./schedule { Schedule }
+import ./spot { Spot, choose }
 
 // Spots are this far apart, in feet, on any site that's within the next two limits. 1,300 ft is the
 // diagonal of a deck of 1,200 by 500 ft, so that fits whichever way it runs.
@@ -58,9 +59,6 @@ fn longest_useful_reach(job: Job) -> F64 {
   farthest = job.crane.chart.rows.last_where(row => row.capacity >= load) else return 0.0
   F64(farthest.reach)
 }
-
-// `usages` has an entry for each girder, which is none if it can't be set from here.
-pub data Spot { center: Point, usages: List<Usage?> }
 
 // Returns the spots in one row from which some girder can be set.
 pub fn Grid.survey_row(self, job: Job, row: Int) -> List<Spot> {
@@ -143,15 +141,11 @@ pub fn Grid.strips(self, row: [Spot]) -> List<Strip> {
 
 pub data Proposal { centers: List<Point>, lifted_count: Int, setup_count: Int, worst_usage: Usage }
 
-// The job's own positions are candidates too, since one may fit a gap that the grid misses. They're
-// also the answer to beat, in case the search for a cover runs out of steps.
+// The job's own positions are candidates too, since one may fit a gap that the grid misses.
 pub fn propose(job: Job, surveyed: [Spot], steps: Int = cover.step_limit) -> Proposal {
-  var spots = try_spots(job, job.positions.map(position => position.center))
-  own = fewest_within(spots, 100, steps)
-  spots.extend(surveyed)
-  found = fewest_within(spots, 100, steps)
-  is_own_better = own.size < found.size and best_usages(own).size == best_usages(found).size
-  chosen = with_most_to_spare(spots, if is_own_better { own } else { found }, steps)
+  own = try_spots(job, job.positions.map(position => position.center))
+  in_use = try_spots(job, Schedule(job).used_groups().map(group => group.position.center))
+  chosen = choose(surveyed, own, in_use, steps)
   tried_on(job, chosen.map(spot => spot.center).sorted_by(center => (center.east, center.north)))
 }
 
@@ -167,31 +161,4 @@ fn tried_on(take job: Job, centers: [Point]) -> Proposal {
     setup_count: plan.setup_count(),
     worst_usage: used.filter_map(group => group.governing()?.rating.usage()).max() else 0,
   }
-}
-
-fn fewest_within(spots: [Spot], limit: Usage, steps: Int) -> List<Spot> {
-  options = spots.map(spot => spot.usages.map(entry => entry is some(usage) and usage <= limit))
-  cover.fewest(options, steps: steps).map(i => spots[i])
-}
-
-// Bisects for the lowest limit on usage at which as few spots will do. It tries no limit that's
-// under what all the spots together need, so every trial sets all the girders within its limit.
-fn with_most_to_spare(spots: [Spot], take first_found: List<Spot>, steps: Int) -> List<Spot> {
-  var best = first_found, too_low = greatest_usage(spots).units - 1
-  while greatest_usage(best).units - too_low > 1 {
-    middle = (too_low + greatest_usage(best).units) / 2
-    trial = fewest_within(spots, Usage.units(middle), steps)
-    if trial.size <= best.size { best = trial } else { too_low = middle }
-  }
-
-  best
-}
-
-fn greatest_usage(spots: [Spot]) -> Usage { best_usages(spots).max() else 0 }
-
-// The least usage among these spots, for each girder that one of them can set.
-fn best_usages(spots: [Spot]) -> List<Usage> {
-  first = spots.first() else return []
-  by_girder = List.filled_by(first.usages.size, i => spots.filter_map(spot => spot.usages[i]))
-  by_girder.filter_map(usages => usages.min())
 }

@@ -2,7 +2,8 @@
 import worker
 import ../rules/additions
 import ../rules/job { Job }
-import ../rules/survey { Grid, Proposal, Spot, Strip }
+import ../rules/spot { Spot }
+import ../rules/survey { Grid, Proposal, Strip }
 import ./selection
 import ./work
 

@@ -35,6 +35,8 @@ test "Try it makes no lift critical when the plan has as few positions and none 
   tab.click("Try it")
   expect verdict(tab) == "12 of 12 girders set from 2 positions, in 2 setups"
   expect tab.texts(css(".usage")).max() == "62.9%" and tab.count(css(".critical")) == 0
+  wait(2s)
+  expect tab.is_disabled("On the plan")
 }
 
 // Without T2, the east span is out of reach of the truck that's left.
