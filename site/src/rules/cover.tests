@@ -8,12 +8,12 @@ fn union(sets: [u8], chosen: [Size]) -> u8 {
 
 test "the largest option is left out when two smaller ones do better" {
   sets: List<u8> = [0b011_011, 0b000_111, 0b111_000]
-  expect fewest(sets.map(coverage)).sorted() == [1, 2]
+  expect fewest(sets.map(coverage)).chosen.sorted() == [1, 2]
 }
 
 test "nothing is chosen if there's nothing to cover" {
-  expect fewest([]) == []
-  expect fewest([coverage(0)]) == []
+  expect fewest([]).chosen == []
+  expect fewest([coverage(0)]).chosen == []
 }
 
 test "it needs no more options than trying every combination does" (pairs: [(u8, u8); 9]) {
@@ -26,7 +26,8 @@ test "it needs no more options than trying every combination does" (pairs: [(u8,
     if union(sets, picked) == everything { least = min(least, picked.size) }
   }
 
-  chosen = fewest(sets.map(coverage))
+  Cover { chosen, ran_out_of_steps } = fewest(sets.map(coverage))
+  expect not ran_out_of_steps
   expect union(sets, chosen) == everything and chosen.size == least
-  expect union(sets, fewest(sets.map(coverage), steps: 0)) == everything
+  expect union(sets, fewest(sets.map(coverage), steps: 0).chosen) == everything
 }

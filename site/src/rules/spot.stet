@@ -39,7 +39,7 @@ fn search(spots: [Spot], steps: Int) -> List<Spot> {
 
 fn fewest_within(spots: [Spot], limit: Usage, steps: Int) -> List<Spot> {
   options = spots.map(spot => spot.usages.map(entry => entry is some(usage) and usage <= limit))
-  cover.fewest(options, steps: steps).map(i => spots[i])
+  cover.fewest(options, steps: steps).chosen.map(i => spots[i])
 }
 
 fn greatest_usage(spots: [Spot]) -> Usage { best_usages(spots).max() else 0 }
