@@ -145,7 +145,7 @@ pub data Proposal { centers: List<Point>, lifted_count: Int, setup_count: Int, w
 pub fn propose(job: Job, surveyed: [Spot], steps: Int = cover.step_limit) -> Proposal {
   own = try_spots(job, job.positions.map(position => position.center))
   in_use = try_spots(job, Schedule(job).used_groups().map(group => group.position.center))
-  chosen = choose(surveyed, own, in_use, steps)
+  chosen = choose(surveyed, own, in_use, job.girders.size, steps).spots
   tried_on(job, chosen.map(spot => spot.center).sorted_by(center => (center.east, center.north)))
 }
 
