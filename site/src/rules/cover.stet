@@ -1,6 +1,6 @@
 // Chooses as few options as it can that together cover every item that any of them covers.
 
-// Whether an option covers each item.
+// Whether an option covers each item. All the options in one search have the same size.
 pub type Coverage = List<Bool>
 
 pub const step_limit = 2000
@@ -142,6 +142,7 @@ fn Search.extend(edit self, chosen: List<Size>, missing: [Int]) {
 
   in_order = branches.sorted_by(branch => branch.1.size)
   for done, (option, rest) in in_order {
+    // The best only improves, and no way of finishing a branch that's been tried would beat it.
     invariant identical(@options, old @options) and identical(@holders, old @holders)
     invariant @steps_left <= old @steps_left
     invariant if old @best is some(earlier) { is_within(@best, earlier.size) }
@@ -156,6 +157,8 @@ fn Search.extend(edit self, chosen: List<Size>, missing: [Int]) {
     @extend((copy chosen) + [option], rest)
   }
 
+  // Any other way has an option for `item`. Some branch covers all that it does, and so the other
+  // options would finish that branch.
   prove every other: List<Size> {
     if @steps_left > 0 and covers_each(@options, other, missing) {
       is_within(@best, chosen.size + other.size)

@@ -7,6 +7,7 @@ import ./point { Point }
 // `usages` has an entry for each girder, which is none if it can't be set from here.
 pub data Spot { center: Point, usages: List<Usage?> }
 
+// `ran_out_of_steps` says that a better choice may have been missed.
 pub data Choice { spots: List<Spot>, ran_out_of_steps: Bool }
 
 const no_limit = Usage.units(Int.max_value())
@@ -96,6 +97,7 @@ fn search(spots: [Spot], girder_count: Size, steps: Int) -> Choice {
       if limit.units > too_low { sets_all(spots, spots, girder_count, limit) }
     }
 
+    // Until the steps run out, no fewer spots will do, and within `too_low` it takes more.
     invariant every other: List<Spot> {
       if are_among(other, spots)
           and sets_all(other, spots, girder_count, no_limit)
@@ -128,15 +130,7 @@ fn search(spots: [Spot], girder_count: Size, steps: Int) -> Choice {
       is_no_worse(best.spots, other, girder_count)
     }
   } by {
-    prove sets_all(best.spots, other, girder_count, no_limit)
     counts_girders(best.spots, other, girder_count)
-    prove if set_count(other, girder_count) == set_count(best.spots, girder_count) {
-      every limit: Usage {
-        if sets_all(other, other, girder_count, limit) {
-          sets_all(other, spots, girder_count, limit)
-        }
-      }
-    }
 
     prove every limit: Usage {
       if limit.units > too_low { sets_all(best.spots, best.spots, girder_count, limit) }
@@ -146,6 +140,7 @@ fn search(spots: [Spot], girder_count: Size, steps: Int) -> Choice {
   best
 }
 
+// Spots that set all the girders that some others do, and no more of them, set just the same ones.
 proof fn counts_girders(chosen: [Spot], other: [Spot], girder_count: Int) {
   require sets_all(chosen, other, girder_count, no_limit)
   claim set_count(other, girder_count) <= set_count(chosen, girder_count)
@@ -156,7 +151,8 @@ proof fn counts_girders(chosen: [Spot], other: [Spot], girder_count: Int) {
   if girder_count > 0 { counts_girders(chosen, other, girder_count - 1) }
 }
 
-spec fn sets_as_many(chosen: [Spot], spots: [Spot], limit: Usage) -> Bool {
+// Each girder that one of `spots` sets within the limit is set within it by a chosen one too.
+spec fn keeps_up(chosen: [Spot], spots: [Spot], limit: Usage) -> Bool {
   every spot in spots {
     every girder in 0..spot.usages.size {
       if sets(spot, girder, limit) { is_set(chosen, girder, limit) }
@@ -165,11 +161,9 @@ spec fn sets_as_many(chosen: [Spot], spots: [Spot], limit: Usage) -> Bool {
 }
 
 fn fewest_within(spots: [Spot], limit: Usage, steps: Int) -> Choice {
-  claim are_among(result.spots, spots) and sets_as_many(result.spots, spots, limit)
+  claim are_among(result.spots, spots) and keeps_up(result.spots, spots, limit)
   claim every other: List<Spot> {
-    if are_among(other, spots)
-        and sets_as_many(other, spots, limit)
-        and not result.ran_out_of_steps {
+    if are_among(other, spots) and keeps_up(other, spots, limit) and not result.ran_out_of_steps {
       result.spots.size <= other.size
     }
   }
@@ -177,19 +171,14 @@ fn fewest_within(spots: [Spot], limit: Usage, steps: Int) -> Choice {
   options = spots.map(spot => spot.usages.map(entry => entry is some(usage) and usage <= limit))
   found = cover.fewest(options, steps: steps)
   prove every other: List<Spot> {
-    if are_among(other, spots)
-        and sets_as_many(other, spots, limit)
-        and not found.ran_out_of_steps {
+    if are_among(other, spots) and keeps_up(other, spots, limit) and not found.ran_out_of_steps {
       found.chosen.size <= other.size
     }
   } by {
     spec indexes: List<Size> = other.map(spot => spots.find(spot) else 0)
-    prove every i, spot in other { indexes[i] < spots.size and spots[indexes[i]] == spot }
     prove every girder: Int {
       if is_set(other, girder, limit) { cover.is_covered(options, indexes, girder) }
     }
-
-    prove cover.covers_all_but(options, indexes, [])
   }
 
   Choice { spots: found.chosen.map(i => spots[i]), ran_out_of_steps: found.ran_out_of_steps }
@@ -213,11 +202,6 @@ fn best_usages(spots: [Spot], girder_count: Size) -> List<Usage> {
 
   var usages = List<Usage>()
   for girder in 0..girder_count {
-    invariant usages.size == set_count(spots, girder)
-    invariant every limit: Usage {
-      sets_all(spots, spots, girder, limit) == every usage in usages { usage <= limit }
-    }
-
     if least_usage(spots, girder) is some(least) { usages.push(least) }
   }
 
