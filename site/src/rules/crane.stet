@@ -1,6 +1,7 @@
 // The crane, and whether its chart lets it carry a load from one reach to another.
 import json { Json }
 import ./chart { Chart, Reading }
+import ./job { Girder }
 import ./point { Distance }
 import ./units { Deduction, Feet, Length, Percent, Pounds }
 
@@ -13,14 +14,28 @@ pub data Crane is Json {
   allowed_percent: Percent,  // How much of the chart's capacity the owner lets a lift use.
 }
 
-// A girder, its rigging and the hook block are each at most 10,000,000 lb.
-pub type Load = Int where 1 <= it <= 30_000_000
+// A girder, the job's rigging, its change and the hook block are each at most 10,000,000 lb.
+pub type Load = Int where 1 <= it <= 40_000_000
 
-pub fn Crane.hook_load(self, weight: Pounds) -> Load { weight + @rigging + @hook_block }
+pub fn Crane.rigging_for(self, girder: Girder) -> Int {
+  require @rigging + girder.rigging_change >= 1  // A Job keeps this for each of its girders.
+
+  @rigging + girder.rigging_change
+}
+
+pub fn Crane.hook_load(self, girder: Girder) -> Load {
+  girder.weight + @rigging_for(girder) + @hook_block
+}
+
+// This says what a girder puts on the hook without the code's `hook_load` and `rigging_for`.
+pub spec fn whole_load(crane: Crane, girder: Girder) -> Int {
+  girder.weight + crane.rigging + girder.rigging_change + crane.hook_block
+}
 
 pub fn Crane.allowed_load(self, capacity: Pounds) -> Int { capacity * @allowed_percent / 100 }
 
-// It's zero or less if the rigging alone takes all that's allowed.
+// It's for a girder with no rigging change, and is zero or less if the rigging alone takes all
+// that's allowed.
 pub fn Crane.heaviest_girder(self, capacity: Pounds) -> Int {
   claim every weight: Pounds {
     (weight <= result) == ((weight + @rigging + @hook_block) * 100 <= capacity * @allowed_percent)
@@ -35,17 +50,18 @@ pub data Rating { load: Load, near: Feet, far: Feet, weakest: Reading?, passes: 
 // A row's reach is a Length, so it's at most 1,000 ft.
 pub fn Rating.is_past_any_chart(self) -> Bool { @far > 1000 }
 
-pub spec fn can_hold(crane: Crane, weight: Pounds, reach: Feet) -> Bool {
+pub spec fn can_hold(crane: Crane, girder: Girder, reach: Feet) -> Bool {
   capacity = crane.chart.capacity_at(reach) else 0
-  (weight + crane.rigging + crane.hook_block) * 100 <= capacity * crane.allowed_percent
+  whole_load(crane, girder) * 100 <= capacity * crane.allowed_percent
 }
 
-pub fn Crane.rate(self, weight: Pounds, pickup: Distance, landing: Distance) -> Rating {
-  claim result.load == weight + @rigging + @hook_block
+pub fn Crane.rate(self, girder: Girder, pickup: Distance, landing: Distance) -> Rating {
+  claim result.load == whole_load(self, girder)
+  claim result.load > girder.weight + @hook_block  // There's always some rigging in it.
   claim result.near == min(pickup.low, landing.low) and result.far == max(pickup.high, landing.high)
   claim result.weakest == @chart.weakest(result.near, result.far)
   claim result.passes == every reach: Feet {
-    if result.near <= reach <= result.far { can_hold(self, weight, reach) }
+    if result.near <= reach <= result.far { can_hold(self, girder, reach) }
   }
 
   // These two say what must never happen, straight from the chart's rows. A lift that passes has a
@@ -56,11 +72,11 @@ pub fn Crane.rate(self, weight: Pounds, pickup: Distance, landing: Distance) -> 
 
   claim if result.passes {
     every row in @chart.rows {
-      if result.near <= row.reach <= result.far { row.capacity >= result.load > weight }
+      if result.near <= row.reach <= result.far { row.capacity >= result.load > girder.weight }
     }
   }
 
-  load = @hook_load(weight)
+  load = @hook_load(girder)
   (near, far) = (min(pickup.low, landing.low), max(pickup.high, landing.high))
   weakest = @chart.weakest(near, far)
   passes = weakest is some(least) and load * 100 <= least.capacity * @allowed_percent

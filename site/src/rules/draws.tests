@@ -76,5 +76,9 @@ pub fn site(edit rng: Rng) -> Job {
     drawn.positions.push(Position { id, name: "P{id}", center: spots[3] })
   }
 
+  for edit girder in drawn.girders {
+    girder.rigging_change = rng.between(1, 8000) - drawn.crane.rigging
+  }
+
   drawn
 }

@@ -5,7 +5,7 @@ import ./crane { Crane }
 import ./example
 import ./job { Girder, Job, Truck }
 import ./point { Point }
-import ./units { Coordinate, Feet, Percent, Pounds }
+import ./units { Coordinate, Feet, Percent, Pounds, RiggingChange }
 
 pub const small_crane = Crane {
   name: "Test crane",
@@ -75,6 +75,13 @@ pub fn reweighed(limit: Percent, first: Int, last: Int, weight: Pounds) -> Job {
   var changed = copy example.alder_creek
   changed.crane.allowed_percent = limit
   for edit girder in changed.girders[first - 1..last] { girder.weight = weight }
+  changed
+}
+
+// The example, with this rigging change for the girders from G`first` to G`last`.
+pub fn rerigged(first: Int, last: Int, change: RiggingChange) -> Job {
+  var changed = copy example.alder_creek
+  for edit girder in changed.girders[first - 1..last] { girder.rigging_change = change }
   changed
 }
 

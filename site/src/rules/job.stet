@@ -3,7 +3,7 @@ import json { Json }
 import ./crane { Crane }
 import ./geometry { Segment, Vector }
 import ./point { Point }
-import ./units { Azimuth, Length, Margin, Name, Pounds }
+import ./units { Azimuth, Length, Margin, Name, Pounds, RiggingChange }
 
 // `center` and `azimuth` say where it sits on its bearings. It comes from any truck, and is set
 // from any crane position, unless it has the id of one.
@@ -11,6 +11,7 @@ pub data Girder is Json {
   key id: Int,
   name: Name,
   weight: Pounds,
+  rigging_change: RiggingChange = 0,  // It's added to the job's rigging, for this girder alone.
   length: Length,
   width: Length,
   center: Point,
@@ -51,7 +52,8 @@ pub table PositionChoice | label: Str {
 
 pub PositionChoice is Json
 
-// The girders are in the order of erection, so each has one step, and there are no gaps.
+// The girders are in the order of erection, so each has one step, and there are no gaps. Rigging is
+// always included, so no girder's change may take it all away.
 pub data Job is Json {
   title: Text,
   crane: Crane,
@@ -60,7 +62,7 @@ pub data Job is Json {
   hazards: List<Hazard> = [],
   positions: List<Position> = [],
   choice: PositionChoice = :least_of_chart,
-}
+} where every girder in girders { crane.rigging + girder.rigging_change >= 1 }
 
 // Steps count from 1.
 pub fn Job.girder_at(self, step: Int) -> read Girder {

@@ -13,6 +13,19 @@ test "a job from before there was a choice opens in its order, by the least of t
   expect read(older)?.choice == :least_of_chart
 }
 
+test "a job from before there were rigging changes opens with each at 0" {
+  older = json.encode(alder_creek).replace(`"rigging_change":0,`, "")
+  expect not older.contains("rigging_change") and read(older) == alder_creek
+  expect alder_creek.girders.all(girder => girder.rigging_change == 0)
+}
+
+test "a rigging change is read only if it leaves its girder some rigging" {
+  for (change, expected) in [(-3199, some(-3199)), (-3200, none), (10_000_001, none)] {
+    text = json.encode(alder_creek).replace(`"rigging_change":0`, "\"rigging_change\":{change}")
+    expect read(text)?.girders[11].rigging_change == expected
+  }
+}
+
 test "a job that breaks a rule isn't read" {
   (sound, broken) = each(
     (`"rigging":3200`, `"rigging":0`),

@@ -1,5 +1,5 @@
 // Checks the girder of one step, from one truck, with the crane in one place.
-import ./crane { Crane, Rating, Usage, can_hold }
+import ./crane { Crane, Rating, Usage, can_hold, whole_load }
 import ./geometry { Vector }
 import ./job { Girder, Hazard, Job, Truck, truck_width }
 import ./point { Point, distance }
@@ -37,7 +37,7 @@ pub spec fn is_within_chart(crane: Crane, lift: Lift) -> Bool {
   landing = distance(lift.stand, lift.girder.center)
   every reach: Feet {
     if min(pickup.low, landing.low) <= reach <= max(pickup.high, landing.high) {
-      can_hold(crane, lift.girder.weight, reach)
+      can_hold(crane, lift.girder, reach)
     }
   }
 }
@@ -46,7 +46,7 @@ pub spec fn is_within_chart(crane: Crane, lift: Lift) -> Bool {
 pub spec fn is_rated_by(crane: Crane, lift: Lift) -> Bool {
   pickup = distance(lift.stand, lift.truck.center)
   landing = distance(lift.stand, lift.girder.center)
-  lift.rating == crane.rate(lift.girder.weight, pickup, landing)
+  lift.rating == crane.rate(lift.girder, pickup, landing)
 }
 
 spec fn lands_on_footprint(girder: Girder, crane: Crane, stand: Point) -> Bool {
@@ -107,14 +107,15 @@ pub spec fn is_clear(job: Job, lift: Lift) -> Bool {
 }
 
 pub fn rate(crane: Crane, stand: Point, truck: Truck, girder: Girder) -> Rating {
-  crane.rate(girder.weight, distance(stand, truck.center), distance(stand, girder.center))
+  crane.rate(girder, distance(stand, truck.center), distance(stand, girder.center))
 }
 
 pub fn check(job: Job, stand: Point, truck: Truck, step: Int) -> Lift {
   require 1 <= step <= job.girders.size
   claim result.step == step and result.girder == job.girders[step - 1]
   claim result.truck == truck and result.stand == stand
-  claim result.rating.load == result.girder.weight + job.crane.rigging + job.crane.hook_block
+  claim result.rating.load == whole_load(job.crane, result.girder)
+  claim result.rating.load > result.girder.weight + job.crane.hook_block
   claim is_rated_by(job.crane, result)
   claim if result.passes() { is_within_chart(job.crane, result) }
   claim result.passes() == (is_clear(job, result) and is_within_chart(job.crane, result))

@@ -8,7 +8,7 @@ import ./units { Feet, Pounds }
 
 pub fn rating_at(rig: Crane, one: Lift, progress: F64) -> Rating {
   reach = reach_at(one, progress)
-  rig.rate(one.girder.weight, reach, reach)
+  rig.rate(one.girder, reach, reach)
 }
 
 fn reach_at(one: Lift, progress: F64) -> Distance {

@@ -1,5 +1,5 @@
 // Gives each girder to one crane position, or lists it as unliftable.
-import ./crane { Usage }
+import ./crane { Usage, whole_load }
 import ./job { Girder, Job, Position, Truck }
 import ./lift { Lift, check, is_clear, is_rated_by, is_within_chart }
 import ./setups { Place, Shares, setups_in }
@@ -49,7 +49,7 @@ spec fn is_sound(job: Job, position: Position, lift: Lift) -> Bool {
     and job.trucks.has(lift.truck)
     and 1 <= lift.step <= job.girders.size
     and lift.girder == job.girders[lift.step - 1]
-    and lift.rating.load == lift.girder.weight + job.crane.rigging + job.crane.hook_block
+    and lift.rating.load == whole_load(job.crane, lift.girder)
     and is_rated_by(job.crane, lift)
     and identical(lift, check(job, position.center, lift.truck, lift.step))
     and not breaks_a_tie(lift.girder, position, lift.truck)

@@ -54,9 +54,8 @@ pub fn Grid.new(job: Job) -> Grid {
 }
 
 fn longest_useful_reach(job: Job) -> F64 {
-  lightest = job.girders.map(girder => girder.weight).min() else return 0.0
-  load = job.crane.hook_load(lightest)
-  farthest = job.crane.chart.rows.last_where(row => row.capacity >= load) else return 0.0
+  lightest = job.girders.map(girder => job.crane.hook_load(girder)).min() else return 0.0
+  farthest = job.crane.chart.rows.last_where(row => row.capacity >= lightest) else return 0.0
   F64(farthest.reach)
 }
 

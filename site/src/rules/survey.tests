@@ -1,9 +1,10 @@
 import random { Rng }
 import ./chart { Row }
+import ./crane { Rating }
 import ./draws
 import ./example
 import ./fixtures {
-  at, creek_first, east_girder, open_field, reweighed, south_truck, with_heavy_creek,
+  at, creek_first, east_girder, open_field, rerigged, reweighed, south_truck, with_heavy_creek,
 }
 import ./job { Position, PositionChoice }
 import ./units { Feet }
@@ -54,6 +55,45 @@ test "the suggestion uses no more of the chart than so few positions have to" {
 test "fewer positions come before a lower share of the chart" {
   expect_suggestion(reweighed(100, 1, 4, 80_000), 2, 12, 88.7)
   expect_suggestion(reweighed(78, 1, 4, 80_000), 3, 12, 77)
+}
+
+test "the suggestion allows for each girder's own rigging" {
+  expect_suggestion(rerigged(6, 6, 12_700), 2, 12, 90)
+  expect_suggestion(rerigged(6, 6, 12_701), 2, 11, 77)
+  expect_suggestion(rerigged(5, 8, 6000), 2, 12, 83.1)
+}
+
+// The truck is 150 ft from the bearings, so it takes the row for 80 ft, which is 25,000 lb. Only
+// the heavier girder is within that, and only with its lighter rigging.
+test "the search reaches as far as the lightest hook load can go, whichever girder has it" {
+  light = Girder { ..east_girder, weight: 21_000, center: at(0, 120), azimuth: 90 }
+  heavy = Girder { ..light, id: 2, weight: 22_000, rigging_change: -2000 }
+  proposal = search(Job { ..open_field, girders: [light, heavy] })
+  expect (proposal.lifted_count, proposal.worst_usage) == (1, 100)
+}
+
+// An engineer used to allow for other rigging by altering the girder's weight.
+test "a rigging change does to the plan and the search just what as much weight does" (seed: u32) {
+  var rng = random.new(seed)
+  var job = if each(true, false) { varied_example(edit rng) } else { draws.site(edit rng) }
+  job.choice = PositionChoice.all[rng.below(2)]
+  var altered = copy job
+  for edit girder in altered.girders {
+    girder = Girder { ..girder, weight: girder.weight + girder.rigging_change, rigging_change: 0 }
+  }
+
+  centers = List.filled_by(6, i => draws.spot_near(edit rng, job.positions[i % 3].center, 15))
+  spots = try_spots(job, centers)
+  expect ratings(job) == ratings(altered)
+  expect Grid(job) == Grid(altered) and spots == try_spots(altered, centers)
+  expect propose(job, spots) == propose(altered, spots)
+}
+
+// For each girder, the lift that sets it or else comes nearest.
+fn ratings(job: Job) -> List<(Position, Rating)> {
+  plan = Schedule(job)
+  attempts = job.girders.filter_map(girder => plan.attempt_for(girder.id))
+  attempts.map(attempt => (attempt.position, attempt.lift.rating))
 }
 
 test "heavy creek girders are only all set if they go before the end spans" {
@@ -182,11 +222,14 @@ fn scheduled_from(take job: Job, center: Point) -> Spot {
   Spot { center, usages: Schedule(job).steps().map(step => step.set?.lift.rating.usage()) }
 }
 
-// The example at any limit and weights, where most spots near the creek can set several girders.
+// The example at any limit and loads, where most spots near the creek can set several girders.
 fn varied_example(edit rng: Rng) -> Job {
   var job = copy example.alder_creek
   job.crane.allowed_percent = rng.between(70, 100)
-  for edit girder in job.girders { girder.weight = rng.between(10_000, 70_000) }
+  for edit girder in job.girders {
+    (girder.weight, girder.rigging_change) = (rng.between(10_000, 70_000), rng.between(-3199, 6000))
+  }
+
   for edit position in job.positions {
     position.center = draws.spot_near(edit rng, position.center, 10)
   }

@@ -12,6 +12,10 @@ pub type Azimuth = Degrees where 0 <= it <= 360, "Enter 0 to 360 degrees."
 
 pub type Pounds = Int where 1 <= it <= 10_000_000, "Enter 1 to 10,000,000 lb."
 pub type Deduction = Int where 0 <= it <= 10_000_000, "Enter 0 to 10,000,000 lb."
+
+pub type RiggingChange = Int
+  where -10_000_000 <= it <= 10_000_000, "Enter -10,000,000 to 10,000,000 lb."
+
 pub type Percent = Int where 1 <= it <= 100, "Enter 1 to 100 percent."
 
 pub type Name = Text where not it.is_blank(), "Enter a name."

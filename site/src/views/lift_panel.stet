@@ -36,7 +36,8 @@ view Findings(rig: Crane, attempt: Attempt) {
     </h2>
     <p class="which-step muted">"Step {one.step} of {work.current.girders.size}"</p>
     <p class="sum muted">
-      "Girder {one.girder.weight.with_commas()} + rigging {rig.rigging.with_commas()} "
+      "Girder {one.girder.weight.with_commas()} "
+      "+ rigging {rig.rigging_for(one.girder).with_commas()} "
       "+ hook block {rig.hook_block.with_commas()} = "
       <b>{words.pounds(one.rating.load)}</b>
     </p>

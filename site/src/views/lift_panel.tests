@@ -1,6 +1,6 @@
 import test_tabs { css, open_tab, wait }
 import ../rules/chart { Row }
-import ../rules/fixtures { at, open_field }
+import ../rules/fixtures { at, open_field, rerigged }
 import ../rules/job { Job, Position }
 import ./steps { open_with }
 
@@ -72,4 +72,13 @@ test "a reach beyond the chart fails, however light the girder" {
   tab = open_with(distant)
   expect tab.texts(css(".worst dd")) == ["Off chart", "no rating at 80.1 ft"]
   expect tab.texts(css(".outcome")) == ["A reach of 80.1 ft is beyond the chart."]
+}
+
+// 72,901 lb is 75.2% of the 97,000 lb at the pickup, and just over 90% of the landing's 81,000 lb.
+test "a lift's sum and its figures have its girder's own rigging" {
+  tab = open_with(rerigged(5, 5, -1699))
+  expect tab.texts(css(".sum")) == ["Girder 68,600 + rigging 1,501 + hook block 2,800 = 72,901 lb"]
+  expect tab.texts(css(".phases .share, .readout b")) == ["75.2%", "90.1%", "90.1%", "90.1%"]
+  expect tab.texts(css(".reason"))[0]
+    == "From C, off T2: At 73.3 ft the load is 90.1% of the chart, over the 90% limit."
 }
