@@ -13,7 +13,7 @@ const units = [
   [/How many/, "girders"],
 ];
 
-// These two run in the page.
+// These three run in the page.
 function findFields() {
   const within = document.querySelector("dialog[open]") ?? document;
   window.fields = [...within.querySelectorAll("input")].filter((field) => field.type === "text");
@@ -25,6 +25,10 @@ function refusalOf(index, text) {
   fields[index].dispatchEvent(new Event("input", { bubbles: true }));
   fields[index].dispatchEvent(new Event("change", { bubbles: true }));
   return fields[index].validationMessage;
+}
+
+function shows(words) {
+  return document.body.textContent.includes(words);
 }
 
 async function checkFields(tab) {
@@ -40,8 +44,17 @@ async function checkFields(tab) {
 
     const [least, most] = range.slice(1).map((text) => Number(text.replaceAll(",", "")));
     const step = unit === "ft" || unit === "degrees" ? 0.1 : 1;
-    for (const text of ["", +(least - step).toFixed(1), +(most + step).toFixed(1)]) {
+    const [under, over] = [least - step, most + step].map((figure) => +figure.toFixed(1));
+    for (const text of ["", over]) {
       assert.equal(await refusal(text), advice, `${label}, given "${text}"`);
+    }
+
+    // The least rigging change depends on the job, so it's the page that refuses one under that.
+    if (label.startsWith("Rigging change")) {
+      await refusal(under);
+      await tab.until(shows, `Every girder needs at least 1 lb of rigging. ${advice}`);
+    } else {
+      assert.equal(await refusal(under), advice, `${label}, given "${under}"`);
     }
     for (const text of [most, least]) assert.equal(await refusal(text), "", `${label}, given ${text}`);
   }

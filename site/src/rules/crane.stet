@@ -17,6 +17,13 @@ pub data Crane is Json {
 // A girder, the job's rigging, its change and the hook block are each at most 10,000,000 lb.
 pub type Load = Int where 1 <= it <= 40_000_000
 
+// The lowest change that leaves a girder some rigging.
+pub fn Crane.least_rigging_change(self) -> Int {
+  claim every change: Int { (change >= result) == (@rigging + change >= 1) }
+
+  1 - @rigging
+}
+
 pub fn Crane.rigging_for(self, girder: Girder) -> Int {
   require @rigging + girder.rigging_change >= 1  // A Job keeps this for each of its girders.
 

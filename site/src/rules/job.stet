@@ -64,6 +64,16 @@ pub data Job is Json {
   choice: PositionChoice = :least_of_chart,
 } where every girder in girders { crane.rigging + girder.rigging_change >= 1 }
 
+// The lightest that the job's rigging can be, and still leave each girder some.
+pub fn Job.least_rigging(self) -> Int {
+  claim every rigging: Int {
+    (rigging >= result)
+      == (rigging >= 1 and every girder in @girders { rigging + girder.rigging_change >= 1 })
+  }
+
+  1 - min(@girders.map(girder => girder.rigging_change).min() else 0, 0)
+}
+
 // Steps count from 1.
 pub fn Job.girder_at(self, step: Int) -> read Girder {
   require 1 <= step <= @girders.size

@@ -23,6 +23,9 @@ pub view CraneScreen() {
       <p class="muted">
         "A reach between two rows uses the lower capacity. A reach past either end fails."
       </p>
+      if work.saved.girders.any(girder => girder.rigging_change != 0) {
+        <p class="muted">"The heaviest girder shown is for a rigging change of 0."</p>
+      }
       <ChartTable/>
       <NewRow/>
     </section>
@@ -37,6 +40,8 @@ pub view CraneScreen() {
 }
 
 view CraneFields() {
+  live least_rigging = work.saved.least_rigging()
+
   rig = work.saved.crane
 
   <div class="fields">
@@ -49,13 +54,20 @@ view CraneFields() {
         "Rigging (lb)"
         <input
           aria-describedby="rigging-hint"
+          data-least={@least_rigging}
           value={rig.rigging}
           on.mount={figures.explain(element, rig.rigging)}
-          on.change={work.change(it => it.crane.rigging = value)}
+          on.change={
+            if value >= @least_rigging {
+              work.change(it => it.crane.rigging = value)
+            } else {
+              figures.refuse(value, @least_rigging, words.needs_rigging)
+            }
+          }
         />
       </label>
       <small id="rigging-hint" class="muted">
-        "Slings, shackles and spreader, added to every lift."
+        "Slings, shackles and spreader, added to every lift, with its girder's rigging change."
       </small>
     </div>
     <div>

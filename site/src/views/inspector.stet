@@ -9,6 +9,7 @@ import ../state/work
 import ./corners { Corners }
 import ./figures
 import ./icon_button { IconButton }
+import ./words
 
 pub view Inspector(item: Item) {
   <section class="inspector" aria-label="Selected">
@@ -39,16 +40,10 @@ pub view Inspector(item: Item) {
 }
 
 view GirderFields(girder: Girder, on.save: Girder) {
+  live least_change = work.saved.crane.least_rigging_change()
+
   <label>
     "Name" <input value={girder.name} on.change={on.save(Girder { ..girder, name: value })}/>
-  </label>
-  <label>
-    "Weight (lb)"
-    <input
-      value={girder.weight}
-      on.mount={figures.explain(element, girder.weight)}
-      on.change={on.save(Girder { ..girder, weight: value })}
-    />
   </label>
   <label>
     "Length (ft)"
@@ -58,6 +53,39 @@ view GirderFields(girder: Girder, on.save: Girder) {
       on.change={on.save(Girder { ..girder, length: value })}
     />
   </label>
+  <label>
+    "Width (ft)"
+    <input
+      value={girder.width}
+      on.mount={figures.explain(element, girder.width)}
+      on.change={on.save(Girder { ..girder, width: value })}
+    />
+  </label>
+  <label>
+    "Weight (lb)"
+    <input
+      value={girder.weight}
+      on.mount={figures.explain(element, girder.weight)}
+      on.change={on.save(Girder { ..girder, weight: value })}
+    />
+  </label>
+  <div class="double">
+    <label>
+      "Rigging change (lb)"
+      <input
+        data-least={@least_change}
+        value={girder.rigging_change}
+        on.mount={figures.explain(element, girder.rigging_change)}
+        on.change={
+          if value >= @least_change {
+            on.save(Girder { ..girder, rigging_change: value })
+          } else {
+            figures.refuse(value, @least_change, words.needs_rigging)
+          }
+        }
+      />
+    </label>
+  </div>
   <CenterFields center={girder.center} on.save={on.save(Girder { ..girder, center: value })}/>
   <label>
     "Azimuth (°)"
@@ -65,14 +93,6 @@ view GirderFields(girder: Girder, on.save: Girder) {
       value={girder.azimuth}
       on.mount={figures.explain(element, girder.azimuth)}
       on.change={on.save(Girder { ..girder, azimuth: value })}
-    />
-  </label>
-  <label>
-    "Width (ft)"
-    <input
-      value={girder.width}
-      on.mount={figures.explain(element, girder.width)}
-      on.change={on.save(Girder { ..girder, width: value })}
     />
   </label>
   <Choice
