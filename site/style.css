@@ -26,6 +26,7 @@
   align-items: start;
 }
 
+.fields.in-pairs { grid-template-columns: repeat(2, minmax(0, 1fr)); }
 .fields > button { place-self: end stretch; }
 .fields .double { grid-column: span 2; }
 .fields .whole-row { grid-column: 1 / -1; }

@@ -28,7 +28,7 @@ function refusalOf(index, text) {
 }
 
 function shows(words) {
-  return document.body.textContent.includes(words);
+  return (document.querySelector("dialog[open]") ?? document.body).textContent.includes(words);
 }
 
 async function checkFields(tab) {

@@ -4,7 +4,7 @@ import ./geometry { Vector, half_turn, plan_edge }
 import ./job { Girder, Hazard, HazardKind, Job, Position, Truck }
 import ./names { is_in_use }
 import ./point { Point }
-import ./units { Azimuth, Degrees, Length, Pounds }
+import ./units { Azimuth, Degrees, Length, Pounds, RiggingChange }
 
 pub fn add_position(edit plan: Job, center: Point) -> Item {
   taken = plan.positions.map(it => it.name)
@@ -57,6 +57,7 @@ pub data Span {
   spacing: Length,
   skew: Skew,
   weight: Pounds,
+  rigging_change: RiggingChange = 0,
   length: Length,
   width: Length,
   center: Point,
@@ -77,15 +78,16 @@ pub fn Span.is_on_plan(self) -> Bool {
   @girder_centers().all(spot => max(spot.east.abs(), spot.north.abs()).round_to(1) <= plan_edge)
 }
 
-// Does nothing if the span isn't all on the plan.
+// Does nothing if the span isn't all on the plan, or if its girders would have no rigging.
 pub fn add_span(edit plan: Job, span: Span) {
-  if not span.is_on_plan() { return }
-  Span { weight, length, width, azimuth, .. } = span
+  if not span.is_on_plan() or span.rigging_change < plan.crane.least_rigging_change() { return }
+  Span { weight, rigging_change, length, width, azimuth, .. } = span
   for spot in span.girder_centers() {
     center = spot.snapped()
     taken = plan.girders.map(it => it.name)
     id = first_free(n => plan.girders.any(it => it.id == n) or is_in_use(taken, "G{n}"))
-    plan.girders.push(Girder { id, name: "G{id}", weight, length, width, center, azimuth })
+    name = "G{id}"
+    plan.girders.push(Girder { id, name, weight, rigging_change, length, width, center, azimuth })
   }
 }
 

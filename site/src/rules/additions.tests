@@ -11,9 +11,16 @@ test "a new bank starts with a setback of 5 ft, water with none, and a line with
   expect plan.hazards.map(hazard => "{hazard.margin}") == ["5.0", "0.0", "20.0"]
 }
 
-test "any span is added whole at its true spacing, or else is near the plan's edge" (span: Span) {
+test "a span with rigging is added whole at its true spacing, unless it's near the edge" (
+  span: Span,
+) {
   var plan = Job { ..open_field, girders: [] }
   add_span(edit plan, span)
+  if plan.crane.rigging + span.rigging_change < 1 {
+    expect plan.girders == []
+    return
+  }
+
   pitch = F64(span.spacing) / F64(span.skew).to_radians().cos()
   if plan.girders.is_empty() {
     farthest = max(F64(span.center.east).abs(), F64(span.center.north).abs())
@@ -21,7 +28,7 @@ test "any span is added whole at its true spacing, or else is near the plan's ed
     return
   }
 
-  expect plan.girders.size == span.count
+  expect plan.girders.map(it => it.rigging_change) == List.filled(span.count, span.rigging_change)
   centers = plan.girders.map(girder => Vector.of(girder.center))
   for i in 1..centers.size {
     expect centers[i - 1].distance_to(centers[i]).is_near(pitch, 0.15)

@@ -27,7 +27,7 @@ fn least_of(field: HTMLInputElement) -> Int? { (try field.get_attribute("data-le
 
 const below_every_range = "-100000000"
 
-fn range_of<T: Fields + Owned>(least: Int?) -> Text {
+pub fn range_of<T: Fields + Owned>(least: Int?) -> Text {
   whole_range = "{problem<T>(below_every_range) else panic("every figure has a range")}"
   low = least else return whole_range
   high = whole_range.cut_text(" to ").1 else panic("every range has two ends")

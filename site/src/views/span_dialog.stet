@@ -5,16 +5,18 @@ import widgets/dialog
 import ../rules/additions { GirderCount, Skew, Span }
 import ../rules/job { usual_girder_length }
 import ../rules/point { Point }
-import ../rules/units { Azimuth, Coordinate, Length, Pounds }
+import ../rules/units { Azimuth, Coordinate, Length, Pounds, RiggingChange }
 import ../state/camera
 import ../state/work
 import ./figures
+import ./words
 
 data Draft {
   count: GirderCount? = 4,
   spacing: Length? = 9,
   skew: Skew? = 0,
   weight: Pounds? = none,  // A default here could be taken for a real weight.
+  rigging_change: RiggingChange? = 0,
   length: Length? = usual_girder_length,
   width: Length? = 3.5,
   east: Coordinate? = 0,
@@ -28,6 +30,7 @@ fn Draft.finished(self) -> Span? {
     spacing: try @spacing,
     skew: try @skew,
     weight: try @weight,
+    rigging_change: try @rigging_change,
     length: try @length,
     width: try @width,
     center: Point { east: try @east, north: try @north },
@@ -46,6 +49,8 @@ task guard_draft {
 
 pub view SpanDialog(on.close) {
   live is_off_plan = @draft.finished() is some(entered) and not entered.is_on_plan()
+  live least_change = work.saved.crane.least_rigging_change()
+  live lacks_rigging = @draft.rigging_change is some(change) and change < @least_change
 
   fn clear_and_close() {
     @draft = Draft {}
@@ -54,7 +59,7 @@ pub view SpanDialog(on.close) {
 
   fn add() {
     span = @draft.finished() else return
-    if @is_off_plan { return }
+    if @is_off_plan or @lacks_rigging { return }
     work.change(it => additions.add_span(edit it, span))
     camera.show_all()
     clear_and_close()
@@ -66,7 +71,7 @@ pub view SpanDialog(on.close) {
       <p class="muted">
         "Coordinates are of the span's middle. Azimuth and skew both run clockwise, and an azimuth of 90° is due east."
       </p>
-      <div class="fields">
+      <div class="fields in-pairs">
         <label>
           "Weight of each (lb)"
           <input
@@ -74,6 +79,15 @@ pub view SpanDialog(on.close) {
             autofocus
             value={edit @draft.weight}
             on.mount={figures.explain(element, @draft.weight)}
+          />
+        </label>
+        <label>
+          "Rigging change (lb)"
+          <input
+            required
+            data-least={@least_change}
+            value={edit @draft.rigging_change}
+            on.mount={figures.explain(element, @draft.rigging_change)}
           />
         </label>
         <label>
@@ -92,6 +106,8 @@ pub view SpanDialog(on.close) {
             on.mount={figures.explain(element, @draft.width)}
           />
         </label>
+      </div>
+      <div class="fields">
         <label>
           "How many"
           <input
@@ -141,6 +157,11 @@ pub view SpanDialog(on.close) {
           />
         </label>
       </div>
+      if @lacks_rigging {
+        <p class="alert danger" role="alert">
+          "{words.needs_rigging} {figures.range_of<RiggingChange>(@least_change)}"
+        </p>
+      }
       if @is_off_plan {
         <p class="alert danger" role="alert">
           "Some of these girders would be off the plan, which runs 10,000 ft each way from its origin."

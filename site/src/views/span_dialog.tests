@@ -1,6 +1,6 @@
-import test_tabs { css }
+import test_tabs { css, open_tab }
 import ../rules/fixtures { open_field }
-import ./steps { choose, open_with }
+import ./steps { choose, enter, open_with, saved_job }
 
 with test_tabs
 
@@ -34,4 +34,40 @@ test "a span that would run off the plan is refused" {
   tab.click("Add the girders")
   expect tab.count(css(".lift-row")) == 1
   expect tab.has_text(css("dialog .alert"), "would be off the plan")
+}
+
+test "a span gives its rigging change to each of its girders, and to no others" {
+  tab = open_tab("/")
+  tab.click("Span of girders")
+  tab.type("Weight of each (lb)", "40,000")
+  tab.type("Rigging change (lb)", "1,000")
+  tab.click("Add the girders")
+  expect saved_job(tab).girders.map(it => it.rigging_change)
+    == List.filled(12, 0) + List.filled(4, 1000)
+  for id in 13..=16 {
+    choose(tab, "Girder G{id}")
+    expect tab.texts(css(".sum"))
+      == ["Girder 40,000 + rigging 4,200 + hook block 2,800 = 47,000 lb"]
+  }
+
+  tab.click("Close")
+  tab.click("Span of girders")
+  expect tab.value("Rigging change (lb)") == "0"
+}
+
+test "a span is refused if the job's rigging has since been cut too far for its change" {
+  tab = open_with(open_field)
+  tab.click("Span of girders")
+  tab.type("Weight of each (lb)", "41,500")
+  tab.type("Rigging change (lb)", "-2,000")
+  expect tab.count(css("dialog .alert")) == 0
+  tab.press("escape")
+  tab.click("Crane and chart")
+  enter(tab, "Rigging (lb)", "2,000")
+  for button in ["Plan", "Span of girders", "Add the girders"] { tab.click(button) }
+  expect tab.count(css(".lift-row")) == 1
+  expect tab.texts(css("dialog .alert"))
+    == ["Every girder needs at least 1 lb of rigging. Enter -1,999 to 10,000,000 lb."]
+  enter(tab, "Rigging change (lb)", "-1,999")
+  expect tab.count(css(".lift-row")) == 5
 }
