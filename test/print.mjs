@@ -100,3 +100,25 @@ for (const long of [
     }
   });
 }
+
+// A table that's wider than the page loses its last columns, so long names have to wrap.
+const wide = job({ title: "Wide job", light: 3 });
+wide.crane.chart.rows = [20, 200].map((reach) => ({ reach, capacity: 10_000_000 }));
+Object.assign(wide.trucks[0], { name: "West laydown area", center: { east: 0, north: -130 } });
+for (const [i, name] of ["G1", "Span 2, girder 10A", "W".repeat(60)].entries()) {
+  const center = { east: -20, north: 140 };
+  Object.assign(wide.girders[i], { name, center, weight: 6_000_000, rigging_change: 3_999_999 });
+}
+
+await withSite(async (tab) => {
+  await open(tab, wide);
+  for (const paper of [letter, a4]) {
+    await checkPages(tab, paper, wide.title);
+    const printed = plain(pageTexts(await tab.print(paper)).join(""));
+    for (const { id, name } of wide.girders) {
+      const row = `${id} ${name} West laydown area 6,000,000 lb 4,000,000 lb 10,000,000 lb 130.0 ft
+        172° right 141.5 ft 141.5 ft at landing 10,000,000 lb 100.0% Critical`;
+      assert(printed.includes(plain(row)), `The row for ${name} is cut short.`);
+    }
+  }
+});

@@ -64,6 +64,8 @@ pub data Job is Json {
   choice: PositionChoice = :least_of_chart,
 } where every girder in girders { crane.rigging + girder.rigging_change >= 1 }
 
+pub fn Job.has_rigging_change(self) -> Bool { @girders.any(girder => girder.rigging_change != 0) }
+
 // The lightest that the job's rigging can be, and still leave each girder some.
 pub fn Job.least_rigging(self) -> Int {
   claim every rigging: Int {

@@ -23,7 +23,7 @@ pub view CraneScreen() {
       <p class="muted">
         "A reach between two rows uses the lower capacity. A reach past either end fails."
       </p>
-      if work.saved.girders.any(girder => girder.rigging_change != 0) {
+      if work.saved.has_rigging_change() {
         <p class="muted">"The heaviest girder shown is for a rigging change of 0."</p>
       }
       <ChartTable/>

@@ -12,6 +12,7 @@ data Line {
   girder: Text,
   truck: Text,
   weight: Text,
+  rigging: Text,
   load: Text,
   pickup: Text,
   swing: Text,
@@ -26,8 +27,9 @@ Line is fields.Fields
 
 const headings: List<(Text, Text)> = [
   ("step", "Step"), ("girder", "Girder"), ("truck", "Truck"), ("weight", "Weight"),
-  ("load", "Hook load"), ("pickup", "Pickup"), ("swing", "Swing"), ("landing", "Landing"),
-  ("worst", "Worst moment"), ("capacity", "Capacity"), ("usage", "Used"), ("status", "Result"),
+  ("rigging", "Rigging"), ("load", "Hook load"), ("pickup", "Pickup"), ("swing", "Swing"),
+  ("landing", "Landing"), ("worst", "Worst moment"), ("capacity", "Capacity"), ("usage", "Used"),
+  ("status", "Result"),
 ]
 
 fn Line.new(rig: Crane, one: Lift) -> Line {
@@ -37,6 +39,7 @@ fn Line.new(rig: Crane, one: Lift) -> Line {
     girder: one.girder.name,
     truck: one.truck.name,
     weight: words.pounds(one.girder.weight),
+    rigging: words.pounds(rig.rigging_for(one.girder)),
     load: words.pounds(one.rating.load),
     pickup: words.feet(distance(one.stand, one.truck.center).high),
     swing: words.swing(one),
@@ -50,7 +53,16 @@ fn Line.new(rig: Crane, one: Lift) -> Line {
 
 pub view SheetTable(rig: Crane, lifts: [Lift]) {
   live lines = lifts.map(one => Line(rig, one))
-  live columns = headings.map(((name, label)) => data_table.column(name, label, sortable: false))
+  live columns = headings.map(((name, label)) => {
+    // Paper can't scroll, so these wrap if the table would be too wide.
+    may_wrap = name is "girder" | "truck" | "worst"
+    data_table.column(
+      name,
+      label,
+      sortable: false,
+      cell_class: if may_wrap { "wraps" } else { none },
+    )
+  })
 
   // Paper needs every row drawn, so they're all on one page of the table.
   live listing =

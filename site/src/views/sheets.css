@@ -34,6 +34,7 @@ header { display: flex; justify-content: space-between; align-items: center; gap
 
 .lift-sheet :global(.sheet-plan) { flex: none; width: 100%; border: 1px solid; }
 .lift-sheet :global(:is(th, td)) { height: auto; padding: 4px; font-size: 11px; }
+.lift-sheet :global(td.wraps) { white-space: normal; overflow-wrap: anywhere; }
 
 dl { display: grid; grid-template-columns: 6.5rem 1fr; gap: 3px 8px; }
 dt { color: inherit; font-weight: 600; }

@@ -112,7 +112,13 @@ view Basis() {
     </dd>
     <dt>"Hook load"</dt>
     <dd>
-      "The girder, plus {words.pounds(rig.rigging)} of rigging and {words.pounds(rig.hook_block)} for the hook block."
+      (rigging, hook_block) = (words.pounds(rig.rigging), words.pounds(rig.hook_block))
+      if work.saved.has_rigging_change() {
+        "The girder, plus its own rigging and {hook_block} for the hook block. "
+        "Its rigging is the job's {rigging} plus any change for that girder."
+      } else {
+        "The girder, plus {rigging} of rigging and {hook_block} for the hook block."
+      }
     </dd>
     <dt>"Chart"</dt>
     <dd>

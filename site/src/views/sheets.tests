@@ -1,7 +1,7 @@
 import test_tabs { BrowserTab, css, open_tab }
 import ../rules/chart { Row }
 import ../rules/example { alder_creek }
-import ../rules/fixtures { at, creek_first, in_west_span, open_field }
+import ../rules/fixtures { at, creek_first, in_west_span, open_field, rerigged }
 import ../rules/job { Girder, Job, Position }
 import ../rules/units { Feet }
 import ./steps { move_to, open_with }
@@ -60,8 +60,8 @@ test "a position's sheet has its own lifts, and is marked preliminary" {
     "This job has 1 unliftable girder. See sheet 1.",
     "Sheet 4 of 5",
   ]
-  expect tab.texts(css("#sheet-4 td"))[..12].join("|")
-    == "6|G6|T2|68,600 lb|74,600 lb|62.9 ft|164° right|67.5 ft|67.5 ft at landing|97,000 lb|77.0%|Critical"
+  expect tab.texts(css("#sheet-4 td"))[..13].join("|")
+    == "6|G6|T2|68,600 lb|3,200 lb|74,600 lb|62.9 ft|164° right|67.5 ft|67.5 ft at landing|97,000 lb|77.0%|Critical"
   expect tab.texts(css("#sheet-4 .girder:not(.faint), #sheet-4 .tag")) == ["G6", "G7", "C"]
   expect tab.has_text(css("#sheet-4 .basis"), "3,200 lb of rigging and 2,800 lb for the hook block")
   expect tab.texts(css("#sheet-4 .chart li"))[6] == "70.0 ft: 97,000 lb"
@@ -74,6 +74,20 @@ test "a position's sheet has its own lifts, and is marked preliminary" {
   expect tab.count(css(".stamp")) == 5
 }
 
+test "a sheet gives each lift's own rigging beside its true weight, and every note allows for it" {
+  tab = open_with(rerigged(1, 1, 2500))
+  tab.click("Sheets")
+  expect tab.texts(css("#sheet-2 th"))[3..6] == ["Weight", "Rigging", "Hook load"]
+  expect tab.texts(css("#sheet-2 td"))[..26].chunks(13).list().map(row => row.join("|")) == [
+    "1|G1|T1|48,000 lb|5,700 lb|56,500 lb|46.7 ft|154° left|53.6 ft|53.6 ft at landing|118,000 lb|47.9%|OK",
+    "2|G2|T1|48,000 lb|3,200 lb|54,000 lb|46.7 ft|151° left|45.0 ft|46.7 ft at pickup|146,000 lb|37.0%|OK",
+  ]
+  expect tab.has_text(css("#sheet-2 .setting-out"), "The greatest load moment is 3,029 kip-ft.")
+  note = "The girder, plus its own rigging and 2,800 lb for the hook block. "
+    + "Its rigging is the job's 3,200 lb plus any change for that girder."
+  expect tab.texts(css(".basis dd:nth-of-type(2)")) == List.filled(5, note)
+}
+
 // The pickup is 30.02 ft out. Where the chart rises, rounding it down is what's safe.
 test "a sheet gives a worst moment at the near end of a rising chart, or in a dip" {
   (weak_row, expected) = each((Feet(20), "30.0 ft at pickup"), (Feet(35), "35.0 ft at swing"))
@@ -84,7 +98,7 @@ test "a sheet gives a worst moment at the near end of a rising chart, or in a di
   tab = open_with(plan)
   tab.click("Sheets")
   expect tab.texts(css("#sheet-2 td"))[4..].join("|")
-    == "40,000 lb|30.1 ft|88° left|40.0 ft|{expected}|50,000 lb|80.0%|Critical"
+    == "3,000 lb|40,000 lb|30.1 ft|88° left|40.0 ft|{expected}|50,000 lb|80.0%|Critical"
 }
 
 test "a sheet says when to leave, if a girder lands on its position" {
