@@ -84,6 +84,7 @@ test "every screen draws a job whose figures are at their extremes" {
   odd.crane.chart.rows = each([], [Row { reach: 1000, capacity: 10_000_000 }])
   (odd.trucks[0].center, odd.girders[0].center) = (odd.positions[0].center, odd.positions[0].center)
   (odd.girders[1].center, odd.girders[1].weight) = (at(10_000, -10_000), 10_000_000)
+  (odd.girders[1].rigging_change, odd.girders[2].rigging_change) = (10_000_000, -3199)
   odd.hazards[0].points = List.filled(3, at(0, 0))
   tab = open_with(odd)
   wait(5s)

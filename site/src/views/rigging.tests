@@ -175,6 +175,22 @@ test "the job's rigging can't be cut so far that a girder has none" {
   expect lift_of(tab, "G5").contains("Girder 68,600 + rigging 1 + hook block 2,800 = 71,401 lb")
 }
 
+// No lift of the first job could be rated with the second one's rigging.
+test "another tab can replace both the rigging and the changes under the lifts on show" {
+  var lighter = rerigged(1, 12, 500)
+  lighter.crane.rigging = 1000
+  tab = open_with(rerigged(1, 12, -1700))
+  (screen, figure, shown) = each(
+    ("Plan", ".sum", "Girder 68,600 + rigging 1,500 + hook block 2,800 = 72,900 lb"),
+    ("Sheets", "#sheet-2 td:nth-child(5)", "1,500 lb"),
+  )
+  tab.click(screen)
+  tab.store(:unsent, "girder-job", json.encode(lighter))
+  expect tab.texts(css(figure)).first() == shown
+  tab.click("Crane and chart")
+  expect tab.value("Rigging (lb)") == "1000"
+}
+
 test "the chart says what its heaviest girder assumes, once any girder has a change" {
   change = each(0, 2500)
   tab = open_with(rerigged(1, 1, change))
