@@ -42,11 +42,12 @@ pub spec fn is_within_chart(crane: Crane, lift: Lift) -> Bool {
   }
 }
 
-// The rating is for this lift's own load and reaches.
+// The rating is for this lift's own load, which has some rigging, and its own reaches.
 pub spec fn is_rated_by(crane: Crane, lift: Lift) -> Bool {
   pickup = distance(lift.stand, lift.truck.center)
   landing = distance(lift.stand, lift.girder.center)
-  lift.rating == crane.rate(lift.girder, pickup, landing)
+  crane.rigging + lift.girder.rigging_change >= 1
+    and lift.rating == crane.rate(lift.girder, pickup, landing)
 }
 
 spec fn lands_on_footprint(girder: Girder, crane: Crane, stand: Point) -> Bool {
