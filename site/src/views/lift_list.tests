@@ -44,7 +44,7 @@ test "a truck near a bank brings only the girders that keep its tail out of the 
   choose(tab, "Truck T2")
   enter(tab, "East (ft)", "80")
   tab.click("Sheets")
-  cells = "td:is(:nth-child(2), :nth-child(3), :nth-child(11))"
+  cells = "td:is(:nth-child(2), :nth-child(3), :nth-child(12))"
   expect tab.texts(css("#sheet-3 :is(h2, {cells})")).join(" ")
     == "Crane position B G6 T1 77.0% G7 T1 77.0% G8 T1 63.3%"
   expect tab.texts(css("#sheet-4 :is(h2, {cells})")).join(" ")
