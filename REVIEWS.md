@@ -6,7 +6,7 @@ All of this was seen in the built site, in Chromium. Points are (east, north), i
 
 ### What was tried
 
-- **390 random jobs,** against a model written for this review. Half used each way of choosing positions, and they had rigging changes, ties, lines, charts that dip, very heavy loads and sites at the plan's edge. Leaving out 20 that came within 0.25 ft of a clearance, the positions, shares and setups all agreed. On 92 of the jobs, Try it gave the suggestion's figures.
+- **390 random jobs,** against a model written for this review. They used both ways of choosing positions, and had rigging changes, ties, lines, charts that dip, very heavy loads and sites at the plan's edge. Leaving out 20 that came within 0.25 ft of a clearance, the positions, shares and setups all agreed. On 92 of the jobs, Try it gave the suggestion's figures.
 - **Entries:** odd figures, names and pasted charts, the ends of the rigging's range, and a typed figure that's left by a click, a drag, a print, a reload or a close.
 - **Keeping work:** two tabs, replacing a job and undoing that, keys pressed in dialogs, and files that are old, cut short, doubled or edited by hand.
 - **Printing,** with long names and with up to 260 lifts on a sheet.
