@@ -1,6 +1,6 @@
 // Steps and questions that the page tests share.
 import json
-import test_tabs { BrowserTab, css, open_tab }
+import test_tabs { BrowserTab, css, open_blank_tab, open_tab }
 import ../rules/example
 import ../rules/job { Job }
 
@@ -11,6 +11,13 @@ pub fn open_with(saved: Job) -> BrowserTab {
   tab
 }
 
+pub fn open_on_touch_screen() -> BrowserTab {
+  tab = open_blank_tab()
+  tab.add_touch_screen()
+  tab.visit("/")
+  tab
+}
+
 // The job that a reload would open.
 pub fn saved_job(tab: BrowserTab) -> Job {
   text = tab.stored(:unsent, "girder-job") else return example.alder_creek
@@ -18,6 +25,11 @@ pub fn saved_job(tab: BrowserTab) -> Job {
 }
 
 pub fn verdict(tab: BrowserTab) -> Text { tab.texts(css(".verdict")).join("") }
+
+// The notices and the toasts that are on show, without their buttons.
+pub fn warnings(tab: BrowserTab) -> List<Text> {
+  tab.texts(css("#notices span, [data-kind=error]")).map(text => text.replace("×", "").trim())
+}
 
 pub fn point_to(tab: BrowserTab, east: F64, north: F64) { tab.point_at(css("#plan"), east, -north) }
 
@@ -32,6 +44,16 @@ pub fn click_at(tab: BrowserTab, east: F64, north: F64) {
   point_to(tab, east, north)
   tab.pointer_down()
   tab.pointer_up()
+}
+
+// Leaves the finger down.
+pub fn touch_at(tab: BrowserTab, east: F64, north: F64, finger: Int = 1) {
+  tab.finger_down(css("#plan"), east, -north, finger: finger)
+}
+
+pub fn tap_at(tab: BrowserTab, east: F64, north: F64) {
+  touch_at(tab, east, north)
+  tab.finger_up()
 }
 
 pub fn choose(tab: BrowserTab, name: Str) {
