@@ -1,6 +1,10 @@
 import test_tabs { BrowserTab, css }
 import ../rules/example { alder_creek }
-import ../views/steps { choose, open_on_touch_screen, saved_job, tap_at, verdict, warnings }
+import ../rules/job { Job }
+import ../views/steps {
+  choose, open_on_touch_screen, point_to, saved_job, start_drag, tap_at, touch_at, verdict,
+  warnings,
+}
 
 with test_tabs
 
@@ -39,4 +43,74 @@ test "a tap on the plan says that a figure is refused, unless Escape has cancele
   tap_empty_ground(tab)
   expect saved_job(tab) == alder_creek
   expect warnings(tab).join("") == if is_canceled { "" } else { weight_notice }
+}
+
+// One for each way in which an entry is saved or refused. Those that are saved are all 44.
+data Entry { piece: Text, field: Text, text: Text = "44", warning: Text = "" }
+
+const one_entry_of_each_kind: List<Entry> = [
+  Entry { piece: "Girder G1", field: "Weight (lb)" },
+  Entry { piece: "69 kV line", field: "Point 3 north" },
+  Entry { piece: "Truck T1", field: "Job name" },
+  Entry { piece: "Girder G1", field: "Weight (lb)", text: "148,000 lb", warning: weight_notice },
+  Entry { piece: "Girder G1", field: "Name", text: "G2", warning: "That name is already in use." },
+  Entry {
+    piece: "Girder G1",
+    field: "Rigging change (lb)",
+    text: "-3200",
+    warning: "Every girder needs at least 1 lb of rigging. Enter -3,199 to 10,000,000 lb.",
+  },
+]
+
+// It then dismisses the warning, and starts again from the example.
+fn expect_saved_or_warned(tab: BrowserTab, entry: Entry) {
+  is_saved = Job { ..saved_job(tab), positions: alder_creek.positions } != alder_creek
+  expect (is_saved, warnings(tab).join("")) == (entry.warning == "", entry.warning)
+  if is_saved {
+    choose(tab, entry.piece)
+    expect tab.value(entry.field).to_float() == 44.0
+  } else {
+    tab.press_in("Dismiss", "enter")
+  }
+
+  while tab.is_enabled("Undo") { tab.press_in("Undo", "enter") }
+}
+
+type Gesture = press_ground | press_girder | press_crane | drag_crane
+
+fn make(tab: BrowserTab, gesture: Gesture, is_by_touch: Bool) {
+  (from, to) = match gesture {
+    :press_ground => ((150.0, -10.0), (150.0, -10.0))
+    :press_girder => ((100.0, 13.5), (100.0, 13.5))
+    :press_crane => ((102.0, -38.0), (102.0, -38.0))
+    :drag_crane => ((102.0, -38.0), (122.0, -38.0))
+  }
+
+  if is_by_touch {
+    touch_at(tab, from.0, from.1)
+    if to != from { tab.finger_move(css("#plan"), to.0, -to.1) }
+    tab.finger_up()
+  } else {
+    start_drag(tab, from, to)
+    tab.pointer_up()
+  }
+}
+
+table selected_by(gesture: Gesture) -> Str {
+  :press_ground               => ""
+  :press_girder               => "Girder G9"
+  :press_crane or :drag_crane => "Position D"
+}
+
+test "any gesture on the plan saves or refuses what's typed, and is then carried out" {
+  set_time_limit(240s)
+  (gesture, is_by_touch) = (each(Gesture.all), each(false, true))
+  tab = open_on_touch_screen()
+  for entry in one_entry_of_each_kind {
+    type_in(tab, entry.piece, entry.field, entry.text)
+    make(tab, gesture, is_by_touch)
+    expect tab.texts(css(".inspector h2")).join("") == selected_by(gesture)
+    expect (saved_job(tab).positions != alder_creek.positions) == (gesture == :drag_crane)
+    expect_saved_or_warned(tab, entry)
+  }
 }
