@@ -3,6 +3,7 @@ import extra/gestures
 import ../rules/edits { Grip, Item }
 import ../rules/geometry { Vector }
 import ./camera
+import ./entries
 import ./placing
 import ./selection
 import ./work
@@ -19,6 +20,9 @@ pub fn press(event: PointerEvent) {
   if event.button > 1 { return }
   @pointers.press(event)
   if @pointers.count() > 1 { let_go() }
+
+  // A finger only moves the focus after its tap, and never in a drag.
+  await entries.finish()
 }
 
 pub fn move(event: PointerEvent) {

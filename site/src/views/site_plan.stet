@@ -33,7 +33,7 @@ pub view SitePlan() {
     on.keydown={
       if selection.item is none { camera.press(event) } else { pieces.nudge_by_key(event) }
     }
-    on.pointerdown={pointer.press(event)}
+    on.pointerdown={await pointer.press(event)}
     on.pointermove={pointer.move(event)}
     on.pointerup={pointer.release(event)}
     on.pointercancel={pointer.cancel(event)}
