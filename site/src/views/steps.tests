@@ -24,6 +24,13 @@ pub fn saved_job(tab: BrowserTab) -> Job {
   json.try_decode<Job>(text) else panic("the page saved something that isn't a job")
 }
 
+// Presses Download, and returns the job in the file.
+pub fn downloaded_job(tab: BrowserTab) -> Job {
+  tab.click("Download")
+  file = tab.downloads().last() else panic("nothing was downloaded")
+  json.try_decode<Job>(file.text()) else panic("the file isn't a job")
+}
+
 pub fn verdict(tab: BrowserTab) -> Text { tab.texts(css(".verdict")).join("") }
 
 // The notices and the toasts that are on show, without their buttons.

@@ -1,8 +1,9 @@
 import test_tabs { css, open_tab }
+import ../rules/example { alder_creek }
 import ../rules/fixtures { open_field }
 import ../rules/geometry { Vector }
 import ../rules/job { HazardKind }
-import ./steps { click_at, enter, open_with, saved_job, verdict }
+import ./steps { click_at, downloaded_job, enter, open_with, saved_job, verdict }
 
 with test_tabs
 
@@ -65,6 +66,31 @@ test "a line that's traced but not ended is on the sheets" {
   click_at(tab, 150.0, -38.0)
   tab.click("Sheets")
   expect tab.texts(css("#sheet-1 h3")) == ["No girder can be set", "Erection order"]
+}
+
+test "a line that's traced but not ended is in a download, once it has two poles" {
+  tab = open_tab("/")
+  tab.click("Overhead line")
+  click_at(tab, -141.0, -28.0)
+  expect downloaded_job(tab) == alder_creek
+  click_at(tab, 133.0, -28.0)
+  file = downloaded_job(tab)
+  expect file.hazards[4..].map(it => it.name) == ["Overhead line 1"] and file == saved_job(tab)
+  expect verdict(tab) == "No girder can be set"
+}
+
+test "water that's traced but not ended is in a download" {
+  tab = open_tab("/")
+  tab.click("Water")
+  for (east, north) in [(-110.0, -30.0), (-90.0, -30.0), (-100.0, -48.0)] {
+    click_at(tab, east, north)
+  }
+
+  file = downloaded_job(tab)
+  expect file.hazards[4..].map(it => it.name) == ["Water 1"] and file == saved_job(tab)
+  expect verdict(tab).starts_with("11 of 12 girders set from 3 positions")
+  expect tab.count(css(".tone-1 .lift-row")) == 0
+  expect tab.texts(css(".tone-2 .lift-row :is(b, .usage)"))[..2] == ["G1", "55.7%"]
 }
 
 test "a line that's traced back to its first pole has that last wire" {
