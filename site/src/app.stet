@@ -108,7 +108,7 @@ view Actions() {
   >
     "Open"
   </uploads.FileButton>
-  <button class="ghost" on.click={files.download()}>"Download"</button>
+  <button class="ghost" on.click={await files.download()}>"Download"</button>
   <IconButton icon={icons.info} label="How it works" on.click={@shows_help = true}/>
   if @shows_help { <Help on.close={@shows_help = false}/> }
 }

@@ -7,6 +7,7 @@ import ../rules/example
 import ../rules/job { Job }
 import ../rules/job_file
 import ./camera
+import ./entries
 import ./placing
 import ./screens
 import ./stored
@@ -44,7 +45,10 @@ action replace_with(next: Job) {
   camera.show_all()
 }
 
+// The file has all that a print would.
 pub fn download() {
+  await entries.finish()
+  placing.finish()
   name = if work.saved.title.is_blank() { "Lift plan" } else { work.saved.title.trim() }
   Files.download(File([json.encode(work.saved)], "{name}.json"))
 }
