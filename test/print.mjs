@@ -39,13 +39,31 @@ async function checkPages(tab, paper, jobName) {
   return counts;
 }
 
+const example = "Route 9 over Alder Creek";
+
 await withSite(async (tab) => {
-  const example = "Route 9 over Alder Creek";
   assert.deepEqual(await checkPages(tab, letter, example), [2, 1, 1, 1, 1]);
 
   await tab.click("Crane and chart", ".crane-screen");
   await enter(tab, "[aria-describedby=limit-hint]", "30");
   assert.deepEqual(await checkPages(tab, letter, example), [3]);
+});
+
+// The first print is from the plan, and refuses the figure. The second has its notice on show.
+await withSite(async (tab) => {
+  await tab.until(() => {
+    document.querySelector(".tone-1 .lift-row")?.click();
+    return document.querySelector(".inspector h2")?.textContent === "Girder G1";
+  });
+  await tab.type(".inspector label:nth-of-type(4) input", "148,000 lb");
+  const pages = pageTexts(await tab.print(letter)).map(plain);
+  assert.equal(pages.length, 6);
+  assert(pages[2].includes(plain("1 G1 T1 48,000 lb")));
+
+  const notice = "Weight (lb): Enter 1 to 10,000,000 lb.";
+  await tab.until((text) => document.querySelector("#notices")?.innerText.includes(text), notice);
+  assert.deepEqual(await checkPages(tab, letter, example), [2, 1, 1, 1, 1]);
+  assert.deepEqual(pageTexts(await tab.print(letter)).map(plain), pages);
 });
 
 const times = (count, make) => Array.from({ length: count }, (_, i) => make(i + 1));

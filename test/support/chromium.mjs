@@ -73,6 +73,10 @@ export async function withSite(steps) {
       run,
       until,
       click: (label, awaited) => until(clickFor, label, awaited),
+      type: async (selector, text) => {
+        await run((selector) => document.querySelector(selector).select(), selector);
+        await send("Input.insertText", { text }, sessionId);
+      },
       print: async (paper) =>
         Buffer.from((await send("Page.printToPDF", paper, sessionId)).data, "base64"),
     });

@@ -6,7 +6,7 @@ export function pageTexts(bytes) {
   const objects = new Map(all(file, /^(\d+) 0 obj\n(.*?)\nendobj$/gms));
   const stream = (id) => {
     const [, packed] = objects.get(id).match(/stream\n(.*)\nendstream/s);
-    return inflateSync(Buffer.from(packed, "latin1")).toString("latin1");
+    return packed && inflateSync(Buffer.from(packed, "latin1")).toString("latin1");
   };
 
   return [...objects.values()].filter((body) => /\/Type \/Page\b/.test(body)).map((page) => {

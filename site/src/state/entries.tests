@@ -1,4 +1,4 @@
-import test_tabs { BrowserTab, css }
+import test_tabs { BrowserTab, css, open_tab }
 import ../rules/example { alder_creek }
 import ../rules/job { Job }
 import ../views/steps {
@@ -43,6 +43,23 @@ test "a tap on the plan says that a figure is refused, unless Escape has cancele
   tap_empty_ground(tab)
   expect saved_job(tab) == alder_creek
   expect warnings(tab).join("") == if is_canceled { "" } else { weight_notice }
+}
+
+test "the browser's Print says that a figure is refused, and a reload asks first" {
+  (text, is_refused) = each(("148,000 lb", true), ("148,000", false))
+  tab = open_tab("/")
+  type_in(tab, "Girder G1", "Weight (lb)", text)
+  if each("print", "reload") == "print" {
+    for is_printing in [true, false] { tab.set_printing(is_printing) }
+    expect warnings(tab).join("") == if is_refused { weight_notice } else { "" }
+  } else {
+    tab.reload()
+    expect tab.browser_messages().join("") == if is_refused { "Leave site?" } else { "" }
+    tab.click("Sheets")
+  }
+
+  expect saved_job(tab).girders[0].weight == if is_refused { 48_000 } else { 148_000 }
+  expect tab.texts(css("dt.unliftable")).has("Unliftable: G1") == not is_refused
 }
 
 // One for each way in which an entry is saved or refused. Those that are saved are all 44.
