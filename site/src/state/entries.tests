@@ -1,4 +1,4 @@
-import test_tabs { BrowserTab, css, open_tab }
+import test_tabs { BrowserTab, css, open_tab, wait }
 import ../rules/example { alder_creek }
 import ../rules/job { Job }
 import ../views/steps {
@@ -129,5 +129,64 @@ test "any gesture on the plan saves or refuses what's typed, and is then carried
     expect tab.texts(css(".inspector h2")).join("") == selected_by(gesture)
     expect (saved_job(tab).positions != alder_creek.positions) == (gesture == :drag_crane)
     expect_saved_or_warned(tab, entry)
+  }
+}
+
+test "a print saves any entry, or else warns of it until that's dismissed" {
+  set_time_limit(240s)
+  tab = open_tab("/")
+  for entry in one_entry_of_each_kind {
+    type_in(tab, entry.piece, entry.field, entry.text)
+    for is_printing in [true, false] { tab.set_printing(is_printing) }
+    wait(15s)  // A toast would have gone by now, unseen behind the browser's own dialog.
+    tab.click("Plan")
+    expect_saved_or_warned(tab, entry)
+  }
+}
+
+test "a reload saves any entry, or else asks first" {
+  set_time_limit(240s)
+  is_after_enter = each(false, true)
+  tab = open_tab("/")
+  for entry in one_entry_of_each_kind {
+    (before, times_asked) = (saved_job(tab), tab.browser_messages().size)
+    type_in(tab, entry.piece, entry.field, entry.text)
+    if is_after_enter { tab.press("enter") }
+
+    // At Enter, the page's own refusals put the old figure back, so there's nothing left to lose.
+    is_at_stake = entry.warning != "" and tab.value(entry.field) == entry.text
+    tab.reload()
+    expect (saved_job(tab) != before) == (entry.warning == "")
+    expect (tab.browser_messages().size > times_asked) == is_at_stake
+  }
+}
+
+// A form keeps only the figures that it can read, so it can't keep this one while it's away.
+test "a form doesn't drop a refused figure in silence either" {
+  set_time_limit(240s)
+  (opener, field, exit) = each(
+    ("Span of girders", "Weight of each (lb)", "print"),
+    ("Span of girders", "Weight of each (lb)", "reload"),
+    ("Span of girders", "Weight of each (lb)", "escape"),
+    ("Span of girders", "Weight of each (lb)", "Cancel"),
+    ("Crane and chart", "Its capacity (lb)", "print"),
+    ("Crane and chart", "Its capacity (lb)", "reload"),
+    ("Crane and chart", "Its capacity (lb)", "Plan"),
+  )
+  tab = open_tab("/")
+  tab.click(opener)
+  tab.type(field, "148,000 lb")
+  if each(false, true) { tab.press("tab") }
+  match exit {
+    "print" => for is_printing in [true, false] { tab.set_printing(is_printing) }
+    "reload" => tab.reload()
+    "escape" => tab.press("escape")
+    else => tab.click(exit)
+  }
+
+  expect (warnings(tab) + tab.browser_messages()).join("") == match exit {
+    "Cancel" => ""
+    "reload" => "Leave site?"
+    else => "{field}: Enter 1 to 10,000,000 lb."
   }
 }
