@@ -40,3 +40,8 @@ input:user-invalid { border-color: var(--fails); outline-color: var(--fails); }
 .compact td input { width: 5.4rem; padding: 0 0.4rem; text-align: end; }
 
 @page { size: portrait; margin: 0.5in; }
+
+/* Stet pads the page to make room for a notice, which would print as a blank last page. */
+@media print {
+  body { padding-bottom: 0; }
+}

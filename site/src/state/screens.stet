@@ -1,5 +1,6 @@
 // Which of the page's screens is showing.
 import browser
+import ./entries
 import ./placing
 import ./pointer
 
@@ -13,6 +14,7 @@ pub var shown = Screen.plan
 
 // Nothing stays selected out of sight, where the Delete key could remove it.
 pub fn show(next: Screen) {
+  if next != @shown { entries.warn_of_refused() }
   pointer.let_go()
   placing.choose(none)
   @shown = next
@@ -22,21 +24,22 @@ pub fn show(next: Screen) {
 task print_sheets {
   loop {
     await Window.wait_for(["beforeprint"])
-    keep_entry()
-    await next_draw()
+    await entries.finish_unwatched()
     show(:sheets)
   }
 }
 
 task keep_work_on_leaving {
-  loop {
-    await Window.wait_for(["beforeunload", "pagehide"])
-    keep_entry()
-    placing.finish()
-  }
+  window.on_pagehide(_ => keep_work())
+  window.on_beforeunload(_ => keep_work())
+
+  // A listener can't wait, so it takes a second one to see what became of the entry.
+  window.on_beforeunload(event => if entries.has_refusal() { event.prevent_default() })
 }
 
-// A field saves what's typed in it when it loses the focus, but not when it's taken away.
-fn keep_entry() {
-  if document.active_element is some(field) { field.blur() }
+action keep_work() {
+  overlap if running
+
+  placing.finish()
+  await entries.finish_unwatched()
 }

@@ -1,7 +1,6 @@
 // The job that's open, its history, and its schedule.
 import storage
 import extra/undo { History }
-import widgets/toasts
 import ../rules/edits { Grip, Item }
 import ../rules/example
 import ../rules/geometry { Vector }
@@ -9,6 +8,7 @@ import ../rules/job { Job }
 import ../rules/job_file
 import ../rules/names
 import ../rules/schedule { Schedule }
+import ./entries
 import ./stored
 
 data Drag { item: Item, grip: Grip, offset: Vector }
@@ -46,9 +46,7 @@ fn dragged(take moved: Job, held: Drag) -> Job {
 pub fn change(make_change: fn(edit Job)) {
   var changed = copy @saved
   make_change(edit changed)
-  if names.has_repeat(changed) {
-    return toasts.show("That name is already in use.", kind: :error)
-  }
+  if names.has_repeat(changed) { return entries.refuse("That name is already in use.") }
 
   var next = copy @saved
   @history.change(edit next, it => it = copy changed)

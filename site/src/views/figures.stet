@@ -1,7 +1,7 @@
 // Has a figure's field say what it takes. By itself, a field says only "This isn't valid."
 import browser
 import fields { FieldError, Fields }
-import widgets/toasts
+import ../state/entries
 
 // Call it from the field's `on.mount`. The words come from the `where` of the figure's type. If the
 // rest of the job raises the least that a whole number can be, give the field that as `data-least`.
@@ -20,7 +20,7 @@ fn reword<T: Fields + Owned>(field: HTMLInputElement) {
 
 // Call it from `on.change`, for a figure that's under `data-least`, which Stet doesn't check.
 pub fn refuse<T: Fields + Owned>(_figure: T, least: Int, why: Str) {
-  toasts.show("{why} {range_of<T>(least)}", kind: :error)
+  entries.refuse("{why} {range_of<T>(least)}")
 }
 
 fn least_of(field: HTMLInputElement) -> Int? { (try field.get_attribute("data-least")).to_int() }

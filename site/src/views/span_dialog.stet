@@ -7,6 +7,7 @@ import ../rules/job { usual_girder_length }
 import ../rules/point { Point }
 import ../rules/units { Azimuth, Coordinate, Length, Pounds, RiggingChange }
 import ../state/camera
+import ../state/entries
 import ../state/work
 import ./figures
 import ./words
@@ -57,6 +58,11 @@ pub view SpanDialog(on.close) {
     on.close()
   }
 
+  fn set_aside() {
+    entries.warn_of_refused()
+    on.close()
+  }
+
   fn add() {
     span = @draft.finished() else return
     if @is_off_plan or @lacks_rigging { return }
@@ -65,7 +71,7 @@ pub view SpanDialog(on.close) {
     clear_and_close()
   }
 
-  <dialog.Dialog aria-label="Add a span" on.close={on.close()}>
+  <dialog.Dialog aria-label="Add a span" on.close={set_aside()}>
     <form on.submit={add()}>
       <h2>"Add a span of girders"</h2>
       <p class="muted">
