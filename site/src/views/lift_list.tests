@@ -1,8 +1,8 @@
-import test_tabs { css, open_tab, wait }
+import test_tabs { BrowserTab, css, open_tab, wait }
 import ../rules/example { alder_creek }
 import ../rules/fixtures { at, creek_first, in_west_span }
 import ../rules/job { Job }
-import ./steps { choose, enter, open_with, verdict }
+import ./steps { choose, enter, open_with, saved_job, verdict }
 
 with test_tabs
 
@@ -93,4 +93,23 @@ test "a truck in a span brings girders until one lands on it" {
   choose(tab, "Girder G12")
   tab.type("Comes on", "T2")
   expect tab.texts(css(".reason"))[2] == "From D, off T2: T2 stands where G10 lands, at step 10."
+}
+
+fn press_row(tab: BrowserTab, name: Str, is_by_touch: Bool) {
+  row = css(".listed button b", text: name)
+  if is_by_touch { tab.tap(row) } else { tab.click(row) }
+}
+
+test "a press on the next girder selects it, though the weight just typed shifts the list" {
+  is_by_touch = each(false, true)
+  tab = open_tab("/")
+  press_row(tab, "G6", is_by_touch)
+  tab.type("Weight (lb)", "90000")
+  press_row(tab, "G7", is_by_touch)
+  expect tab.texts(css(".reason"))[1].contains("99.0%")
+  expect (tab.value("Name"), tab.value("Weight (lb)")) == ("G7", "68600")
+
+  enter(tab, "Weight (lb)", "70000")
+  expect tab.texts(css(".tone-3 .lift-row :is(b, .usage)")) == ["G7", "78.4%"]
+  expect saved_job(tab).girders[5].weight == 90_000 and verdict(tab).starts_with("10 of 12")
 }
