@@ -113,3 +113,28 @@ test "a press on the next girder selects it, though the weight just typed shifts
   expect tab.texts(css(".tone-3 .lift-row :is(b, .usage)")) == ["G7", "78.4%"]
   expect saved_job(tab).girders[5].weight == 90_000 and verdict(tab).starts_with("10 of 12")
 }
+
+// These move G7's row down, up, into another group, and down under a name that wraps.
+const entries_that_shift_rows: List<(Text, Text, Text)> = [
+  ("Girder G6", "Weight (lb)", "90000"),
+  ("Girder G5", "Weight (lb)", "60000"),
+  ("Position C", "East (ft)", "3"),
+  ("Girder G4", "Name", "Girder four, at the south edge"),
+]
+
+test "the girder that's pressed is selected, in either list, wherever an entry moves its row" {
+  set_time_limit(240s)
+  (listing, is_by_touch) = (each("By position", "In order"), each(false, true))
+  tab = open_tab("/")
+  tab.resize(each(1280, 390), 800)
+  tab.click(listing)
+  for (piece, field, text) in entries_that_shift_rows {
+    choose(tab, piece)
+    tab.type(field, text)
+    press_row(tab, "G7", is_by_touch)
+    expect tab.texts(css(".inspector h2")) == ["Girder G7"]
+    expect saved_job(tab) != alder_creek and saved_job(tab).girders[6] == alder_creek.girders[6]
+    tab.press_in("Undo", "enter")
+    expect saved_job(tab) == alder_creek
+  }
+}
