@@ -5,10 +5,12 @@ import widgets/toasts
 var is_unwatched = false
 var was_refused = false
 
+pub fn focused_field() -> HTMLInputElement? { document.active_element?.as<HTMLInputElement>() }
+
 // A field saves or refuses its entry when it loses the focus, but not when it's taken away. So
 // await this before taking one away, unless the browser has already moved the focus.
 pub fn finish() {
-  field = document.active_element?.as<HTMLInputElement>() else return
+  field = focused_field() else return
   if is_refused(field) { @was_refused = true }
   field.blur()
   await next_draw()

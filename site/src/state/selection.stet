@@ -1,6 +1,7 @@
 // What's selected on the plan.
 import ../rules/edits { Item }
 import ../rules/geometry { Vector }
+import ./entries
 import ./work
 
 var picked: Item? = none
@@ -19,6 +20,14 @@ pub live girder_id = work.saved.girders.first_where(it => it.id == @last_girder)
 pub fn pick(next: Item?) {
   @picked = next
   if next is some(:girder(id)) { @last_girder = id }
+}
+
+// For a row's `on.mousedown`, which a tap sends too. Saving an entry may move the row from under the
+// pointer, and then no click follows.
+pub fn press_row(next: Item, event: PointerEvent) {
+  if event.button != 0 or entries.focused_field() is none { return }
+  await entries.finish()
+  pick(next)
 }
 
 pub fn nudge(offset: Vector) {

@@ -25,6 +25,7 @@ view Row(girder: Girder, status: Status, children: view()) {
     <button
       class="plain lift-row {status.name}"
       aria-current={playback.attempt?.lift.girder.id == girder.id}
+      on.mousedown={await selection.press_row(:girder(girder.id), event)}
       on.click={selection.pick(:girder(girder.id))}
     >
       <b>{girder.name}</b>

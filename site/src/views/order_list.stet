@@ -91,6 +91,7 @@ view StepRow(step: Step) {
   <button
     class="plain step"
     aria-current={playback.attempt?.lift.girder.id == step.girder.id}
+    on.mousedown={await selection.press_row(:girder(step.girder.id), event)}
     on.click={selection.pick(:girder(step.girder.id))}
   >
     <span class="number muted">{step.number}</span>
