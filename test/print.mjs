@@ -1,7 +1,7 @@
 #!/usr/bin/env node
 // Prints the sheets to PDF, and checks that every page could be handed on alone.
 import assert from "node:assert/strict";
-import { withSite } from "./support/chromium.mjs";
+import { open, withSite } from "./support/chromium.mjs";
 import { pageTexts } from "./support/pdf.mjs";
 
 const letter = { paperWidth: 8.5, paperHeight: 11 };
@@ -86,17 +86,6 @@ function job({ title = "Long job", stand = "A", light = 1, heavy = 0, rows = 40 
     trucks: [{ id: 1, name: "T1", center: { east: 0, north: -30 }, azimuth: 90 }],
     positions: [{ id: 1, name: stand, center: { east: 0, north: 0 } }],
   };
-}
-
-async function open(tab, opened) {
-  await tab.click("Crane and chart", ".crane-screen");
-  await tab.run((text) => {
-    const [chooser, chosen] = [document.querySelector("[type=file]"), new DataTransfer()];
-    chosen.items.add(new File([text], "job.json"));
-    chooser.files = chosen.files;
-    chooser.dispatchEvent(new Event("change", { bubbles: true }));
-  }, JSON.stringify(opened));
-  await tab.until((title) => document.querySelector("hgroup input").value === title, opened.title);
 }
 
 // Each part of a sheet that can grow is made to run over.

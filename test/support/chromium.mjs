@@ -86,3 +86,15 @@ export async function withSite(steps) {
     await rm(profile, { recursive: true, force: true, maxRetries: 10 });
   }
 }
+
+// Opens a job from a file, in place of the example.
+export async function open(tab, opened) {
+  await tab.click("Crane and chart", ".crane-screen");
+  await tab.run((text) => {
+    const [chooser, chosen] = [document.querySelector("[type=file]"), new DataTransfer()];
+    chosen.items.add(new File([text], "job.json"));
+    chooser.files = chosen.files;
+    chooser.dispatchEvent(new Event("change", { bubbles: true }));
+  }, JSON.stringify(opened));
+  await tab.until((title) => document.querySelector("hgroup input").value === title, opened.title);
+}
