@@ -1,12 +1,14 @@
 import random { Rng }
+import tasks
 import ./chart { Row }
 import ./crane { Rating }
 import ./draws
 import ./example
 import ./fixtures {
-  at, creek_first, east_girder, open_field, rerigged, reweighed, south_truck, with_heavy_creek,
+  at, creek_first, east_girder, open_field, rerigged, reweighed, south_truck, ten_spans,
+  with_heavy_creek,
 }
-import ./job { Position, PositionChoice }
+import ./job { Hazard, Position, PositionChoice }
 import ./units { Feet }
 
 fn search(job: Job) -> Proposal {
@@ -363,4 +365,19 @@ test "the strips of a row stand for just its spots, and what each can set" {
 
     expect spread == spots.map(spot => (spot.center, spot.usages.map(it => it is not none)))
   }
+}
+
+// Each runs for over 3 miles, and only a few of its 300 wires are within reach of any one spot.
+test "long lines don't stall the search, whichever way they run and however near they come" {
+  (azimuth, offset) = (each(90.0, 85.0, 45.0, 0.0).to_radians(), each(135.0, 1000.0))
+  var job = ten_spans()
+  for id, aside in [-offset, offset] {
+    middle = Vector { east: 450.0, north: 0.0 }.moved(azimuth + geometry.half_turn / 2.0, aside)
+    points = List.filled_by(301, i => middle.moved(azimuth, 60.0 * F64(i - 150)).snapped())
+    job.hazards.push(Hazard { id, name: "L{id}", kind: :overhead_line, points, margin: 20 })
+  }
+
+  centers = List.filled_by(10_000, i => at(Feet(2) * (i % 500), -40 - Feet(2) * (i / 500)))
+  spots = tasks.isolated(limits: tasks.Limits { cpu: :total(3s) }, () => try_spots(job, centers))
+  expect spots.size > 100
 }

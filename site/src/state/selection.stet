@@ -22,8 +22,8 @@ pub fn pick(next: Item?) {
   if next is some(:girder(id)) { @last_girder = id }
 }
 
-// For a row's `on.mousedown`, which a tap sends too. Saving an entry may move the row from under the
-// pointer, and then no click follows.
+// For a row's `on.mousedown`, which a tap sends too. Saving an entry may move the row from under
+// the pointer, and then no click follows.
 pub fn press_row(next: Item, event: PointerEvent) {
   if event.button != 0 or entries.focused_field() is none { return }
   await entries.finish()
