@@ -72,6 +72,17 @@ pub fn Segment.comes_within(self, room: F64, other: Segment) -> Bool {
   @box_gap(other) < room and @gap(other) < room
 }
 
+// True only if it's over `room` from these spots, and from all the ground between them. It just
+// asks whether they're all to one side of it, or all past one end, so it may be false even then.
+pub fn Segment.keeps_from_hull(self, room: F64, spots: [Vector]) -> Bool {
+  length = @from.distance_to(@to)
+  margin = room * length  // `side` and `along` are both distances times the length.
+  spots.all(spot => @side(spot) > margin)
+    or spots.all(spot => @side(spot) < -margin)
+    or spots.all(spot => @along(spot) < -margin)
+    or spots.all(spot => @along(spot) > length * length + margin)
+}
+
 // For two segments on one line, rounding decides the sides, so their boxes have to meet too.
 fn Segment.crosses(self, other: Segment) -> Bool {
   @separates(other) and other.separates(self) and @box_gap(other) <= 0.0
@@ -92,6 +103,11 @@ fn Segment.separates(self, other: Segment) -> Bool { @side(other.from) * @side(o
 fn Segment.side(self, spot: Vector) -> F64 {
   (across, up) = (@to.east - @from.east, @to.north - @from.north)
   across * (spot.north - @from.north) - up * (spot.east - @from.east)
+}
+
+fn Segment.along(self, spot: Vector) -> F64 {
+  (across, up) = (@to.east - @from.east, @to.north - @from.north)
+  across * (spot.east - @from.east) + up * (spot.north - @from.north)
 }
 
 // The segments that join each point to the next, and the last to the first if it's closed.

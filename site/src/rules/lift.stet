@@ -1,6 +1,6 @@
 // Checks the girder of one step, from one truck, with the crane in one place.
 import ./crane { Crane, Rating, Usage, can_hold, whole_load }
-import ./geometry { Vector }
+import ./geometry { Segment, Vector }
 import ./job { Girder, Hazard, Job, Truck, truck_width }
 import ./point { Point, distance }
 import ./sweep { Sweep }
@@ -136,7 +136,7 @@ pub fn check(job: Job, stand: Point, truck: Truck, step: Int) -> Lift {
   (sweep, on_the_way) = if rating.is_past_any_chart() {
     (Sweep(stand, truck, girder), List<Fault>())
   } else {
-    route(job, stand, truck, girder)
+    route(job.crane, lines_of(job), stand, truck, girder)
   }
 
   var faults = footing_faults(job, stand, step) + truck_faults(job, truck, step)
@@ -218,17 +218,43 @@ pub fn truck_faults(job: Job, truck: Truck, step: Int) -> List<Fault> {
   faults
 }
 
+// An overhead line with its wires, which the search works out once for many lifts.
+pub data Line { hazard: Hazard, wires: List<Segment> }
+
+spec fn misses_each(lines: [Line], girder: Girder, sweep: Sweep) -> Bool {
+  every line in lines {
+    sweep.clears_wires(F64(girder.width), line.wires, F64(line.hazard.margin))
+  }
+}
+
+pub fn lines_of(job: Job) -> List<Line> {
+  claim every girder: Girder {
+    every sweep: Sweep {
+      misses_each(result, girder, sweep) == misses_every_line(job, girder, sweep)
+    }
+  }
+
+  overhead = job.hazards.filter(hazard => hazard.kind == :overhead_line)
+  overhead.map(hazard => Line { hazard, wires: hazard.edges() })
+}
+
 // Chooses the way to swing, and says what's in the way. It only goes the long way round if that
 // avoids a line.
-pub fn route(job: Job, stand: Point, truck: Truck, girder: Girder) -> (Sweep, List<Fault>) {
+pub fn route(
+  crane: Crane,
+  lines: [Line],
+  stand: Point,
+  truck: Truck,
+  girder: Girder,
+) -> (Sweep, List<Fault>) {
   var sweep = Sweep(stand, truck, girder)
-  var faults = fouled_lines(job, sweep, girder)
-  if not faults.is_empty() and fouled_lines(job, sweep.other_way(), girder).is_empty() {
+  var faults = fouled_lines(lines, sweep, girder)
+  if not faults.is_empty() and fouled_lines(lines, sweep.other_way(), girder).is_empty() {
     sweep = sweep.other_way()
     faults.clear()
   }
 
-  radius = F64(job.crane.footprint)
+  radius = F64(crane.footprint)
   if truck.centerline(girder.length).distance_to(sweep.pivot) < radius + truck_width / 2.0 {
     faults.push(:stands_on_truck)
   } else if not sweep.clears_crane(F64(girder.width), radius) {
@@ -238,14 +264,13 @@ pub fn route(job: Job, stand: Point, truck: Truck, girder: Girder) -> (Sweep, Li
   (sweep, faults)
 }
 
-fn fouled_lines(job: Job, sweep: Sweep, girder: Girder) -> List<Fault> {
-  claim result.is_empty() == misses_every_line(job, girder, sweep)
+fn fouled_lines(lines: [Line], sweep: Sweep, girder: Girder) -> List<Fault> {
+  claim result.is_empty() == misses_each(lines, girder, sweep)
 
   var faults = List<Fault>()
-  for line in job.hazards {
-    if line.kind != :overhead_line { continue }
-    if not sweep.clears_wires(F64(girder.width), line.edges(), F64(line.margin)) {
-      faults.push(:fouls_line(line))
+  for line in lines {
+    if not sweep.clears_wires(F64(girder.width), line.wires, F64(line.hazard.margin)) {
+      faults.push(:fouls_line(line.hazard))
     }
   }
 

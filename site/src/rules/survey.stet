@@ -5,7 +5,7 @@ import ./cover
 import ./crane { Usage }
 import ./geometry { Vector }
 import ./job { Girder, Job, Truck }
-import ./lift
+import ./lift { Line }
 import ./point { Point }
 import ./schedule { Schedule }
 import ./spot { Spot, choose }
@@ -83,12 +83,13 @@ fn Delivery.new(job: Job, step: Int) -> Delivery {
 
 fn try_spots(job: Job, centers: [Point]) -> List<Spot> {
   deliveries = List.filled_by(job.girders.size, i => Delivery(job, i + 1))
+  lines = lift.lines_of(job)
   centers.filter_map(center => {
     if not lift.lasting_faults(job, center).is_empty() { return none }
     in_the_way = lift.first_on_footprint(job.girders, job.crane, center)
     usages = deliveries.map(delivery => {
       if in_the_way is some(landing) and landing.step <= delivery.step { return none }
-      least_usage(job, center, delivery)
+      least_usage(job, lines, center, delivery)
     })
 
     if usages.all(usage => usage is none) { return none }
@@ -97,20 +98,21 @@ fn try_spots(job: Job, centers: [Point]) -> List<Spot> {
 }
 
 // This makes the same checks as `lift.check`, but skips the slow sweep whenever it can.
-fn least_usage(job: Job, stand: Point, delivery: Delivery) -> Usage? {
+fn least_usage(job: Job, lines: [Line], stand: Point, delivery: Delivery) -> Usage? {
   Delivery { girder, trucks, .. } = delivery
 
-  // On a long bridge, most girders are out of reach.
-  farthest = (try job.crane.chart.rows.last()).reach
-  if Vector.of(stand).distance_to(Vector.of(girder.center)) > F64(farthest) + 1.0 { return none }
+  // On a long bridge, most girders and trucks are out of reach.
+  (pin, farthest) = (Vector.of(stand), F64((try job.crane.chart.rows.last()).reach) + 1.0)
+  if pin.distance_to(Vector.of(girder.center)) > farthest { return none }
 
   var least: Usage? = none
   for truck in trucks {
+    if pin.distance_to(Vector.of(truck.center)) > farthest { continue }
     rating = lift.rate(job.crane, stand, truck, girder)
     if not rating.passes { continue }
     usage = rating.usage() else panic("a lift that passes is on the chart")
     if least is some(best) and best <= usage { continue }
-    (_, faults) = lift.route(job, stand, truck, girder)
+    (_, faults) = lift.route(job.crane, lines, stand, truck, girder)
     if faults.is_empty() { least = usage }
   }
 

@@ -8,6 +8,9 @@ import ./units { Azimuth }
 // A sweep that comes this near to a limit, in feet, may be refused as if it broke it.
 const tolerance = 0.05
 
+// After this many, `plainly_clears` gives up.
+const most_strides = 24
+
 // `twist` is the girder's angle to the boom. It's under half a turn, so on the way from one twist
 // to another, the girder's end never swings through the boom.
 pub data Pose { reach: F64, slew: F64, twist: F64 }
@@ -59,11 +62,41 @@ pub fn Sweep.clears_crane(self, width: F64, radius: F64) -> Bool {
 
 // Whether the girder and the boom both stay `clearance` away from every wire, as seen from above.
 pub fn Sweep.clears_wires(self, width: F64, wires: [Segment], clearance: F64) -> Bool {
-  // Each wire has its own steps, so the tiny ones beside one wire aren't spent on all the others.
-  wires.all(wire => {
-    @boom_gap(wire) - clearance >= tolerance
-      and @always_has_room(progress => @beam(progress).gap(wire) - width / 2.0 - clearance)
-  })
+  room = width / 2.0 + clearance
+  farthest = max(@from.reach, @to.reach) + @length / 2.0 + room + 2.0 * tolerance
+  near = wires.filter(wire => wire.distance_to(@pivot) <= farthest)
+  if near.is_empty() { return true }
+  @plainly_clears(near, room) else near.all(wire => @clears_wire(width, wire, clearance))
+}
+
+// Settles most sweeps in a few long strides, which it shortens where a wire is near. It gives none
+// for a close call, so any answer that it does give is the same as `clears_wire`'s.
+fn Sweep.plainly_clears(self, wires: [Segment], room: F64) -> Bool? {
+  var progress = 0.0, stride = 0.5, beam = @beam(0.0)
+  for _ in 0..most_strides {
+    reached = min(progress + stride, 1.0)
+    next = @beam(reached)
+
+    // In one stride, no point strays farther than this from a straight line.
+    bulge = @greatest_acceleration() * (reached - progress) * (reached - progress) / 8.0
+    corners = [@pivot, beam.from, beam.to, next.from, next.to]
+    if wires.all(wire => wire.keeps_from_hull(room + bulge + 2.0 * tolerance, corners)) {
+      if reached == 1.0 { return true }
+      (progress, stride, beam) = (reached, stride * 1.5, next)
+    } else if wires.any(wire => wire.comes_within(room - tolerance, next)) {
+      return false
+    } else {
+      stride = (reached - progress) / 2.0
+    }
+  }
+
+  none
+}
+
+// Each wire has its own steps, so the tiny ones beside one wire aren't spent on all the others.
+fn Sweep.clears_wire(self, width: F64, wire: Segment, clearance: F64) -> Bool {
+  @boom_gap(wire) - clearance >= tolerance
+    and @always_has_room(progress => @beam(progress).gap(wire) - width / 2.0 - clearance)
 }
 
 // The boom isn't stepped along as the girder is. Its foot never moves, so a wire that it only just
@@ -104,4 +137,11 @@ fn Sweep.always_has_room(self, room_at: fn(F64) -> F64) -> Bool {
 fn Sweep.longest_travel(self) -> F64 {
   by_boom = (@to.reach - @from.reach).abs() + max(@from.reach, @to.reach) * @turn().abs()
   by_boom + @length / 2.0 * (@turn() + @to.twist - @from.twist).abs()
+}
+
+// No point of the girder or the boom changes its velocity faster than this.
+fn Sweep.greatest_acceleration(self) -> F64 {
+  (turn, spin) = (@turn().abs(), @turn() + @to.twist - @from.twist)
+  by_boom = (2.0 * (@to.reach - @from.reach).abs() + max(@from.reach, @to.reach) * turn) * turn
+  by_boom + @length / 2.0 * spin * spin
 }

@@ -35,6 +35,14 @@ test "the girder's tip counts, and so does a boom that reaches over a wire" {
   expect not quarter.clears_wires(2.0, geometry.edges([at(10, -10), at(12, -11)]), 1.0)
 }
 
+// The tip lands 70 ft from the pin, which is as far as this sweep could possibly go.
+test "a wire isn't skipped as too far away if a girder that's end-on to the crane can reach it" {
+  end_on = Sweep(at(0, 0), south_truck, Girder { ..east_girder, azimuth: 90 })
+  wires = geometry.edges([at(85, 0), at(200, 0)])
+  expect end_on.clears_wires(2.0, wires, 13.9)
+  expect not end_on.clears_wires(2.0, wires, 14.1)
+}
+
 // Halfway round, the hook is 35 ft out. The poles are 28.3 and 42.4 ft out, and the girder is a
 // stub.
 test "a lone pole is in the boom's way only on the side that it swings, and short of the hook" {
@@ -94,6 +102,24 @@ test "a line's clearance is never broken, and 0.05 ft to spare is enough" (seed:
   (width, wires, gap) = (F64(swing.girder.width), geometry.edges(poles), swing.gap_to_line(poles))
   expect not sweep_of(swing).clears_wires(width, wires, gap + 0.001)
   expect sweep_of(swing).clears_wires(width, wires, gap - 0.055)
+}
+
+// Most clearances here are within a foot of the true gap, where a shortcut could tip the answer.
+test "the shortcuts give the same answer as following the sweep past every wire" (seed: u32) {
+  var rng = random.new(seed)
+  swing = any_swing(edit rng)
+  first_pole = draws.spot_near(edit rng, swing.stand, 300)
+  poles = draws.trail(edit rng, first_pole, 2 + rng.below(8), [0, 20, 300][rng.below(3)])
+
+  (sweep, width, wires) = (sweep_of(swing), F64(swing.girder.width), geometry.edges(poles))
+  gap = swing.gap_to_line(poles)
+  for spread in [0.1, 0.3, 1.0, 10.0, 100.0] {
+    for _ in 0..10 {
+      clearance = max(gap + spread * (2.0 * rng.float() - 1.0), 0.0)
+      expect sweep.clears_wires(width, wires, clearance)
+        == wires.all(wire => sweep.clears_wire(width, wire, clearance))
+    }
+  }
 }
 
 test "the footprint is never entered, and 0.05 ft to spare is enough" (seed: u32) {
