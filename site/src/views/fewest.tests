@@ -1,4 +1,4 @@
-import test_tabs { css, open_tab, wait }
+import test_tabs { BrowserTab, css, open_tab, wait }
 import ../rules/chart { Row }
 import ../rules/example { alder_creek }
 import ../rules/fixtures { at, creek_first, open_field, reweighed, ten_spans, with_heavy_creek }
@@ -137,4 +137,43 @@ test "edits in the middle of a search leave nothing of the old site in its answe
   for _ in 0..2 { tab.click("Undo") }
   wait(2s)
   expect tab.texts(css(".fewest p")) == [without_t2]
+}
+
+const for_the_example =
+  "2 positions might do for 12 of 12 girders, in 2 setups, at up to 77.0% of the chart."
+
+fn shows_suggestion(tab: BrowserTab) -> Bool {
+  tab.texts(css(".fewest p")) == [for_the_example] and tab.count(css(".shade")) > 0
+}
+
+test "new names keep the suggestion and the green ground on show, and Try it keeps the names" {
+  set_time_limit(120s)
+  tab = open_tab("/")
+  wait(2s)
+  always(
+    () => shows_suggestion(tab),
+    () => {
+      enter(tab, "Job name", "Mine")
+      for (piece, name) in [("Girder G1", "1A"), ("Truck T1", "West")] {
+        choose(tab, piece)
+        enter(tab, "Name", name)
+      }
+    },
+  )
+
+  tab.click("Try it")
+  expect verdict(tab) == "12 of 12 girders set from 2 positions, in 2 setups"
+  expect tab.texts(css(".usage")).max() == "77.0%"
+  job = saved_job(tab)
+  expect job.title == "Mine" and job.girders[0].name == "1A" and job.trucks[0].name == "West"
+}
+
+test "a rigging change is searched afresh" {
+  tab = open_tab("/")
+  wait(2s)
+  choose(tab, "Girder G6")
+  enter(tab, "Rigging change (lb)", "12,700")
+  expect tab.has_text(css(".fewest"), "Searching") and tab.count(css(".shade")) == 0
+  wait(2s)
+  expect tab.texts(css(".fewest p")) == [for_the_example.replace("77.0%", "90.0%")]
 }
