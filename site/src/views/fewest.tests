@@ -177,3 +177,28 @@ test "a rigging change is searched afresh" {
   wait(2s)
   expect tab.texts(css(".fewest p")) == [for_the_example.replace("77.0%", "90.0%")]
 }
+
+// The search takes about 0.8 s of a test's time, so one that began again would be late.
+test "no name, of any kind, sets back a search that's under way or withdraws its answer" {
+  set_time_limit(240s)
+  (piece, field) = each(
+    ("", "Job name"),
+    ("", "Crane, boom and counterweight"),
+    ("Girder G1", "Name"),
+    ("Truck T1", "Name"),
+    ("Position A", "Name"),
+    ("69 kV line", "Name"),
+  )
+  tab = open_tab("/")
+  wait(600ms)
+  expect tab.has_text(css(".fewest"), "Searching")
+  for name in ["During", "After"] {
+    if field.starts_with("Crane") { tab.click("Crane and chart") }
+    if piece != "" and name == "During" { choose(tab, piece) }
+    enter(tab, field, name)
+    expect tab.value(field) == name and tab.is_enabled("Undo")
+    if field.starts_with("Crane") { tab.click("Plan") }
+    if name == "During" { wait(400ms) }
+    expect shows_suggestion(tab)
+  }
+}
