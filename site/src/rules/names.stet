@@ -1,6 +1,7 @@
 // No two girders, trucks, positions or hazards share a name, ignoring case and outer spaces.
 import unicode { name_key }
-import ./job { Job }
+import ./crane { Crane }
+import ./job { Girder, Hazard, Job, Position, Truck }
 import ./units { Name }
 
 spec fn all_differ(names: [Name]) -> Bool {
@@ -39,6 +40,25 @@ fn repeats(names: [Name]) -> Bool {
   }
 
   false
+}
+
+const unnamed: Name = "?"
+
+// The same job with one name for everything, so that two jobs can be compared apart from their
+// names.
+pub fn erased(take plan: Job) -> Job {
+  claim result.crane == Crane { ..plan.crane, name: "" } and result.choice == plan.choice
+  claim result.girders == plan.girders.map(it => Girder { ..it, name: unnamed })
+  claim result.trucks == plan.trucks.map(it => Truck { ..it, name: unnamed })
+  claim result.positions == plan.positions.map(it => Position { ..it, name: unnamed })
+  claim result.hazards == plan.hazards.map(it => Hazard { ..it, name: unnamed })
+
+  (plan.title, plan.crane.name) = ("", "")
+  for edit girder in plan.girders { girder.name = unnamed }
+  for edit truck in plan.trucks { truck.name = unnamed }
+  for edit position in plan.positions { position.name = unnamed }
+  for edit hazard in plan.hazards { hazard.name = unnamed }
+  plan
 }
 
 // Adds a number to each name that an earlier thing of its kind has.

@@ -9,6 +9,7 @@ import ./fixtures {
   with_heavy_creek,
 }
 import ./job { Hazard, Position, PositionChoice }
+import ./names
 import ./units { Feet }
 
 fn search(job: Job) -> Proposal {
@@ -89,6 +90,18 @@ test "a rigging change does to the plan and the search just what as much weight 
   expect ratings(job) == ratings(altered)
   expect Grid(job) == Grid(altered) and spots == try_spots(altered, centers)
   expect propose(job, spots) == propose(altered, spots)
+}
+
+test "a job without its names has the same spots and the same proposal" (seed: u32) {
+  var rng = random.new(seed)
+  var job = if each(true, false) { varied_example(edit rng) } else { draws.site(edit rng) }
+  job.choice = PositionChoice.all[rng.below(2)]
+  nameless = names.erased(job)
+
+  centers = List.filled_by(6, i => draws.spot_near(edit rng, job.positions[i % 3].center, 15))
+  spots = try_spots(job, centers)
+  expect Grid(job) == Grid(nameless) and spots == try_spots(nameless, centers)
+  expect propose(job, spots) == propose(nameless, spots)
 }
 
 // For each girder, the lift that sets it or else comes nearest.

@@ -2,6 +2,7 @@
 import worker
 import ../rules/additions
 import ../rules/job { Job }
+import ../rules/names
 import ../rules/spot { Spot }
 import ../rules/survey { Grid, Proposal, Strip }
 import ./selection
@@ -16,12 +17,15 @@ var last_proposal: (Job, Proposal)? = none
 // The worker's script couldn't be loaded.
 pub var is_unavailable = false
 
+// No name can change what's found, so the search never sees them.
+live nameless = names.erased(work.saved)
+
 // The survey is the slow part, and neither the crane positions nor how they're chosen changes it.
-live site = without_positions(work.saved)
+live site = without_positions(@nameless)
 
 pub live surveyed: Frozen<Surveyed>? = if @last_survey?.site == @site { @last_survey } else { none }
 
-pub live proposal: Proposal? = if @last_proposal is some((source, found)) and source == work.saved {
+pub live proposal: Proposal? = if @last_proposal is some((source, found)) and source == @nameless {
   found
 } else {
   none
@@ -61,9 +65,9 @@ fn search_while_unchanged(edit kept: worker.Kept<List<Spot>>, take bare: Job) {
 
   @last_survey = Frozen.of(Surveyed { site: bare, step: grid.step, strips })
   while @site == bare {
-    asked = copy work.saved
+    asked = copy @nameless
     @last_proposal = (asked, await kept.run(spots => survey.propose(asked, spots)))
-    await until work.saved != asked
+    await until @nameless != asked
   }
 }
 
