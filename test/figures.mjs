@@ -2,7 +2,7 @@
 // Finds every figure's field, and checks that it refuses in words that give its true range and its
 // unit. A form shows those in the browser's own bubble, which a page test can't read.
 import assert from "node:assert/strict";
-import { withSite } from "./support/chromium.mjs";
+import { choose, withSite } from "./support/chromium.mjs";
 
 const notFigures = ["Job name", "Name", "Crane, boom and counterweight"];
 const units = [
@@ -66,11 +66,7 @@ await withSite(async (tab) => {
 
   await tab.click("Plan", "#plan");
   for (const name of ["Girder G1", "Truck T1", "Position A", "69 kV line"]) {
-    await tab.until((name) => {
-      const enter = new KeyboardEvent("keydown", { key: "Enter", bubbles: true });
-      document.querySelector(`#plan [aria-label="${name}"]`).dispatchEvent(enter);
-      return document.querySelector(".inspector h2")?.textContent === name;
-    }, name);
+    await choose(tab, name);
     await checkFields(tab);
   }
 

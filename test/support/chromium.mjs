@@ -39,11 +39,14 @@ export async function withSite(steps) {
   const ended = once(browser, "exit");
 
   const waiting = [];
+  const listeners = {};
   let unread = "";
   browser.stdio[4].setEncoding("utf8").on("data", (text) => {
     const messages = (unread + text).split("\0");
     unread = messages.pop();
-    for (const reply of messages.map((message) => JSON.parse(message))) waiting[reply.id]?.(reply);
+    for (const message of messages.map((text) => JSON.parse(text))) {
+      (waiting[message.id] ?? listeners[message.method])?.(message);
+    }
   });
 
   async function send(method, params, sessionId) {
@@ -68,6 +71,20 @@ export async function withSite(steps) {
       while (!(await run(condition, ...values))) await sleep(50);
     };
 
+    // Returns whether the browser asked first, in which case it chooses to stay.
+    const reloadOrStay = async () => {
+      const outcome = new Promise((resolve) => {
+        listeners["Page.javascriptDialogOpening"] = () => resolve(true);
+        listeners["Page.loadEventFired"] = () => resolve(false);
+      });
+      const reloading = send("Page.reload", {}, sessionId);
+      const asked = await outcome;
+      if (asked) await send("Page.handleJavaScriptDialog", { accept: false }, sessionId);
+      await reloading;
+      return asked;
+    };
+
+    await send("Page.enable", {}, sessionId);
     await send("Page.navigate", { url: address }, sessionId);
     await steps({
       run,
@@ -77,6 +94,13 @@ export async function withSite(steps) {
         await run((selector) => document.querySelector(selector).select(), selector);
         await send("Input.insertText", { text }, sessionId);
       },
+      pressEnter: async () => {
+        const key = { key: "Enter", text: "\r", windowsVirtualKeyCode: 13 };
+        for (const type of ["keyDown", "keyUp"]) {
+          await send("Input.dispatchKeyEvent", { type, ...key }, sessionId);
+        }
+      },
+      reloadOrStay,
       print: async (paper) =>
         Buffer.from((await send("Page.printToPDF", paper, sessionId)).data, "base64"),
     });
@@ -85,6 +109,15 @@ export async function withSite(steps) {
     await ended;
     await rm(profile, { recursive: true, force: true, maxRetries: 10 });
   }
+}
+
+// Selects something on the plan, by the name that heads its fields.
+export async function choose(tab, name) {
+  await tab.until((name) => {
+    const enter = new KeyboardEvent("keydown", { key: "Enter", bubbles: true });
+    document.querySelector(`#plan [aria-label="${name}"]`)?.dispatchEvent(enter);
+    return document.querySelector(".inspector h2")?.textContent === name;
+  }, name);
 }
 
 // Opens a job from a file, in place of the example.

@@ -1,4 +1,5 @@
 import test_tabs { BrowserTab, css, in_row, open_tab, role }
+import ../rules/example { alder_creek }
 import ./steps { choose, enter, verdict }
 
 with test_tabs
@@ -66,6 +67,26 @@ test "rows can be added, replaced, changed and removed" {
   expect verdict(tab) == "12 of 12 girders set from 4 positions, in 4 setups"
   tab.click(in_row("75.0 ft", "Remove this row"))
   expect verdict(tab) == "11 of 12 girders set from 4 positions, in 4 setups"
+}
+
+test "a chart with no rows lifts nothing, and says so" {
+  tab = open_crane()
+  for row in alder_creek.crane.chart.rows { tab.click(in_row("{row.reach} ft", "Remove this row")) }
+  expect tab.is_visible("The chart has no rows, so nothing can be lifted.")
+  expect verdict(tab) == "No girder can be set"
+  tab.click("Plan")
+  expect tab.texts(css(".lift-row > *"))[..2] == ["G1", "From A, off T1: The load chart is empty."]
+
+  tab.click("Crane and chart")
+  tab.click("Paste a chart")
+  for (rows, refusal) in [
+    ("Radius Capacity", "There are no rows here yet."),
+    ("20 330,000\n20.0 285,000", "Line 2 repeats an earlier reach."),
+  ] {
+    tab.type("Rows", rows)
+    tab.click("Replace the chart")
+    expect tab.texts(css("dialog .alert")) == [refusal] and tab.count(css(".heaviest")) == 0
+  }
 }
 
 test "a pasted chart replaces the old one, unless a line is wrong" {

@@ -1,4 +1,4 @@
-import test_tabs { BrowserTab, css, open_tab, wait }
+import test_tabs { BrowserTab, css, in_row, open_tab, wait }
 import ../rules/example { alder_creek }
 import ../rules/fixtures { at, creek_first, in_west_span }
 import ../rules/job { Job }
@@ -93,6 +93,52 @@ test "a truck in a span brings girders until one lands on it" {
   choose(tab, "Girder G12")
   tab.type("Comes on", "T2")
   expect tab.texts(css(".reason"))[2] == "From D, off T2: T2 stands where G10 lands, at step 10."
+}
+
+fn tie_to_a_and_t1(tab: BrowserTab, name: Str) {
+  choose(tab, "Girder {name}")
+  tab.type("Set from", "A")
+  tab.type("Comes on", "T1")
+}
+
+test "a girder that lands short of the chart's first row is unliftable" {
+  tab = open_tab("/")
+  tab.click("Crane and chart")
+  for reach in [20, 25, 30] { tab.click(in_row("{reach}.0 ft", "Remove this row")) }
+  tab.click("Plan")
+  tie_to_a_and_t1(tab, "G4")
+  expect tab.texts(css(".unliftable .lift-row > *"))[..2]
+    == ["G4", "From A, off T1: A reach of 28.4 ft is short of the chart."]
+  expect verdict(tab).starts_with("9 of 12 girders set")
+}
+
+test "a reason gives the crane's footing first, then the chart, and then what's in the swing's way" {
+  tab = open_tab("/")
+  tie_to_a_and_t1(tab, "G1")
+  choose(tab, "Position A")
+  for (label, text) in [("East (ft)", "-40"), ("North (ft)", "10")] { enter(tab, label, text) }
+  expect tab.texts(css(".reason"))[0]
+    == "From A, off T1: The crane stands too near West bank. "
+      + "The crane stands where G1 lands, at step 1. "
+      + "At 107.5 ft the load is 128.6% of the chart, over the 90% limit. "
+      + "The girder passes over the crane's footprint."
+
+  for (label, text) in [("East (ft)", "-92"), ("North (ft)", "-70")] { enter(tab, label, text) }
+  expect tab.texts(css(".reason"))[0]
+    == "From A, off T1: A reach of 14.0 ft is short of the chart. The crane stands on T1."
+}
+
+test "a girder that would use the same share from two positions goes to the nearer" {
+  tab = open_tab("/")
+  choose(tab, "Position B")
+  tab.press("shift+down")
+  expect (tab.value("East (ft)"), tab.value("North (ft)")) == ("-54.0", "-48.0")
+  expect tab.texts(css(".tone-3 .lift-row :is(b, .usage)"))[4..] == ["G8", "77.0%"]
+  expect verdict(tab) == "11 of 12 girders set from 3 positions, in 3 setups"
+
+  choose(tab, "Girder G8")
+  tab.type("Set from", "B")
+  expect tab.texts(css(".tone-2 .lift-row :is(b, .usage)")) == ["G8", "77.0%"]
 }
 
 fn press_row(tab: BrowserTab, name: Str, is_by_touch: Bool) {

@@ -4,7 +4,7 @@ import ../rules/example { alder_creek }
 import ../rules/fixtures { at, creek_first, in_west_span, open_field, rerigged }
 import ../rules/job { Girder, Job, Position }
 import ../rules/units { Feet }
-import ./steps { move_to, open_with }
+import ./steps { choose, enter, move_to, open_with, verdict }
 
 with test_tabs
 
@@ -129,6 +129,22 @@ test "a position that sets nothing gets no sheet" {
   expect tab.texts(css(".lift-sheet h2"))
     == ["Summary", "Crane position A", "Crane position C", "Crane position D"]
   expect tab.texts(css("#sheet-3 footer b")) == ["Sheet 3 of 4"]
+}
+
+test "a job with no hazards says so on every sheet, and one with no name still downloads" {
+  tab = open_tab("/")
+  for hazard in alder_creek.hazards {
+    choose(tab, hazard.name)
+    tab.click("Remove")
+  }
+
+  enter(tab, "Job name", "")
+  expect verdict(tab).starts_with("11 of 12 girders set from 4 positions")
+  tab.click("Sheets")
+  expect tab.texts(css(".basis dd:nth-of-type(4)"))
+    == List.filled(5, "No banks, water or lines were entered.")
+  tab.click("Download")
+  expect tab.downloads()[0].name == "Lift plan.json"
 }
 
 test "printing from the plan gives the sheets, with every row of a long table" {

@@ -1,6 +1,6 @@
 import test_tabs { css, open_tab }
 import ../rules/fixtures { open_field }
-import ./steps { choose, enter, open_with, saved_job }
+import ./steps { choose, enter, open_with, saved_job, verdict }
 
 with test_tabs
 
@@ -70,4 +70,21 @@ test "a span is refused if the job's rigging has since been cut too far for its 
     == ["Every girder needs at least 1 lb of rigging. Enter -1,999 to 10,000,000 lb."]
   enter(tab, "Rigging change (lb)", "-1,999")
   expect tab.count(css(".lift-row")) == 5
+}
+
+test "a span with two problems is told of both, and is added once they're mended" {
+  no_rigging = "Every girder needs at least 1 lb of rigging. Enter -3,199 to 10,000,000 lb."
+  off_plan =
+    "Some of these girders would be off the plan, which runs 10,000 ft each way from its origin."
+  tab = open_tab("/")
+  tab.click("Span of girders")
+  tab.type("Weight of each (lb)", "40,000")
+  tab.type("Rigging change (lb)", "-3,200")
+  enter(tab, "North (ft)", "10,000")
+  expect tab.texts(css("dialog .alert")) == [no_rigging, off_plan] and tab.is_disabled("Undo")
+  enter(tab, "Rigging change (lb)", "-3,199")
+  expect tab.texts(css("dialog .alert")) == [off_plan] and tab.is_disabled("Undo")
+  enter(tab, "North (ft)", "9,986.5")
+  expect saved_job(tab).girders[12..].map(it => it.center.north) == [10_000, 9991, 9982, 9973]
+  expect verdict(tab).starts_with("11 of 16 girders set")
 }
