@@ -2,7 +2,7 @@ import test_tabs { css, open_tab, wait }
 import ./rules/chart { Row }
 import ./rules/example { alder_creek }
 import ./rules/fixtures { at }
-import ./views/steps { choose, enter, open_with, verdict }
+import ./page_helpers { choose, enter, example_verdict, open_file, open_with, verdict }
 
 with test_tabs
 
@@ -37,12 +37,10 @@ test "a downloaded job opens in another browser, and a damaged one doesn't" {
   expect sent.name == "Route 9 over Alder Creek.json"
 
   theirs = open_tab("/", browser: "colleague")
-  theirs.add_file("cut.json", "application/json", sent.body[..500])
-  theirs.type(css("input[type=file]"), "cut.json")
+  open_file(theirs, "cut.json", sent.body[..500])
   expect theirs.is_visible("That file isn't a job that this page can read.")
-  expect verdict(theirs) == "11 of 12 girders set from 4 positions, in 4 setups"
-  theirs.add_file("whole.json", "application/json", sent.body)
-  theirs.type(css("input[type=file]"), "whole.json")
+  expect verdict(theirs) == example_verdict
+  open_file(theirs, "whole.json", sent.body)
   expect verdict(theirs) == "11 of 11 girders set from 4 positions, in 4 setups"
 }
 

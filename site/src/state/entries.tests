@@ -1,9 +1,9 @@
 import test_tabs { BrowserTab, css, open_tab, wait }
 import ../rules/example { alder_creek }
 import ../rules/job { Job }
-import ../views/steps {
-  choose, open_on_touch_screen, point_to, saved_job, start_drag, tap_at, touch_at, verdict,
-  warnings,
+import ../page_helpers {
+  choose, open_on_touch_screen, print, saved_job, start_drag, tap_at, touch_at, undo_everything,
+  verdict, warnings,
 }
 
 with test_tabs
@@ -50,7 +50,7 @@ test "the browser's Print says that a figure is refused, and a reload asks first
   tab = open_tab("/")
   type_in(tab, "Girder G1", "Weight (lb)", text)
   if each("print", "reload") == "print" {
-    for is_printing in [true, false] { tab.set_printing(is_printing) }
+    print(tab)
     expect warnings(tab).join("") == if is_refused { weight_notice } else { "" }
   } else {
     tab.reload()
@@ -90,7 +90,7 @@ fn expect_saved_or_warned(tab: BrowserTab, entry: Entry) {
     tab.press_in("Dismiss", "enter")
   }
 
-  while tab.is_enabled("Undo") { tab.press_in("Undo", "enter") }
+  undo_everything(tab)
 }
 
 type Gesture = press_ground | press_girder | press_crane | drag_crane
@@ -137,7 +137,7 @@ test "a print saves any entry, or else warns of it until that's dismissed" {
   tab = open_tab("/")
   for entry in one_entry_of_each_kind {
     type_in(tab, entry.piece, entry.field, entry.text)
-    for is_printing in [true, false] { tab.set_printing(is_printing) }
+    print(tab)
     wait(15s)  // A toast would have gone by now, unseen behind the browser's own dialog.
     tab.click("Plan")
     expect_saved_or_warned(tab, entry)
@@ -178,7 +178,7 @@ test "a form doesn't drop a refused figure in silence either" {
   tab.type(field, "148,000 lb")
   if each(false, true) { tab.press("tab") }
   match exit {
-    "print" => for is_printing in [true, false] { tab.set_printing(is_printing) }
+    "print" => print(tab)
     "reload" => tab.reload()
     "escape" => tab.press("escape")
     else => tab.click(exit)

@@ -1,7 +1,7 @@
 import json
 import test_tabs { BrowserTab, open_tab }
 import ../rules/job { HazardKind }
-import ../views/steps { choose, click_at, saved_job, start_drag }
+import ../page_helpers { choose, click_at, saved_job, start_drag }
 
 with test_tabs
 

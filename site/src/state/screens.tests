@@ -1,6 +1,6 @@
 import test_tabs { BrowserTab, css, open_tab }
 import ../rules/example { alder_creek }
-import ../views/steps { choose, saved_job }
+import ../page_helpers { choose, print, saved_job }
 
 with test_tabs
 
@@ -18,7 +18,7 @@ type Exit = print | reload | close
 // Returns the tab to carry on in.
 fn leave(tab: BrowserTab, exit: Exit) -> BrowserTab {
   match exit {
-    :print => for is_printing in [true, false] { tab.set_printing(is_printing) }
+    :print => print(tab)
     :reload => tab.reload()
     :close => {
       tab.close()

@@ -1,6 +1,6 @@
 import test_tabs { BrowserTab, css, in_row, open_tab, role }
 import ../rules/example { alder_creek }
-import ./steps { choose, enter, verdict }
+import ../page_helpers { choose, enter, example_verdict, verdict }
 
 with test_tabs
 
@@ -15,11 +15,11 @@ test "the rigging, the hook block and the limit count against every lift" {
   tab = open_crane()
   enter(tab, "Rigging (lb)", "15900")
   expect tab.texts(in_row("70.0 ft", css(".heaviest"))) == ["68,600 lb"]
-  expect verdict(tab) == "11 of 12 girders set from 4 positions, in 4 setups"
+  expect verdict(tab) == example_verdict
   enter(tab, "Hook block (lb)", "2801")
   expect verdict(tab) == "9 of 12 girders set from 3 positions, in 3 setups"
   enter(tab, "Limit (% of chart)", "91")
-  expect verdict(tab) == "11 of 12 girders set from 4 positions, in 4 setups"
+  expect verdict(tab) == example_verdict
 
   // A and D are 24.5 ft from the last girder of their span, and 51.5 ft from its first.
   enter(tab, "Footprint radius (ft)", "30")
@@ -62,11 +62,11 @@ test "rows can be added, replaced, changed and removed" {
   tab.type("New reach (ft)", "75")
   tab.type("Its capacity (lb)", "82000")
   tab.click("Replace row")
-  expect verdict(tab) == "11 of 12 girders set from 4 positions, in 4 setups"
+  expect verdict(tab) == example_verdict
   enter(tab, "Capacity at 75.0 ft", "83000")
   expect verdict(tab) == "12 of 12 girders set from 4 positions, in 4 setups"
   tab.click(in_row("75.0 ft", "Remove this row"))
-  expect verdict(tab) == "11 of 12 girders set from 4 positions, in 4 setups"
+  expect verdict(tab) == example_verdict
 }
 
 test "a chart with no rows lifts nothing, and says so" {

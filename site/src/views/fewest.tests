@@ -3,7 +3,9 @@ import ../rules/chart { Row }
 import ../rules/example { alder_creek }
 import ../rules/fixtures { at, creek_first, open_field, reweighed, ten_spans, with_heavy_creek }
 import ../rules/job { Job }
-import ./steps { choose, enter, open_with, put_creek_first, saved_job, verdict }
+import ../page_helpers {
+  choose, enter, example_verdict, open_with, put_creek_first, saved_job, verdict,
+}
 
 with test_tabs
 
@@ -19,7 +21,7 @@ test "the suggested positions set every girder, even one that was tied, and Undo
   wait(2s)
   expect tab.is_disabled("On the plan")
   tab.click("Undo")
-  expect verdict(tab) == "11 of 12 girders set from 4 positions, in 4 setups"
+  expect verdict(tab) == example_verdict
 }
 
 test "Try it makes no lift critical when the plan has as few positions and none that is" {

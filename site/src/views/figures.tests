@@ -1,6 +1,6 @@
 import test_tabs { css, open_tab }
 import ../rules/units { Length, Percent, RiggingChange }
-import ./steps { choose, click_at, enter, saved_job }
+import ../page_helpers { choose, click_at, enter, saved_job }
 
 expect advice<Length>("2000.5") == "Enter 0.1 to 1,000 ft."
 expect advice<Length>("70.25") == "Enter 0.1 to 1,000 ft. Use at most one decimal place."

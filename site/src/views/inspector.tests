@@ -4,7 +4,9 @@ import ../rules/fixtures { at, open_field }
 import ../rules/geometry { Vector }
 import ../rules/job { Hazard, Job }
 import ../rules/point { Point }
-import ./steps { choose, click_at, enter, open_with, saved_job, verdict }
+import ../page_helpers {
+  choose, click_at, enter, example_verdict, open_with, saved_job, undo_everything, verdict,
+}
 
 with test_tabs
 
@@ -95,7 +97,7 @@ test "a line's clearance and poles can be changed, and the line removed" {
     "-330.0,-34.0 -45.0,-30.0 80.0"
   )
   tab.click("Remove")
-  expect verdict(tab) == "11 of 12 girders set from 4 positions, in 4 setups"
+  expect verdict(tab) == example_verdict
 }
 
 test "a line can be given another pole without a pointer" {
@@ -131,7 +133,7 @@ test "whatever a pull on any handle does, the keyboard can do too" {
       }
 
       expect saved_job(tab) == pulled
-      while tab.is_enabled("Undo") { tab.press_in("Undo", "enter") }
+      undo_everything(tab)
     }
   }
 }

@@ -2,7 +2,7 @@ import test_tabs { BrowserTab, css, in_row, open_tab, wait }
 import ../rules/example { alder_creek }
 import ../rules/fixtures { at, creek_first, in_west_span }
 import ../rules/job { Job }
-import ./steps { choose, enter, open_with, saved_job, verdict }
+import ../page_helpers { choose, enter, example_verdict, open_with, saved_job, verdict }
 
 with test_tabs
 
@@ -10,7 +10,7 @@ with test_tabs
 // 60 ft gives 118,000 lb, and the girder and its rigging weigh 54,000 lb.
 test "the example's girders are each listed once, with their worst moment" {
   tab = open_tab("/")
-  expect tab.texts(css(".verdict")) == ["11 of 12 girders set from 4 positions, in 4 setups"]
+  expect verdict(tab) == example_verdict
   expect tab.texts(css(".group h3, .group b")).join(" ")
     == "Unliftable G5 Position A G1 G2 G3 G4 Position B G8 Position C G6 G7 Position D G9 G10 G11 G12"
   expect tab.texts(css(".tone-1 .lift-row .muted"))

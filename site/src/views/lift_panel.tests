@@ -2,7 +2,7 @@ import test_tabs { css, open_tab, wait }
 import ../rules/chart { Row }
 import ../rules/fixtures { at, open_field, rerigged }
 import ../rules/job { Job, Position }
-import ./steps { open_with }
+import ../page_helpers { open_with }
 
 with test_tabs
 

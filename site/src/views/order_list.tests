@@ -2,7 +2,9 @@ import test_tabs { BrowserTab, css, open_tab }
 import ../rules/example { alder_creek }
 import ../rules/fixtures { at, creek_first, in_west_span }
 import ../rules/job { Job }
-import ./steps { choose, enter, move_to, open_with, put_creek_first, saved_job, verdict }
+import ../page_helpers {
+  choose, enter, move_to, open_with, put_creek_first, saved_job, send_to_colleague, verdict,
+}
 
 with test_tabs
 
@@ -50,10 +52,7 @@ test "putting the creek first is one edit, which is undone, saved and downloaded
   tab.reload()
   expect order(tab) == "G5 G6 G7 G8 G1 G2 G3 G4 G9 G10 G11 G12"
 
-  tab.click("Download")
-  theirs = open_tab("/", browser: "colleague")
-  theirs.add_file("job.json", "application/json", tab.downloads()[0].body)
-  theirs.type(css("input[type=file]"), "job.json")
+  theirs = send_to_colleague(tab)
   expect order(theirs) == order(tab)
 }
 

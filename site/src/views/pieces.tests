@@ -1,9 +1,10 @@
-import test_tabs { css, open_blank_tab, open_tab }
-import ./steps { choose, click_at, point_to, saved_job, start_drag, verdict }
+import test_tabs { css, open_tab }
+import ../page_helpers {
+  choose, click_at, example_verdict, open_on_touch_screen, point_to, saved_job, start_drag,
+  touch_at, undo_everything, verdict,
+}
 
 with test_tabs
-
-const as_given = "11 of 12 girders set from 4 positions, in 4 setups"
 
 test "a crane that's dragged onto the bank is refused at once, and one Undo brings it back" {
   tab = open_tab("/")
@@ -13,7 +14,7 @@ test "a crane that's dragged onto the bank is refused at once, and one Undo brin
   tab.pointer_up()
   expect verdict(tab) == "11 of 12 girders set from 3 positions, in 3 setups"
   tab.click("Undo")
-  expect verdict(tab) == as_given and tab.is_disabled("Undo")
+  expect verdict(tab) == example_verdict and tab.is_disabled("Undo")
   tab.click("Redo")
   tab.reload()
   expect tab.name_of(css(".piece:has(.blocked)")) == "Position C"
@@ -25,25 +26,23 @@ test "Escape or Undo puts back what's being dragged, and the rest of the gesture
   tab.press(each("escape", "ctrl+z"))
   point_to(tab, 10.0, -50.0)
   tab.pointer_up()
-  expect verdict(tab) == as_given and tab.is_disabled("Undo")
+  expect verdict(tab) == example_verdict and tab.is_disabled("Undo")
 }
 
 test "a touch that's interrupted, or joined by another finger, moves nothing" {
-  tab = open_blank_tab()
-  tab.add_touch_screen()
-  tab.visit("/")
-  tab.finger_down(css("#plan"), 54.0, 36.0)
+  tab = open_on_touch_screen()
+  touch_at(tab, 54.0, -36.0)
   tab.finger_move(css("#plan"), 30.0, 50.0)
-  expect verdict(tab) != as_given
+  expect verdict(tab) != example_verdict
   if each(true, false) {
     tab.cancel_touch()
   } else {
-    tab.finger_down(css("#plan"), -100.0, 38.0, finger: 2)
+    touch_at(tab, -100.0, -38.0, finger: 2)
     tab.finger_up()
     tab.finger_up(finger: 2)
   }
 
-  expect verdict(tab) == as_given and tab.is_disabled("Undo")
+  expect verdict(tab) == example_verdict and tab.is_disabled("Undo")
 }
 
 test "the ground only moves once it's selected" {
@@ -64,27 +63,11 @@ test "the arrow keys nudge a position until the last girder is in reach, and Del
     tab.press_in(css(`[aria-label="Position B"]`), key)
   }
 
-  expect verdict(tab) == as_given
+  expect verdict(tab) == example_verdict
   tab.press("right")
   expect verdict(tab) == "12 of 12 girders set from 4 positions, in 4 setups"
   tab.press("delete")
   expect tab.texts(css("#plan .tag")) == ["A", "C", "D"]
-}
-
-test "a change in another tab shows here, and Undo can't erase it" {
-  (first, second) = (open_tab("/"), open_tab("/"))
-  first.type("Job name", "First")
-  first.press("enter")
-  second.type("Job name", "Second")
-  second.press("enter")
-  expect first.value("Job name") == "Second" and first.is_disabled("Undo")
-}
-
-test "a saved job that can't be read isn't silently replaced" {
-  tab = open_blank_tab()
-  tab.store(:local, "girder-job", "[]")
-  tab.visit("/")
-  expect tab.is_visible("The job that was saved here couldn't be read, so this is the example.")
 }
 
 test "handles turn a girder, and bend a line" {
@@ -148,7 +131,7 @@ test "after any gesture on anything, an arrow key moves just what the inspector 
 
     tab.press("right")
     expect saved_job(tab) == expected
-    while tab.is_enabled("Undo") { tab.click("Undo") }
+    undo_everything(tab)
     tab.click("Fit to the work")
   }
 }

@@ -3,7 +3,9 @@ import json
 import test_tabs { BrowserTab, css, open_tab, wait }
 import ../rules/example
 import ../rules/fixtures { rerigged }
-import ./steps { choose, enter, open_with, saved_job, verdict }
+import ../page_helpers {
+  choose, enter, example_verdict, open_file, open_with, saved_job, send_to_colleague, verdict,
+}
 
 with test_tabs
 
@@ -111,10 +113,7 @@ test "a change can be undone, and outlasts a reload and a download" {
   tab.reload()
   expect lift_of(tab, "G1") == changed_g1
 
-  tab.click("Download")
-  theirs = open_tab("/", browser: "colleague")
-  theirs.add_file("job.json", "application/json", tab.downloads()[0].body)
-  theirs.type(css("input[type=file]"), "job.json")
+  theirs = send_to_colleague(tab)
   expect lift_of(theirs, "G1") == changed_g1
 }
 
@@ -123,11 +122,10 @@ test "a file from before there were changes opens with each at 0" {
   expect not older.contains("rigging_change")
   tab = open_with(rerigged(1, 12, -1700))
   tab.click("Open")
-  tab.add_file("older.json", "application/json", older.bytes)
-  tab.type(css("input[type=file]"), "older.json")
+  open_file(tab, "older.json", older.bytes)
   tab.click("Replace")
   expect saved_job(tab).girders.map(it => it.rigging_change) == List.filled(12, 0)
-  expect verdict(tab) == "11 of 12 girders set from 4 positions, in 4 setups"
+  expect verdict(tab) == example_verdict
 }
 
 test "a change that isn't whole pounds, or leaves no rigging, is refused" {

@@ -4,7 +4,7 @@ import ../rules/example { alder_creek }
 import ../rules/fixtures { at, creek_first, in_west_span, open_field, rerigged }
 import ../rules/job { Girder, Job, Position }
 import ../rules/units { Feet }
-import ./steps { choose, enter, move_to, open_with, verdict }
+import ../page_helpers { choose, enter, move_to, open_with, verdict }
 
 with test_tabs
 

@@ -1,7 +1,7 @@
 import test_tabs { BrowserTab, css, open_tab }
 import ../rules/example { alder_creek }
 import ../rules/job { Job }
-import ./steps { choose, click_at, open_with, put_creek_first }
+import ../page_helpers { choose, click_at, open_with, put_creek_first }
 
 with test_tabs
 

@@ -1,6 +1,6 @@
 import test_tabs { css, open_tab }
 import ../rules/fixtures { open_field }
-import ./steps { choose, enter, open_with, saved_job, verdict }
+import ../page_helpers { choose, enter, open_with, saved_job, verdict }
 
 with test_tabs
 

@@ -3,7 +3,7 @@ import ../rules/example { alder_creek }
 import ../rules/fixtures { open_field }
 import ../rules/geometry { Vector }
 import ../rules/job { HazardKind }
-import ./steps { click_at, downloaded_job, enter, open_with, saved_job, verdict }
+import ../page_helpers { click_at, downloaded_job, enter, open_with, print, saved_job, verdict }
 
 with test_tabs
 
@@ -123,7 +123,7 @@ test "unless it's canceled, a tracing of any kind joins the job with every corne
     tab.click(kind.label)
     for (east, north) in clicks { click_at(tab, east, north) }
     match exit {
-      "print" => for is_printing in [true, false] { tab.set_printing(is_printing) }
+      "print" => print(tab)
       "reload" => tab.reload()
       "replace" => for button in ["New", "The example", "Replace", "Undo"] { tab.click(button) }
       else => tab.click(exit)

@@ -1,8 +1,10 @@
-// Steps and questions that the page tests share.
+// What the page tests do to a tab, and ask of it.
 import json
 import test_tabs { BrowserTab, css, open_blank_tab, open_tab }
-import ../rules/example
-import ../rules/job { Job }
+import ./rules/example
+import ./rules/job { Job }
+
+pub const example_verdict = "11 of 12 girders set from 4 positions, in 4 setups"
 
 pub fn open_with(saved: Job) -> BrowserTab {
   tab = open_tab("/")
@@ -16,6 +18,30 @@ pub fn open_on_touch_screen() -> BrowserTab {
   tab.add_touch_screen()
   tab.visit("/")
   tab
+}
+
+// Gives a file to the page's Open button.
+pub fn open_file(tab: BrowserTab, name: Str, contents: [u8]) {
+  tab.add_file(name, "application/json", contents)
+  tab.type(css("input[type=file]"), name)
+}
+
+// Downloads the job, and returns a tab of another browser that has opened the file.
+pub fn send_to_colleague(tab: BrowserTab) -> BrowserTab {
+  tab.click("Download")
+  theirs = open_tab("/", browser: "colleague")
+  open_file(theirs, "job.json", tab.downloads()[0].body)
+  theirs
+}
+
+// Uses the browser's own Print, and closes its dialog.
+pub fn print(tab: BrowserTab) {
+  tab.set_printing(true)
+  tab.set_printing(false)
+}
+
+pub fn undo_everything(tab: BrowserTab) {
+  while tab.is_enabled("Undo") { tab.press_in("Undo", "enter") }
 }
 
 // The job that a reload would open.
