@@ -40,6 +40,26 @@ pub fn print(tab: BrowserTab) {
   tab.set_printing(false)
 }
 
+// The ways to leave a field, a form or a tracing. `replace` opens the example, and undoes that.
+pub type Exit = print | reload | close | escape | replace | click(button: Text)
+
+// Returns the tab to carry on in, which is a new one after a close.
+pub fn leave(tab: BrowserTab, exit: Exit) -> BrowserTab {
+  match exit {
+    :print => print(tab)
+    :reload => tab.reload()
+    :close => {
+      tab.close()
+      return open_tab("/")
+    }
+    :escape => tab.press("escape")
+    :replace => for button in ["New", "The example", "Replace", "Undo"] { tab.click(button) }
+    :click(button) => tab.click(button)
+  }
+
+  tab
+}
+
 pub fn undo_everything(tab: BrowserTab) {
   while tab.is_enabled("Undo") { tab.press_in("Undo", "enter") }
 }
@@ -77,6 +97,12 @@ pub fn click_at(tab: BrowserTab, east: F64, north: F64) {
   point_to(tab, east, north)
   tab.pointer_down()
   tab.pointer_up()
+}
+
+// Takes up a tool such as "Water", and clicks each corner without ending the outline.
+pub fn trace_with(tab: BrowserTab, tool: Str, corners: [(F64, F64)]) {
+  tab.click(tool)
+  for (east, north) in corners { click_at(tab, east, north) }
 }
 
 // Leaves the finger down.

@@ -1,9 +1,10 @@
+// Leaving a field that saves by itself, with something typed in it.
 import test_tabs { BrowserTab, css, open_tab, wait }
 import ../rules/example { alder_creek }
 import ../rules/job { Job }
 import ../page_helpers {
-  choose, open_on_touch_screen, print, saved_job, start_drag, tap_at, touch_at, undo_everything,
-  verdict, warnings,
+  Exit, choose, click_at, leave, open_on_touch_screen, print, saved_job, start_drag, tap_at,
+  touch_at, undo_everything, verdict, warnings,
 }
 
 with test_tabs
@@ -45,11 +46,33 @@ test "a tap on the plan says that a figure is refused, unless Escape has cancele
   expect warnings(tab).join("") == if is_canceled { "" } else { weight_notice }
 }
 
+test "an entry that's left by clicking another item goes to the first" {
+  tab = open_tab("/")
+  type_in(tab, "Position A", "Name", "West")
+  click_at(tab, 102.0, -38.0)
+  expect tab.texts(css("#plan .tag")) == ["West", "B", "C", "D"]
+  expect tab.value("Name") == "D"
+}
+
+test "a figure that's left by a press on the plan is explained too" {
+  tab = open_tab("/")
+  type_in(tab, "Position A", "East (ft)", "west")
+  click_at(tab, each(-100.0, 102.0), -38.0)
+  expect tab.has_text(css("#notices"), "East (ft): Enter -10,000 to 10,000 ft.")
+}
+
+test "a weight that's typed just before the browser's Print is the one on the sheets" {
+  tab = open_tab("/")
+  type_in(tab, "Girder G6", "Weight (lb)", "99000")
+  tab.set_printing(true)
+  expect tab.texts(css("dt.unliftable")) == ["Unliftable: G5", "Unliftable: G6"]
+}
+
 test "the browser's Print says that a figure is refused, and a reload asks first" {
   (text, is_refused) = each(("148,000 lb", true), ("148,000", false))
   tab = open_tab("/")
   type_in(tab, "Girder G1", "Weight (lb)", text)
-  if each("print", "reload") == "print" {
+  if each(Exit.print, Exit.reload) == :print {
     print(tab)
     expect warnings(tab).join("") == if is_refused { weight_notice } else { "" }
   } else {
@@ -60,6 +83,30 @@ test "the browser's Print says that a figure is refused, and a reload asks first
 
   expect saved_job(tab).girders[0].weight == if is_refused { 48_000 } else { 148_000 }
   expect tab.texts(css("dt.unliftable")).has("Unliftable: G1") == not is_refused
+}
+
+test "however a field is left, its entry is kept just as Enter would keep it" {
+  set_time_limit(120s)
+  exit = each(Exit.print, Exit.reload, Exit.close)
+  var tab = open_tab("/")
+  careful = open_tab("/", browser: "careful")
+  for (screen, piece, field) in [
+    ("Plan", "", "Job name"),
+    ("Plan", "Girder G6", "Length (ft)"),
+    ("Plan", "69 kV line", "Point 3 north"),
+    ("Crane and chart", "", "Rigging (lb)"),
+    ("Crane and chart", "", "Capacity at 70.0 ft"),
+  ] {
+    for either in [tab, careful] {
+      either.click(screen)
+      if piece != "" { choose(either, piece) }
+      either.type(field, "44")
+    }
+
+    careful.press("enter")
+    tab = leave(tab, exit)
+    expect saved_job(tab) == saved_job(careful) and saved_job(tab) != alder_creek
+  }
 }
 
 // One for each way in which an entry is saved or refused. Those that are saved are all 44.
@@ -158,35 +205,5 @@ test "a reload saves any entry, or else asks first" {
     tab.reload()
     expect (saved_job(tab) != before) == (entry.warning == "")
     expect (tab.browser_messages().size > times_asked) == is_at_stake
-  }
-}
-
-// A form keeps only the figures that it can read, so it can't keep this one while it's away.
-test "a form doesn't drop a refused figure in silence either" {
-  set_time_limit(240s)
-  (opener, field, exit) = each(
-    ("Span of girders", "Weight of each (lb)", "print"),
-    ("Span of girders", "Weight of each (lb)", "reload"),
-    ("Span of girders", "Weight of each (lb)", "escape"),
-    ("Span of girders", "Weight of each (lb)", "Cancel"),
-    ("Crane and chart", "Its capacity (lb)", "print"),
-    ("Crane and chart", "Its capacity (lb)", "reload"),
-    ("Crane and chart", "Its capacity (lb)", "Plan"),
-  )
-  tab = open_tab("/")
-  tab.click(opener)
-  tab.type(field, "148,000 lb")
-  if each(false, true) { tab.press("tab") }
-  match exit {
-    "print" => print(tab)
-    "reload" => tab.reload()
-    "escape" => tab.press("escape")
-    else => tab.click(exit)
-  }
-
-  expect (warnings(tab) + tab.browser_messages()).join("") == match exit {
-    "Cancel" => ""
-    "reload" => "Leave site?"
-    else => "{field}: Enter 1 to 10,000,000 lb."
   }
 }

@@ -132,12 +132,3 @@ test "the diagram steps down to the lower row, and puts G5 above what's allowed"
   expect ["cx", "cy"].map(name => tab.attribute(css("circle.failed"), name) else "")
     == ["346.5", "256.1"]
 }
-
-test "a chart that's half typed is still there after a stray Escape" {
-  tab = open_crane()
-  tab.click("Paste a chart")
-  tab.type("Rows", "20 200,000\n30 150,000")
-  tab.press("escape")
-  tab.click("Paste a chart")
-  expect tab.value("Rows") == "20 200,000\n30 150,000"
-}

@@ -5,7 +5,7 @@ import ../rules/geometry { Vector }
 import ../rules/job { Hazard, Job }
 import ../rules/point { Point }
 import ../page_helpers {
-  choose, click_at, enter, example_verdict, open_with, saved_job, undo_everything, verdict,
+  choose, enter, example_verdict, open_with, saved_job, undo_everything, verdict,
 }
 
 with test_tabs
@@ -75,15 +75,6 @@ test "a name is refused if another thing of its kind has it" {
   }
 
   expect saved_job(tab).trucks[0].name == "A" and saved_job(tab).girders[4].name == "g5"
-}
-
-test "an entry that's left by clicking another item goes to the first" {
-  tab = open_tab("/")
-  choose(tab, "Position A")
-  tab.type("Name", "West")
-  click_at(tab, 102.0, -38.0)
-  expect tab.texts(css("#plan .tag")) == ["West", "B", "C", "D"]
-  expect tab.value("Name") == "D"
 }
 
 test "a line's clearance and poles can be changed, and the line removed" {

@@ -3,9 +3,7 @@ import json
 import test_tabs { BrowserTab, css, open_tab, wait }
 import ../rules/example
 import ../rules/fixtures { rerigged }
-import ../page_helpers {
-  choose, enter, example_verdict, open_file, open_with, saved_job, send_to_colleague, verdict,
-}
+import ../page_helpers { choose, enter, example_verdict, open_file, open_with, saved_job, send_to_colleague, verdict }
 
 with test_tabs
 

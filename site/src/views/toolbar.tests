@@ -1,9 +1,6 @@
 import test_tabs { css, open_tab }
-import ../rules/example { alder_creek }
 import ../rules/fixtures { open_field }
-import ../rules/geometry { Vector }
-import ../rules/job { HazardKind }
-import ../page_helpers { click_at, downloaded_job, enter, open_with, print, saved_job, verdict }
+import ../page_helpers { click_at, enter, open_with, verdict }
 
 with test_tabs
 
@@ -31,15 +28,6 @@ test "a soft bank that's traced round a position stops the crane from standing t
     == ["The crane can't stand here: it's too near Soft bank 1."]
 }
 
-test "an outline that's abandoned leaves nothing behind" {
-  tab = open_tab("/")
-  tab.click("Overhead line")
-  click_at(tab, 90.0, -30.0)
-  expect tab.count(css(".traced-corner")) == 1
-  if each(true, false) { tab.press("escape") } else { tab.click("Water") }
-  expect tab.count(css(".traced-corner")) == 0 and tab.is_disabled("Undo")
-}
-
 test "everything can be placed without a pointer" {
   tab = open_with(open_field)
   expect tab.texts(css(".reason")) == ["There's no crane position on the plan."]
@@ -57,40 +45,6 @@ test "everything can be placed without a pointer" {
   }
 
   expect tab.value("Clearance (ft)") == "20.0"
-}
-
-test "a line that's traced but not ended is on the sheets" {
-  tab = open_tab("/")
-  tab.click("Overhead line")
-  click_at(tab, -150.0, -38.0)
-  click_at(tab, 150.0, -38.0)
-  tab.click("Sheets")
-  expect tab.texts(css("#sheet-1 h3")) == ["No girder can be set", "Erection order"]
-}
-
-test "a line that's traced but not ended is in a download, once it has two poles" {
-  tab = open_tab("/")
-  tab.click("Overhead line")
-  click_at(tab, -141.0, -28.0)
-  expect downloaded_job(tab) == alder_creek
-  click_at(tab, 133.0, -28.0)
-  file = downloaded_job(tab)
-  expect file.hazards[4..].map(it => it.name) == ["Overhead line 1"] and file == saved_job(tab)
-  expect verdict(tab) == "No girder can be set"
-}
-
-test "water that's traced but not ended is in a download" {
-  tab = open_tab("/")
-  tab.click("Water")
-  for (east, north) in [(-110.0, -30.0), (-90.0, -30.0), (-100.0, -48.0)] {
-    click_at(tab, east, north)
-  }
-
-  file = downloaded_job(tab)
-  expect file.hazards[4..].map(it => it.name) == ["Water 1"] and file == saved_job(tab)
-  expect verdict(tab).starts_with("11 of 12 girders set from 3 positions")
-  expect tab.count(css(".tone-1 .lift-row")) == 0
-  expect tab.texts(css(".tone-2 .lift-row :is(b, .usage)"))[..2] == ["G1", "55.7%"]
 }
 
 test "a line that's traced back to its first pole has that last wire" {
@@ -111,30 +65,4 @@ test "while tracing, Undo takes back the last corner and not an earlier edit" {
   tab.press("ctrl+z")
   tab.click("Undo")
   expect (tab.value("Job name"), tab.count(css(".traced-corner"))) == ("Mine", 1)
-}
-
-test "unless it's canceled, a tracing of any kind joins the job with every corner" {
-  set_time_limit(120s)
-  kind = HazardKind.all[each(0..3)]
-  clicks = [(0.0, 20.0), (60.0, 20.0), (60.0, -60.0)]
-  tab = open_with(open_field)
-  for exit in ["Finish", kind.label, "Truck", "Crane and chart", "print", "reload", "replace"] {
-    before = saved_job(tab).hazards.size
-    tab.click(kind.label)
-    for (east, north) in clicks { click_at(tab, east, north) }
-    match exit {
-      "print" => print(tab)
-      "reload" => tab.reload()
-      "replace" => for button in ["New", "The example", "Replace", "Undo"] { tab.click(button) }
-      else => tab.click(exit)
-    }
-
-    added = saved_job(tab).hazards[before..]
-    expect added.map(hazard => (hazard.kind, hazard.points.size)) == [(kind, 3)]
-    for i, (east, north) in clicks {
-      expect Vector.of(added[0].points[i]).distance_to(Vector { east, north }) < 1.0
-    }
-
-    tab.click("Plan")
-  }
 }

@@ -1,7 +1,7 @@
 import json
 import test_tabs { BrowserTab, open_tab }
-import ../rules/job { HazardKind }
-import ../page_helpers { choose, click_at, saved_job, start_drag }
+import ../rules/job { HazardKind, Job }
+import ../page_helpers { choose, saved_job, start_drag, trace_with }
 
 with test_tabs
 
@@ -11,10 +11,7 @@ type Unfinished = tracing(kind: HazardKind, corners: Int) | entry | drag
 fn begin(tab: BrowserTab, unfinished: Unfinished) {
   match unfinished {
     :tracing(kind, corners) => {
-      tab.click(kind.label)
-      for (east, north) in [(-110.0, -30.0), (-90.0, -30.0), (-100.0, -48.0)][..corners] {
-        click_at(tab, east, north)
-      }
+      trace_with(tab, kind.label, [(-110.0, -30.0), (-90.0, -30.0), (-100.0, -48.0)][..corners])
     }
     :entry => {
       choose(tab, "Girder G1")
