@@ -23,3 +23,12 @@ await withSite(async (tab) => {
   assert.equal(await tab.run(textOf, ".findings h2"), "G1 from position A, off T1 OK");
   assert.equal(await tab.run(textOf, ".worst .share"), "47.5%");
 });
+
+// It's the job that refuses this, and not the field, which is left with its old name.
+await withSite(async (tab) => {
+  await choose(tab, "Girder G1");
+  await tab.type(".inspector label:nth-of-type(1) input", "G2");
+  assert.equal(await tab.reloadOrStay(), true);
+  await tab.until(() => document.body.innerText.includes("That name is already in use."));
+  assert.equal(await tab.reloadOrStay(), false);
+});

@@ -40,6 +40,6 @@ task keep_work_on_leaving {
 action keep_work() {
   overlap if running
 
-  placing.finish()
   await entries.finish_unwatched()
+  placing.finish()
 }
