@@ -2,49 +2,58 @@
 import browser
 import widgets/toasts
 
-var is_unwatched = false
-var was_refused = false
-
 pub fn focused_field() -> HTMLInputElement? { document.active_element?.as<HTMLInputElement>() }
 
 // A field saves or refuses its entry when it loses the focus, but not when it's taken away. So
 // await this before taking one away, unless the browser has already moved the focus.
-pub fn finish() {
-  field = focused_field() else return
-  if is_refused(field) { @was_refused = true }
+pub fn finish() { _ = await leave_field() }
+
+// Returns whether the field refused its entry.
+fn leave_field() -> Bool {
+  field = focused_field() else return false
   field.blur()
   await next_draw()
+  if not is_refused(field) { return false }
 
   // Stet has only now judged the text. It gives its notice when a refused field loses the focus.
-  if is_refused(field) {
-    @was_refused = true
-    field.focus(prevent_scroll: true)
-    field.blur()
-  }
+  field.focus(prevent_scroll: true)
+  field.blur()
+  true
 }
 
-// For a print, a reload or a close, when the person is about to lose sight of the page.
-pub fn finish_unwatched() {
-  (@is_unwatched, @was_refused) = (true, false)
-  await finish()
-  @is_unwatched = false
-}
+// A field's handler can't answer whoever took the focus from it. So while `finish_unwatched` waits,
+// `refuse` leaves its reasons here. At any other time this is none.
+var held_reasons: List<Text>? = none
 
-// Whether the entry was refused at `finish_unwatched`, or a field still holds one that was.
-pub fn has_refusal() -> Bool { @was_refused or not refused_fields().is_empty() }
+// Finishes the entry with nobody watching, so its toast stays until it's dismissed. It returns
+// whether the field or the job refused the entry.
+pub fn finish_unwatched() -> Bool {
+  @held_reasons = []
+  was_refused = await leave_field()
+  reasons = @held_reasons.take() else []
+  for why in reasons { show_until_dismissed(why) }
+  was_refused or not reasons.is_empty()
+}
 
 // For an entry that its field took, but that the rest of the job rules out.
 pub fn refuse(why: Str) {
-  @was_refused = true
-  toasts.show(why, kind: :error, duration: if @is_unwatched { 0s } else { 5s })
+  if edit @held_reasons is some(reasons) {
+    reasons.push(why)
+  } else {
+    toasts.show(why, kind: :error)
+  }
 }
+
+fn show_until_dismissed(why: Str) { toasts.show(why, kind: :error, duration: 0s) }
+
+pub fn has_refused_field() -> Bool { not refused_fields().is_empty() }
 
 // A form's field holds on to a refused figure, and gives no notice. Call this before it's taken
 // away.
 pub fn warn_of_refused() {
   for field in refused_fields() {
     label = field.labels?.first()?.text_content else field.aria_label else ""
-    toasts.show("{label.trim()}: {field.validation_message}", kind: :error, duration: 0s)
+    show_until_dismissed("{label.trim()}: {field.validation_message}")
   }
 }
 

@@ -7,8 +7,7 @@ import ../rules/example
 import ../rules/job { Job }
 import ../rules/job_file
 import ./camera
-import ./entries
-import ./placing
+import ./finishing
 import ./screens
 import ./stored
 import ./work
@@ -32,7 +31,7 @@ pub action open(file: File) {
 action replace_with(next: Job) {
   skip if running
 
-  placing.finish()  // A tracing belongs to the old job.
+  finishing.before_replacing_job()
   if not work.is_example {
     detail = "This browser keeps one job at a time. Download this one first if you want to keep it."
     if not await dialog.confirm("Replace the open job?", detail: detail, accept: "Replace") {
@@ -45,10 +44,8 @@ action replace_with(next: Job) {
   camera.show_all()
 }
 
-// The file has all that a print would.
 pub fn download() {
-  await entries.finish()
-  placing.finish()
+  await finishing.before_download()
   name = if work.saved.title.is_blank() { "Lift plan" } else { work.saved.title.trim() }
   Files.download(File([json.encode(work.saved)], "{name}.json"))
 }
