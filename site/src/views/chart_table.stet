@@ -1,5 +1,4 @@
 // The load chart's rows, and the ways to enter them.
-import browser
 import fields
 import icons
 import router
@@ -9,8 +8,9 @@ import ../rules/chart { Row }
 import ../rules/chart_text { Problem }
 import ../rules/units { Length, Pounds }
 import ../state/work
-import ./figures
+import ./figures { FigureInput, FormField }
 import ./icon_button { IconButton }
+import ./ranges
 import ./words
 
 data Line { reach: Length, capacity: Pounds, heaviest: Int }
@@ -48,10 +48,10 @@ pub view ChartTable() {
 view Cell(line: Line, name: Str) {
   match name {
     "reach" => "{words.feet(line.reach)}"
-    "capacity" => <input
+    "capacity" => <FigureInput
       aria-label="Capacity at {line.reach} ft"
+      range={ranges.pounds}
       value={line.capacity}
-      on.mount={figures.explain(element, line.capacity)}
       on.change={work.change(it => it.crane.chart.set(Row { reach: line.reach, capacity: value }))}
     />
     "heaviest" => <span class="heaviest">
@@ -87,23 +87,8 @@ pub view NewRow() {
   }
 
   <form class="fields" on.submit={add()}>
-    <label>
-      "New reach (ft)"
-      <input
-        id="new-reach"
-        required
-        value={edit @new_reach}
-        on.mount={figures.explain(element, @new_reach)}
-      />
-    </label>
-    <label>
-      "Its capacity (lb)"
-      <input
-        required
-        value={edit @new_capacity}
-        on.mount={figures.explain(element, @new_capacity)}
-      />
-    </label>
+    <FormField label="New reach (ft)" range={ranges.length} value={edit @new_reach} id="new-reach"/>
+    <FormField label="Its capacity (lb)" range={ranges.pounds} value={edit @new_capacity}/>
     <button>
       if @is_listed { "Replace row" } else { "Add row" }
     </button>

@@ -1,5 +1,4 @@
 // The coordinates of a hazard's corners, or of a line's poles.
-import browser
 import fields
 import icons
 import extra/data_table { column }
@@ -9,8 +8,9 @@ import ../rules/job { Hazard }
 import ../rules/point { Point }
 import ../rules/units { Coordinate }
 import ../state/work
-import ./figures
+import ./figures { FigureInput }
 import ./icon_button { IconButton }
+import ./ranges
 
 data Corner { number: Int, east: Coordinate, north: Coordinate }
 Corner is fields.Fields
@@ -44,16 +44,16 @@ pub view Corners(hazard: Hazard, on.save: Hazard) {
     view cell(row, name) {
       match name {
         "number" => "{row.number}"
-        "east" => <input
+        "east" => <FigureInput
           aria-label="Point {row.number} east"
+          range={ranges.coordinate}
           value={row.east}
-          on.mount={figures.explain(element, row.east)}
           on.change={move(Corner { ..row, east: value })}
         />
-        "north" => <input
+        "north" => <FigureInput
           aria-label="Point {row.number} north"
+          range={ranges.coordinate}
           value={row.north}
-          on.mount={figures.explain(element, row.north)}
           on.change={move(Corner { ..row, north: value })}
         />
         else => <CornerButtons hazard={hazard} corner={row.number - 1}/>

@@ -1,10 +1,10 @@
 // The crane, its rigging and its load chart.
-import browser
 import icons { Icon }
 import ../state/work
 import ./chart_diagram { ChartDiagram }
 import ./chart_table { ChartTable, NewRow, PasteDialog }
-import ./figures
+import ./figures { FigureField }
+import ./ranges
 import ./words
 
 pub view CraneScreen() {
@@ -50,62 +50,49 @@ view CraneFields() {
       <input value={rig.name} on.change={work.change(it => it.crane.name = value)}/>
     </label>
     <div>
-      <label>
-        "Rigging (lb)"
-        <input
-          aria-describedby="rigging-hint"
-          data-least={@least_rigging}
-          value={rig.rigging}
-          on.mount={figures.explain(element, rig.rigging)}
-          on.change={
-            if value >= @least_rigging {
-              work.change(it => it.crane.rigging = value)
-            } else {
-              figures.refuse(value, @least_rigging, words.needs_rigging)
-            }
-          }
-        />
-      </label>
+      <FigureField
+        label="Rigging (lb)"
+        range={ranges.rigging(@least_rigging)}
+        value={rig.rigging}
+        aria-describedby="rigging-hint"
+        on.change={figures.save_rigging(value, @least_rigging, () => {
+          work.change(it => it.crane.rigging = value)
+        })}
+      />
       <small id="rigging-hint" class="muted">
         "Slings, shackles and spreader, added to every lift, with its girder's rigging change."
       </small>
     </div>
     <div>
-      <label>
-        "Hook block (lb)"
-        <input
-          aria-describedby="hook-block-hint"
-          value={rig.hook_block}
-          on.mount={figures.explain(element, rig.hook_block)}
-          on.change={work.change(it => it.crane.hook_block = value)}
-        />
-      </label>
+      <FigureField
+        label="Hook block (lb)"
+        range={ranges.deduction}
+        value={rig.hook_block}
+        aria-describedby="hook-block-hint"
+        on.change={work.change(it => it.crane.hook_block = value)}
+      />
       <small id="hook-block-hint" class="muted">
         "With the hoist rope and the chart's other deductions."
       </small>
     </div>
     <div>
-      <label>
-        "Limit (% of chart)"
-        <input
-          aria-describedby="limit-hint"
-          value={rig.allowed_percent}
-          on.mount={figures.explain(element, rig.allowed_percent)}
-          on.change={work.change(it => it.crane.allowed_percent = value)}
-        />
-      </label>
+      <FigureField
+        label="Limit (% of chart)"
+        range={ranges.percent}
+        value={rig.allowed_percent}
+        aria-describedby="limit-hint"
+        on.change={work.change(it => it.crane.allowed_percent = value)}
+      />
       <small id="limit-hint" class="muted">"A lift that uses more than this fails."</small>
     </div>
     <div>
-      <label>
-        "Footprint radius (ft)"
-        <input
-          aria-describedby="footprint-hint"
-          value={rig.footprint}
-          on.mount={figures.explain(element, rig.footprint)}
-          on.change={work.change(it => it.crane.footprint = value)}
-        />
-      </label>
+      <FigureField
+        label="Footprint radius (ft)"
+        range={ranges.length}
+        value={rig.footprint}
+        aria-describedby="footprint-hint"
+        on.change={work.change(it => it.crane.footprint = value)}
+      />
       <small id="footprint-hint" class="muted">
         "A circle that holds the mats and the tail swing."
       </small>

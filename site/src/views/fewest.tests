@@ -3,7 +3,9 @@ import ../rules/chart { Row }
 import ../rules/example { alder_creek }
 import ../rules/fixtures { at, creek_first, open_field, reweighed, ten_spans, with_heavy_creek }
 import ../rules/job { Job }
-import ../page_helpers { choose, enter, example_verdict, open_with, put_creek_first, saved_job, verdict }
+import ../page_helpers {
+  choose, enter, example_verdict, open_with, put_creek_first, saved_job, verdict,
+}
 
 with test_tabs
 

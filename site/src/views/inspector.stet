@@ -1,5 +1,4 @@
 // The exact figures for whatever is selected on the plan.
-import browser
 import icons
 import ../rules/edits { Item }
 import ../rules/job { Girder, Hazard, Position, Truck }
@@ -7,9 +6,9 @@ import ../rules/point { Point }
 import ../state/selection
 import ../state/work
 import ./corners { Corners }
-import ./figures
+import ./figures { FigureField }
 import ./icon_button { IconButton }
-import ./words
+import ./ranges
 
 pub view Inspector(item: Item) {
   <section class="inspector" aria-label="Selected">
@@ -45,56 +44,41 @@ view GirderFields(girder: Girder, on.save: Girder) {
   <label>
     "Name" <input value={girder.name} on.change={on.save(Girder { ..girder, name: value })}/>
   </label>
-  <label>
-    "Length (ft)"
-    <input
-      value={girder.length}
-      on.mount={figures.explain(element, girder.length)}
-      on.change={on.save(Girder { ..girder, length: value })}
-    />
-  </label>
-  <label>
-    "Width (ft)"
-    <input
-      value={girder.width}
-      on.mount={figures.explain(element, girder.width)}
-      on.change={on.save(Girder { ..girder, width: value })}
-    />
-  </label>
-  <label>
-    "Weight (lb)"
-    <input
-      value={girder.weight}
-      on.mount={figures.explain(element, girder.weight)}
-      on.change={on.save(Girder { ..girder, weight: value })}
-    />
-  </label>
+  <FigureField
+    label="Length (ft)"
+    range={ranges.length}
+    value={girder.length}
+    on.change={on.save(Girder { ..girder, length: value })}
+  />
+  <FigureField
+    label="Width (ft)"
+    range={ranges.length}
+    value={girder.width}
+    on.change={on.save(Girder { ..girder, width: value })}
+  />
+  <FigureField
+    label="Weight (lb)"
+    range={ranges.pounds}
+    value={girder.weight}
+    on.change={on.save(Girder { ..girder, weight: value })}
+  />
   <div class="double">
-    <label>
-      "Rigging change (lb)"
-      <input
-        data-least={@least_change}
-        value={girder.rigging_change}
-        on.mount={figures.explain(element, girder.rigging_change)}
-        on.change={
-          if value >= @least_change {
-            on.save(Girder { ..girder, rigging_change: value })
-          } else {
-            figures.refuse(value, @least_change, words.needs_rigging)
-          }
-        }
-      />
-    </label>
+    <FigureField
+      label="Rigging change (lb)"
+      range={ranges.rigging(@least_change)}
+      value={girder.rigging_change}
+      on.change={figures.save_rigging(value, @least_change, () => {
+        on.save(Girder { ..girder, rigging_change: value })
+      })}
+    />
   </div>
   <CenterFields center={girder.center} on.save={on.save(Girder { ..girder, center: value })}/>
-  <label>
-    "Azimuth (°)"
-    <input
-      value={girder.azimuth}
-      on.mount={figures.explain(element, girder.azimuth)}
-      on.change={on.save(Girder { ..girder, azimuth: value })}
-    />
-  </label>
+  <FigureField
+    label="Azimuth (°)"
+    range={ranges.azimuth}
+    value={girder.azimuth}
+    on.change={on.save(Girder { ..girder, azimuth: value })}
+  />
   <Choice
     label="Comes on"
     options={work.saved.trucks.map(it => (it.id, Text(it.name)))}
@@ -124,14 +108,12 @@ view TruckFields(truck: Truck, on.save: Truck) {
     "Name" <input value={truck.name} on.change={on.save(Truck { ..truck, name: value })}/>
   </label>
   <CenterFields center={truck.center} on.save={on.save(Truck { ..truck, center: value })}/>
-  <label>
-    "Azimuth (°)"
-    <input
-      value={truck.azimuth}
-      on.mount={figures.explain(element, truck.azimuth)}
-      on.change={on.save(Truck { ..truck, azimuth: value })}
-    />
-  </label>
+  <FigureField
+    label="Azimuth (°)"
+    range={ranges.azimuth}
+    value={truck.azimuth}
+    on.change={on.save(Truck { ..truck, azimuth: value })}
+  />
 }
 
 view PositionFields(position: Position, on.save: Position) {
@@ -142,22 +124,18 @@ view PositionFields(position: Position, on.save: Position) {
 }
 
 view CenterFields(center: Point, on.save: Point) {
-  <label>
-    "East (ft)"
-    <input
-      value={center.east}
-      on.mount={figures.explain(element, center.east)}
-      on.change={on.save(Point { ..center, east: value })}
-    />
-  </label>
-  <label>
-    "North (ft)"
-    <input
-      value={center.north}
-      on.mount={figures.explain(element, center.north)}
-      on.change={on.save(Point { ..center, north: value })}
-    />
-  </label>
+  <FigureField
+    label="East (ft)"
+    range={ranges.coordinate}
+    value={center.east}
+    on.change={on.save(Point { ..center, east: value })}
+  />
+  <FigureField
+    label="North (ft)"
+    range={ranges.coordinate}
+    value={center.north}
+    on.change={on.save(Point { ..center, north: value })}
+  />
 }
 
 view HazardFields(hazard: Hazard, on.save: Hazard) {
@@ -166,12 +144,11 @@ view HazardFields(hazard: Hazard, on.save: Hazard) {
       "Name" <input value={hazard.name} on.change={on.save(Hazard { ..hazard, name: value })}/>
     </label>
   </div>
-  <label>
-    if hazard.kind.is_area { "Setback (ft)" } else { "Clearance (ft)" } <input
-      value={hazard.margin}
-      on.mount={figures.explain(element, hazard.margin)}
-      on.change={on.save(Hazard { ..hazard, margin: value })}
-    />
-  </label>
+  <FigureField
+    label={if hazard.kind.is_area { "Setback (ft)" } else { "Clearance (ft)" }}
+    range={ranges.margin}
+    value={hazard.margin}
+    on.change={on.save(Hazard { ..hazard, margin: value })}
+  />
   <div class="whole-row"><Corners hazard={hazard} on.save={on.save(value)}/></div>
 }

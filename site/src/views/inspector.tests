@@ -4,7 +4,9 @@ import ../rules/fixtures { at, open_field }
 import ../rules/geometry { Vector }
 import ../rules/job { Hazard, Job }
 import ../rules/point { Point }
-import ../page_helpers { choose, enter, example_verdict, open_with, saved_job, undo_everything, verdict }
+import ../page_helpers {
+  choose, enter, example_verdict, open_with, saved_job, undo_everything, verdict,
+}
 
 with test_tabs
 

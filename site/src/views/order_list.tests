@@ -2,7 +2,9 @@ import test_tabs { BrowserTab, css, open_tab }
 import ../rules/example { alder_creek }
 import ../rules/fixtures { at, creek_first, in_west_span }
 import ../rules/job { Job }
-import ../page_helpers { choose, enter, move_to, open_with, put_creek_first, saved_job, send_to_colleague, verdict }
+import ../page_helpers {
+  choose, enter, move_to, open_with, put_creek_first, saved_job, send_to_colleague, verdict,
+}
 
 with test_tabs
 

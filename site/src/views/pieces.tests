@@ -1,5 +1,8 @@
 import test_tabs { css, open_tab }
-import ../page_helpers { choose, click_at, example_verdict, open_on_touch_screen, point_to, saved_job, start_drag, touch_at, undo_everything, verdict }
+import ../page_helpers {
+  choose, click_at, example_verdict, open_on_touch_screen, point_to, saved_job, start_drag,
+  touch_at, undo_everything, verdict,
+}
 
 with test_tabs
 

@@ -3,7 +3,9 @@ import json
 import test_tabs { BrowserTab, css, open_tab, wait }
 import ../rules/example
 import ../rules/fixtures { rerigged }
-import ../page_helpers { choose, enter, example_verdict, open_file, open_with, saved_job, send_to_colleague, verdict }
+import ../page_helpers {
+  choose, enter, example_verdict, open_file, open_with, saved_job, send_to_colleague, verdict,
+}
 
 with test_tabs
 
@@ -157,6 +159,11 @@ test "the least change follows the job's rigging while its field is on show" {
   tab.click("Redo")
   enter(tab, field, "-3,500")
   expect saved_job(tab).girders[0].rigging_change == -3500
+  enter(tab, field, "abc")
+  expect tab.is_visible("Rigging change (lb): Enter -3,999 to 10,000,000 lb.")
+  tab.store(:unsent, "girder-job", json.encode(example.alder_creek))
+  enter(tab, field, "abcd")
+  expect tab.is_visible("Rigging change (lb): Enter -3,199 to 10,000,000 lb.")
 }
 
 test "the job's rigging can't be cut so far that a girder has none" {

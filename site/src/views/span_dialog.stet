@@ -1,5 +1,4 @@
 // Asks for a span of like girders.
-import browser
 import router
 import widgets/dialog
 import ../rules/additions { GirderCount, Skew, Span }
@@ -9,8 +8,8 @@ import ../rules/units { Azimuth, Coordinate, Length, Pounds, RiggingChange }
 import ../state/camera
 import ../state/entries
 import ../state/work
-import ./figures
-import ./words
+import ./figures { FormField }
+import ./ranges
 
 data Draft {
   count: GirderCount? = 4,
@@ -39,6 +38,22 @@ fn Draft.finished(self) -> Span? {
   }
 }
 
+// What's wrong with figures that their fields have taken.
+fn Draft.problems(self, least_change: Int) -> List<Text> {
+  var found = List<Text>()
+  if @rigging_change is some(change) and ranges.rigging_refusal(change, least_change) is some(why) {
+    found.push(why)
+  }
+
+  if @finished() is some(span) and not span.is_on_plan() {
+    found.push(
+      "Some of these girders would be off the plan, which runs 10,000 ft each way from its origin."
+    )
+  }
+
+  found
+}
+
 // It outlasts the dialog, which a stray key or click can close.
 var draft = Draft {}
 
@@ -49,9 +64,8 @@ task guard_draft {
 }
 
 pub view SpanDialog(on.close) {
-  live is_off_plan = @draft.finished() is some(entered) and not entered.is_on_plan()
   live least_change = work.saved.crane.least_rigging_change()
-  live lacks_rigging = @draft.rigging_change is some(change) and change < @least_change
+  live problems = @draft.problems(@least_change)
 
   fn clear_and_close() {
     @draft = Draft {}
@@ -65,7 +79,7 @@ pub view SpanDialog(on.close) {
 
   fn add() {
     span = @draft.finished() else return
-    if @is_off_plan or @lacks_rigging { return }
+    if not @problems.is_empty() { return }
     work.change(it => additions.add_span(edit it, span))
     camera.show_all()
     clear_and_close()
@@ -78,101 +92,29 @@ pub view SpanDialog(on.close) {
         "Coordinates are of the span's middle. Azimuth and skew both run clockwise, and an azimuth of 90° is due east."
       </p>
       <div class="fields in-pairs">
-        <label>
-          "Weight of each (lb)"
-          <input
-            required
-            autofocus
-            value={edit @draft.weight}
-            on.mount={figures.explain(element, @draft.weight)}
-          />
-        </label>
-        <label>
-          "Rigging change (lb)"
-          <input
-            required
-            data-least={@least_change}
-            value={edit @draft.rigging_change}
-            on.mount={figures.explain(element, @draft.rigging_change)}
-          />
-        </label>
-        <label>
-          "Length (ft)"
-          <input
-            required
-            value={edit @draft.length}
-            on.mount={figures.explain(element, @draft.length)}
-          />
-        </label>
-        <label>
-          "Width (ft)"
-          <input
-            required
-            value={edit @draft.width}
-            on.mount={figures.explain(element, @draft.width)}
-          />
-        </label>
+        <FormField
+          label="Weight of each (lb)"
+          range={ranges.pounds}
+          value={edit @draft.weight}
+          autofocus
+        />
+        <FormField
+          label="Rigging change (lb)"
+          range={ranges.rigging(@least_change)}
+          value={edit @draft.rigging_change}
+        />
+        <FormField label="Length (ft)" range={ranges.length} value={edit @draft.length}/>
+        <FormField label="Width (ft)" range={ranges.length} value={edit @draft.width}/>
       </div>
       <div class="fields">
-        <label>
-          "How many"
-          <input
-            required
-            value={edit @draft.count}
-            on.mount={figures.explain(element, @draft.count)}
-          />
-        </label>
-        <label>
-          "Spacing (ft)"
-          <input
-            required
-            value={edit @draft.spacing}
-            on.mount={figures.explain(element, @draft.spacing)}
-          />
-        </label>
-        <label>
-          "Skew (°)"
-          <input
-            required
-            value={edit @draft.skew}
-            on.mount={figures.explain(element, @draft.skew)}
-          />
-        </label>
-        <label>
-          "East (ft)"
-          <input
-            required
-            value={edit @draft.east}
-            on.mount={figures.explain(element, @draft.east)}
-          />
-        </label>
-        <label>
-          "North (ft)"
-          <input
-            required
-            value={edit @draft.north}
-            on.mount={figures.explain(element, @draft.north)}
-          />
-        </label>
-        <label>
-          "Azimuth (°)"
-          <input
-            required
-            value={edit @draft.azimuth}
-            on.mount={figures.explain(element, @draft.azimuth)}
-          />
-        </label>
+        <FormField label="How many" range={ranges.girder_count} value={edit @draft.count}/>
+        <FormField label="Spacing (ft)" range={ranges.length} value={edit @draft.spacing}/>
+        <FormField label="Skew (°)" range={ranges.skew} value={edit @draft.skew}/>
+        <FormField label="East (ft)" range={ranges.coordinate} value={edit @draft.east}/>
+        <FormField label="North (ft)" range={ranges.coordinate} value={edit @draft.north}/>
+        <FormField label="Azimuth (°)" range={ranges.azimuth} value={edit @draft.azimuth}/>
       </div>
-      if @lacks_rigging {
-        <p class="alert danger" role="alert">
-          "{words.needs_rigging} {figures.range_of<RiggingChange>(@least_change)}"
-        </p>
-      }
-      if @is_off_plan {
-        <p class="alert danger" role="alert">
-          "Some of these girders would be off the plan, which runs 10,000 ft each way from its origin."
-        </p>
-      }
+      for problem in @problems { <p class="alert danger" role="alert">{problem}</p> }
       <footer>
         <button type="button" on.click={clear_and_close()}>"Cancel"</button>
         <button class="primary">"Add the girders"</button>

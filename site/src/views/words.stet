@@ -5,8 +5,6 @@ import ../rules/lift { Fault, Landing, Lift }
 import ../rules/schedule { Schedule, Unliftable }
 import ../rules/units { Feet }
 
-pub const needs_rigging = "Every girder needs at least 1 lb of rigging."
-
 pub fn pounds(weight: Int) -> Text { "{weight.with_commas()} lb" }
 
 pub fn feet(length: Feet) -> Text { "{length} ft" }
