@@ -1,10 +1,13 @@
 import random
 import ./chart { Row }
 import ./draws
+import ./fault { Obstacle }
 import ./fixtures { at, east_girder, open_field, small_crane, south_truck }
-import ./job { HazardKind }
+import ./job { Hazard, HazardKind }
 import ./plain { Swing }
-import ./units { Degrees }
+import ./status { Status }
+import ./units { Degrees, Feet }
+import ./worst_moment { WorstMoment }
 
 fn lift_among(hazards: List<Hazard>) -> Lift {
   check(Job { ..open_field, hazards }, at(0, 0), south_truck, 1)
@@ -21,11 +24,11 @@ fn line(from: Point, to: Point) -> Hazard {
 test "a lift in the open passes, and is worst at its longer reach" {
   lift = lift_among([])
   expect lift.passes() and lift.rating.usage() == 50.0
-  expect lift.worst_moment(small_crane) == WorstMoment { phase: :landing, progress: 1.0, reach: 40 }
+  expect WorstMoment(small_crane, lift) == WorstMoment { phase: :landing, progress: 1.0, reach: 40 }
 
   far_pick = check(open_field, at(0, 0), Truck { ..south_truck, center: at(0, -45) }, 1)
   expect far_pick.rating.usage() == 80.0
-  expect far_pick.worst_moment(small_crane).phase == :pickup
+  expect WorstMoment(small_crane, far_pick).phase == :pickup
 }
 
 test "a dip in the chart fails a lift in mid-swing, though both ends pass" {
@@ -34,14 +37,14 @@ test "a dip in the chart fails a lift in mid-swing, though both ends pass" {
   job.crane.chart.set(Row { reach: 32.5, capacity: 39_000 })
   lift = check(job, at(0, 0), south_truck, 1)
   expect lift.faults == [:fails_chart]
-  expect lift.worst_moment(job.crane) == WorstMoment { phase: :swing, progress: 0.25, reach: 32.5 }
+  expect WorstMoment(job.crane, lift) == WorstMoment { phase: :swing, progress: 0.25, reach: 32.5 }
 }
 
 test "a lift that leaves the chart is worst at the end that's off it" {
   near = check(open_field, at(0, 0), Truck { ..south_truck, center: at(0, -18) }, 1)
-  expect near.worst_moment(small_crane) == WorstMoment { phase: :pickup, progress: 0.0, reach: 18 }
+  expect WorstMoment(small_crane, near) == WorstMoment { phase: :pickup, progress: 0.0, reach: 18 }
   far = lift_of(Girder { ..east_girder, center: at(81, 0) })
-  expect far.worst_moment(small_crane) == WorstMoment { phase: :landing, progress: 1.0, reach: 81 }
+  expect WorstMoment(small_crane, far) == WorstMoment { phase: :landing, progress: 1.0, reach: 81 }
 }
 
 test "the whole footprint keeps the setback from a soft bank" {
@@ -68,7 +71,7 @@ test "a truck keeps the setback at its tail, its bumper and its side, but may st
   for kind in HazardKind.all {
     clear = Hazard { id: 1, name: "H", kind, points, margin: 5.7 }
     near = Hazard { ..clear, id: 2, margin: 5.8 }
-    faults = truck_faults(Job { ..open_field, hazards: [clear, near] }, south_truck, 1)
+    faults = footing.truck_faults(Job { ..open_field, hazards: [clear, near] }, south_truck, 1)
     expect faults == if kind == :overhead_line { [] } else { [:truck_stands_near(near)] }
   }
 }
@@ -86,22 +89,22 @@ test "the crane swings the long way to miss a line, and fails if both ways are b
 test "the crane can't stand under a line, on the bridge or on the truck's tractor" {
   behind = line(at(-19, 0), at(-90, 0))
   expect lift_among([behind]).faults == [:stands_near(behind)]
-  expect footing_faults(open_field, at(29.1, 20), 1)
-    == [:stands_on_bridge(Landing { girder: "G1", step: 1 })]
-  expect footing_faults(open_field, at(28.9, 20), 1) == []
+  expect footing.crane_faults(open_field, at(29.1, 20), 1)
+    == [:stands_on_bridge(Obstacle { girder: "G1", step: 1 })]
+  expect footing.crane_faults(open_field, at(28.9, 20), 1) == []
   expect check(open_field, at(60, -35), south_truck, 1).faults.has(:stands_on_truck)
 }
 
 test "the crane may stand where a later girder lands, but not its own or an earlier one" {
   underfoot = Girder { ..east_girder, id: 2, name: "G2", center: at(0, 35) }
   job = Job { ..open_field, girders: [east_girder, underfoot, underfoot, east_girder] }
-  in_the_way = Fault.stands_on_bridge(Landing { girder: "G2", step: 2 })
+  in_the_way = Fault.stands_on_bridge(Obstacle { girder: "G2", step: 2 })
   expect check(job, at(0, 0), south_truck, 1).passes()
   for step in 2..=4 {
     expect check(job, at(0, 0), south_truck, step).faults.has(in_the_way)
   }
 
-  expect lasting_faults(job, at(0, 0)) == []
+  expect footing.lasting_faults(job, at(0, 0)) == []
 }
 
 // The truck's centerline ends at (50, -30). Its 4.25 ft and half of G2's width come to 5.75 ft.
@@ -114,9 +117,9 @@ test "a truck keeps clear of an earlier girder's full width, but not of its own 
   )
   beside = Girder { ..east_girder, id: 2, name: "G2", width: 3, center, azimuth }
   job = Job { ..open_field, girders: [Girder { ..east_girder, length: 10 }, beside, beside] }
-  for step in 1..=2 { expect truck_faults(job, south_truck, step) == [] }
-  fault = Fault.truck_stands_on_bridge(Landing { girder: "G2", step: 2 })
-  expect truck_faults(job, south_truck, 3) == if is_in_the_way { [fault] } else { [] }
+  for step in 1..=2 { expect footing.truck_faults(job, south_truck, step) == [] }
+  fault = Fault.truck_stands_on_bridge(Obstacle { girder: "G2", step: 2 })
+  expect footing.truck_faults(job, south_truck, 3) == if is_in_the_way { [fault] } else { [] }
 }
 
 test "a girder that clears the crane at both ends can still strike it on the way" {
@@ -126,7 +129,7 @@ test "a girder that clears the crane at both ends can still strike it on the way
 
 test "a lift is critical from one pound over 75% of the chart" {
   (weight, expected) = each((55_000, Status.routine), (55_001, Status.critical))
-  expect lift_of(Girder { ..east_girder, weight }).status() == expected
+  expect Status.of(lift_of(Girder { ..east_girder, weight })) == expected
 }
 
 // Whether a finding fits the room that the model has to spare. Within `slack`, either is right.
@@ -135,10 +138,10 @@ fn agrees(is_faulted: Bool, to_spare: F64, slack: F64 = 1e-6) -> Bool {
 }
 
 // Only the earliest girder that leaves no room is named, and none is if they all leave some.
-fn expect_earliest(named: [Landing], girders: [Girder], to_spare: fn(Girder) -> F64) {
+fn expect_earliest(named: [Obstacle], girders: [Girder], to_spare: fn(Girder) -> F64) {
   expect named.size <= 1
   for i, girder in girders[..named.first()?.step else girders.size] {
-    expect agrees(named.has(Landing { girder: girder.name, step: i + 1 }), to_spare(girder))
+    expect agrees(named.has(Obstacle { girder: girder.name, step: i + 1 }), to_spare(girder))
   }
 }
 
@@ -154,7 +157,7 @@ test "on any site, the crane's footing has the faults that the plain model finds
       expect agrees(faults.has(:stands_near(hazard)), to_spare)
     }
 
-    named = faults.filter_map(it => if it is :stands_on_bridge(landing) { landing } else { none })
+    named = faults.filter_map(it => if it is :stands_on_bridge(found) { found } else { none })
     expect_earliest(named, job.girders[..step], it => plain.gap_to_girder(stand, it) - radius)
     expect agrees(faults.has(:stands_on_truck), plain.gap_to_truck(stand, truck, girder) - radius)
   }

@@ -3,6 +3,7 @@ import ./draws
 import ./fixtures { at, east_girder, open_field, small_crane, south_truck }
 import ./job { Job, Truck }
 import ./plain { Swing }
+import ./worst_moment { WorstMoment }
 
 fn picked_at(center: point.Point) -> Lift {
   lift.check(open_field, at(0, 0), Truck { ..south_truck, center }, 1)
@@ -38,7 +39,7 @@ test "playback rests where the hook is at the worst reach, and reads the lift's 
   (truck, girder) = (draws.truck(edit rng, 1, pickup), draws.girder(edit rng, 1, landing))
   one = lift.check(Job { title: "", crane: rig, girders: [girder] }, stand, truck, 1)
 
-  worst = one.worst_moment(rig)
+  worst = WorstMoment(rig, one)
   boom = Swing { stand, truck, girder, is_long_way: false }.at(worst.progress).boom
   expect plain.apart(boom.a, boom.b).is_near(F64(worst.reach), 0.1)
   expect rating_at(rig, one, worst.progress).usage() == one.rating.usage()

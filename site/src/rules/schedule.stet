@@ -1,7 +1,8 @@
 // Gives each girder to one crane position, or lists it as unliftable.
 import ./crane { Usage, whole_load }
 import ./job { Girder, Job, Position, Truck }
-import ./lift { Lift, check, is_clear, is_rated_by, is_within_chart }
+import ./lift { Lift, check }
+import ./lift_spec { is_clear, is_rated_by, is_within_chart }
 import ./setups { Place, Shares, setups_in }
 
 pub data Attempt { position: Position, lift: Lift }

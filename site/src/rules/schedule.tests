@@ -3,11 +3,13 @@ import tasks
 import ./chart { Row }
 import ./draws
 import ./example
+import ./fault { Fault }
 import ./fixtures { at, east_girder, open_field, south_truck }
 import ./job { Hazard, PositionChoice, Truck }
 import ./plain
 import ./point { Point }
 import ./units { Coordinate, Feet }
+import ./worst_moment { WorstMoment }
 
 // A is 40 ft from G1 and 45 ft from G2. B is 45 ft from G1 and 40 ft from G2.
 const two_positions = Job {
@@ -119,7 +121,7 @@ test "any job at all can be scheduled, and each worst moment is within its lift"
   expect schedule.lifted_count() + schedule.unliftable.size == job.girders.size
   for girder in job.girders {
     attempt = schedule.attempt_for(girder.id) else continue
-    expect 0.0 <= attempt.lift.worst_moment(job.crane).progress <= 1.0
+    expect 0.0 <= WorstMoment(job.crane, attempt.lift).progress <= 1.0
   }
 }
 
@@ -207,7 +209,7 @@ fn beside_a_line(stand: Point, truck: Truck, girder: Girder, line_north: Coordin
 }
 
 // The page schedules at every move of a drag. These jobs take milliseconds, and once took seconds.
-fn faults_found_promptly(job: Job) -> List<lift.Fault>? {
+fn faults_found_promptly(job: Job) -> List<Fault>? {
   limits = tasks.Limits { cpu: :total(1s) }
   tasks.isolated(limits: limits, () => Schedule(job).attempt_for(1)?.lift.faults)
 }

@@ -3,10 +3,12 @@
 import ./additions
 import ./cover
 import ./crane { Usage }
+import ./footing
 import ./geometry { Vector }
 import ./job { Girder, Job, Truck }
-import ./lift { Line }
+import ./lift
 import ./point { Point }
+import ./route { OverheadLine }
 import ./schedule { Schedule }
 import ./spot { Spot, choose }
 
@@ -75,7 +77,7 @@ data Delivery { step: Int, girder: Girder, trucks: List<Truck> }
 fn Delivery.new(job: Job, step: Int) -> Delivery {
   girder = job.girder_at(step)
   trucks = job.trucks.filter(truck => {
-    girder.may_come_from(truck) and lift.truck_faults(job, truck, step).is_empty()
+    girder.may_come_from(truck) and footing.truck_faults(job, truck, step).is_empty()
   })
 
   Delivery { step, girder, trucks }
@@ -83,12 +85,12 @@ fn Delivery.new(job: Job, step: Int) -> Delivery {
 
 fn try_spots(job: Job, centers: [Point]) -> List<Spot> {
   deliveries = List.filled_by(job.girders.size, i => Delivery(job, i + 1))
-  lines = lift.lines_of(job)
+  lines = route.lines_of(job)
   centers.filter_map(center => {
-    if not lift.lasting_faults(job, center).is_empty() { return none }
-    in_the_way = lift.first_on_footprint(job.girders, job.crane, center)
+    if not footing.lasting_faults(job, center).is_empty() { return none }
+    in_the_way = footing.first_on_footprint(job.girders, job.crane, center)
     usages = deliveries.map(delivery => {
-      if in_the_way is some(landing) and landing.step <= delivery.step { return none }
+      if in_the_way is some(obstacle) and obstacle.step <= delivery.step { return none }
       least_usage(job, lines, center, delivery)
     })
 
@@ -98,7 +100,7 @@ fn try_spots(job: Job, centers: [Point]) -> List<Spot> {
 }
 
 // This makes the same checks as `lift.check`, but skips the slow sweep whenever it can.
-fn least_usage(job: Job, lines: [Line], stand: Point, delivery: Delivery) -> Usage? {
+fn least_usage(job: Job, lines: [OverheadLine], stand: Point, delivery: Delivery) -> Usage? {
   Delivery { girder, trucks, .. } = delivery
 
   // On a long bridge, most girders and trucks are out of reach.
@@ -112,7 +114,7 @@ fn least_usage(job: Job, lines: [Line], stand: Point, delivery: Delivery) -> Usa
     if not rating.passes { continue }
     usage = rating.usage() else panic("a lift that passes is on the chart")
     if least is some(best) and best <= usage { continue }
-    (_, faults) = lift.route(job.crane, lines, stand, truck, girder)
+    (_, faults) = route.choose(job.crane, lines, stand, truck, girder)
     if faults.is_empty() { least = usage }
   }
 

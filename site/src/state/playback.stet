@@ -1,5 +1,6 @@
 // The lift that's being looked at, and how far through it the girder is.
 import ../rules/schedule { Attempt }
+import ../rules/worst_moment { WorstMoment }
 import ./selection
 import ./work
 
@@ -12,7 +13,9 @@ pub live attempt: Attempt? =
 // It rests at the worst moment until it's played or scrubbed.
 var scrubbed: F64? = none
 
-pub live progress = @scrubbed else @attempt?.lift.worst_moment(work.current.crane).progress else 0.0
+live worst = @attempt.map(shown => WorstMoment(work.current.crane, shown.lift))
+
+pub live progress = @scrubbed else @worst?.progress else 0.0
 pub live is_at_worst = @scrubbed is none
 
 live girder_id = @attempt?.lift.girder.id

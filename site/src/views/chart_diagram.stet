@@ -1,6 +1,8 @@
 // The load chart as the steps that it's read as, with each lift at its worst moment.
 import ../rules/crane { Crane }
 import ../rules/lift { Lift }
+import ../rules/status { Status }
+import ../rules/worst_moment { WorstMoment }
 
 const left = 56.0
 const right = 690.0
@@ -61,8 +63,8 @@ pub view ChartDiagram(rig: Crane, lifts: [Lift]) {
     }
     for one in lifts key one.girder.id {
       <circle
-        class={one.status().name}
-        cx={x(F64(one.worst_moment(rig).reach))}
+        class={Status.of(one).name}
+        cx={x(F64(WorstMoment(rig, one).reach))}
         cy={y(one.rating.load)}
         r="5"
       >

@@ -1,8 +1,9 @@
 // Every girder, under its crane position or under "Unliftable".
 import icons { Icon }
 import ../rules/job { Girder }
-import ../rules/lift { Lift, Status }
+import ../rules/lift { Lift }
 import ../rules/schedule { Group, Unliftable }
+import ../rules/status { Status }
 import ../state/playback
 import ../state/selection
 import ../state/work
@@ -56,7 +57,7 @@ view PositionGroup(group: Group) {
 }
 
 view LiftRow(one: Lift) {
-  <Row girder={one.girder} status={one.status()}>
+  <Row girder={one.girder} status={Status.of(one)}>
     <span class="muted">{words.worst_moment(work.current.crane, one)}</span>
     <span class="gauge"><span style.width="{F64(one.rating.usage() else 0)}%"></span></span>
     <span class="usage">{words.percent(one.rating.usage())}</span>

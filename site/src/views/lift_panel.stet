@@ -1,9 +1,11 @@
 // One lift in detail, under the plan.
 import icons
 import ../rules/crane { Crane, Rating }
-import ../rules/lift { Lift, Phase }
+import ../rules/lift { Lift }
 import ../rules/profile
 import ../rules/schedule { Attempt }
+import ../rules/status { Status }
+import ../rules/worst_moment { Phase, WorstMoment }
 import ../state/playback
 import ../state/work
 import ./icon_button { IconButton }
@@ -29,10 +31,10 @@ pub view LiftPanel() {
 view Findings(rig: Crane, attempt: Attempt) {
   one = attempt.lift
 
-  <div class="findings {one.status().name}">
+  <div class="findings {Status.of(one).name}">
     <h2>
       "{one.girder.name} from position {attempt.position.name}, off {one.truck.name} "
-      <span class="status-tag">{one.status().label}</span>
+      <span class="status-tag">{Status.of(one).label}</span>
     </h2>
     <p class="which-step muted">"Step {one.step} of {work.current.girders.size}"</p>
     <p class="sum muted">
@@ -42,7 +44,7 @@ view Findings(rig: Crane, attempt: Attempt) {
       <b>{words.pounds(one.rating.load)}</b>
     </p>
     <dl class="phases">
-      worst = one.worst_moment(rig).phase
+      worst = WorstMoment(rig, one).phase
       <Figure phase={:pickup} worst={worst} rating={profile.rating_at(rig, one, 0.0)} rig={rig}/>
       <Figure phase={:swing} worst={worst} rating={one.rating} rig={rig} note={words.swing(one)}/>
       <Figure phase={:landing} worst={worst} rating={profile.rating_at(rig, one, 1.0)} rig={rig}/>

@@ -2,6 +2,7 @@
 import extra/sortable { Sortable }
 import ../rules/edits
 import ../rules/schedule { Step }
+import ../rules/status { Status }
 import ../state/playback
 import ../state/selection
 import ../state/work
@@ -103,7 +104,7 @@ view StepRow(step: Step) {
       <span class="setup muted">
         if step.begins_setup is some(setup) { "Setup {setup}" }
       </span>
-      <span class="usage {attempt.lift.status().name}">
+      <span class="usage {Status.of(attempt.lift).name}">
         {words.percent(attempt.lift.rating.usage())}
       </span>
     } else {

@@ -1,8 +1,8 @@
 // The things on the plan, as both the screen and the sheets draw them. `pixel` is how many feet one
 // pixel spans.
+import ../rules/footing
 import ../rules/geometry { Bounds, Segment, Vector }
 import ../rules/job { Girder, Hazard, Job, Position, Truck, tractor_length, truck_width }
-import ../rules/lift
 import ../rules/units { Length }
 import ./svg
 import ./words
@@ -102,7 +102,7 @@ pub view GirderLabel(girder: Girder, beam: Segment, pixel: F64) {
 
 pub view PositionShape(whole: Job, position: Position) {
   footprint = whole.crane.footprint
-  can_stand = lift.lasting_faults(whole, position.center).is_empty()
+  can_stand = footing.lasting_faults(whole, position.center).is_empty()
   center = Vector.of(position.center)
 
   <g class="position {words.tone(position)}" class.blocked={not can_stand}>

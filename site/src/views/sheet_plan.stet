@@ -1,6 +1,7 @@
 // The plan on a printed sheet.
 import ../rules/geometry { Bounds, Vector }
 import ../rules/schedule { Group }
+import ../rules/worst_moment { WorstMoment }
 import ../state/work
 import ./shapes {
   Compass, GirderShape, HazardLabel, HazardShape, PositionShape, PositionTag, TruckShape,
@@ -64,7 +65,7 @@ view Lifts(group: Group, pixel: F64) {
     for one in group.lifts key one.girder.id { <HookPath one={one} pixel={pixel}/> }
     <Hoisted
       one={governing}
-      progress={governing.worst_moment(rig).progress}
+      progress={WorstMoment(rig, governing).progress}
       footprint={F64(rig.footprint)}
       pixel={pixel}
     />

@@ -4,6 +4,7 @@ import extra/data_table { Query }
 import ../rules/crane { Crane }
 import ../rules/lift { Lift }
 import ../rules/point { distance }
+import ../rules/status { Status }
 import ./words
 
 data Line {
@@ -47,7 +48,7 @@ fn Line.new(rig: Crane, one: Lift) -> Line {
     worst: words.worst_moment(rig, one),
     capacity: words.capacity(one.rating),
     usage: words.percent(one.rating.usage()),
-    status: one.status().label,
+    status: Status.of(one).label,
   }
 }
 

@@ -1,8 +1,9 @@
 // The printed sheets: a summary, and then one for each position that sets a girder.
 import icons { Icon }
 import locale
-import ../rules/lift
+import ../rules/footing
 import ../rules/schedule { Group }
+import ../rules/status { critical_usage }
 import ../state/work
 import ./sequence_table { SequenceTable }
 import ./sheet_plan { SheetPlan }
@@ -88,8 +89,8 @@ view Lifts(group: Group) {
     "The center pin is at east {words.feet(center.east)}, north {words.feet(center.north)}. "
     "The greatest load moment is {group.greatest_moment().with_commas()} kip-ft."
   </p>
-  if lift.first_on_footprint(work.saved.girders, rig, center) is some(landing) {
-    <p class="leave">"Leave before step {landing.step}, when {landing.girder} lands here."</p>
+  if footing.first_on_footprint(work.saved.girders, rig, center) is some(obstacle) {
+    <p class="leave">"Leave before step {obstacle.step}, when {obstacle.girder} lands here."</p>
   }
   <SheetTable rig={rig} lifts={group.lifts}/>
   if not work.plan.unliftable.is_empty() {
@@ -108,7 +109,7 @@ view Basis() {
     <dd>
       if not rig.name.is_blank() { "{rig.name}. " }
       "Footprint radius {words.feet(rig.footprint)}. Lifts are limited to {rig.allowed_percent}% of the chart, "
-      "and are marked critical over {lift.critical_usage}%."
+      "and are marked critical over {critical_usage}%."
     </dd>
     <dt>"Hook load"</dt>
     <dd>

@@ -1,9 +1,13 @@
 // How numbers and findings are worded, on the screen and on the sheets alike.
 import ../rules/crane { Crane, Rating, Usage }
+import ../rules/fault { Fault, Obstacle }
+import ../rules/footing
 import ../rules/job { Girder, Job, Position }
-import ../rules/lift { Fault, Landing, Lift }
+import ../rules/lift { Lift }
 import ../rules/schedule { Schedule, Unliftable }
+import ../rules/status { Status, critical_usage }
 import ../rules/units { Feet }
+import ../rules/worst_moment { WorstMoment }
 
 pub fn pounds(weight: Int) -> Text { "{weight.with_commas()} lb" }
 
@@ -22,7 +26,7 @@ pub fn reading(rig: Crane, rating: Rating) -> Text {
 }
 
 pub fn worst_moment(rig: Crane, one: Lift) -> Text {
-  worst = one.worst_moment(rig)
+  worst = WorstMoment(rig, one)
   "{feet(worst.reach)} at {worst.phase.name}"
 }
 
@@ -33,9 +37,10 @@ pub fn swing(one: Lift) -> Text {
 }
 
 pub fn outcome(rig: Crane, one: Lift) -> Text {
-  match one.status() {
+  match Status.of(one) {
     :routine => "Within the {rig.allowed_percent}% limit, and clear all the way."
-    :critical => "Within the {rig.allowed_percent}% limit and clear, but over {lift.critical_usage}% of the chart."
+    :critical =>
+      "Within the {rig.allowed_percent}% limit and clear, but over {critical_usage}% of the chart."
     :failed => faults(rig, one)
   }
 }
@@ -47,21 +52,21 @@ fn faults(rig: Crane, one: Lift) -> Text {
 fn fault(rig: Crane, one: Lift, found: Fault) -> Text {
   match found {
     :stands_near(hazard) => "The crane stands too near {hazard.name}."
-    :stands_on_bridge(landing) => "The crane stands {place_of(landing)}."
+    :stands_on_bridge(obstacle) => "The crane stands {place_of(obstacle)}."
     :stands_on_truck => "The crane stands on {one.truck.name}."
     :truck_stands_near(hazard) => "{one.truck.name} stands too near {hazard.name}."
-    :truck_stands_on_bridge(landing) => "{one.truck.name} stands {place_of(landing)}."
+    :truck_stands_on_bridge(obstacle) => "{one.truck.name} stands {place_of(obstacle)}."
     :fails_chart => chart_fault(rig, one)
     :strikes_crane => "The girder passes over the crane's footprint."
     :fouls_line(line) => "The girder or boom comes within {feet(line.margin)} of {line.name}."
   }
 }
 
-fn place_of(landing: Landing) -> Text { "where {landing.girder} lands, at step {landing.step}" }
+fn place_of(obstacle: Obstacle) -> Text { "where {obstacle.girder} lands, at step {obstacle.step}" }
 
 fn chart_fault(rig: Crane, one: Lift) -> Text {
   first_row = rig.chart.rows.first() else return "The load chart is empty."
-  reach = one.worst_moment(rig).reach
+  reach = WorstMoment(rig, one).reach
   if one.rating.usage() is some(usage) {
     return "At {feet(reach)} the load is {usage}% of the chart, over the {rig.allowed_percent}% limit."
   }
@@ -97,9 +102,9 @@ pub fn verdict(plan: Schedule) -> Text {
 }
 
 pub fn why_idle(whole: Job, position: Position) -> Text {
-  match lift.lasting_faults(whole, position.center).first() {
+  match footing.lasting_faults(whole, position.center).first() {
     some(:stands_near(hazard)) => "The crane can't stand here: it's too near {hazard.name}."
-    some(:stands_on_bridge(landing)) => "The crane can't stand here: it's {place_of(landing)}."
+    some(:stands_on_bridge(obstacle)) => "The crane can't stand here: it's {place_of(obstacle)}."
     else => "No girder is set from here."
   }
 }
