@@ -3,8 +3,9 @@
 import random { Rng }
 import ./chart { Chart, Row }
 import ./crane { Crane }
+import ./example
 import ./fixtures { at }
-import ./job { Girder, Hazard, HazardKind, Job, Position, Truck }
+import ./job { Girder, Hazard, HazardKind, Job, Position, PositionChoice, Truck }
 import ./point { Point }
 import ./units { Degrees, Feet }
 
@@ -81,4 +82,29 @@ pub fn site(edit rng: Rng) -> Job {
   }
 
   drawn
+}
+
+// The example at any limit and loads, where most spots near the creek can set several girders.
+fn varied_example(edit rng: Rng) -> Job {
+  var job = copy example.alder_creek
+  job.crane.allowed_percent = rng.between(70, 100)
+  for edit girder in job.girders {
+    (girder.weight, girder.rigging_change) = (rng.between(10_000, 70_000), rng.between(-3199, 6000))
+  }
+
+  for edit position in job.positions { position.center = spot_near(edit rng, position.center, 10) }
+
+  job.girders[rng.below(12)].position = rng.between(1, 4)
+  job
+}
+
+// A varied example or a drawn site, under either choice of positions.
+pub fn either_site(edit rng: Rng, is_like_example: Bool) -> Job {
+  drawn = if is_like_example { varied_example(edit rng) } else { site(edit rng) }
+  Job { ..drawn, choice: PositionChoice.all[rng.below(2)] }
+}
+
+// They stand in for the search's grid, which would take too long.
+pub fn spots_near_positions(edit rng: Rng, job: Job, count: Int) -> List<Point> {
+  List.filled_by(count, i => spot_near(edit rng, job.positions[i % 3].center, 15))
 }

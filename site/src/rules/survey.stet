@@ -1,16 +1,9 @@
-// Tries the crane on a grid of spots, and proposes as few of them as will set the girders. A
-// proposal is only a suggestion: once it's on the plan, it's checked like any other position.
-import ./additions
-import ./cover
-import ./crane { Usage }
-import ./footing
+// Lays a grid of spots over the site, and tries the crane on them a row at a time.
 import ./geometry { Vector }
-import ./job { Girder, Job, Truck }
-import ./lift
+import ./job { Job }
 import ./point { Point }
-import ./route { OverheadLine }
-import ./schedule { Schedule }
-import ./spot { Spot, choose }
+import ./spot { Spot }
+import ./trial { try_spots }
 
 // Spots are this far apart, in feet, on any site that's within the next two limits. 1,300 ft is the
 // diagonal of a deck of 1,200 by 500 ft, so that fits whichever way it runs.
@@ -71,56 +64,6 @@ pub fn Grid.survey_row(self, job: Job, row: Int) -> List<Spot> {
   try_spots(job, centers)
 }
 
-// A girder, and the trucks that may bring it and have room to stand when they do.
-data Delivery { step: Int, girder: Girder, trucks: List<Truck> }
-
-fn Delivery.new(job: Job, step: Int) -> Delivery {
-  girder = job.girder_at(step)
-  trucks = job.trucks.filter(truck => {
-    girder.may_come_from(truck) and footing.truck_faults(job, truck, step).is_empty()
-  })
-
-  Delivery { step, girder, trucks }
-}
-
-fn try_spots(job: Job, centers: [Point]) -> List<Spot> {
-  deliveries = List.filled_by(job.girders.size, i => Delivery(job, i + 1))
-  lines = route.lines_of(job)
-  centers.filter_map(center => {
-    if not footing.lasting_faults(job, center).is_empty() { return none }
-    in_the_way = footing.first_on_footprint(job.girders, job.crane, center)
-    usages = deliveries.map(delivery => {
-      if in_the_way is some(obstacle) and obstacle.step <= delivery.step { return none }
-      least_usage(job, lines, center, delivery)
-    })
-
-    if usages.all(usage => usage is none) { return none }
-    Spot { center, usages }
-  })
-}
-
-// This makes the same checks as `lift.check`, but skips the slow sweep whenever it can.
-fn least_usage(job: Job, lines: [OverheadLine], stand: Point, delivery: Delivery) -> Usage? {
-  Delivery { girder, trucks, .. } = delivery
-
-  // On a long bridge, most girders and trucks are out of reach.
-  (pin, farthest) = (Vector.of(stand), F64((try job.crane.chart.rows.last()).reach) + 1.0)
-  if pin.distance_to(Vector.of(girder.center)) > farthest { return none }
-
-  var least: Usage? = none
-  for truck in trucks {
-    if pin.distance_to(Vector.of(truck.center)) > farthest { continue }
-    rating = lift.rate(job.crane, stand, truck, girder)
-    if not rating.passes { continue }
-    usage = rating.usage() else panic("a lift that passes is on the chart")
-    if least is some(best) and best <= usage { continue }
-    (_, faults) = route.choose(job.crane, lines, stand, truck, girder)
-    if faults.is_empty() { least = usage }
-  }
-
-  least
-}
-
 // A run of spots, going east from `first`, that can all set the same girders. A long bridge has too
 // many spots to draw one by one.
 pub data Strip { first: Point, spot_count: Int, can_set: List<Bool> }
@@ -140,28 +83,4 @@ pub fn Grid.strips(self, row: [Spot]) -> List<Strip> {
   }
 
   strips
-}
-
-pub data Proposal { centers: List<Point>, lifted_count: Int, setup_count: Int, worst_usage: Usage }
-
-// The job's own positions are candidates too, since one may fit a gap that the grid misses.
-pub fn propose(job: Job, surveyed: [Spot], steps: Int = cover.step_limit) -> Proposal {
-  own = try_spots(job, job.positions.map(position => position.center))
-  in_use = try_spots(job, Schedule(job).used_groups().map(group => group.position.center))
-  chosen = choose(surveyed, own, in_use, job.girders.size, steps).spots
-  tried_on(job, chosen.map(spot => spot.center).sorted_by(center => (center.east, center.north)))
-}
-
-// The figures come from the job's own schedule, since the fewest setups may use more of the chart
-// than these spots need to. Leaving out a spot that it doesn't use changes nothing else.
-fn tried_on(take job: Job, centers: [Point]) -> Proposal {
-  additions.replace_positions(edit job, centers)
-  plan = Schedule(job)
-  used = plan.used_groups()
-  Proposal {
-    centers: used.map(group => group.position.center),
-    lifted_count: plan.lifted_count(),
-    setup_count: plan.setup_count(),
-    worst_usage: used.filter_map(group => group.governing()?.rating.usage()).max() else 0,
-  }
 }

@@ -3,8 +3,9 @@ import worker
 import ../rules/additions
 import ../rules/job { Job }
 import ../rules/names
+import ../rules/proposal { Proposal, propose }
 import ../rules/spot { Spot }
-import ../rules/survey { Grid, Proposal, Strip }
+import ../rules/survey { Grid, Strip }
 import ./selection
 import ./work
 
@@ -66,7 +67,7 @@ fn search_while_unchanged(edit kept: worker.Kept<List<Spot>>, take bare: Job) {
   @last_survey = Frozen.of(Surveyed { site: bare, step: grid.step, strips })
   while @site == bare {
     asked = copy @nameless
-    @last_proposal = (asked, await kept.run(spots => survey.propose(asked, spots)))
+    @last_proposal = (asked, await kept.run(spots => propose(asked, spots)))
     await until @nameless != asked
   }
 }

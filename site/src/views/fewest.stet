@@ -1,5 +1,6 @@
 // What the search for the fewest positions has found.
-import ../rules/survey { Proposal, finest_step }
+import ../rules/proposal { Proposal }
+import ../rules/survey { finest_step }
 import ../state/search
 import ../state/work
 
