@@ -6,38 +6,38 @@ import ./names { is_in_use }
 import ./point { Point }
 import ./units { Azimuth, Degrees, Length, Pounds, RiggingChange }
 
-pub fn add_position(edit plan: Job, center: Point) -> Item {
-  taken = plan.positions.map(it => it.name)
-  id = first_free(n => plan.positions.any(it => it.id == n) or is_in_use(taken, letters(n)))
-  plan.positions.push(Position { id, name: letters(id), center })
+pub fn add_position(edit job: Job, center: Point) -> Item {
+  taken = job.positions.map(it => it.name)
+  id = first_free(n => job.positions.any(it => it.id == n) or is_in_use(taken, letters(n)))
+  job.positions.push(Position { id, name: letters(id), center })
   :position(id)
 }
 
-pub fn replace_positions(edit plan: Job, centers: [Point]) {
-  claim plan.positions.map(position => position.center) == centers
-  claim plan.girders == (old plan.girders).map(girder => Girder { ..girder, position: none })
-  claim plan.hazards == old plan.hazards and plan.trucks == old plan.trucks
-  claim plan.crane == old plan.crane
+pub fn replace_positions(edit job: Job, centers: [Point]) {
+  claim job.positions.map(position => position.center) == centers
+  claim job.girders == (old job.girders).map(girder => Girder { ..girder, position: none })
+  claim job.hazards == old job.hazards and job.trucks == old job.trucks
+  claim job.crane == old job.crane
 
-  plan.positions.clear()
-  for edit girder in plan.girders { girder.position = none }
-  for center in centers { _ = add_position(edit plan, center) }
+  job.positions.clear()
+  for edit girder in job.girders { girder.position = none }
+  for center in centers { _ = add_position(edit job, center) }
 }
 
-pub fn add_truck(edit plan: Job, center: Point) -> Item {
-  taken = plan.trucks.map(it => it.name)
-  id = first_free(n => plan.trucks.any(it => it.id == n) or is_in_use(taken, "T{n}"))
-  plan.trucks.push(Truck { id, name: "T{id}", center, azimuth: 90 })
+pub fn add_truck(edit job: Job, center: Point) -> Item {
+  taken = job.trucks.map(it => it.name)
+  id = first_free(n => job.trucks.any(it => it.id == n) or is_in_use(taken, "T{n}"))
+  job.trucks.push(Truck { id, name: "T{id}", center, azimuth: 90 })
   :truck(id)
 }
 
-pub fn add_hazard(edit plan: Job, kind: HazardKind, points: [Point]) -> Item {
+pub fn add_hazard(edit job: Job, kind: HazardKind, points: [Point]) -> Item {
   require points.size >= kind.fewest_points
 
-  id = first_free(n => plan.hazards.any(it => it.id == n))
-  taken = plan.hazards.map(it => it.name)
+  id = first_free(n => job.hazards.any(it => it.id == n))
+  taken = job.hazards.map(it => it.name)
   number = first_free(n => is_in_use(taken, "{kind.label} {n}"))
-  plan.hazards.push(Hazard {
+  job.hazards.push(Hazard {
     id,
     name: "{kind.label} {number}",
     kind,
@@ -79,15 +79,15 @@ pub fn Span.is_on_plan(self) -> Bool {
 }
 
 // Does nothing if the span isn't all on the plan, or if its girders would have no rigging.
-pub fn add_span(edit plan: Job, span: Span) {
-  if not span.is_on_plan() or span.rigging_change < plan.crane.least_rigging_change() { return }
+pub fn add_span(edit job: Job, span: Span) {
+  if not span.is_on_plan() or span.rigging_change < job.crane.least_rigging_change() { return }
   Span { weight, rigging_change, length, width, azimuth, .. } = span
   for spot in span.girder_centers() {
     center = spot.snapped()
-    taken = plan.girders.map(it => it.name)
-    id = first_free(n => plan.girders.any(it => it.id == n) or is_in_use(taken, "G{n}"))
+    taken = job.girders.map(it => it.name)
+    id = first_free(n => job.girders.any(it => it.id == n) or is_in_use(taken, "G{n}"))
     name = "G{id}"
-    plan.girders.push(Girder { id, name, weight, rigging_change, length, width, center, azimuth })
+    job.girders.push(Girder { id, name, weight, rigging_change, length, width, center, azimuth })
   }
 }
 

@@ -67,7 +67,7 @@ fn hazard(edit rng: Rng, id: Int, start: Point) -> Hazard {
 }
 
 // It has three of everything, around the origin.
-pub fn site(edit rng: Rng) -> Job {
+pub fn job(edit rng: Rng) -> Job {
   var drawn = Job { title: "", crane: rig(edit rng) }
   for id in 1..=3 {
     spots = List.filled_by(4, _ => spot_near(edit rng, at(0, 0), 80))
@@ -86,25 +86,27 @@ pub fn site(edit rng: Rng) -> Job {
 
 // The example at any limit and loads, where most spots near the creek can set several girders.
 fn varied_example(edit rng: Rng) -> Job {
-  var job = copy example.alder_creek
-  job.crane.allowed_percent = rng.between(70, 100)
-  for edit girder in job.girders {
+  var varied = copy example.alder_creek
+  varied.crane.allowed_percent = rng.between(70, 100)
+  for edit girder in varied.girders {
     (girder.weight, girder.rigging_change) = (rng.between(10_000, 70_000), rng.between(-3199, 6000))
   }
 
-  for edit position in job.positions { position.center = spot_near(edit rng, position.center, 10) }
+  for edit position in varied.positions {
+    position.center = spot_near(edit rng, position.center, 10)
+  }
 
-  job.girders[rng.below(12)].position = rng.between(1, 4)
-  job
+  varied.girders[rng.below(12)].position = rng.between(1, 4)
+  varied
 }
 
 // A varied example or a drawn site, under either choice of positions.
-pub fn either_site(edit rng: Rng, is_like_example: Bool) -> Job {
-  drawn = if is_like_example { varied_example(edit rng) } else { site(edit rng) }
+pub fn either_job(edit rng: Rng, is_like_example: Bool) -> Job {
+  drawn = if is_like_example { varied_example(edit rng) } else { job(edit rng) }
   Job { ..drawn, choice: PositionChoice.all[rng.below(2)] }
 }
 
 // They stand in for the search's grid, which would take too long.
-pub fn spots_near_positions(edit rng: Rng, job: Job, count: Int) -> List<Point> {
-  List.filled_by(count, i => spot_near(edit rng, job.positions[i % 3].center, 15))
+pub fn spots_near_positions(edit rng: Rng, drawn: Job, count: Int) -> List<Point> {
+  List.filled_by(count, i => spot_near(edit rng, drawn.positions[i % 3].center, 15))
 }

@@ -17,9 +17,9 @@ const one_of_each = Job {
 }
 
 fn pulled(item: Item, grip: Grip, east: F64, north: F64) -> Job {
-  var plan = one_of_each
-  pull(edit plan, item, grip, Vector { east, north })
-  plan
+  var job = one_of_each
+  pull(edit job, item, grip, Vector { east, north })
+  job
 }
 
 test "pulling a body moves just that item, and stops at the plan's edge" {
@@ -38,27 +38,27 @@ test "pulling a nose turns the item about its center" {
 
 test "corners move, come and go, but a line keeps two" {
   expect pulled(:hazard(1), :corner(1), 0.0, 5.0).hazards[0].points == [at(0, 90), at(50, 95)]
-  var plan = pulled(:hazard(1), :side(0), 0.0, 5.0)
-  expect plan.hazards[0].points == [at(0, 90), at(25, 95), at(50, 90)]
-  remove_corner(edit plan, 1, 0)
-  remove_corner(edit plan, 1, 0)
-  expect plan.hazards[0].points == [at(25, 95), at(50, 90)]
+  var job = pulled(:hazard(1), :side(0), 0.0, 5.0)
+  expect job.hazards[0].points == [at(0, 90), at(25, 95), at(50, 90)]
+  remove_corner(edit job, 1, 0)
+  remove_corner(edit job, 1, 0)
+  expect job.hazards[0].points == [at(25, 95), at(50, 90)]
 }
 
 test "removing a truck or a position unties its girders" {
-  var plan = copy one_of_each
-  (plan.girders[0].truck, plan.girders[0].position) = (1, 1)
-  remove(edit plan, :truck(1))
-  expect plan.girders[0].truck is none and plan.girders[0].position == 1
-  remove(edit plan, :position(1))
-  expect plan == Job { ..one_of_each, trucks: [], positions: [] }
+  var job = copy one_of_each
+  (job.girders[0].truck, job.girders[0].position) = (1, 1)
+  remove(edit job, :truck(1))
+  expect job.girders[0].truck is none and job.girders[0].position == 1
+  remove(edit job, :position(1))
+  expect job == Job { ..one_of_each, trucks: [], positions: [] }
 }
 
 test "removing one truck or position leaves the ties to another" {
-  var plan = copy one_of_each
-  (plan.girders[0].truck, plan.girders[0].position) = (1, 1)
-  remove(edit plan, each(Item.truck(2), Item.position(2), Item.hazard(1)))
-  expect plan.girders[0].truck == 1 and plan.girders[0].position == 1
+  var job = copy one_of_each
+  (job.girders[0].truck, job.girders[0].position) = (1, 1)
+  remove(edit job, each(Item.truck(2), Item.position(2), Item.hazard(1)))
+  expect job.girders[0].truck == 1 and job.girders[0].position == 1
 }
 
 test "a line that's pushed to the plan's edge keeps its shape" {
@@ -70,18 +70,18 @@ test "however far a hazard is pulled, its points all move alike" (
   to: Point,
   offset: Point,
 ) {
-  var plan = copy one_of_each
-  plan.hazards[0].points = [from, to]
-  pull(edit plan, :hazard(1), :body, Vector.of(offset).plus(Vector { east: 0.05, north: 0.02 }))
-  moved = plan.hazards[0].points
+  var job = copy one_of_each
+  job.hazards[0].points = [from, to]
+  pull(edit job, :hazard(1), :body, Vector.of(offset).plus(Vector { east: 0.05, north: 0.02 }))
+  moved = job.hazards[0].points
   expect moved[0].east - from.east == moved[1].east - to.east
   expect moved[0].north - from.north == moved[1].north - to.north
 }
 
 test "girders that move together keep their order, as do the others" {
   (step, expected) = each((1, [2, 4, 1, 3, 5]), (3, [1, 3, 2, 4, 5]), (4, [1, 3, 5, 2, 4]))
-  var plan = copy one_of_each
-  plan.girders = List.filled_by(5, i => Girder { ..east_girder, id: i + 1 })
-  reorder(edit plan, Set.of([4, 2]), step)
-  expect plan.girders.map(it => it.id) == expected
+  var job = copy one_of_each
+  job.girders = List.filled_by(5, i => Girder { ..east_girder, id: i + 1 })
+  reorder(edit job, Set.of([4, 2]), step)
+  expect job.girders.map(it => it.id) == expected
 }

@@ -7,19 +7,19 @@ import ./names
 pub fn read(text: Str) -> Job? {
   claim if result is some(opened) { names.are_unique(opened) }
 
-  var found = json.decode_strict<Job>(text) catch _ { return none }
-  if not has_sound_ids(found) { return none }
-  names.make_unique(edit found)
-  found
+  var job = json.decode_strict<Job>(text) catch _ { return none }
+  if not has_sound_ids(job) { return none }
+  names.make_unique(edit job)
+  job
 }
 
-fn has_sound_ids(found: Job) -> Bool {
-  (trucks, positions) = (found.trucks.map(it => it.id), found.positions.map(it => it.id))
-  for girder in found.girders {
+fn has_sound_ids(job: Job) -> Bool {
+  (trucks, positions) = (job.trucks.map(it => it.id), job.positions.map(it => it.id))
+  for girder in job.girders {
     if girder.truck is some(id) and not trucks.has(id) { return false }
     if girder.position is some(id) and not positions.has(id) { return false }
   }
 
-  lists = [trucks, positions, found.girders.map(it => it.id), found.hazards.map(it => it.id)]
+  lists = [trucks, positions, job.girders.map(it => it.id), job.hazards.map(it => it.id)]
   lists.all(ids => Set.of(ids).size == ids.size)
 }

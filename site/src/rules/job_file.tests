@@ -55,33 +55,33 @@ type Step =
 
 // A job that didn't read back, as with a repeated id or a tie to nothing, would be lost on reload.
 test "after any edits, the job still reads back" (steps: [Step; 8]) {
-  var plan = copy alder_creek
-  (plan.girders[11].truck, plan.girders[11].position, plan.girders[10].position) = (1, 1, 3)
+  var job = copy alder_creek
+  (job.girders[11].truck, job.girders[11].position, job.girders[10].position) = (1, 1, 3)
   for step in steps {
     match step {
-      :add_position(center) => _ = additions.add_position(edit plan, center)
-      :add_truck(center) => _ = additions.add_truck(edit plan, center)
-      :add_hazard(kind, points) => _ = additions.add_hazard(edit plan, kind, points)
-      :add_span(span) => additions.add_span(edit plan, span)
-      :try_positions(centers) => additions.replace_positions(edit plan, centers)
-      :pull(item, grip, offset) => edits.pull(edit plan, item, grip, Vector.of(offset))
+      :add_position(center) => _ = additions.add_position(edit job, center)
+      :add_truck(center) => _ = additions.add_truck(edit job, center)
+      :add_hazard(kind, points) => _ = additions.add_hazard(edit job, kind, points)
+      :add_span(span) => additions.add_span(edit job, span)
+      :try_positions(centers) => additions.replace_positions(edit job, centers)
+      :pull(item, grip, offset) => edits.pull(edit job, item, grip, Vector.of(offset))
       :reorder(ids, at) => {
         moved = Set.of(ids.map(id => Int(id)))
         edits.reorder(
-          edit plan,
+          edit job,
           moved,
-          min(Int(at), plan.girders.count(it => not moved.has(it.id))) + 1,
+          min(Int(at), job.girders.count(it => not moved.has(it.id))) + 1,
         )
       }
-      :remove(item) => edits.remove(edit plan, item)
-      :remove_corner(id, corner) => edits.remove_corner(edit plan, id, corner)
+      :remove(item) => edits.remove(edit job, item)
+      :remove_corner(id, corner) => edits.remove_corner(edit job, id, corner)
     }
 
     // Otherwise a name that's in use would keep a new thing off its id.
-    for edit girder in plan.girders { girder.name = "Renamed {girder.id}" }
-    for edit truck in plan.trucks { truck.name = "Renamed {truck.id}" }
-    for edit position in plan.positions { position.name = "Renamed {position.id}" }
-    expect read(json.encode(plan)) == plan
+    for edit girder in job.girders { girder.name = "Renamed {girder.id}" }
+    for edit truck in job.trucks { truck.name = "Renamed {truck.id}" }
+    for edit position in job.positions { position.name = "Renamed {position.id}" }
+    expect read(json.encode(job)) == job
   }
 }
 
@@ -97,18 +97,18 @@ test "a job with any name misspelled is refused, and not read without that part"
 
 // The example, with ties, and with these names for the first four things of every kind.
 fn named(given: [Str]) -> Job {
-  var plan = copy alder_creek
-  (plan.girders[1].truck, plan.girders[1].position) = (2, 2)
+  var job = copy alder_creek
+  (job.girders[1].truck, job.girders[1].position) = (2, 2)
   for _ in 0..2 {
-    _ = additions.add_truck(edit plan, Point { east: 0, north: 0 })
+    _ = additions.add_truck(edit job, Point { east: 0, north: 0 })
   }
 
   for i, name in given {
-    (plan.girders[i].name, plan.positions[i].name, plan.hazards[i].name) = (name, name, name)
-    plan.trucks[i].name = name
+    (job.girders[i].name, job.positions[i].name, job.hazards[i].name) = (name, name, name)
+    job.trucks[i].name = name
   }
 
-  plan
+  job
 }
 
 test "each later use of a name gets the first free ending, and nothing else changes" {

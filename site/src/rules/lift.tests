@@ -147,7 +147,7 @@ fn expect_earliest(named: [Obstacle], girders: [Girder], to_spare: fn(Girder) ->
 
 test "on any site, the crane's footing has the faults that the plain model finds" (seed: u32) {
   var rng = random.new(seed)
-  job = draws.site(edit rng)
+  job = draws.job(edit rng)
   (truck, radius) = (job.trucks[0], F64(job.crane.footprint))
   for _ in 0..20 {
     (stand, step) = (draws.spot_near(edit rng, at(0, 0), 100), rng.between(1, 3))
@@ -165,7 +165,7 @@ test "on any site, the crane's footing has the faults that the plain model finds
 
 test "on any site, a truck has one fault for each area that the model finds it near" (seed: u32) {
   var rng = random.new(seed)
-  job = draws.site(edit rng)
+  job = draws.job(edit rng)
   for i, truck in job.trucks {
     faults = check(job, job.positions[i].center, truck, i + 1).faults
     for hazard in job.hazards {
@@ -182,7 +182,7 @@ test "on any site, a truck has one fault for each area that the model finds it n
 
 test "on any site, a truck's fault names the earliest girder that the model finds" (seed: u32) {
   var rng = random.new(seed)
-  job = draws.site(edit rng)
+  job = draws.job(edit rng)
   for truck in job.trucks {
     for step in 1..=3 {
       Lift { girder, faults, .. } = check(job, job.positions[0].center, truck, step)
@@ -195,7 +195,7 @@ test "on any site, a truck's fault names the earliest girder that the model find
 
 test "on any site, a swing has the faults that the plain model finds" (seed: u32) {
   var rng = random.new(seed)
-  job = draws.site(edit rng)
+  job = draws.job(edit rng)
   (stand, truck, girder) = (job.positions[0].center, job.trucks[0], job.girders[0])
   Lift { sweep, faults, .. } = check(job, stand, truck, 1)
   turn = sweep.turn().to_degrees()

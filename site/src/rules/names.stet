@@ -10,11 +10,11 @@ spec fn all_differ(names: [Name]) -> Bool {
   }
 }
 
-pub spec fn are_unique(plan: Job) -> Bool {
-  all_differ(plan.girders.map(it => it.name))
-    and all_differ(plan.trucks.map(it => it.name))
-    and all_differ(plan.positions.map(it => it.name))
-    and all_differ(plan.hazards.map(it => it.name))
+pub spec fn are_unique(job: Job) -> Bool {
+  all_differ(job.girders.map(it => it.name))
+    and all_differ(job.trucks.map(it => it.name))
+    and all_differ(job.positions.map(it => it.name))
+    and all_differ(job.hazards.map(it => it.name))
 }
 
 pub fn is_in_use(names: [Name], name: Str) -> Bool {
@@ -22,13 +22,13 @@ pub fn is_in_use(names: [Name], name: Str) -> Bool {
   names.any(other => name_key(other) == wanted)
 }
 
-pub fn has_repeat(plan: Job) -> Bool {
-  claim result == not are_unique(plan)
+pub fn has_repeat(job: Job) -> Bool {
+  claim result == not are_unique(job)
 
-  repeats(plan.girders.map(it => it.name))
-    or repeats(plan.trucks.map(it => it.name))
-    or repeats(plan.positions.map(it => it.name))
-    or repeats(plan.hazards.map(it => it.name))
+  repeats(job.girders.map(it => it.name))
+    or repeats(job.trucks.map(it => it.name))
+    or repeats(job.positions.map(it => it.name))
+    or repeats(job.hazards.map(it => it.name))
 }
 
 fn repeats(names: [Name]) -> Bool {
@@ -46,33 +46,33 @@ const unnamed: Name = "?"
 
 // The same job with one name for everything, so that two jobs can be compared apart from their
 // names.
-pub fn erased(take plan: Job) -> Job {
-  claim result.crane == Crane { ..plan.crane, name: "" } and result.choice == plan.choice
-  claim result.girders == plan.girders.map(it => Girder { ..it, name: unnamed })
-  claim result.trucks == plan.trucks.map(it => Truck { ..it, name: unnamed })
-  claim result.positions == plan.positions.map(it => Position { ..it, name: unnamed })
-  claim result.hazards == plan.hazards.map(it => Hazard { ..it, name: unnamed })
+pub fn erased(take job: Job) -> Job {
+  claim result.crane == Crane { ..job.crane, name: "" } and result.choice == job.choice
+  claim result.girders == job.girders.map(it => Girder { ..it, name: unnamed })
+  claim result.trucks == job.trucks.map(it => Truck { ..it, name: unnamed })
+  claim result.positions == job.positions.map(it => Position { ..it, name: unnamed })
+  claim result.hazards == job.hazards.map(it => Hazard { ..it, name: unnamed })
 
-  (plan.title, plan.crane.name) = ("", "")
-  for edit girder in plan.girders { girder.name = unnamed }
-  for edit truck in plan.trucks { truck.name = unnamed }
-  for edit position in plan.positions { position.name = unnamed }
-  for edit hazard in plan.hazards { hazard.name = unnamed }
-  plan
+  (job.title, job.crane.name) = ("", "")
+  for edit girder in job.girders { girder.name = unnamed }
+  for edit truck in job.trucks { truck.name = unnamed }
+  for edit position in job.positions { position.name = unnamed }
+  for edit hazard in job.hazards { hazard.name = unnamed }
+  job
 }
 
 // Adds a number to each name that an earlier thing of its kind has.
-pub fn make_unique(edit plan: Job) {
-  claim are_unique(plan)
+pub fn make_unique(edit job: Job) {
+  claim are_unique(job)
 
-  girders = numbered(plan.girders.map(it => it.name))
-  for i, edit girder in plan.girders { girder.name = girders[i] }
-  trucks = numbered(plan.trucks.map(it => it.name))
-  for i, edit truck in plan.trucks { truck.name = trucks[i] }
-  positions = numbered(plan.positions.map(it => it.name))
-  for i, edit position in plan.positions { position.name = positions[i] }
-  hazards = numbered(plan.hazards.map(it => it.name))
-  for i, edit hazard in plan.hazards { hazard.name = hazards[i] }
+  girders = numbered(job.girders.map(it => it.name))
+  for i, edit girder in job.girders { girder.name = girders[i] }
+  trucks = numbered(job.trucks.map(it => it.name))
+  for i, edit truck in job.trucks { truck.name = trucks[i] }
+  positions = numbered(job.positions.map(it => it.name))
+  for i, edit position in job.positions { position.name = positions[i] }
+  hazards = numbered(job.hazards.map(it => it.name))
+  for i, edit hazard in job.hazards { hazard.name = hazards[i] }
 }
 
 // An ending isn't free if a later thing has it, since that one would then have to be renamed too.

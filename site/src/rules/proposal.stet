@@ -23,12 +23,12 @@ pub fn propose(job: Job, surveyed: [Spot], steps: Int = cover.step_limit) -> Pro
 // than these spots need to. Leaving out a spot that it doesn't use changes nothing else.
 fn tried_on(take job: Job, centers: [Point]) -> Proposal {
   additions.replace_positions(edit job, centers)
-  plan = Schedule(job)
-  used = plan.used_groups()
+  schedule = Schedule(job)
+  used = schedule.used_groups()
   Proposal {
     centers: used.map(group => group.position.center),
-    lifted_count: plan.lifted_count(),
-    setup_count: plan.setup_count(),
+    lifted_count: schedule.lifted_count(),
+    setup_count: schedule.setup_count(),
     worst_usage: used.filter_map(group => group.governing()?.rating.usage()).max() else 0,
   }
 }

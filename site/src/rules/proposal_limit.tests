@@ -58,7 +58,7 @@ test "a plan is kept when the search runs out of steps with as few positions at 
 }
 
 // Its girders are far enough apart to need several positions, which makes the search take steps.
-fn scattered_site(edit rng: Rng) -> Job {
+fn scattered_job(edit rng: Rng) -> Job {
   var job = Job { title: "", crane: example.made_up_crane }
   for id in 1..=12 {
     center = draws.spot_near(edit rng, at(0, 0), 150)
@@ -76,7 +76,7 @@ test "however soon the search runs out of steps, it suggests nothing worse than 
   seed: u32,
 ) {
   var rng = random.new(seed)
-  var job = scattered_site(edit rng)
+  var job = scattered_job(edit rng)
   spots = try_spots(job, List.filled_by(40, _ => draws.spot_near(edit rng, at(0, 0), 150)))
   additions.replace_positions(edit job, propose(job, spots).centers)
   for i, step in Schedule(job).steps() { job.girders[i].position = step.set?.position.id }
@@ -84,8 +84,8 @@ test "however soon the search runs out of steps, it suggests nothing worse than 
     _ = additions.add_position(edit job, spot.center)
   }
 
-  planned = Schedule(job).used_groups().map(group => group.position.center)
+  in_use = Schedule(job).used_groups().map(group => group.position.center)
   proposal = propose(job, spots, steps: rng.below(3))
-  expect merit_of(job, proposal.centers) <= merit_of(job, planned)
+  expect merit_of(job, proposal.centers) <= merit_of(job, in_use)
   expect_as_proposed(job, proposal)
 }

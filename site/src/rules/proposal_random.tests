@@ -14,7 +14,7 @@ import ./trial { try_spots }
 
 test "no other choice among the spots and the plan's positions is better" (seed: u32) {
   var rng = random.new(seed)
-  job = draws.either_site(edit rng, is_like_example: each(true, false))
+  job = draws.either_job(edit rng, is_like_example: each(true, false))
   centers = draws.spots_near_positions(edit rng, job, 4)
   proposal = propose(job, try_spots(job, centers))
 
@@ -25,16 +25,16 @@ test "no other choice among the spots and the plan's positions is better" (seed:
 
 test "on any site, a proposal does what it says, and is no worse than the plan" (seed: u32) {
   var rng = random.new(seed)
-  var job = Job { ..draws.site(edit rng), choice: each(PositionChoice.all) }
+  var job = Job { ..draws.job(edit rng), choice: each(PositionChoice.all) }
   (job.girders[0].truck, job.girders[1].position) = (2, 3)
-  planned = Schedule(job)
+  schedule = Schedule(job)
 
   // A scatter of spots stands in for the grid, which would take too long.
   centers = List.filled_by(20, _ => draws.spot_near(edit rng, at(0, 0), 100))
   proposal = propose(job, try_spots(job, centers))
-  expect proposal.lifted_count >= planned.lifted_count()
-  if proposal.lifted_count == planned.lifted_count() {
-    expect proposal.centers.size <= planned.used_groups().size
+  expect proposal.lifted_count >= schedule.lifted_count()
+  if proposal.lifted_count == schedule.lifted_count() {
+    expect proposal.centers.size <= schedule.used_groups().size
   }
 
   expect_as_proposed(job, proposal)
@@ -48,21 +48,21 @@ fn expect_same_search(job: Job, other: Job, centers: [Point]) {
 
 test "a job without its names has the same spots and the same proposal" (seed: u32) {
   var rng = random.new(seed)
-  job = draws.either_site(edit rng, is_like_example: each(true, false))
+  job = draws.either_job(edit rng, is_like_example: each(true, false))
   expect_same_search(job, names.erased(job), draws.spots_near_positions(edit rng, job, 6))
 }
 
 // For each girder, the lift that sets it or else comes nearest.
 fn ratings(job: Job) -> List<(Position, Rating)> {
-  plan = Schedule(job)
-  attempts = job.girders.filter_map(girder => plan.attempt_for(girder.id))
+  schedule = Schedule(job)
+  attempts = job.girders.filter_map(girder => schedule.attempt_for(girder.id))
   attempts.map(attempt => (attempt.position, attempt.lift.rating))
 }
 
 // An engineer used to allow for other rigging by altering the girder's weight.
 test "a rigging change does to the plan and the search just what as much weight does" (seed: u32) {
   var rng = random.new(seed)
-  job = draws.either_site(edit rng, is_like_example: each(true, false))
+  job = draws.either_job(edit rng, is_like_example: each(true, false))
   var altered = copy job
   for edit girder in altered.girders {
     girder = Girder { ..girder, weight: girder.weight + girder.rigging_change, rigging_change: 0 }

@@ -69,7 +69,7 @@ spec fn can_be_lifted(job: Job, step: Int) -> Bool {
 }
 
 // These places set every girder that can be set, in the job's order, and keep the ties.
-spec fn is_a_plan(job: Job, places: [Place]) -> Bool {
+spec fn sets_all_it_can(job: Job, places: [Place]) -> Bool {
   places.size == job.girders.size and every i, place in places {
     match place {
       some(at) => at < job.positions.size and can_be_set_from(job, i + 1, job.positions[at])
@@ -80,7 +80,7 @@ spec fn is_a_plan(job: Job, places: [Place]) -> Bool {
 
 spec fn has_fewest_setups(job: Job, places: [Place]) -> Bool {
   every other: List<Place> {
-    if is_a_plan(job, other) { setups_in(places) <= setups_in(other) }
+    if sets_all_it_can(job, other) { setups_in(places) <= setups_in(other) }
   }
 }
 
@@ -198,7 +198,7 @@ fn Options.new(job: Job, step: Int) -> Options {
 fn choose_places(job: Job, options: [Options]) -> List<Place> {
   proved require options.size == job.girders.size
   proved require every i, offered in options { are_options_at(job, i + 1, offered) }
-  claim is_a_plan(job, result)
+  claim sets_all_it_can(job, result)
   claim if job.choice == :fewest_setups { has_fewest_setups(job, result) }
   claim every i, place in result {
     if job.choice == :least_of_chart and place is some(at) and options[i].best[at] is some(best) {

@@ -127,7 +127,7 @@ test "any job at all can be scheduled, and each worst moment is within its lift"
 
 test "on any site, no girder is set from a truck that's on soft ground" (seed: u32) {
   var rng = random.new(seed)
-  job = draws.site(edit rng)
+  job = draws.job(edit rng)
   for one in Schedule(job).groups.flat_map(group => group.lifts) {
     for hazard in job.hazards.filter(it => it.kind != :overhead_line) {
       expect plain.gap_from_truck(one.truck, one.girder, hazard) > F64(hazard.margin) - 1e-6
@@ -137,7 +137,7 @@ test "on any site, no girder is set from a truck that's on soft ground" (seed: u
 
 test "on any site, no girder is set with the crane or its truck on an earlier one" (seed: u32) {
   var rng = random.new(seed)
-  job = Job { ..draws.site(edit rng), choice: each(PositionChoice.all) }
+  job = Job { ..draws.job(edit rng), choice: each(PositionChoice.all) }
   for one in Schedule(job).groups.flat_map(group => group.lifts) {
     for earlier in job.girders {
       if earlier == one.girder { break }
@@ -173,7 +173,7 @@ test "no other choice of positions and trucks beats that of the fewest setups" (
   set_time_limit(120s)
   var rng = random.new(seed)
   job = Job { ..shuffled_example(edit rng), choice: :fewest_setups }
-  var plans: List<List<Attempt>> = [[]]
+  var ways: List<List<Attempt>> = [[]]
   for i, girder in job.girders {
     var options = List<Attempt>()
     for position in job.positions.filter(it => (girder.position else it.id) == it.id) {
@@ -183,15 +183,13 @@ test "no other choice of positions and trucks beats that of the fewest setups" (
       }
     }
 
-    if not options.is_empty() {
-      plans = plans.flat_map(plan => options.map(it => plan + [it]))
-    }
+    if not options.is_empty() { ways = ways.flat_map(way => options.map(it => way + [it])) }
   }
 
   schedule = Schedule(job)
   chosen = schedule.steps().filter_map(step => step.set)
   expect schedule.steps().map(step => step.girder) == job.girders
-  expect plans.has(chosen) and merit(chosen) == plans.map(plan => merit(plan)).min()
+  expect ways.has(chosen) and merit(chosen) == ways.map(way => merit(way)).min()
   expect schedule.setup_count() == merit(chosen).0
   expect schedule.steps().count(step => step.begins_setup is not none) == merit(chosen).0
 }

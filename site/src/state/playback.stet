@@ -8,7 +8,7 @@ const play_time_ms = 4000.0
 
 // Until a girder is chosen, this is the one that most needs a look.
 pub live attempt: Attempt? =
-  work.plan.attempt_for(try (selection.girder_id else work.plan.most_pressing()))
+  work.schedule.attempt_for(try (selection.girder_id else work.schedule.most_pressing()))
 
 // It rests at the worst moment until it's played or scrubbed.
 var scrubbed: F64? = none

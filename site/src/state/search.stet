@@ -9,7 +9,7 @@ import ../rules/survey { Grid, Strip }
 import ./selection
 import ./work
 
-pub data Surveyed { site: Job, step: F64, strips: List<Strip> }
+pub data Surveyed { job: Job, step: F64, strips: List<Strip> }
 
 // Each result keeps what it was worked out from, so that an outdated one is never shown or used.
 var last_survey: Frozen<Surveyed>? = none
@@ -19,22 +19,27 @@ var last_proposal: (Job, Proposal)? = none
 pub var is_unavailable = false
 
 // No name can change what's found, so the search never sees them.
-live nameless = names.erased(work.saved)
+live nameless_job = names.erased(work.saved)
 
 // The survey is the slow part, and neither the crane positions nor how they're chosen changes it.
-live site = without_positions(@nameless)
+live job_to_survey = without_positions(@nameless_job)
 
-pub live surveyed: Frozen<Surveyed>? = if @last_survey?.site == @site { @last_survey } else { none }
+pub live surveyed: Frozen<Surveyed>? = if @last_survey?.job == @job_to_survey {
+  @last_survey
+} else {
+  none
+}
 
-pub live proposal: Proposal? = if @last_proposal is some((source, found)) and source == @nameless {
+pub live proposal: Proposal? = if @last_proposal is some((source, found))
+    and source == @nameless_job {
   found
 } else {
   none
 }
 
-fn without_positions(take bare: Job) -> Job {
-  additions.replace_positions(edit bare, [])
-  Job { ..bare, choice: :least_of_chart }
+fn without_positions(take job: Job) -> Job {
+  additions.replace_positions(edit job, [])
+  Job { ..job, choice: :least_of_chart }
 }
 
 // A long bridge takes seconds, so a worker does the searching and keeps the spots. It lasts as long
@@ -47,28 +52,28 @@ task look {
 
   loop {
     await sleep(200ms)
-    await search_while_unchanged(edit kept, copy @site)
+    await search_while_unchanged(edit kept, copy @job_to_survey)
   }
 }
 
-fn search_while_unchanged(edit kept: worker.Kept<List<Spot>>, take bare: Job) {
-  grid = Grid(bare)
+fn search_while_unchanged(edit kept: worker.Kept<List<Spot>>, take job: Job) {
+  grid = Grid(job)
   var strips = List<Strip>()
   await kept.run(spots => spots.clear())
   for row in 0..grid.rows {
-    if @site != bare { return }
+    if @job_to_survey != job { return }
     strips.append(await kept.run(spots => {
-      found = grid.survey_row(bare, row)
+      found = grid.survey_row(job, row)
       spots.extend(found)
       grid.strips(found)
     }))
   }
 
-  @last_survey = Frozen.of(Surveyed { site: bare, step: grid.step, strips })
-  while @site == bare {
-    asked = copy @nameless
+  @last_survey = Frozen.of(Surveyed { job, step: grid.step, strips })
+  while @job_to_survey == job {
+    asked = copy @nameless_job
     @last_proposal = (asked, await kept.run(spots => propose(asked, spots)))
-    await until @nameless != asked
+    await until @nameless_job != asked
   }
 }
 

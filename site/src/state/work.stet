@@ -29,16 +29,16 @@ pub live saved = @slot.value
 
 // A drag shows here at once, but isn't saved until it's dropped.
 pub live current = if @drag is some(held) { dragged(@saved, held) } else { @saved }
-pub live plan = Schedule(@current)
+pub live schedule = Schedule(@current)
 
 pub live is_example = @saved == example.alder_creek
 pub live is_dragging = @drag is not none
 pub live can_undo = @history.can_undo()
 pub live can_redo = @history.can_redo()
 
-fn dragged(take moved: Job, held: Drag) -> Job {
-  edits.pull(edit moved, held.item, held.grip, held.offset)
-  moved
+fn dragged(take job: Job, held: Drag) -> Job {
+  edits.pull(edit job, held.item, held.grip, held.offset)
+  job
 }
 
 // Makes one step of the history, unless nothing changes. Every edit comes through here, so none can

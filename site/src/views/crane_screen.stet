@@ -10,7 +10,7 @@ import ./words
 pub view CraneScreen() {
   var is_pasting = false
 
-  live lifts = work.saved.girders.filter_map(girder => work.plan.attempt_for(girder.id)?.lift)
+  live lifts = work.saved.girders.filter_map(girder => work.schedule.attempt_for(girder.id)?.lift)
 
   <div class="crane-screen">
     <section>
@@ -32,7 +32,7 @@ pub view CraneScreen() {
     <section>
       <header><h2>"Crane and rigging"</h2></header>
       <CraneFields/>
-      <h2 class="verdict">{words.verdict(work.plan)}</h2>
+      <h2 class="verdict">{words.verdict(work.schedule)}</h2>
       <ChartDiagram rig={work.saved.crane} lifts={@lifts}/>
     </section>
   </div>

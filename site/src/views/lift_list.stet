@@ -10,15 +10,15 @@ import ../state/work
 import ./words
 
 pub view LiftList() {
-  if not work.plan.unliftable.is_empty() {
+  if not work.schedule.unliftable.is_empty() {
     <section class="group unliftable">
       <h3><Icon name={icons.triangle_alert}/>"Unliftable"</h3>
       <ul>
-        for entry in work.plan.unliftable key entry.girder.id { <UnliftableRow entry={entry}/> }
+        for entry in work.schedule.unliftable key entry.girder.id { <UnliftableRow entry={entry}/> }
       </ul>
     </section>
   }
-  for group in work.plan.groups key group.position.id { <PositionGroup group={group}/> }
+  for group in work.schedule.groups key group.position.id { <PositionGroup group={group}/> }
 }
 
 view Row(girder: Girder, status: Status, children: view()) {

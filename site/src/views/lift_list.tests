@@ -60,24 +60,24 @@ test "a truck near a bank brings only the girders that keep its tail out of the 
 }
 
 test "the crane can't stand at a position only if that's so at every step" {
-  var plan = in_west_span()
-  plan.positions[1].center = at(-110, 0)  // It's too far from the creek to set anything.
-  tab = open_with(plan)
+  var job = in_west_span()
+  job.positions[1].center = at(-110, 0)  // It's too far from the creek to set anything.
+  tab = open_with(job)
   expect tab.texts(css(".tone-2 > p"))
     == ["The crane can't stand here: it's where G1 lands, at step 1."]
   expect tab.count(css(".blocked")) == 1
 
-  later = open_with(Job { ..plan, girders: creek_first })
+  later = open_with(Job { ..job, girders: creek_first })
   expect later.texts(css(".tone-2 > p")) == ["No girder is set from here."]
   expect later.count(css(".blocked")) == 0
 }
 
 test "the crane sets girders from where a later one lands, and then can't set that one" {
-  var plan = Job { ..alder_creek, girders: creek_first }
-  plan.positions[1].center = at(-50, -24)
-  (plan.trucks[0].center, plan.trucks[0].azimuth) = (at(-92, -62), 270)
-  for i in 0..4 { plan.girders[i].position = 2 }
-  tab = open_with(plan)
+  var job = Job { ..alder_creek, girders: creek_first }
+  job.positions[1].center = at(-50, -24)
+  (job.trucks[0].center, job.trucks[0].azimuth) = (at(-92, -62), 270)
+  for i in 0..4 { job.girders[i].position = 2 }
+  tab = open_with(job)
   expect tab.texts(css(".tone-2 .lift-row :is(b, .usage)")).join(" ")
     == "G5 77.0% G6 63.3% G7 63.3%"
   expect tab.texts(css(".unliftable .lift-row b")) == ["G8"]
@@ -85,9 +85,9 @@ test "the crane sets girders from where a later one lands, and then can't set th
 }
 
 test "a truck in a span brings girders until one lands on it" {
-  var plan = copy alder_creek
-  (plan.trucks[1].center, plan.trucks[1].azimuth) = (at(110, 0), 90)
-  tab = open_with(plan)
+  var job = copy alder_creek
+  (job.trucks[1].center, job.trucks[1].azimuth) = (at(110, 0), 90)
+  tab = open_with(job)
   expect tab.texts(css(".tone-4 .lift-row :is(b, .usage)")).join(" ") == "G9 45.8% G10 37.0%"
   expect tab.texts(css(".unliftable .lift-row b")) == ["G5", "G11", "G12"]
   choose(tab, "Girder G12")

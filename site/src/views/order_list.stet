@@ -11,7 +11,7 @@ import ./words
 pub view OrderList() {
   var ticked = Set<Int>()
 
-  live steps = work.plan.steps()
+  live steps = work.schedule.steps()
   live order = work.saved.girders.map(it => it.id)
 
   // Otherwise a tick could join the next move unnoticed, or pass to a new girder with the same id.

@@ -69,9 +69,9 @@ test "an earlier girder is in the way even if it's unliftable, and coming back i
 }
 
 test "a girder can go before the one that lands on its truck" {
-  var plan = copy alder_creek
-  (plan.trucks[1].center, plan.trucks[1].azimuth, plan.girders[11].truck) = (at(110, 0), 90, 2)
-  tab = open_with(plan)
+  var job = copy alder_creek
+  (job.trucks[1].center, job.trucks[1].azimuth, job.girders[11].truck) = (at(110, 0), 90, 2)
+  tab = open_with(job)
   move_to(tab, ["G12"], "step 10")
   expect tab.texts(css("li:nth-child(10) .step :is(b, .from, .usage)"))
     == ["G12", "D, off T2", "29.1%"]

@@ -35,7 +35,7 @@ pub view PlanScreen() {
     <LiftPanel/>
     <aside aria-label="Results">
       <div class="results">
-        <h2 class="verdict" aria-live="polite">{words.verdict(work.plan)}</h2>
+        <h2 class="verdict" aria-live="polite">{words.verdict(work.schedule)}</h2>
         if work.saved.girders.is_empty() {
           <p class="hint">
             "Start with a span of girders and a truck. The page then suggests where the crane could stand."

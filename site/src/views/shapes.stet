@@ -35,8 +35,8 @@ pub view HazardShape(hazard: Hazard) {
 // A hazard may be mostly out of sight, so its name goes on a part that's shown.
 pub view HazardLabel(hazard: Hazard, shown: Bounds, pixel: F64) {
   if hazard.kind.is_area {
-    whole = geometry.bounds(hazard.points.map(corner => Vector.of(corner))) else return
-    part = whole.overlap(shown)
+    extent = geometry.bounds(hazard.points.map(corner => Vector.of(corner))) else return
+    part = extent.overlap(shown)
     north = min(part.south + 55.0 * pixel, part.middle().north)
     chord = geometry.first_chord(hazard.edges(), north) else return
     turn = if chord.to.east - chord.from.east < 80.0 * pixel { -90 } else { 0 }
@@ -100,9 +100,9 @@ pub view GirderLabel(girder: Girder, beam: Segment, pixel: F64) {
   <Label at={beam.from.toward(beam.to, share)} pixel={pixel} text={girder.name}/>
 }
 
-pub view PositionShape(whole: Job, position: Position) {
-  footprint = whole.crane.footprint
-  can_stand = footing.lasting_faults(whole, position.center).is_empty()
+pub view PositionShape(job: Job, position: Position) {
+  footprint = job.crane.footprint
+  can_stand = footing.lasting_faults(job, position.center).is_empty()
   center = Vector.of(position.center)
 
   <g class="position {words.tone(position)}" class.blocked={not can_stand}>

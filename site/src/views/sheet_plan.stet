@@ -26,7 +26,7 @@ pub view SheetPlan(group: read Group?) {
 
   <svg class="sheet-plan" viewBox={svg.view_box(shown)} role="img" aria-label="Site plan">
     <Site group={group} shown={shown} pixel={pixel}/>
-    for position in @positions { <PositionShape whole={work.saved} position={position}/> }
+    for position in @positions { <PositionShape job={work.saved} position={position}/> }
     if group is some(one) { <Lifts group={one} pixel={pixel}/> }
     for position in @positions { <PositionTag position={position} pixel={pixel}/> }
     <Compass shown={shown} pixel={pixel}/>
@@ -50,7 +50,7 @@ view Site(group: read Group?, shown: Bounds, pixel: F64) {
     is_elsewhere = group is some(one) and not one.lifts.any(it => it.girder.id == girder.id)
     <GirderShape
       girder={girder}
-      tone={if is_elsewhere { "faint" } else { words.girder_tone(work.plan, girder) }}
+      tone={if is_elsewhere { "faint" } else { words.girder_tone(work.schedule, girder) }}
       pixel={pixel}
     />
   }

@@ -17,7 +17,7 @@ pub view Sheets() {
       <button class="primary" on.click={Window.print()}><Icon name={icons.printer}/>"Print"</button>
     </div>
     <Sheet number={1} title="Summary"><Summary/></Sheet>
-    for i, group in work.plan.used_groups() key group.position.id {
+    for i, group in work.schedule.used_groups() key group.position.id {
       <Sheet number={i + 2} title="Crane position {group.position.name}">
         <Lifts group={group}/>
       </Sheet>
@@ -44,7 +44,7 @@ view Sheet(number: Int, title: Str, children: view()) {
         <span>
           if @today is some(day) { {locale.date(day)} }
         </span>
-        <b>"Sheet {number} of {work.plan.used_groups().size + 1}"</b>
+        <b>"Sheet {number} of {work.schedule.used_groups().size + 1}"</b>
       </footer>
     </div>
   </article>
@@ -52,16 +52,16 @@ view Sheet(number: Int, title: Str, children: view()) {
 
 view Summary() {
   <SheetPlan group={none}/>
-  <h3>{words.verdict(work.plan)}</h3>
+  <h3>{words.verdict(work.schedule)}</h3>
   <dl class="assignments">
-    for group in work.plan.groups key group.position.id {
+    for group in work.schedule.groups key group.position.id {
       names = group.lifts.map(one => one.girder.name).join(", ")
       <dt>"Position {group.position.name}"</dt>
       <dd>
         if names.is_empty() { {words.why_idle(work.saved, group.position)} } else { {names} }
       </dd>
     }
-    for entry in work.plan.unliftable key entry.girder.id {
+    for entry in work.schedule.unliftable key entry.girder.id {
       <dt class="unliftable">"Unliftable: {entry.girder.name}"</dt>
       <dd>
         for i, reason in words.reasons(work.saved, entry) key i { <p>{reason}</p> }
@@ -72,7 +72,7 @@ view Summary() {
     <section class="erection-order">
       <h3>"Erection order"</h3>
       <p>"Positions are chosen by: {work.saved.choice.label}."</p>
-      <SequenceTable steps={work.plan.steps()}/>
+      <SequenceTable steps={work.schedule.steps()}/>
     </section>
   }
 }
@@ -93,9 +93,9 @@ view Lifts(group: Group) {
     <p class="leave">"Leave before step {obstacle.step}, when {obstacle.girder} lands here."</p>
   }
   <SheetTable rig={rig} lifts={group.lifts}/>
-  if not work.plan.unliftable.is_empty() {
+  if not work.schedule.unliftable.is_empty() {
     <p class="unliftable">
-      "This job has {work.plan.unliftable.size.with_noun("unliftable girder")}. See sheet 1."
+      "This job has {work.schedule.unliftable.size.with_noun("unliftable girder")}. See sheet 1."
     </p>
   }
 }

@@ -43,9 +43,9 @@ test "the summary gives the choice, and the whole sequence in its setups" {
 
 test "an unliftable girder keeps its step in the sequence, before a setup or within one" {
   girders = [4, 0, 4, 5].map(i => alder_creek.girders[i])
-  var plan = Job { ..alder_creek, girders, choice: :fewest_setups }
-  (plan.girders[2].id, plan.girders[2].name) = (13, "G13")
-  expect sequence(open_with(plan))
+  var job = Job { ..alder_creek, girders, choice: :fewest_setups }
+  (job.girders[2].id, job.girders[2].name) = (13, "G13")
+  expect sequence(open_with(job))
     == "Positions are chosen by: Fewest setups. 1 G5 Unliftable "
       + "Setup 1, at position B 2 G1 B T1 55.7% 3 G13 Unliftable 4 G6 B T1 77.0%"
 }
@@ -91,11 +91,11 @@ test "a sheet gives each lift's own rigging beside its true weight, and every no
 // The pickup is 30.02 ft out. Where the chart rises, rounding it down is what's safe.
 test "a sheet gives a worst moment at the near end of a rising chart, or in a dip" {
   (weak_row, expected) = each((Feet(20), "30.0 ft at pickup"), (Feet(35), "35.0 ft at swing"))
-  var plan = Job { ..open_field, positions: [Position { id: 1, name: "A", center: at(0, 0) }] }
-  plan.trucks[0].center = at(1, -30)
-  plan.crane.chart.set(Row { reach: 32, capacity: 90_000 })
-  plan.crane.chart.set(Row { reach: weak_row, capacity: 50_000 })
-  tab = open_with(plan)
+  var job = Job { ..open_field, positions: [Position { id: 1, name: "A", center: at(0, 0) }] }
+  job.trucks[0].center = at(1, -30)
+  job.crane.chart.set(Row { reach: 32, capacity: 90_000 })
+  job.crane.chart.set(Row { reach: weak_row, capacity: 50_000 })
+  tab = open_with(job)
   tab.click("Sheets")
   expect tab.texts(css("#sheet-2 td"))[4..].join("|")
     == "3,000 lb|40,000 lb|30.1 ft|88° left|40.0 ft|{expected}|50,000 lb|80.0%|Critical"
@@ -122,9 +122,9 @@ test "a position that's used twice has one sheet, with the bridge as it stands a
 }
 
 test "a position that sets nothing gets no sheet" {
-  var plan = copy alder_creek
-  plan.positions[1].center = at(0, -60)
-  tab = open_with(plan)
+  var job = copy alder_creek
+  job.positions[1].center = at(0, -60)
+  tab = open_with(job)
   tab.click("Sheets")
   expect tab.texts(css(".lift-sheet h2"))
     == ["Summary", "Crane position A", "Crane position C", "Crane position D"]
@@ -148,9 +148,9 @@ test "a job with no hazards says so on every sheet, and one with no name still d
 }
 
 test "printing from the plan gives the sheets, with every row of a long table" {
-  var plan = copy alder_creek
-  plan.girders = List.filled_by(40, id => Girder { ..alder_creek.girders[0], id })
-  tab = open_with(plan)
+  var job = copy alder_creek
+  job.girders = List.filled_by(40, id => Girder { ..alder_creek.girders[0], id })
+  tab = open_with(job)
   tab.set_printing(true)
   expect tab.count(css("#sheet-2 td", text: "54,000 lb")) == 40
   expect tab.count(css(".sequence td", text: "45.8%")) == 40

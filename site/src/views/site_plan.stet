@@ -75,7 +75,7 @@ view TrucksAndGirders() {
     <Piece item={:girder(girder.id)}>
       <GirderShape
         girder={girder}
-        tone={words.girder_tone(work.plan, girder)}
+        tone={words.girder_tone(work.schedule, girder)}
         pixel={camera.pixel}
         stage={stage_of(i + 1, playback.attempt?.lift.step)}
       />
@@ -91,7 +91,7 @@ fn stage_of(step: Int, shown: Int?) -> Stage? {
 view Positions() {
   for position in work.current.positions {
     <Piece item={:position(position.id)}>
-      <PositionShape whole={work.current} position={position}/>
+      <PositionShape job={work.current} position={position}/>
     </Piece>
   }
 }
@@ -99,7 +99,7 @@ view Positions() {
 view ShownLift() {
   one = playback.attempt?.lift else return
 
-  <g class="shown-lift {words.girder_tone(work.plan, one.girder)}">
+  <g class="shown-lift {words.girder_tone(work.schedule, one.girder)}">
     <Trail one={one}/>
     <HookPath one={one} pixel={camera.pixel}/>
     <Hoisted

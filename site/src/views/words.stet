@@ -76,14 +76,14 @@ fn chart_fault(rig: Crane, one: Lift) -> Text {
 }
 
 // One line for each position that was tried, about the truck that came nearest from there.
-pub fn reasons(whole: Job, entry: Unliftable) -> List<Text> {
-  if whole.trucks.is_empty() { return ["There's no truck on the plan."] }
-  if whole.positions.is_empty() { return ["There's no crane position on the plan."] }
+pub fn reasons(job: Job, entry: Unliftable) -> List<Text> {
+  if job.trucks.is_empty() { return ["There's no truck on the plan."] }
+  if job.positions.is_empty() { return ["There's no crane position on the plan."] }
 
   var lines = Map<Int, Text>()
   for attempt in entry.attempts {
     if lines.has(attempt.position.id) { continue }
-    why = faults(whole.crane, attempt.lift)
+    why = faults(job.crane, attempt.lift)
     lines[attempt.position.id] =
       "From {attempt.position.name}, off {attempt.lift.truck.name}: {why}"
   }
@@ -91,18 +91,18 @@ pub fn reasons(whole: Job, entry: Unliftable) -> List<Text> {
   lines.values()
 }
 
-pub fn verdict(plan: Schedule) -> Text {
-  lifted = plan.lifted_count()
-  total = lifted + plan.unliftable.size
+pub fn verdict(schedule: Schedule) -> Text {
+  lifted = schedule.lifted_count()
+  total = lifted + schedule.unliftable.size
   if total == 0 { return "No girders yet" }
   if lifted == 0 { return "No girder can be set" }
-  positions = plan.used_groups().size.with_noun("position")
-  setups = plan.setup_count().with_noun("setup")
+  positions = schedule.used_groups().size.with_noun("position")
+  setups = schedule.setup_count().with_noun("setup")
   "{lifted} of {total.with_noun("girder")} set from {positions}, in {setups}"
 }
 
-pub fn why_idle(whole: Job, position: Position) -> Text {
-  match footing.lasting_faults(whole, position.center).first() {
+pub fn why_idle(job: Job, position: Position) -> Text {
+  match footing.lasting_faults(job, position.center).first() {
     some(:stands_near(hazard)) => "The crane can't stand here: it's too near {hazard.name}."
     some(:stands_on_bridge(obstacle)) => "The crane can't stand here: it's {place_of(obstacle)}."
     else => "No girder is set from here."
@@ -112,7 +112,7 @@ pub fn why_idle(whole: Job, position: Position) -> Text {
 // The class that gives a position, and all that it sets, one color.
 pub fn tone(position: Position) -> HtmlName { "tone-{position.id.floor_mod(6)}" }
 
-pub fn girder_tone(plan: Schedule, girder: Girder) -> HtmlName {
-  attempt = plan.attempt_for(girder.id) else return "unliftable"
+pub fn girder_tone(schedule: Schedule, girder: Girder) -> HtmlName {
+  attempt = schedule.attempt_for(girder.id) else return "unliftable"
   if attempt.lift.passes() { tone(attempt.position) } else { "unliftable" }
 }
