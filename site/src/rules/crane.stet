@@ -62,10 +62,11 @@ pub spec fn can_hold(crane: Crane, girder: Girder, reach: Feet) -> Bool {
   whole_load(crane, girder) * 100 <= capacity * crane.allowed_percent
 }
 
-pub fn Crane.rate(self, girder: Girder, pickup: Distance, landing: Distance) -> Rating {
+pub fn Crane.rate(self, girder: Girder, pickup_reach: Distance, landing_reach: Distance) -> Rating {
   claim result.load == whole_load(self, girder)
   claim result.load > girder.weight + @hook_block  // There's always some rigging in it.
-  claim result.near == min(pickup.low, landing.low) and result.far == max(pickup.high, landing.high)
+  claim result.near == min(pickup_reach.low, landing_reach.low)
+    and result.far == max(pickup_reach.high, landing_reach.high)
   claim result.weakest == @chart.weakest(result.near, result.far)
   claim result.passes == every reach: Feet {
     if result.near <= reach <= result.far { can_hold(self, girder, reach) }
@@ -84,7 +85,8 @@ pub fn Crane.rate(self, girder: Girder, pickup: Distance, landing: Distance) -> 
   }
 
   load = @hook_load(girder)
-  (near, far) = (min(pickup.low, landing.low), max(pickup.high, landing.high))
+  near = min(pickup_reach.low, landing_reach.low)
+  far = max(pickup_reach.high, landing_reach.high)
   weakest = @chart.weakest(near, far)
   passes = weakest is some(least) and load * 100 <= least.capacity * @allowed_percent
   Rating { load, near, far, weakest, passes }

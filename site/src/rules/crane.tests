@@ -42,6 +42,7 @@ test "a girder's rigging change counts against the chart, pound for pound" {
 }
 
 test "a hook load has room for every figure at its largest" {
-  rig = Crane { ..small_crane, rigging: 10_000_000, hook_block: 10_000_000 }
-  expect rig.hook_load(Girder { ..weighing(10_000_000), rigging_change: 10_000_000 }) == 40_000_000
+  crane = Crane { ..small_crane, rigging: 10_000_000, hook_block: 10_000_000 }
+  expect crane.hook_load(Girder { ..weighing(10_000_000), rigging_change: 10_000_000 })
+    == 40_000_000
 }

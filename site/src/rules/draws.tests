@@ -42,7 +42,7 @@ pub fn trail(edit rng: Rng, start: Point, count: Int, stride: Int) -> List<Point
 }
 
 // Its chart rises and dips.
-pub fn rig(edit rng: Rng) -> Crane {
+pub fn crane(edit rng: Rng) -> Crane {
   var uneven = Chart {}
   for (low, high) in [(5, 25), (20, 60), (20, 100), (40, 120), (40, 120), (100, 180)] {
     reach = feet(edit rng, low, high)
@@ -68,7 +68,7 @@ fn hazard(edit rng: Rng, id: Int, start: Point) -> Hazard {
 
 // It has three of everything, around the origin.
 pub fn job(edit rng: Rng) -> Job {
-  var drawn = Job { title: "", crane: rig(edit rng) }
+  var drawn = Job { title: "", crane: crane(edit rng) }
   for id in 1..=3 {
     spots = List.filled_by(4, _ => spot_near(edit rng, at(0, 0), 80))
     drawn.girders.push(girder(edit rng, id, spots[0]))

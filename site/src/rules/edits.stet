@@ -74,12 +74,12 @@ fn slide(edit job: Job, item: Item, offset: Vector) {
 // They keep their shape, so they all stop when one of them reaches the plan's edge.
 fn shifted_together(points: [Point], offset: Vector) -> List<Point> {
   box = geometry.bounds(points.map(it => Vector.of(it))) else panic("a hazard has points")
-  step = Vector {
+  allowed = Vector {
     east: offset.east.round_to(1).clamp(-plan_edge - box.west, plan_edge - box.east),
     north: offset.north.round_to(1).clamp(-plan_edge - box.south, plan_edge - box.north),
   }
 
-  points.map(it => shifted(it, step))
+  points.map(it => shifted(it, allowed))
 }
 
 fn shifted(from: Point, offset: Vector) -> Point { Vector.of(from).plus(offset).snapped() }

@@ -42,7 +42,7 @@ test "a job that breaks a rule isn't read" {
   expect read(json.encode(alder_creek).replace(sound, broken)) is none
 }
 
-type Step =
+type Edit =
   | add_position(Point)
   | add_truck(Point)
   | add_hazard(HazardKind, [Point; 3])
@@ -54,11 +54,11 @@ type Step =
   | remove_corner(hazard_id: u8, corner: u8)
 
 // A job that didn't read back, as with a repeated id or a tie to nothing, would be lost on reload.
-test "after any edits, the job still reads back" (steps: [Step; 8]) {
+test "after any edits, the job still reads back" (changes: [Edit; 8]) {
   var job = copy alder_creek
   (job.girders[11].truck, job.girders[11].position, job.girders[10].position) = (1, 1, 3)
-  for step in steps {
-    match step {
+  for change in changes {
+    match change {
       :add_position(center) => _ = additions.add_position(edit job, center)
       :add_truck(center) => _ = additions.add_truck(edit job, center)
       :add_hazard(kind, points) => _ = additions.add_hazard(edit job, kind, points)

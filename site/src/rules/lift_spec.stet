@@ -10,10 +10,12 @@ import ./units { Feet }
 
 // The chart allows the girder and its rigging at every reach from the pickup's to the landing's.
 pub spec fn is_within_chart(crane: Crane, lift: Lift) -> Bool {
-  pickup = distance(lift.stand, lift.truck.center)
-  landing = distance(lift.stand, lift.girder.center)
+  pickup_reach = distance(lift.stand, lift.truck.center)
+  landing_reach = distance(lift.stand, lift.girder.center)
   every reach: Feet {
-    if min(pickup.low, landing.low) <= reach <= max(pickup.high, landing.high) {
+    if min(pickup_reach.low, landing_reach.low)
+        <= reach
+        <= max(pickup_reach.high, landing_reach.high) {
       can_hold(crane, lift.girder, reach)
     }
   }
@@ -21,10 +23,10 @@ pub spec fn is_within_chart(crane: Crane, lift: Lift) -> Bool {
 
 // The rating is for this lift's own load, which has some rigging, and its own reaches.
 pub spec fn is_rated_by(crane: Crane, lift: Lift) -> Bool {
-  pickup = distance(lift.stand, lift.truck.center)
-  landing = distance(lift.stand, lift.girder.center)
+  pickup_reach = distance(lift.stand, lift.truck.center)
+  landing_reach = distance(lift.stand, lift.girder.center)
   crane.rigging + lift.girder.rigging_change >= 1
-    and lift.rating == crane.rate(lift.girder, pickup, landing)
+    and lift.rating == crane.rate(lift.girder, pickup_reach, landing_reach)
 }
 
 pub spec fn lands_on_footprint(girder: Girder, crane: Crane, stand: Point) -> Bool {

@@ -95,20 +95,20 @@ fn lying(center: Point, azimuth: Azimuth, behind: F64, in_front: F64) -> Rod {
 pub data Swing { stand: Point, truck: Truck, girder: Girder, is_long_way: Bool }
 
 pub fn Swing.turn(self) -> F64 {
-  (pin, pickup, landing) = (place(@stand), place(@truck.center), place(@girder.center))
-  clockwise = (azimuth_to(pin, landing) - azimuth_to(pin, pickup)).floor_mod(360.0)
+  (pin, trailer, bearings) = (place(@stand), place(@truck.center), place(@girder.center))
+  clockwise = (azimuth_to(pin, bearings) - azimuth_to(pin, trailer)).floor_mod(360.0)
   if (clockwise < 180.0) == @is_long_way { clockwise - 360.0 } else { clockwise }
 }
 
 pub data Snapshot { boom: Rod, beam: Rod }
 
 pub fn Swing.at(self, progress: F64) -> Snapshot {
-  (pin, pickup, landing) = (place(@stand), place(@truck.center), place(@girder.center))
-  first_twist = (F64(@truck.azimuth) - azimuth_to(pin, pickup)).floor_mod(180.0)
-  last_twist = (F64(@girder.azimuth) - azimuth_to(pin, landing)).floor_mod(180.0)
+  (pin, trailer, bearings) = (place(@stand), place(@truck.center), place(@girder.center))
+  first_twist = (F64(@truck.azimuth) - azimuth_to(pin, trailer)).floor_mod(180.0)
+  last_twist = (F64(@girder.azimuth) - azimuth_to(pin, bearings)).floor_mod(180.0)
 
-  slew = azimuth_to(pin, pickup) + @turn() * progress
-  hook = ahead(pin, slew, apart(pin, pickup) * (1.0 - progress) + apart(pin, landing) * progress)
+  slew = azimuth_to(pin, trailer) + @turn() * progress
+  hook = ahead(pin, slew, apart(pin, trailer) * (1.0 - progress) + apart(pin, bearings) * progress)
   heading = slew + first_twist * (1.0 - progress) + last_twist * progress
   half = F64(@girder.length) / 2.0
   Snapshot {

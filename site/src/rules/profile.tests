@@ -23,24 +23,25 @@ test "a lift that stays on one row has one stretch" {
 }
 
 test "the readout rounds a reach outward, and leaves an exact one alone" {
-  one = picked_at(at(0, -90))
-  between = rating_at(small_crane, one, 0.799)
+  lift = picked_at(at(0, -90))
+  between = rating_at(small_crane, lift, 0.799)
   expect (between.near, between.far) == (50.0, 50.1) and between.weakest?.capacity == 25_000
   for step in 0..=500 {
-    exact = rating_at(small_crane, one, F64(step) / 500.0)
+    exact = rating_at(small_crane, lift, F64(step) / 500.0)
     expect (exact.near.units, exact.far.units) == (900 - step, 900 - step)
   }
 }
 
 test "playback rests where the hook is at the worst reach, and reads the lift's usage" (seed: u32) {
   var rng = random.new(seed)
-  (stand, rig) = (at(0, 0), draws.rig(edit rng))
-  (pickup, landing) = (draws.spot_near(edit rng, stand, 110), draws.spot_near(edit rng, stand, 110))
-  (truck, girder) = (draws.truck(edit rng, 1, pickup), draws.girder(edit rng, 1, landing))
-  one = lift.check(Job { title: "", crane: rig, girders: [girder] }, stand, truck, 1)
+  (stand, crane) = (at(0, 0), draws.crane(edit rng))
+  trailer = draws.spot_near(edit rng, stand, 110)
+  bearings = draws.spot_near(edit rng, stand, 110)
+  (truck, girder) = (draws.truck(edit rng, 1, trailer), draws.girder(edit rng, 1, bearings))
+  lift = lift.check(Job { title: "", crane, girders: [girder] }, stand, truck, 1)
 
-  worst = WorstMoment(rig, one)
+  worst = WorstMoment(crane, lift)
   boom = Swing { stand, truck, girder, is_long_way: false }.at(worst.progress).boom
   expect plain.apart(boom.a, boom.b).is_near(F64(worst.reach), 0.1)
-  expect rating_at(rig, one, worst.progress).usage() == one.rating.usage()
+  expect rating_at(crane, lift, worst.progress).usage() == lift.rating.usage()
 }

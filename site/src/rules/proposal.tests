@@ -19,7 +19,7 @@ pub fn expect_as_proposed(take job: Job, proposal: Proposal) {
   tried = Schedule(job)
   lifts = tried.groups.flat_map(group => group.lifts)
   expect lifts.size == proposal.lifted_count
-  expect (lifts.filter_map(one => one.rating.usage()).max() else 0) == proposal.worst_usage
+  expect (lifts.filter_map(lift => lift.rating.usage()).max() else 0) == proposal.worst_usage
   expect tried.used_groups().size == proposal.centers.size
   expect tried.setup_count() == proposal.setup_count
 }

@@ -128,9 +128,9 @@ test "any job at all can be scheduled, and each worst moment is within its lift"
 test "on any site, no girder is set from a truck that's on soft ground" (seed: u32) {
   var rng = random.new(seed)
   job = draws.job(edit rng)
-  for one in Schedule(job).groups.flat_map(group => group.lifts) {
+  for lift in Schedule(job).groups.flat_map(group => group.lifts) {
     for hazard in job.hazards.filter(it => it.kind != :overhead_line) {
-      expect plain.gap_from_truck(one.truck, one.girder, hazard) > F64(hazard.margin) - 1e-6
+      expect plain.gap_from_truck(lift.truck, lift.girder, hazard) > F64(hazard.margin) - 1e-6
     }
   }
 }
@@ -138,11 +138,11 @@ test "on any site, no girder is set from a truck that's on soft ground" (seed: u
 test "on any site, no girder is set with the crane or its truck on an earlier one" (seed: u32) {
   var rng = random.new(seed)
   job = Job { ..draws.job(edit rng), choice: each(PositionChoice.all) }
-  for one in Schedule(job).groups.flat_map(group => group.lifts) {
+  for lift in Schedule(job).groups.flat_map(group => group.lifts) {
     for earlier in job.girders {
-      if earlier == one.girder { break }
-      expect plain.gap_to_girder(one.stand, earlier) > F64(job.crane.footprint) - 1e-6
-      expect plain.gap_from_truck_to_girder(one.truck, one.girder, earlier) > -1e-6
+      if earlier == lift.girder { break }
+      expect plain.gap_to_girder(lift.stand, earlier) > F64(job.crane.footprint) - 1e-6
+      expect plain.gap_from_truck_to_girder(lift.truck, lift.girder, earlier) > -1e-6
     }
   }
 }
@@ -219,9 +219,9 @@ test "a center pin that's a hair outside a line's clearance doesn't stall the sc
 }
 
 test "a girder that would skim along a line doesn't stall the schedule" {
-  landing = each(at(-9000, 0), at(10_000, 0))  // As far as a chart can reach, and far past that.
+  bearings = each(at(-9000, 0), at(10_000, 0))  // As far as a chart can reach, and far past that.
   truck = Truck { ..south_truck, center: at(-9900, 0) }
-  girder = Girder { ..east_girder, center: landing, azimuth: 90, width: 22 }
+  girder = Girder { ..east_girder, center: bearings, azimuth: 90, width: 22 }
   expect faults_found_promptly(beside_a_line(at(-10_000, 0), truck, girder, 31.1)) == [:fails_chart]
 }
 

@@ -7,15 +7,15 @@ import ./trial { try_spots }
 
 // Spots are this far apart, in feet, on any site that's within the next two limits. 1,300 ft is the
 // diagonal of a deck of 1,200 by 500 ft, so that fits whichever way it runs.
-pub const finest_step = 2.0
+pub const finest_spacing = 2.0
 const longest_fine_bridge = 1300.0
 const longest_fine_reach = 200.0
 
 // On a larger site, they're spread out until there are about this many.
 const most_spots = 12_000.0
 
-// The spots are at whole multiples of `step`, so they stay put when something on the plan moves.
-pub data Grid { corner: Vector, step: F64, columns: Size, rows: Size }
+// The spots are at whole multiples of `spacing`, so they stay put when something on the plan moves.
+pub data Grid { corner: Vector, spacing: F64, columns: Size, rows: Size }
 
 // The grid spans every place that's within the crane's reach of both a truck and a girder.
 pub fn Grid.new(job: Job) -> Grid {
@@ -24,27 +24,27 @@ pub fn Grid.new(job: Job) -> Grid {
   near_girders = geometry.bounds(job.girders.map(girder => Vector.of(girder.center)))
   (some(trucks), some(girders)) = (near_trucks, near_girders) else return Grid {
     corner: Vector { east: 0.0, north: 0.0 },
-    step: finest_step,
+    spacing: finest_spacing,
     columns: 0,
     rows: 0,
   }
 
   area = trucks.grown(reach).overlap(girders.grown(reach))
   bridge = max(girders.width(), girders.height())
-  step = if bridge <= longest_fine_bridge and reach <= longest_fine_reach {
-    finest_step
+  spacing = if bridge <= longest_fine_bridge and reach <= longest_fine_reach {
+    finest_spacing
   } else {
-    max((area.width() * area.height() / most_spots).sqrt().ceil(), finest_step)
+    max((area.width() * area.height() / most_spots).sqrt().ceil(), finest_spacing)
   }
 
   Grid {
     corner: Vector {
-      east: (area.west / step).ceil() * step,
-      north: (area.south / step).ceil() * step,
+      east: (area.west / spacing).ceil() * spacing,
+      north: (area.south / spacing).ceil() * spacing,
     },
-    step,
-    columns: (area.width() / step).ceil().to_int_clamped().to_size_clamped(),
-    rows: (area.height() / step).ceil().to_int_clamped().to_size_clamped(),
+    spacing,
+    columns: (area.width() / spacing).ceil().to_int_clamped().to_size_clamped(),
+    rows: (area.height() / spacing).ceil().to_int_clamped().to_size_clamped(),
   }
 }
 
@@ -56,9 +56,9 @@ fn longest_useful_reach(job: Job) -> F64 {
 
 // Returns the spots in one row from which some girder can be set.
 pub fn Grid.survey_row(self, job: Job, row: Int) -> List<Spot> {
-  north = @corner.north + F64(row) * @step
+  north = @corner.north + F64(row) * @spacing
   centers = List.filled_by(@columns, column => {
-    Vector { east: @corner.east + F64(column) * @step, north }.snapped()
+    Vector { east: @corner.east + F64(column) * @spacing, north }.snapped()
   })
 
   try_spots(job, centers)
@@ -74,7 +74,7 @@ pub fn Grid.strips(self, row: [Spot]) -> List<Strip> {
   var strips = List<Strip>()
   for i, spot in row {
     can_set = spot.usages.map(usage => usage is not none)
-    follows_on = i > 0 and F64(spot.center.east - row[i - 1].center.east) == @step
+    follows_on = i > 0 and F64(spot.center.east - row[i - 1].center.east) == @spacing
     if follows_on and strips[strips.size - 1].can_set == can_set {
       strips[strips.size - 1].spot_count += 1
     } else {

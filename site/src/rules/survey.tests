@@ -19,7 +19,7 @@ test "any bridge of up to 1,200 ft, with a chart out to 200 ft, is tried every 2
     job.trucks.push(draws.truck(edit rng, id, draws.spot_near(edit rng, center, 200)))
   }
 
-  expect Grid(job).step == 2.0
+  expect Grid(job).spacing == 2.0
 }
 
 test "the strips of a row stand for just its spots, and what each can set" {

@@ -77,12 +77,12 @@ test "a girder that lands end-on to the crane comes nearest just before it lands
 
 fn any_swing(edit rng: Rng) -> Swing {
   stand = draws.spot_near(edit rng, at(0, 0), 500)
-  pickup = draws.spot_near(edit rng, stand, 150)
-  landing = draws.spot_near(edit rng, stand, 150)
+  trailer = draws.spot_near(edit rng, stand, 150)
+  bearings = draws.spot_near(edit rng, stand, 150)
   Swing {
     stand,
-    truck: draws.truck(edit rng, 1, pickup),
-    girder: draws.girder(edit rng, 1, landing),
+    truck: draws.truck(edit rng, 1, trailer),
+    girder: draws.girder(edit rng, 1, bearings),
     is_long_way: rng.chance(0.5),
   }
 }

@@ -15,7 +15,7 @@ test "the survey's shortcuts give the same answers as the full check" (east: i8,
   expected = List.filled_by(job.girders.size, i => {
     trucks = job.trucks.filter(truck => job.girders[i].may_come_from(truck))
     lifts = trucks.map(truck => lift.check(job, stand, truck, i + 1))
-    lifts.filter(one => one.passes()).filter_map(one => one.rating.usage()).min()
+    lifts.filter(lift => lift.passes()).filter_map(lift => lift.rating.usage()).min()
   })
 
   match try_spots(job, [stand]).first() {

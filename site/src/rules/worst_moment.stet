@@ -45,11 +45,11 @@ pub fn WorstMoment.new(crane: Crane, lift: Lift) -> WorstMoment {
   }
 
   reach = crane.governing_reach(lift.rating)
-  (pickup, landing) =
-    (distance(lift.stand, lift.truck.center), distance(lift.stand, lift.girder.center))
-  if landing.low <= reach <= landing.high {
+  pickup_reach = distance(lift.stand, lift.truck.center)
+  landing_reach = distance(lift.stand, lift.girder.center)
+  if landing_reach.low <= reach <= landing_reach.high {
     WorstMoment { phase: :landing, progress: 1.0, reach }
-  } else if pickup.low <= reach <= pickup.high {
+  } else if pickup_reach.low <= reach <= pickup_reach.high {
     WorstMoment { phase: :pickup, progress: 0.0, reach }
   } else {
     WorstMoment { phase: :swing, progress: lift.sweep.progress_at(F64(reach)), reach }

@@ -12,7 +12,7 @@ var pointers = gestures.Pointers.new()
 var pressed: (Item, Grip)? = none
 
 // An item calls this as a press bubbles from it to the plan.
-pub fn touch(item: Item, grip: Grip, event: PointerEvent) {
+pub fn grab(item: Item, grip: Grip, event: PointerEvent) {
   if event.button == 0 and placing.tool is none { @pressed = (item, grip) }
 }
 

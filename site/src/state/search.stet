@@ -9,7 +9,7 @@ import ../rules/survey { Grid, Strip }
 import ./selection
 import ./work
 
-pub data Surveyed { job: Job, step: F64, strips: List<Strip> }
+pub data Surveyed { job: Job, spacing: F64, strips: List<Strip> }
 
 // Each result keeps what it was worked out from, so that an outdated one is never shown or used.
 var last_survey: Frozen<Surveyed>? = none
@@ -19,10 +19,10 @@ var last_proposal: (Job, Proposal)? = none
 pub var is_unavailable = false
 
 // No name can change what's found, so the search never sees them.
-live nameless_job = names.erased(work.saved)
+live nameless = names.erased(work.saved)
 
 // The survey is the slow part, and neither the crane positions nor how they're chosen changes it.
-live job_to_survey = without_positions(@nameless_job)
+live job_to_survey = without_positions(@nameless)
 
 pub live surveyed: Frozen<Surveyed>? = if @last_survey?.job == @job_to_survey {
   @last_survey
@@ -30,8 +30,7 @@ pub live surveyed: Frozen<Surveyed>? = if @last_survey?.job == @job_to_survey {
   none
 }
 
-pub live proposal: Proposal? = if @last_proposal is some((source, found))
-    and source == @nameless_job {
+pub live proposal: Proposal? = if @last_proposal is some((source, found)) and source == @nameless {
   found
 } else {
   none
@@ -69,11 +68,11 @@ fn search_while_unchanged(edit kept: worker.Kept<List<Spot>>, take job: Job) {
     }))
   }
 
-  @last_survey = Frozen.of(Surveyed { job, step: grid.step, strips })
+  @last_survey = Frozen.of(Surveyed { job, spacing: grid.spacing, strips })
   while @job_to_survey == job {
-    asked = copy @nameless_job
+    asked = copy @nameless
     @last_proposal = (asked, await kept.run(spots => propose(asked, spots)))
-    await until @nameless_job != asked
+    await until @nameless != asked
   }
 }
 

@@ -70,8 +70,8 @@ fn store(next: Job) {
   if next != @saved { @slot.set(next) }
 }
 
-pub fn drag_by(item: Item, grip: Grip, step: Vector) {
-  offset = if @drag is some(held) { held.offset.plus(step) } else { step }
+pub fn drag_by(item: Item, grip: Grip, motion: Vector) {
+  offset = if @drag is some(held) { held.offset.plus(motion) } else { motion }
   @drag = Drag { item, grip, offset }
 }
 

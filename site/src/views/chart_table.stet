@@ -13,12 +13,12 @@ import ./icon_button { IconButton }
 import ./ranges
 import ./words
 
-data Line { reach: Length, capacity: Pounds, heaviest: Int }
-Line is fields.Fields
+data ChartCells { reach: Length, capacity: Pounds, heaviest: Int }
+ChartCells is fields.Fields
 
 pub view ChartTable() {
-  live lines = work.saved.crane.chart.rows.map(row => {
-    Line {
+  live rows = work.saved.crane.chart.rows.map(row => {
+    ChartCells {
       reach: row.reach,
       capacity: row.capacity,
       heaviest: work.saved.crane.heaviest_girder(row.capacity),
@@ -31,7 +31,7 @@ pub view ChartTable() {
     column("heaviest", "Heaviest girder", sortable: false, width: 116),
     data_table.actions_column("Removal", width: 48),
   ]
-  live listing = data_table.table(@lines, line => "{line.reach}", @columns, is_paged: false)
+  live listing = data_table.table(@rows, row => "{row.reach}", @columns, is_paged: false)
 
   <data_table.Table
     table={@listing}
@@ -41,26 +41,26 @@ pub view ChartTable() {
     class="compact chart-rows"
     style.max-height="34rem"
   >
-    view cell(line, name) { <Cell line={line} name={name}/> }
+    view cell(row, name) { <Cell row={row} name={name}/> }
   </data_table.Table>
 }
 
-view Cell(line: Line, name: Str) {
+view Cell(row: ChartCells, name: Str) {
   match name {
-    "reach" => "{words.feet(line.reach)}"
+    "reach" => "{words.feet(row.reach)}"
     "capacity" => <FigureInput
-      aria-label="Capacity at {line.reach} ft"
+      aria-label="Capacity at {row.reach} ft"
       range={ranges.pounds}
-      value={line.capacity}
-      on.change={work.change(it => it.crane.chart.set(Row { reach: line.reach, capacity: value }))}
+      value={row.capacity}
+      on.change={work.change(it => it.crane.chart.set(Row { reach: row.reach, capacity: value }))}
     />
     "heaviest" => <span class="heaviest">
-      if line.heaviest > 0 { {words.pounds(line.heaviest)} } else { "None" }
+      if row.heaviest > 0 { {words.pounds(row.heaviest)} } else { "None" }
     </span>
     else => <IconButton
       icon={icons.x}
       label="Remove this row"
-      on.click={work.change(it => it.crane.chart.remove(line.reach))}
+      on.click={work.change(it => it.crane.chart.remove(row.reach))}
     />
   }
 }

@@ -33,7 +33,7 @@ pub view CraneScreen() {
       <header><h2>"Crane and rigging"</h2></header>
       <CraneFields/>
       <h2 class="verdict">{words.verdict(work.schedule)}</h2>
-      <ChartDiagram rig={work.saved.crane} lifts={@lifts}/>
+      <ChartDiagram crane={work.saved.crane} lifts={@lifts}/>
     </section>
   </div>
   if @is_pasting { <PasteDialog on.close={@is_pasting = false}/> }
@@ -42,18 +42,18 @@ pub view CraneScreen() {
 view CraneFields() {
   live least_rigging = work.saved.least_rigging()
 
-  rig = work.saved.crane
+  crane = work.saved.crane
 
   <div class="fields">
     <label class="whole-row">
       "Crane, boom and counterweight"
-      <input value={rig.name} on.change={work.change(it => it.crane.name = value)}/>
+      <input value={crane.name} on.change={work.change(it => it.crane.name = value)}/>
     </label>
     <div>
       <FigureField
         label="Rigging (lb)"
         range={ranges.rigging(@least_rigging)}
-        value={rig.rigging}
+        value={crane.rigging}
         aria-describedby="rigging-hint"
         on.change={figures.save_rigging(value, @least_rigging, () => {
           work.change(it => it.crane.rigging = value)
@@ -67,7 +67,7 @@ view CraneFields() {
       <FigureField
         label="Hook block (lb)"
         range={ranges.deduction}
-        value={rig.hook_block}
+        value={crane.hook_block}
         aria-describedby="hook-block-hint"
         on.change={work.change(it => it.crane.hook_block = value)}
       />
@@ -79,7 +79,7 @@ view CraneFields() {
       <FigureField
         label="Limit (% of chart)"
         range={ranges.percent}
-        value={rig.allowed_percent}
+        value={crane.allowed_percent}
         aria-describedby="limit-hint"
         on.change={work.change(it => it.crane.allowed_percent = value)}
       />
@@ -89,7 +89,7 @@ view CraneFields() {
       <FigureField
         label="Footprint radius (ft)"
         range={ranges.length}
-        value={rig.footprint}
+        value={crane.footprint}
         aria-describedby="footprint-hint"
         on.change={work.change(it => it.crane.footprint = value)}
       />

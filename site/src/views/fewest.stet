@@ -1,6 +1,6 @@
 // What the search for the fewest positions has found.
 import ../rules/proposal { Proposal }
-import ../rules/survey { finest_step }
+import ../rules/survey { finest_spacing }
 import ../state/search
 import ../state/work
 
@@ -41,11 +41,11 @@ view Found(found: Proposal) {
 }
 
 view Coarseness() {
-  step = search.surveyed?.step else return
+  spacing = search.surveyed?.spacing else return
 
-  if step > finest_step {
+  if spacing > finest_spacing {
     <small class="coarse">
-      " The search was coarser than usual, with spots {step} ft apart instead of {finest_step} ft, so it may have missed a better plan."
+      " The search was coarser than usual, with spots {spacing} ft apart instead of {finest_spacing} ft, so it may have missed a better plan."
     </small>
   }
 }

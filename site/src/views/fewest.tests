@@ -113,9 +113,12 @@ test "the search says so when it's coarser, whether or not it finds anything" {
   large.crane.allowed_percent = limit
   tab = open_with(large)
   wait(2s)
-  step = survey.Grid(large).step
+  spacing = survey.Grid(large).spacing
   expect tab.has_text(css(".fewest"), finding)
-  expect tab.has_text(css(".fewest"), "coarser than usual, with spots {step} ft apart instead of 2")
+  expect tab.has_text(
+    css(".fewest"),
+    "coarser than usual, with spots {spacing} ft apart instead of 2",
+  )
 }
 
 test "edits in the middle of a search leave nothing of the old site in its answer" {

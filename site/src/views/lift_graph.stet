@@ -3,9 +3,9 @@ import ../rules/crane { Crane }
 import ../rules/lift { Lift }
 import ../rules/profile
 
-pub view LiftGraph(rig: Crane, one: Lift, progress: F64) {
-  live stretches = profile.stretches(rig, one)
-  live most = max(@stretches.filter_map(it => it.capacity).max() else 0, one.rating.load)
+pub view LiftGraph(crane: Crane, lift: Lift, progress: F64) {
+  live stretches = profile.stretches(crane, lift)
+  live most = max(@stretches.filter_map(it => it.capacity).max() else 0, lift.rating.load)
 
   // The drawing is 100 units each way, and its tallest figure takes 90 of them.
   fn height(weight: Int) -> F64 { (F64(weight) / F64(@most) * 90.0).round_to(1) }
@@ -19,8 +19,8 @@ pub view LiftGraph(rig: Crane, one: Lift, progress: F64) {
     for i, stretch in @stretches key i {
       (x, width) = (stretch.from * 100.0, (stretch.to - stretch.from) * 100.0)
       if stretch.capacity is some(capacity) {
-        allowed = rig.allowed_load(capacity)
-        <g class.over={allowed < one.rating.load}>
+        allowed = crane.allowed_load(capacity)
+        <g class.over={allowed < lift.rating.load}>
           <rect
             class="charted"
             x={x}
@@ -40,12 +40,12 @@ pub view LiftGraph(rig: Crane, one: Lift, progress: F64) {
         <rect class="off-chart" x={x} width={width} height="100"/>
       }
     }
-    <path class="load" d="M0 {100.0 - height(one.rating.load)}h100"/>
+    <path class="load" d="M0 {100.0 - height(lift.rating.load)}h100"/>
     <path class="now" d="M{progress * 100.0} 0v100"/>
   </svg>
   <p class="legend">
     <span class="charted">"Chart"</span>
-    <span class="allowed">"Allowed ({rig.allowed_percent}%)"</span>
+    <span class="allowed">"Allowed ({crane.allowed_percent}%)"</span>
     <span class="load">"Hook load"</span>
   </p>
 }

@@ -51,15 +51,15 @@ view PositionGroup(group: Group) {
       <p class="muted">{words.why_idle(work.current, group.position)}</p>
     }
     <ul>
-      for one in group.lifts key one.girder.id { <LiftRow one={one}/> }
+      for lift in group.lifts key lift.girder.id { <LiftRow lift={lift}/> }
     </ul>
   </section>
 }
 
-view LiftRow(one: Lift) {
-  <Row girder={one.girder} status={Status.of(one)}>
-    <span class="muted">{words.worst_moment(work.current.crane, one)}</span>
-    <span class="gauge"><span style.width="{F64(one.rating.usage() else 0)}%"></span></span>
-    <span class="usage">{words.percent(one.rating.usage())}</span>
+view LiftRow(lift: Lift) {
+  <Row girder={lift.girder} status={Status.of(lift)}>
+    <span class="muted">{words.worst_moment(work.current.crane, lift)}</span>
+    <span class="gauge"><span style.width="{F64(lift.rating.usage() else 0)}%"></span></span>
+    <span class="usage">{words.percent(lift.rating.usage())}</span>
   </Row>
 }

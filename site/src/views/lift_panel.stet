@@ -15,10 +15,10 @@ import ./words
 pub view LiftPanel() {
   <section class="lift-panel" aria-label="One lift in detail">
     if playback.attempt is some(attempt) {
-      <Findings rig={work.current.crane} attempt={attempt}/>
+      <Findings crane={work.current.crane} attempt={attempt}/>
       <div class="player {words.tone(attempt.position)}">
-        <LiftGraph rig={work.current.crane} one={attempt.lift} progress={playback.progress}/>
-        <Controls rig={work.current.crane} one={attempt.lift}/>
+        <LiftGraph crane={work.current.crane} lift={attempt.lift} progress={playback.progress}/>
+        <Controls crane={work.current.crane} lift={attempt.lift}/>
       </div>
     } else {
       <p class="waiting muted">
@@ -28,43 +28,59 @@ pub view LiftPanel() {
   </section>
 }
 
-view Findings(rig: Crane, attempt: Attempt) {
-  one = attempt.lift
+view Findings(crane: Crane, attempt: Attempt) {
+  lift = attempt.lift
 
-  <div class="findings {Status.of(one).name}">
+  <div class="findings {Status.of(lift).name}">
     <h2>
-      "{one.girder.name} from position {attempt.position.name}, off {one.truck.name} "
-      <span class="status-tag">{Status.of(one).label}</span>
+      "{lift.girder.name} from position {attempt.position.name}, off {lift.truck.name} "
+      <span class="status-tag">{Status.of(lift).label}</span>
     </h2>
-    <p class="which-step muted">"Step {one.step} of {work.current.girders.size}"</p>
+    <p class="which-step muted">"Step {lift.step} of {work.current.girders.size}"</p>
     <p class="sum muted">
-      "Girder {one.girder.weight.with_commas()} "
-      "+ rigging {rig.rigging_for(one.girder).with_commas()} "
-      "+ hook block {rig.hook_block.with_commas()} = "
-      <b>{words.pounds(one.rating.load)}</b>
+      "Girder {lift.girder.weight.with_commas()} "
+      "+ rigging {crane.rigging_for(lift.girder).with_commas()} "
+      "+ hook block {crane.hook_block.with_commas()} = "
+      <b>{words.pounds(lift.rating.load)}</b>
     </p>
     <dl class="phases">
-      worst = WorstMoment(rig, one).phase
-      <Figure phase={:pickup} worst={worst} rating={profile.rating_at(rig, one, 0.0)} rig={rig}/>
-      <Figure phase={:swing} worst={worst} rating={one.rating} rig={rig} note={words.swing(one)}/>
-      <Figure phase={:landing} worst={worst} rating={profile.rating_at(rig, one, 1.0)} rig={rig}/>
+      worst = WorstMoment(crane, lift).phase
+      <PhaseReading
+        phase={:pickup}
+        worst={worst}
+        rating={profile.rating_at(crane, lift, 0.0)}
+        crane={crane}
+      />
+      <PhaseReading
+        phase={:swing}
+        worst={worst}
+        rating={lift.rating}
+        crane={crane}
+        note={words.swing(lift)}
+      />
+      <PhaseReading
+        phase={:landing}
+        worst={worst}
+        rating={profile.rating_at(crane, lift, 1.0)}
+        crane={crane}
+      />
     </dl>
-    <p class="outcome">{words.outcome(rig, one)}</p>
+    <p class="outcome">{words.outcome(crane, lift)}</p>
   </div>
 }
 
-view Figure(rig: Crane, phase: Phase, worst: Phase, rating: Rating, note: Str = "") {
+view PhaseReading(crane: Crane, phase: Phase, worst: Phase, rating: Rating, note: Str = "") {
   <div class.worst={phase == worst}>
     <dt>
       "{phase.label} {note}" if phase == worst { <b>" · worst"</b> }
     </dt>
     <dd class="share">{words.percent(rating.usage())}</dd>
-    <dd>{words.reading(rig, rating)}</dd>
+    <dd>{words.reading(crane, rating)}</dd>
   </div>
 }
 
-view Controls(rig: Crane, one: Lift) {
-  live now = profile.rating_at(rig, one, playback.progress)
+view Controls(crane: Crane, lift: Lift) {
+  live now = profile.rating_at(crane, lift, playback.progress)
 
   <input
     type="range"
@@ -81,7 +97,9 @@ view Controls(rig: Crane, one: Lift) {
       label={if playback.play.running { "Pause" } else { "Play the lift" }}
       on.click={if playback.play.running { playback.play.stop() } else { playback.play() }}
     />
-    <span class="readout"><b>{words.percent(@now.usage())}</b>" · {words.reading(rig, @now)}"</span>
+    <span class="readout">
+      <b>{words.percent(@now.usage())}</b>" · {words.reading(crane, @now)}"
+    </span>
     <button class="small ghost" disabled={playback.is_at_worst} on.click={playback.show_worst()}>
       "Worst moment"
     </button>

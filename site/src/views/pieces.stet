@@ -16,7 +16,7 @@ pub view Piece(item: Item, children: view()) {
     tabindex="0"
     aria-label={edits.name_of(work.current, item)}
     aria-pressed={selection.item == item}
-    on.pointerdown={pointer.touch(item, :body, event)}
+    on.pointerdown={pointer.grab(item, :body, event)}
     on.keydown={select_by_key(item, event)}
   >
     children()
@@ -40,12 +40,12 @@ pub fn focus_plan(event: PointerEvent) {
 }
 
 pub fn nudge_by_key(event: KeyEvent) {
-  step = if event.shift { 10.0 } else { 1.0 }
+  feet = if event.shift { 10.0 } else { 1.0 }
   (east, north) = match event.key {
-    "ArrowLeft" => (-step, 0.0)
-    "ArrowRight" => (step, 0.0)
-    "ArrowUp" => (0.0, step)
-    "ArrowDown" => (0.0, -step)
+    "ArrowLeft" => (-feet, 0.0)
+    "ArrowRight" => (feet, 0.0)
+    "ArrowUp" => (0.0, feet)
+    "ArrowDown" => (0.0, -feet)
     else => return
   }
 
@@ -61,7 +61,7 @@ pub view Handles(item: Item) {
       class.side={grip is :side(_)}
       transform={svg.pinned(spot, camera.pixel)}
       r={if grip is :side(_) { 4 } else { 6 }}
-      on.pointerdown={pointer.touch(item, grip, event)}
+      on.pointerdown={pointer.grab(item, grip, event)}
     />
   }
 }

@@ -4,7 +4,7 @@ import extra/data_table { Query }
 import ../rules/schedule { Step }
 import ./words
 
-data Line {
+data StepCells {
   step: Text,
   girder: Text,
   position: Text = "",
@@ -13,17 +13,17 @@ data Line {
   heading: Text? = none,
 }
 
-Line is fields.Fields
+StepCells is fields.Fields
 
 const headings: List<(Text, Text)> = [
   ("step", "Step"), ("girder", "Girder"), ("position", "Position"), ("truck", "Truck"),
   ("usage", "Share of the chart"),
 ]
 
-fn Line.new(step: Step) -> Line {
-  unset = Line { step: "{step.number}", girder: step.girder.name, position: "Unliftable" }
+fn StepCells.new(step: Step) -> StepCells {
+  unset = StepCells { step: "{step.number}", girder: step.girder.name, position: "Unliftable" }
   attempt = step.set else return unset
-  Line {
+  StepCells {
     ..unset,
     position: attempt.position.name,
     truck: attempt.lift.truck.name,
@@ -33,12 +33,11 @@ fn Line.new(step: Step) -> Line {
 }
 
 pub view SequenceTable(steps: [Step]) {
-  live lines = steps.map(step => Line(step))
+  live rows = steps.map(step => StepCells(step))
   live columns = headings.map(((name, label)) => data_table.column(name, label, sortable: false))
 
   // Paper needs every row drawn, so they're all on one page of the table.
-  live listing =
-    data_table.table(@lines, line => line.step, @columns, Query { page_size: steps.size })
+  live listing = data_table.table(@rows, row => row.step, @columns, Query { page_size: steps.size })
 
   <data_table.Table table={@listing} label="Sequence" cards={false} class="sequence">
     view row(index, row) {

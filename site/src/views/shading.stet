@@ -22,7 +22,7 @@ live layers = draw_layers()
 fn draw_layers() -> Map<Int, Text> {
   var paths = Map<Int, Text>()
   ground = search.surveyed else return paths
-  side = ground.step
+  side = ground.spacing
   for strip in ground.strips {
     percent = depth(strip)
     if percent == 0 { continue }

@@ -7,7 +7,7 @@ import ../rules/point { distance }
 import ../rules/status { Status }
 import ./words
 
-data Line {
+data LiftCells {
   id: Int,
   step: Text,
   girder: Text,
@@ -15,45 +15,45 @@ data Line {
   weight: Text,
   rigging: Text,
   load: Text,
-  pickup: Text,
+  pickup_reach: Text,
   swing: Text,
-  landing: Text,
+  landing_reach: Text,
   worst: Text,
   capacity: Text,
   usage: Text,
   status: Text,
 }
 
-Line is fields.Fields
+LiftCells is fields.Fields
 
 const headings: List<(Text, Text)> = [
   ("step", "Step"), ("girder", "Girder"), ("truck", "Truck"), ("weight", "Weight"),
-  ("rigging", "Rigging"), ("load", "Hook load"), ("pickup", "Pickup"), ("swing", "Swing"),
-  ("landing", "Landing"), ("worst", "Worst moment"), ("capacity", "Capacity"), ("usage", "Used"),
-  ("status", "Result"),
+  ("rigging", "Rigging"), ("load", "Hook load"), ("pickup_reach", "Pickup"), ("swing", "Swing"),
+  ("landing_reach", "Landing"), ("worst", "Worst moment"), ("capacity", "Capacity"),
+  ("usage", "Used"), ("status", "Result"),
 ]
 
-fn Line.new(rig: Crane, one: Lift) -> Line {
-  Line {
-    id: one.girder.id,
-    step: "{one.step}",
-    girder: one.girder.name,
-    truck: one.truck.name,
-    weight: words.pounds(one.girder.weight),
-    rigging: words.pounds(rig.rigging_for(one.girder)),
-    load: words.pounds(one.rating.load),
-    pickup: words.feet(distance(one.stand, one.truck.center).high),
-    swing: words.swing(one),
-    landing: words.feet(distance(one.stand, one.girder.center).high),
-    worst: words.worst_moment(rig, one),
-    capacity: words.capacity(one.rating),
-    usage: words.percent(one.rating.usage()),
-    status: Status.of(one).label,
+fn LiftCells.new(crane: Crane, lift: Lift) -> LiftCells {
+  LiftCells {
+    id: lift.girder.id,
+    step: "{lift.step}",
+    girder: lift.girder.name,
+    truck: lift.truck.name,
+    weight: words.pounds(lift.girder.weight),
+    rigging: words.pounds(crane.rigging_for(lift.girder)),
+    load: words.pounds(lift.rating.load),
+    pickup_reach: words.feet(distance(lift.stand, lift.truck.center).high),
+    swing: words.swing(lift),
+    landing_reach: words.feet(distance(lift.stand, lift.girder.center).high),
+    worst: words.worst_moment(crane, lift),
+    capacity: words.capacity(lift.rating),
+    usage: words.percent(lift.rating.usage()),
+    status: Status.of(lift).label,
   }
 }
 
-pub view SheetTable(rig: Crane, lifts: [Lift]) {
-  live lines = lifts.map(one => Line(rig, one))
+pub view SheetTable(crane: Crane, lifts: [Lift]) {
+  live rows = lifts.map(lift => LiftCells(crane, lift))
   live columns = headings.map(((name, label)) => {
     // Paper can't scroll, so these wrap if the table would be too wide.
     may_wrap = name is "girder" | "truck" | "worst"
@@ -67,7 +67,7 @@ pub view SheetTable(rig: Crane, lifts: [Lift]) {
 
   // Paper needs every row drawn, so they're all on one page of the table.
   live listing =
-    data_table.table(@lines, line => "{line.id}", @columns, Query { page_size: lifts.size })
+    data_table.table(@rows, row => "{row.id}", @columns, Query { page_size: lifts.size })
 
   <data_table.Table table={@listing} label="Lifts" cards={false}/>
 }

@@ -55,7 +55,7 @@ view Summary() {
   <h3>{words.verdict(work.schedule)}</h3>
   <dl class="assignments">
     for group in work.schedule.groups key group.position.id {
-      names = group.lifts.map(one => one.girder.name).join(", ")
+      names = group.lifts.map(lift => lift.girder.name).join(", ")
       <dt>"Position {group.position.name}"</dt>
       <dd>
         if names.is_empty() { {words.why_idle(work.saved, group.position)} } else { {names} }
@@ -78,7 +78,7 @@ view Summary() {
 }
 
 view Lifts(group: Group) {
-  (rig, center) = (work.saved.crane, group.position.center)
+  (crane, center) = (work.saved.crane, group.position.center)
   governing = group.governing() else return
 
   <SheetPlan group={group}/>
@@ -89,10 +89,10 @@ view Lifts(group: Group) {
     "The center pin is at east {words.feet(center.east)}, north {words.feet(center.north)}. "
     "The greatest load moment is {group.greatest_moment().with_commas()} kip-ft."
   </p>
-  if footing.first_on_footprint(work.saved.girders, rig, center) is some(obstacle) {
+  if footing.first_on_footprint(work.saved.girders, crane, center) is some(obstacle) {
     <p class="leave">"Leave before step {obstacle.step}, when {obstacle.girder} lands here."</p>
   }
-  <SheetTable rig={rig} lifts={group.lifts}/>
+  <SheetTable crane={crane} lifts={group.lifts}/>
   if not work.schedule.unliftable.is_empty() {
     <p class="unliftable">
       "This job has {work.schedule.unliftable.size.with_noun("unliftable girder")}. See sheet 1."
@@ -102,18 +102,18 @@ view Lifts(group: Group) {
 
 // Every sheet repeats this, since it may be handed on alone.
 view Basis() {
-  rig = work.saved.crane
+  crane = work.saved.crane
 
   <dl class="basis">
     <dt>"Crane"</dt>
     <dd>
-      if not rig.name.is_blank() { "{rig.name}. " }
-      "Footprint radius {words.feet(rig.footprint)}. Lifts are limited to {rig.allowed_percent}% of the chart, "
+      if not crane.name.is_blank() { "{crane.name}. " }
+      "Footprint radius {words.feet(crane.footprint)}. Lifts are limited to {crane.allowed_percent}% of the chart, "
       "and are marked critical over {critical_usage}%."
     </dd>
     <dt>"Hook load"</dt>
     <dd>
-      (rigging, hook_block) = (words.pounds(rig.rigging), words.pounds(rig.hook_block))
+      (rigging, hook_block) = (words.pounds(crane.rigging), words.pounds(crane.hook_block))
       if work.saved.has_rigging_change() {
         "The girder, plus its own rigging and {hook_block} for the hook block. "
         "Its rigging is the job's {rigging} plus any change for that girder."
@@ -124,7 +124,7 @@ view Basis() {
     <dt>"Chart"</dt>
     <dd>
       <ul class="chart">
-        for row in rig.chart.rows key row.reach {
+        for row in crane.chart.rows key row.reach {
           <li>"{words.feet(row.reach)}: {words.pounds(row.capacity)}"</li>
         }
       </ul>

@@ -97,13 +97,13 @@ view Positions() {
 }
 
 view ShownLift() {
-  one = playback.attempt?.lift else return
+  lift = playback.attempt?.lift else return
 
-  <g class="shown-lift {words.girder_tone(work.schedule, one.girder)}">
-    <Trail one={one}/>
-    <HookPath one={one} pixel={camera.pixel}/>
+  <g class="shown-lift {words.girder_tone(work.schedule, lift.girder)}">
+    <Trail lift={lift}/>
+    <HookPath lift={lift} pixel={camera.pixel}/>
     <Hoisted
-      one={one}
+      lift={lift}
       progress={playback.progress}
       footprint={F64(work.current.crane.footprint)}
       pixel={camera.pixel}

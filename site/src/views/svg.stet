@@ -20,13 +20,13 @@ pub fn posed(center: Point, azimuth: Azimuth) -> Text {
 // Places a mark that's drawn in pixels, so that it keeps its size at any zoom.
 pub fn pinned(spot: Vector, pixel: F64) -> Text { "translate({pair(spot)}) scale({pixel})" }
 
-pub fn grid_lines(box: Bounds, step: F64) -> Text {
-  down = multiples(box.west, box.east, step).map(east => "M{east} {-box.north}V{-box.south}")
-  across = multiples(box.south, box.north, step).map(north => "M{box.west} {-north}H{box.east}")
+pub fn grid_lines(box: Bounds, spacing: F64) -> Text {
+  down = multiples(box.west, box.east, spacing).map(east => "M{east} {-box.north}V{-box.south}")
+  across = multiples(box.south, box.north, spacing).map(north => "M{box.west} {-north}H{box.east}")
   (down + across).join("")
 }
 
-fn multiples(from: F64, to: F64, step: F64) -> List<F64> {
-  count = ((to - from) / step).ceil().to_int_clamped(low: 0)
-  List.filled_by(count, i => ((from / step).ceil() + F64(i)) * step)
+fn multiples(from: F64, to: F64, spacing: F64) -> List<F64> {
+  count = ((to - from) / spacing).ceil().to_int_clamped(low: 0)
+  List.filled_by(count, i => ((from / spacing).ceil() + F64(i)) * spacing)
 }

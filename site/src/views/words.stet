@@ -21,42 +21,41 @@ pub fn capacity(rating: Rating) -> Text {
   rating.weakest.map(least => pounds(least.capacity)) else "no rating"
 }
 
-pub fn reading(rig: Crane, rating: Rating) -> Text {
-  "{capacity(rating)} at {feet(rig.governing_reach(rating))}"
+pub fn reading(crane: Crane, rating: Rating) -> Text {
+  "{capacity(rating)} at {feet(crane.governing_reach(rating))}"
 }
 
-pub fn worst_moment(rig: Crane, one: Lift) -> Text {
-  worst = WorstMoment(rig, one)
+pub fn worst_moment(crane: Crane, lift: Lift) -> Text {
+  worst = WorstMoment(crane, lift)
   "{feet(worst.reach)} at {worst.phase.name}"
 }
 
 // An operator calls a clockwise swing a swing to the right.
-pub fn swing(one: Lift) -> Text {
-  turn = one.sweep.turn().to_degrees()
+pub fn swing(lift: Lift) -> Text {
+  turn = lift.sweep.turn().to_degrees()
   "{turn.abs().to_fixed(0)}° {if turn < 0.0 { "left" } else { "right" }}"
 }
 
-pub fn outcome(rig: Crane, one: Lift) -> Text {
-  match Status.of(one) {
-    :routine => "Within the {rig.allowed_percent}% limit, and clear all the way."
-    :critical =>
-      "Within the {rig.allowed_percent}% limit and clear, but over {critical_usage}% of the chart."
-    :failed => faults(rig, one)
+pub fn outcome(crane: Crane, lift: Lift) -> Text {
+  match Status.of(lift) {
+    :routine => "Within the {crane.allowed_percent}% limit, and clear all the way."
+    :critical => "Within the {crane.allowed_percent}% limit and clear, but over {critical_usage}% of the chart."
+    :failed => faults(crane, lift)
   }
 }
 
-fn faults(rig: Crane, one: Lift) -> Text {
-  one.faults.map(found => fault(rig, one, found)).join(" ")
+fn faults(crane: Crane, lift: Lift) -> Text {
+  lift.faults.map(found => fault(crane, lift, found)).join(" ")
 }
 
-fn fault(rig: Crane, one: Lift, found: Fault) -> Text {
+fn fault(crane: Crane, lift: Lift, found: Fault) -> Text {
   match found {
     :stands_near(hazard) => "The crane stands too near {hazard.name}."
     :stands_on_bridge(obstacle) => "The crane stands {place_of(obstacle)}."
-    :stands_on_truck => "The crane stands on {one.truck.name}."
-    :truck_stands_near(hazard) => "{one.truck.name} stands too near {hazard.name}."
-    :truck_stands_on_bridge(obstacle) => "{one.truck.name} stands {place_of(obstacle)}."
-    :fails_chart => chart_fault(rig, one)
+    :stands_on_truck => "The crane stands on {lift.truck.name}."
+    :truck_stands_near(hazard) => "{lift.truck.name} stands too near {hazard.name}."
+    :truck_stands_on_bridge(obstacle) => "{lift.truck.name} stands {place_of(obstacle)}."
+    :fails_chart => chart_fault(crane, lift)
     :strikes_crane => "The girder passes over the crane's footprint."
     :fouls_line(line) => "The girder or boom comes within {feet(line.margin)} of {line.name}."
   }
@@ -64,11 +63,11 @@ fn fault(rig: Crane, one: Lift, found: Fault) -> Text {
 
 fn place_of(obstacle: Obstacle) -> Text { "where {obstacle.girder} lands, at step {obstacle.step}" }
 
-fn chart_fault(rig: Crane, one: Lift) -> Text {
-  first_row = rig.chart.rows.first() else return "The load chart is empty."
-  reach = WorstMoment(rig, one).reach
-  if one.rating.usage() is some(usage) {
-    return "At {feet(reach)} the load is {usage}% of the chart, over the {rig.allowed_percent}% limit."
+fn chart_fault(crane: Crane, lift: Lift) -> Text {
+  first_row = crane.chart.rows.first() else return "The load chart is empty."
+  reach = WorstMoment(crane, lift).reach
+  if lift.rating.usage() is some(usage) {
+    return "At {feet(reach)} the load is {usage}% of the chart, over the {crane.allowed_percent}% limit."
   }
 
   side = if reach < first_row.reach { "short of" } else { "beyond" }
