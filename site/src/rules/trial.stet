@@ -105,6 +105,7 @@ fn least_usage(
     (sweep, faults) = route.choose(job.crane, lines, stand, truck, girder)
     if not faults.is_empty() { continue }
 
+    // The full check rates it alike and swings it the same way, so it finds no fault either.
     prove if check(job, stand, truck, step) returns full { full.rating == rating }
     prove if check(job, stand, truck, step) returns full { is_within_chart(job.crane, full) }
     prove if check(job, stand, truck, step) returns full { identical(full.sweep, sweep) }
