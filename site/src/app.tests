@@ -1,4 +1,4 @@
-import test_tabs { css, open_tab, wait }
+import test_tabs { BrowserTab, css, open_tab, wait }
 import ./rules/chart { Row }
 import ./rules/example { alder_creek }
 import ./rules/fixtures { at }
@@ -26,6 +26,51 @@ test "a job is built from an empty site, through to its sheets" {
   expect verdict(tab) == "4 of 4 girders set from 1 position, in 1 setup"
   tab.click("Sheets")
   expect tab.texts(css(".lift-sheet h2")) == ["Summary", "Crane position A"]
+}
+
+fn place(tab: BrowserTab, tool: Str, entries: [(Str, Str)]) {
+  for button in [tool, "Put it in the middle"] { tab.click(button) }
+  for (label, text) in entries { enter(tab, label, text) }
+}
+
+test "the README's walk-through gives the figures that it shows" {
+  set_time_limit(120s)
+  tab = open_tab("/")
+  for button in ["New", "An empty site, with this crane"] { tab.click(button) }
+  enter(tab, "Job name", "Mill Road bridge")
+  tab.click("Crane and chart")
+  enter(tab, "Rigging (lb)", "4,000")
+  for button in ["Plan", "Span of girders"] { tab.click(button) }
+  tab.type("Weight of each (lb)", "60,000")
+  tab.click("Add the girders")
+  place(tab, "Truck", [("East (ft)", "0"), ("North (ft)", "-110")])
+  place(tab, "Overhead line", [
+    ("Point 1 east", "-150"), ("Point 1 north", "50"), ("Point 2 east", "150"),
+    ("Point 2 north", "50"),
+  ])
+  place(tab, "Crane position", [("East (ft)", "0"), ("North (ft)", "-70")])
+  expect verdict(tab) == "3 of 4 girders set from 1 position, in 1 setup"
+  expect tab.texts(css(".reason, .sum, .worst dd:not(.share)")) == [
+    "Girder 60,000 + rigging 4,000 + hook block 2,800 = 66,800 lb",
+    "68,000 lb at 83.5 ft",
+    "From A, off T1: At 83.5 ft the load is 98.3% of the chart, over the 90% limit.",
+  ]
+
+  wait(2s)
+  expect tab.texts(css(".fewest p"))
+    == ["1 position might do for 4 of 4 girders, in 1 setup, at up to 68.9% of the chart."]
+  for button in ["Try it", "Sheets"] { tab.click(button) }
+  expect tab.texts(css(".lift-sheet h2")) == ["Summary", "Crane position A"]
+  expect tab.texts(css(".setting-out")) == [
+    "The center pin is at east -8.0 ft, north -56.0 ft. The greatest load moment is 4,676 kip-ft.",
+  ]
+  cells = tab.texts(css("#sheet-2 td:is(:nth-child(2), :nth-child(6), :nth-child(n+10))"))
+  expect cells.chunks(6).list().map(row => row.join("|")) == [
+    "G1|66,800 lb|70.0 ft at landing|97,000 lb|68.9%|OK",
+    "G2|66,800 lb|61.1 ft at landing|97,000 lb|68.9%|OK",
+    "G3|66,800 lb|54.6 ft at pickup|118,000 lb|56.7%|OK",
+    "G4|66,800 lb|54.6 ft at pickup|118,000 lb|56.7%|OK",
+  ]
 }
 
 test "a downloaded job opens in another browser, and a damaged one doesn't" {
